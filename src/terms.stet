@@ -1,0 +1,57 @@
+// What a landowner's permission says.
+import json { Json }
+import time
+import unicode
+import server/store
+
+// The name of a parcel or a species. Case and spacing are dropped as it's read, so that "Saguaro"
+// on a permission and "saguaro " from a crew are the same.
+pub type Name { pub readonly key: Text }
+
+pub Name is Shown {
+  fn text(self) -> Text { @key }
+}
+
+pub Name is FromText {
+  misfit = "must have 1 to 100 characters"
+
+  fn read(text: Str) -> Name? {
+    if text.char_count() > 100 { return none }
+    key = unicode.name_key(text).words().list().join(" ")
+    if key.is_empty() { none } else { Name { key } }
+  }
+
+  // A key can be longer than the name that it was made from.
+  fn read_saved(text: Str) -> Name? { Name { key: text } }
+}
+
+pub Name is Json
+pub Name is store.Row
+pub Name is Equal
+
+// A person's name, or a reason.
+pub type Words = Text
+  where not it.is_blank() and it.char_count() <= 500, "must have 1 to 500 characters"
+
+pub const max_height_cm = 3_000
+pub type Height = Int where 1 <= it <= max_height_cm
+pub type PlantCount = Int where 0 <= it <= 1_000_000
+
+// One line of a permission, such as "12 saguaros from 30 to 120 cm". Both heights are included.
+pub data Allowance is Json {
+  species: Name,
+  min_cm: Height = 1,
+  max_cm: Height = max_height_cm,
+  count: PlantCount,
+} where min_cm <= max_cm, "min_cm can't be more than max_cm"
+
+pub type Allowances = List<Allowance> where 1 <= it.size <= 100, "must have 1 to 100 lines"
+
+// Both days are included.
+pub data Terms is Json {
+  landowner: Words,
+  parcel: Name,
+  first_day: time.Date,
+  last_day: time.Date,
+  allowances: Allowances,
+} where first_day <= last_day, "first_day can't be after last_day"
