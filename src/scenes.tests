@@ -1,0 +1,42 @@
+// Helpers for the tests that run the real server on a simulated network, disk and clock. That clock
+// starts on 2027-03-01 at 02:00 in Tucson.
+import json
+import server/scenarios { TestClient, anonymous, as_user }
+import ./main
+
+pub fn with_server(scene: fn()) {
+  scenarios.run(main.main, settings: ["OWNER_NAME=olga", "OWNER_PASSWORD=olga password"], scene)
+}
+
+// Runs a scene as the yard's owner.
+pub fn with_owner(scene: fn(TestClient)) { with_server(() => scene(signed_in("olga"))) }
+
+pub fn signed_in(name: Str) -> TestClient {
+  as_user(name)
+    .with_login(anonymous().post("/login", "name={name}&password={name}+password", :form))
+}
+
+pub fn person(name: Str, is_manager: Bool = false) -> Text {
+  json.object()
+    .put("name", name)
+    .put("password", "{name} password")
+    .put("is_manager", is_manager)
+    .finish()
+}
+
+// The terms of a permission for March on the parcel "Lot 7".
+pub fn march(allowances: Str) -> Text {
+  `{"landowner":"Ruiz","parcel":"Lot 7","first_day":"2027-03-01","last_day":"2027-03-31",`
+    + `"allowances":[`
+    + allowances
+    + "]}"
+}
+
+pub fn saguaros(count: Int, min_cm: Int = 1, max_cm: Int = 3000) -> Text {
+  json.object()
+    .put("species", "Saguaro")
+    .put("min_cm", min_cm)
+    .put("max_cm", max_cm)
+    .put("count", count)
+    .finish()
+}
