@@ -55,3 +55,15 @@ pub data Terms is Json {
   last_day: time.Date,
   allowances: Allowances,
 } where first_day <= last_day, "first_day can't be after last_day"
+
+// What a permission has to cover. `day` is when the plant is to be dug, or when it was.
+pub data Specimen { parcel: Name, species: Name, height_cm: Height, day: time.Date }
+
+// `line` is a position in the allowances. This doesn't ask whether that line has room.
+pub fn Terms.covers(self, line: Size, specimen: Specimen) -> Bool {
+  allowance = @allowances.get(line) else return false
+  allowance.min_cm <= specimen.height_cm <= allowance.max_cm
+    and @first_day <= specimen.day <= @last_day
+    and allowance.species == specimen.species
+    and @parcel == specimen.parcel
+}
