@@ -10,12 +10,14 @@ import server/http
 import server/members
 import server/saved_state
 import ./accounts
+import ./finds
 import ./permissions
 import ./state { database, manager_role }
 
 fn add_routes(edit router: http.Router<Text>) {
   accounts.add_routes(edit router)
   permissions.add_routes(edit router)
+  finds.add_routes(edit router)
   router.health("/healthz", () => true)
 }
 

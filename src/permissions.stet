@@ -2,6 +2,7 @@
 import json { Json }
 import server/http { Created, Reply, Request, Response, Staff }
 import server/verbs { Verbs }
+import ./parcels
 import ./state { database, Permission }
 import ./terms { Terms }
 
@@ -13,6 +14,7 @@ fn create(caller: Staff<Text>, request: Request, terms: Terms) -> Response {
   database.write(request, caller, (state, tx) => {
     id = tx.new_id()
     state.permissions.insert(id, Permission { terms })
+    parcels.settle(edit state, terms.parcel)
     Created(PermissionView { id, terms }).respond()
   })
 }

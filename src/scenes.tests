@@ -40,3 +40,24 @@ pub fn saguaros(count: Int, min_cm: Int = 1, max_cm: Int = 3000) -> Text {
     .put("count", count)
     .finish()
 }
+
+// Records a permission, and returns its id.
+pub fn grant(manager: TestClient, terms: Str) -> Text {
+  manager.post("/permissions", terms).text_at("id")
+}
+
+// A report of saguaros on "Lot 7".
+pub fn sightings(heights: [Int], dig_on: Str = "2027-03-01") -> Text {
+  plants = heights.map(cm => json.object().put("species", "saguaro").put("height_cm", cm).finish())
+  "\{\"parcel\":\"lot 7\",\"dig_on\":\"{dig_on}\",\"plants\":[{plants.join(",")}]}"
+}
+
+// Reports one saguaro, and returns its tag, or none if it's refused.
+pub fn try_find(crew: TestClient, height_cm: Int, dig_on: Str = "2027-03-01") -> Text? {
+  reply = crew.post("/finds", sightings([height_cm], dig_on))
+  if reply.text_at("plants.0.outcome") == "refused" { none } else { reply.text_at("plants.0.tag") }
+}
+
+pub fn tagged(crew: TestClient, height_cm: Int, dig_on: Str = "2027-03-01") -> Text {
+  try_find(crew, height_cm, dig_on) else panic("the find was refused")
+}

@@ -1,16 +1,61 @@
 // The stored data, and the rules that every change has to follow.
 import server/saved_state { Tx }
 import server/store
-import ./terms { Terms }
+import ./terms { Specimen, Terms }
 
 pub const manager_role = 1
 
+// Who recorded something, and when.
+pub data Stamp { by: Text, at: Moment }
+
+pub fn stamp(tx: Tx) -> Stamp { Stamp { by: tx.user_id, at: tx.now } }
+
 pub data Permission { terms: Terms }
 
-pub type State { pub permissions: store.Table<Text, Permission> = store.Table() }
+// `line` is a position in that permission's allowances.
+pub data Backing { permission: Text, line: Size }
+
+// A plant as it was found on the land, and its authority.
+pub data Find { specimen: Specimen, found: Stamp, backing: Backing? = none }
+
+// What a tag is tied to. `origin` is the id of its find.
+pub data Plant { origin: Text, tag: Text }
+
+pub data Tag { plant: Text, issued: Stamp }
+
+pub data PermissionIndexes { parcel: store.Index<Text> }
+
+pub PermissionIndexes is store.Indexes<Text, Permission> {
+  fn add_keys(edit self, _id: Text, permission: Permission) {
+    @parcel.add(permission.terms.parcel.key)
+  }
+}
+
+pub data FindIndexes { parcel: store.Index<Text>, backing: store.Index<(Text, Int)> }
+
+pub FindIndexes is store.Indexes<Text, Find> {
+  fn add_keys(edit self, _id: Text, find: Find) {
+    @parcel.add(find.specimen.parcel.key)
+    if find.backing is some(backing) { @backing.add((backing.permission, backing.line)) }
+  }
+}
+
+// Ids sort in the order that they were made. A plant that was found on the land has its find's id.
+pub type State {
+  pub permissions: store.Table<Text, Permission, store.InMemory, PermissionIndexes> = store.Table(),
+  pub finds: store.Table<Text, Find, store.InMemory, FindIndexes> = store.Table(),
+  pub plants: store.Table<Text, Plant> = store.Table(),
+  pub tags: store.Table<Text, Tag> = store.Table(),  // by code
+}
+
 pub State is store.Tables
 
 pub const database = saved_state.Database<State>.new()
+
+// How many plants one line of a permission backs.
+pub fn State.backed_count(self, permission: Str, line: Size) -> Int {
+  @finds.count_by(it => it.backing, (permission, line))
+}
 
 pub State is saved_state.Stored {
   keeps_members = true
@@ -18,9 +63,27 @@ pub State is saved_state.Stored {
   // This runs after every change. If a rule is broken, nothing is saved.
   fn rules(before: State, after: State, edit tx: Tx) {
     // A new table won't compile until it's listed here.
-    State { permissions } = after
+    State { permissions, finds, plants: _, tags: _ } = after
 
     by_manager = permissions.all_changes(before.permissions, (_, _, _) => tx.role >= manager_role)
     tx.guard_rule("only a manager changes a permission", by_manager)
+
+    // A change to either a find or its permission could break this.
+    within_terms = finds.all_changes(before.finds, (_, _, now) => {
+      if now is some(find) { after.is_within_terms(find) } else { true }
+    })
+      and permissions.all_changes(before.permissions, (id, _, _) => {
+        finds.all_by(it => it.backing).under(id).values().all(find => after.is_within_terms(find))
+      })
+
+    tx.guard_rule("a permission backs only what it allows", within_terms)
   }
+}
+
+fn State.is_within_terms(self, find: Find) -> Bool {
+  Backing { permission: id, line } = find.backing else return true
+  @permissions.read(id, permission => {
+    permission.terms.covers(line, find.specimen)
+      and @backed_count(id, line) <= permission.terms.allowances[line].count
+  }) == true
 }

@@ -1,0 +1,53 @@
+// Keeps the finds on a parcel assigned to its permissions.
+import error
+import ./allocation { Candidate, Slot }
+import ./state { Backing, Find, State }
+import ./terms { Name }
+
+// Other writes wait while a parcel is settled, so these keep that short.
+const max_finds = 20_000
+const max_lines = 250
+
+// Works out again which permission backs each find on the parcel. Call it after any change to the
+// room that there is or the plants that need it.
+pub fn settle(edit state: State, parcel: Name) {
+  if state.finds.count_by(it => it.parcel, parcel.key) > max_finds {
+    fail error.conflict("a parcel can have up to 20,000 finds", code: "too_many_finds")
+  }
+
+  slots = slots_on(state, parcel)
+  if slots.size > max_lines {
+    fail error.conflict("a parcel's permissions can have up to 250 lines", code: "too_many_lines")
+  }
+
+  backings = slots.map(slot => Backing { permission: slot.permission, line: slot.line })
+  positions = Map.of_pairs(List.filled_by(slots.size, at => (backings[at], Size(at))))
+
+  var finds = state.finds.all_with_key(it => it.parcel, parcel.key).to_list()
+  finds.sort_by(((_, find)) => find.backing is none)
+  candidates = finds.map(((_, find)) => Candidate {
+    specimen: find.specimen,
+    preferred: if find.backing is some(backing) { positions.get(backing) } else { none },
+  })
+
+  for at, slot in allocation.allocate(slots, candidates) {
+    (id, find) = finds[at]
+    backing = slot.map(chosen => backings[chosen])
+    if backing != find.backing {
+      _ = state.finds.update(id, stored => { stored.backing = backing })
+    }
+  }
+}
+
+// The oldest permission comes first.
+fn slots_on(state: State, parcel: Name) -> List<Slot> {
+  var slots = List<Slot>()
+  for row in state.permissions.all_with_key(it => it.parcel, parcel.key) {
+    terms = Frozen.of(row.value().terms)
+    for line, allowance in terms.allowances {
+      slots.push(Slot { permission: row.key(), terms, line, capacity: allowance.count })
+    }
+  }
+
+  slots
+}
