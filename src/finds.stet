@@ -9,8 +9,12 @@ import ./parcels
 import ./state { database, Find, Plant, stamp, State }
 import ./tags
 import ./terms { Height, Name, Specimen }
+import ./views { Family, Listing, PageSize }
 
-pub fn add_routes(edit router: http.Router<Text>) { router.write("POST /finds", report) }
+pub fn add_routes(edit router: http.Router<Text>) {
+  router.write("POST /finds", report)
+  router.read("GET /finds", list)
+}
 
 // Tucson is seven hours behind UTC all year.
 fn day_in_tucson(at: Moment) -> time.Date { time.date(at - 7h) }
@@ -68,4 +72,13 @@ fn add_finds(edit state: State, edit tx: Tx, parcel: Name, specimens: [Specimen]
   }
 
   outcomes
+}
+
+data Wanted is http.Query { parcel: Name, from: Text = "", limit: PageSize = 50 }
+
+fn list(_: SignedIn<Text>, request: Request, wanted: Wanted) -> Listing<Family> {
+  database.read(request, state => {
+    rows = state.finds.all_with_key(it => it.parcel, wanted.parcel.key)
+    views.listing(rows.page(wanted.from, wanted.limit, (id, find) => views.family(state, id, find)))
+  })
 }

@@ -46,3 +46,18 @@ test "when three crews want the last place at once, one gets it" {
     expect tags.count(tag => tag is not none) == 1
   })
 }
+
+test "a parcel's finds are listed in pages, without those that were refused" {
+  with_owner(olga => {
+    permission = grant(olga, march(saguaros(2)))
+    tags = [tagged(olga, 40), tagged(olga, 50)]
+    expect try_find(olga, 60) is none
+
+    first = olga.get("/finds?parcel=LOT+7&limit=1")
+    expect first.text_at("items.0.plants.0.tag") == tags[0]
+    expect first.text_at("items.0.find.permission") == permission
+    rest = olga.get("/finds?parcel=lot+7&from={first.text_at("next")}")
+    expect rest.int_at("items.size") == 1 and rest.text_at("items.0.plants.0.tag") == tags[1]
+    expect olga.get("/finds?parcel=lot+8").int_at("items.size") == 0
+  })
+}

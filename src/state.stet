@@ -40,11 +40,17 @@ pub FindIndexes is store.Indexes<Text, Find> {
   }
 }
 
+pub data PlantIndexes { origin: store.Index<Text> }
+
+pub PlantIndexes is store.Indexes<Text, Plant> {
+  fn add_keys(edit self, _id: Text, plant: Plant) { @origin.add(plant.origin) }
+}
+
 // Ids sort in the order that they were made. A plant that was found on the land has its find's id.
 pub type State {
   pub permissions: store.Table<Text, Permission, store.InMemory, PermissionIndexes> = store.Table(),
   pub finds: store.Table<Text, Find, store.InMemory, FindIndexes> = store.Table(),
-  pub plants: store.Table<Text, Plant> = store.Table(),
+  pub plants: store.Table<Text, Plant, store.InMemory, PlantIndexes> = store.Table(),
   pub tags: store.Table<Text, Tag> = store.Table(),  // by code
 }
 

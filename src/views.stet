@@ -1,0 +1,56 @@
+// What replies show of the stored rows. They have their own types, so that a field that's added to
+// a row isn't sent by accident.
+import json { Json }
+import time
+import server/store
+import ./state { Find, Stamp, State }
+import ./terms { Name }
+
+pub type PageSize = Int where 1 <= it <= 200
+
+pub data Listing<T> { items: List<T>, next: Text? }
+pub Listing<T: Json> is Json
+
+pub fn listing<T: Owned>(take page: store.Page<T>) -> Listing<T> {
+  Listing { items: page.items, next: page.next }
+}
+
+pub data StampView is Json { by: Text, at: Moment }
+
+pub fn stamp_view(stamp: Stamp) -> StampView { StampView { by: stamp.by, at: stamp.at } }
+
+pub data FindView is Json {
+  id: Text,
+  parcel: Name,
+  species: Name,
+  height_cm: Int,
+  dig_on: time.Date,
+  permission: Text?,
+  line: Int?,
+  found: StampView,
+}
+
+pub fn find_view(id: Str, find: Find) -> FindView {
+  FindView {
+    id,
+    parcel: find.specimen.parcel,
+    species: find.specimen.species,
+    height_cm: find.specimen.height_cm,
+    dig_on: find.specimen.day,
+    permission: find.backing?.permission,
+    line: find.backing?.line,
+    found: stamp_view(find.found),
+  }
+}
+
+pub data PlantView is Json { id: Text, tag: Text }
+
+// A find, and every plant that has its authority.
+pub data Family is Json { find: FindView, plants: List<PlantView> }
+
+pub fn family(state: State, id: Str, find: Find) -> Family {
+  plants = state.plants
+    .all_with_key(it => it.origin, id)
+    .map(row => { PlantView { id: row.key(), tag: row.value().tag } })
+  Family { find: find_view(id, find), plants }
+}
