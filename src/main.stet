@@ -13,11 +13,13 @@ import ./accounts
 import ./finds
 import ./permissions
 import ./state { database, manager_role }
+import ./tags
 
 fn add_routes(edit router: http.Router<Text>) {
   accounts.add_routes(edit router)
   permissions.add_routes(edit router)
   finds.add_routes(edit router)
+  tags.add_routes(edit router)
   router.health("/healthz", () => true)
 }
 

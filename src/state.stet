@@ -21,7 +21,11 @@ pub data Find { specimen: Specimen, found: Stamp, backing: Backing? = none }
 // What a tag is tied to. `origin` is the id of its find.
 pub data Plant { origin: Text, tag: Text }
 
-pub data Tag { plant: Text, issued: Stamp }
+pub type VoidReason = lost | damaged | stolen
+pub data Voiding { reason: VoidReason, stamp: Stamp }
+
+// A tag is live until it's voided, and its row is kept for good.
+pub data Tag { plant: Text, issued: Stamp, voided: Voiding? = none }
 
 pub data PermissionIndexes { parcel: store.Index<Text> }
 
@@ -46,17 +50,27 @@ pub PlantIndexes is store.Indexes<Text, Plant> {
   fn add_keys(edit self, _id: Text, plant: Plant) { @origin.add(plant.origin) }
 }
 
+pub data TagIndexes { plant: store.Index<(Text, Moment)> }
+
+pub TagIndexes is store.Indexes<Text, Tag> {
+  fn add_keys(edit self, _code: Text, tag: Tag) { @plant.add((tag.plant, tag.issued.at)) }
+}
+
 // Ids sort in the order that they were made. A plant that was found on the land has its find's id.
 pub type State {
   pub permissions: store.Table<Text, Permission, store.InMemory, PermissionIndexes> = store.Table(),
   pub finds: store.Table<Text, Find, store.InMemory, FindIndexes> = store.Table(),
   pub plants: store.Table<Text, Plant, store.InMemory, PlantIndexes> = store.Table(),
-  pub tags: store.Table<Text, Tag> = store.Table(),  // by code
+  pub tags: store.Table<Text, Tag, store.InMemory, TagIndexes> = store.Table(),  // by code
 }
 
 pub State is store.Tables
 
 pub const database = saved_state.Database<State>.new()
+
+pub fn State.origin(self, plant: Plant) -> Find {
+  @finds.get(plant.origin) else panic("every plant has a find")
+}
 
 // How many plants one line of a permission backs.
 pub fn State.backed_count(self, permission: Str, line: Size) -> Int {
@@ -69,7 +83,7 @@ pub State is saved_state.Stored {
   // This runs after every change. If a rule is broken, nothing is saved.
   fn rules(before: State, after: State, edit tx: Tx) {
     // A new table won't compile until it's listed here.
-    State { permissions, finds, plants: _, tags: _ } = after
+    State { permissions, finds, plants, tags } = after
 
     by_manager = permissions.all_changes(before.permissions, (_, _, _) => tx.role >= manager_role)
     tx.guard_rule("only a manager changes a permission", by_manager)
@@ -83,7 +97,38 @@ pub State is saved_state.Stored {
       })
 
     tx.guard_rule("a permission backs only what it allows", within_terms)
+
+    // Between them, these cover both plants and tags, as they were and as they are.
+    one_live_tag = plants.all_changes(before.plants, (id, was, _) => {
+      after.has_live_tag(id)
+        and if was is some(plant) { after.is_on_its_plant(plant.tag) } else { true }
+    })
+      and tags.all_changes(before.tags, (code, was, _) => {
+        after.is_on_its_plant(code)
+          and if was is some(tag) { after.has_live_tag(tag.plant) } else { true }
+      })
+
+    tx.guard_rule("each plant has one live tag", one_live_tag)
+
+    single_use = tags.all_changes(before.tags, (_, was, now) => match was {
+      none => true
+      some(tag) => tag.voided is none and now?.plant == tag.plant
+    })
+
+    tx.guard_rule("a tag is for one plant, and a voided one never changes", single_use)
   }
+}
+
+// If there's such a plant, the tag that it names is live and was issued for it.
+fn State.has_live_tag(self, id: Str) -> Bool {
+  plant = @plants.get(id) else return true
+  @tags.get(plant.tag) is some(tag) and tag.voided is none and tag.plant == id
+}
+
+// If there's such a live tag, it's the one that its plant names.
+fn State.is_on_its_plant(self, code: Str) -> Bool {
+  tag = @tags.get(code) else return true
+  tag.voided is not none or (@plants.get(tag.plant) is some(plant) and plant.tag == code)
 }
 
 fn State.is_within_terms(self, find: Find) -> Bool {

@@ -1,6 +1,18 @@
-// Issuing tags.
+// Issuing, checking and replacing tags.
+import error
+import json { Json }
+import server/http { Anyone, Created, Reply, Request, Response, SignedIn }
 import server/saved_state { Tx }
-import ./state { stamp, State, Tag }
+import server/verbs { Verbs }
+import ./state { database, Plant, stamp, State, Tag, Voiding, VoidReason }
+import ./terms { Name }
+import ./views { PlantRecord }
+
+pub fn add_routes(edit router: http.Router<Text>) {
+  router.read("GET /tags/:code", check)
+  router.read("GET /tags/:code/plant", show_plant)
+  router.write("POST /tags/:code/replace", replace_tag)
+}
 
 // Crockford's base 32, which leaves out the letters that are easily misread.
 const alphabet = "0123456789ABCDEFGHJKMNPQRSTVWXYZ"
@@ -22,4 +34,61 @@ pub fn issue(edit state: State, tx: Tx, plant: Str) -> Text {
   while state.tags.has(code) { code = random_code() }
   state.tags.insert(code, Tag { plant, issued: stamp(tx) })
   code
+}
+
+// Returns the code that someone meant, whatever case and dashes they typed.
+fn code_from(typed: Str) -> Text {
+  symbols =
+    typed.upper_ascii().replace("-", "").replace("O", "0").replace("I", "1").replace("L", "1")
+  if symbols.size != 12 or not symbols.is_ascii() { fail error.not_found() }
+  "{symbols[..4]}-{symbols[4..8]}-{symbols[8..]}"
+}
+
+// Returns the id and the row of the plant that bears this tag. Everything that's done to a plant
+// starts here, so nothing can be done with a voided tag.
+pub fn bearer(state: State, typed: Str) -> (Text, Plant) {
+  tag = error.found(state.tags.get(code_from(typed)))
+  if tag.voided is not none {
+    fail error.conflict("this tag has been voided", code: "void_tag")
+  }
+
+  (tag.plant, state.plants.get(tag.plant) else panic("a live tag is on a plant"))
+}
+
+pub fn void(edit state: State, tx: Tx, code: Str, reason: VoidReason) {
+  _ = state.tags.update(code, tag => { tag.voided = Voiding { reason, stamp: stamp(tx) } })
+}
+
+data Replacement is Json { reason: VoidReason }
+
+fn replace_tag(caller: SignedIn<Text>, request: Request, code: Str, sent: Replacement) -> Response {
+  database.write(request, caller, (state, tx) => {
+    (id, plant) = bearer(state, code)
+    void(edit state, tx, plant.tag, sent.reason)
+    tag = issue(edit state, tx, id)
+    state.plants.put(id, Plant { ..plant, tag })
+    Created(views.plant_record(state, id)).respond()
+  })
+}
+
+// What anyone who holds a tag may know. It names no landowner or parcel, and a voided tag doesn't
+// lead to the one that replaced it.
+data TagCheck is Json { tag: Text, is_live: Bool, species: Name? = none }
+
+fn check(_: Anyone, request: Request, code: Str) -> TagCheck {
+  database.read(request, state => {
+    known = code_from(code)
+    tag = error.found(state.tags.get(known))
+    if tag.voided is not none { return TagCheck { tag: known, is_live: false } }
+
+    (_, plant) = bearer(state, code)
+    TagCheck { tag: known, is_live: true, species: state.origin(plant).specimen.species }
+  })
+}
+
+// This takes a voided tag too, so that the yard can trace one that turns up.
+fn show_plant(_: SignedIn<Text>, request: Request, code: Str) -> PlantRecord {
+  database.read(request, state => {
+    views.plant_record(state, error.found(state.tags.get(code_from(code))).plant)
+  })
 }

@@ -1,9 +1,10 @@
 // What replies show of the stored rows. They have their own types, so that a field that's added to
 // a row isn't sent by accident.
+import error
 import json { Json }
 import time
 import server/store
-import ./state { Find, Stamp, State }
+import ./state { Find, Stamp, State, VoidReason }
 import ./terms { Name }
 
 pub type PageSize = Int where 1 <= it <= 200
@@ -53,4 +54,21 @@ pub fn family(state: State, id: Str, find: Find) -> Family {
     .all_with_key(it => it.origin, id)
     .map(row => { PlantView { id: row.key(), tag: row.value().tag } })
   Family { find: find_view(id, find), plants }
+}
+
+pub data VoidingView is Json { reason: VoidReason, stamp: StampView }
+pub data TagView is Json { tag: Text, issued: StampView, voided: VoidingView? }
+
+// All that's known about one plant. `tags` has every tag that it has had, oldest first.
+pub data PlantRecord is Json { id: Text, tag: Text, find: FindView, tags: List<TagView> }
+
+pub fn plant_record(state: State, id: Str) -> PlantRecord {
+  plant = error.found(state.plants.get(id))
+  tags = state.tags.all_by(it => it.plant).under(id).to_list().map(((code, tag)) => TagView {
+    tag: code,
+    issued: stamp_view(tag.issued),
+    voided: tag.voided.map(it => VoidingView { reason: it.reason, stamp: stamp_view(it.stamp) }),
+  })
+
+  PlantRecord { id, tag: plant.tag, find: find_view(plant.origin, state.origin(plant)), tags }
 }

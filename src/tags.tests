@@ -1,0 +1,53 @@
+import tasks
+import server/scenarios { anonymous }
+import ./scenes { grant, march, saguaros, tagged, with_owner }
+
+with scenarios
+
+const lost = `{"reason":"lost"}`
+
+test "a code can be typed in any case, without dashes, and with look-alike letters" {
+  expect code_from("7k3m9qxdoil2") == "7K3M-9QXD-0112"
+  expect code_from(each("", "7K3M-9QXD", "7K3é9QXD2AT")) fails error.Error { status: 404, .. }
+}
+
+test "a lost tag is voided and replaced, and can still be traced" {
+  with_owner(olga => {
+    _ = grant(olga, march(saguaros(1)))
+    first = tagged(olga, 40)
+    second = olga.post("/tags/{first}/replace", lost).text_at("tag")
+    expect olga.post("/tags/{first}/replace", lost).text_at("error") == "void_tag"
+
+    expect anonymous().get("/tags/{first}").json_at("is_live") == "false"
+    expect anonymous().get("/tags/{second}").json_at("is_live") == "true"
+    record = olga.get("/tags/{first}/plant")
+    expect record.text_at("tag") == second and record.int_at("tags.size") == 2
+    expect record.text_at("tags.0.voided.reason") == "lost"
+  })
+}
+
+test "a stranger learns neither the parcel nor the replacement" {
+  with_owner(olga => {
+    _ = grant(olga, march(saguaros(1)))
+    first = tagged(olga, 40)
+    second = olga.post("/tags/{first}/replace", lost).text_at("tag")
+    expect not anonymous().get("/tags/{first}").contains(second)
+    expect anonymous().get("/tags/{second}").text_at("species") == "saguaro"
+    expect not anonymous().get("/tags/{second}").contains("lot 7")
+    expect anonymous().get("/tags/{second}/plant").status() == 401
+    expect anonymous().get("/tags/0000-0000-0000").status() == 404
+  })
+}
+
+test "when two people replace the same tag at once, only one new tag is issued" {
+  with_owner(olga => {
+    _ = grant(olga, march(saguaros(1)))
+    tag = tagged(olga, 40)
+    statuses = simulate(only: [], () => {
+      tasks.map_index(2, _ => olga.post("/tags/{tag}/replace", lost).status())
+    })
+
+    expect statuses.sorted() == [201, 409]
+    expect olga.get("/tags/{tag}/plant").int_at("tags.size") == 2
+  })
+}
