@@ -6,7 +6,7 @@ import server/http { Request, Response, SignedIn }
 import server/saved_state { Tx }
 import server/verbs { Verbs }
 import ./parcels
-import ./state { database, Find, Plant, stamp, State }
+import ./state { database, Dig, Find, Plant, stamp, State, Status }
 import ./tags
 import ./terms { Height, Name, Specimen }
 import ./views { Family, Listing, PageSize }
@@ -14,6 +14,9 @@ import ./views { Family, Listing, PageSize }
 pub fn add_routes(edit router: http.Router<Text>) {
   router.write("POST /finds", report)
   router.read("GET /finds", list)
+  router.write("POST /tags/:code/reschedule", reschedule)
+  router.write("POST /tags/:code/dig", dig)
+  router.write("POST /tags/:code/release", release)
 }
 
 // Tucson is seven hours behind UTC all year.
@@ -74,11 +77,86 @@ fn add_finds(edit state: State, edit tx: Tx, parcel: Name, specimens: [Specimen]
   outcomes
 }
 
-data Wanted is http.Query { parcel: Name, from: Text = "", limit: PageSize = 50 }
+data Wanted is http.Query {
+  parcel: Name,
+  status: Status? = none,
+  from: Text = "",
+  limit: PageSize = 50,
+}
 
 fn list(_: SignedIn<Text>, request: Request, wanted: Wanted) -> Listing<Family> {
   database.read(request, state => {
     rows = state.finds.all_with_key(it => it.parcel, wanted.parcel.key)
-    views.listing(rows.page(wanted.from, wanted.limit, (id, find) => views.family(state, id, find)))
+    views.listing(rows.page(wanted.from, wanted.limit, (id, find) => {
+      if wanted.status is some(status) and status != find.status() { return none }
+      views.family(state, id, find)
+    }))
+  })
+}
+
+// Returns the id and the find of the plant that bears this tag, which has to be in the ground.
+fn undug(state: State, code: Str) -> (Text, Find) {
+  (_, plant) = tags.bearer(state, code)
+  find = state.origin(plant)
+  if find.dig is not none {
+    fail error.conflict("this plant has been dug", code: "already_dug")
+  }
+
+  (plant.origin, find)
+}
+
+// Gives an undug plant a place for this day, and returns its permission. If there's none, this
+// fails, so the change is dropped and the plant keeps what it had.
+fn book_day(edit state: State, id: Str, find: Find, day: time.Date) -> Text {
+  if day != find.specimen.day {
+    state.finds.put(id, Find { ..find, specimen: Specimen { ..find.specimen, day } })
+    parcels.settle(edit state, find.specimen.parcel, :day_of(id))
+  }
+
+  state.finds.get(id)?.backing?.permission
+    else fail error.conflict("no permission has room for this plant on that day", code: "no_room")
+}
+
+data NewDay is Json { dig_on: time.Date }
+
+fn reschedule(caller: SignedIn<Text>, request: Request, code: Str, sent: NewDay) -> Response {
+  database.write(request, caller, (state, tx) => {
+    (id, find) = undug(state, code)
+    _ = book_day(edit state, id, find, planned_day(tx, sent.dig_on))
+    http.json_of(200, views.plant_record(state, id))
+  })
+}
+
+// A crew that had no signal can give the day later.
+data Digging is Json { dug_on: time.Date? = none }
+
+fn dig(caller: SignedIn<Text>, request: Request, code: Str, sent: Digging) -> Response {
+  database.write(request, caller, (state, tx) => {
+    (id, find) = undug(state, code)
+    today = day_in_tucson(tx.now)
+    day = sent.dug_on else today
+    error.check(
+      day_in_tucson(find.found.at) <= day <= today,
+      "dug_on has to be from the day of the find to today",
+      code: "bad_day",
+    )
+
+    permission = book_day(edit state, id, find, day)
+    record = Dig { permission, order: tx.new_id(), stamp: stamp(tx) }
+    _ = state.finds.update(id, stored => { stored.dig = record })
+    http.json_of(200, views.plant_record(state, id))
+  })
+}
+
+// Leaves a plant in the ground, and frees its place. Only its voided tags are kept.
+fn release(caller: SignedIn<Text>, request: Request, code: Str) -> Response {
+  database.write(request, caller, (state, tx) => {
+    (find_id, find) = undug(state, code)
+    (id, plant) = tags.bearer(state, code)
+    tags.void(edit state, tx, plant.tag, :released)
+    state.plants.remove(id)
+    state.finds.remove(find_id)
+    parcels.settle(edit state, find.specimen.parcel)
+    http.empty(204)
   })
 }

@@ -1,6 +1,8 @@
 import tasks
 import server/scenarios { wait }
-import ./scenes { grant, march, saguaros, sightings, tagged, try_find, with_owner }
+import ./scenes {
+  dug, grant, march, permission_of, saguaros, sightings, status_of, tagged, try_find, with_owner,
+}
 
 with scenarios
 
@@ -59,5 +61,64 @@ test "a parcel's finds are listed in pages, without those that were refused" {
     rest = olga.get("/finds?parcel=lot+7&from={first.text_at("next")}")
     expect rest.int_at("items.size") == 1 and rest.text_at("items.0.plants.0.tag") == tags[1]
     expect olga.get("/finds?parcel=lot+8").int_at("items.size") == 0
+  })
+}
+
+test "a dug plant stays with its permission, even if moving it would make room" {
+  with_owner(olga => {
+    any_height = grant(olga, march(saguaros(1)))
+    _ = grant(olga, march(saguaros(1, max_cm: 50)))
+    tag = dug(olga, 40)
+    expect try_find(olga, 200) is none
+    expect status_of(tag) == "clear" and permission_of(olga, tag) == any_height
+
+    expect olga.post("/tags/{tag}/dig", `{}`).text_at("error") == "already_dug"
+    expect olga.post("/tags/{tag}/release", "").text_at("error") == "already_dug"
+    expect olga.post("/tags/{tag}/reschedule", `{"dig_on":"2027-03-02"}`).text_at("error")
+      == "already_dug"
+  })
+}
+
+test "a dug plant can move to another line of its own permission" {
+  with_owner(olga => {
+    _ = grant(olga, march(saguaros(1) + "," + saguaros(1, max_cm: 50)))
+    tag = dug(olga, 40)
+    expect try_find(olga, 200) is not none
+    expect olga.get("/tags/{tag}/plant").int_at("find.line") == 1
+  })
+}
+
+test "a plant that's dug late needs a permission for that day" {
+  with_owner(olga => {
+    first_day_only = grant(olga, march(saguaros(2)).replace("03-31", "03-01"))
+    (one, two) = (tagged(olga, 40), tagged(olga, 40))
+    all_month = grant(olga, march(saguaros(1)))
+    wait(24h)
+
+    expect olga.post("/tags/{two}/dig", `{}`).text_at("find.permission") == all_month
+    expect olga.post("/tags/{one}/dig", `{}`).text_at("error") == "no_room"
+    expect status_of(one) == "to_dig"
+
+    for body in [`{"dug_on":"2027-02-28"}`, `{"dug_on":"2027-03-03"}`] {
+      expect olga.post("/tags/{one}/dig", body).text_at("error") == "bad_day"
+    }
+
+    recorded_late = olga.post("/tags/{one}/dig", `{"dug_on":"2027-03-01"}`)
+    expect recorded_late.text_at("find.permission") == first_day_only
+  })
+}
+
+test "a new day never takes another plant's place" {
+  with_owner(olga => {
+    _ = grant(olga, march(saguaros(1)))
+    april = grant(olga, march(saguaros(1)).replace("03-31", "04-30").replace("03-01", "04-01"))
+    (older, newer) = (tagged(olga, 40), tagged(olga, 40, dig_on: "2027-04-01"))
+    in_april = `{"dig_on":"2027-04-02"}`
+    expect olga.post("/tags/{older}/reschedule", in_april).text_at("error") == "no_room"
+
+    expect olga.post("/tags/{newer}/release", "").status() == 204
+    expect olga.post("/tags/{older}/reschedule", in_april).text_at("find.permission") == april
+    expect olga.post("/tags/{newer}/dig", `{}`).text_at("error") == "void_tag"
+    expect try_find(olga, 40) is not none
   })
 }

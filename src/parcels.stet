@@ -8,9 +8,26 @@ import ./terms { Name }
 const max_finds = 20_000
 const max_lines = 250
 
+// What has changed on a parcel.
+pub type Change = added_or_removed | day_of(Text)
+
+// Where there isn't room for all, dug plants come first, in the order of their digs. An undug plant
+// that has a place keeps it, unless the change was to that plant. Among equals, the older find
+// wins.
+fn priority(id: Str, find: Find, change: Change) -> (Int, Text) {
+  if find.dig is some(dig) { return (0, dig.order) }
+
+  is_disturbed = match change {
+    :added_or_removed => false
+    :day_of(changed) => id == changed
+  }
+
+  (if find.backing is none { 3 } else if is_disturbed { 2 } else { 1 }, id)
+}
+
 // Works out again which permission backs each find on the parcel. Call it after any change to the
 // room that there is or the plants that need it.
-pub fn settle(edit state: State, parcel: Name) {
+pub fn settle(edit state: State, parcel: Name, change: Change = :added_or_removed) {
   if state.finds.count_by(it => it.parcel, parcel.key) > max_finds {
     fail error.conflict("a parcel can have up to 20,000 finds", code: "too_many_finds")
   }
@@ -24,9 +41,10 @@ pub fn settle(edit state: State, parcel: Name) {
   positions = Map.of_pairs(List.filled_by(slots.size, at => (backings[at], Size(at))))
 
   var finds = state.finds.all_with_key(it => it.parcel, parcel.key).to_list()
-  finds.sort_by(((_, find)) => find.backing is none)
+  finds.sort_by(((id, find)) => priority(id, find, change))
   candidates = finds.map(((_, find)) => Candidate {
     specimen: find.specimen,
+    dug_under: find.dig?.permission,
     preferred: if find.backing is some(backing) { positions.get(backing) } else { none },
   })
 

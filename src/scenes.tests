@@ -61,3 +61,17 @@ pub fn try_find(crew: TestClient, height_cm: Int, dig_on: Str = "2027-03-01") ->
 pub fn tagged(crew: TestClient, height_cm: Int, dig_on: Str = "2027-03-01") -> Text {
   try_find(crew, height_cm, dig_on) else panic("the find was refused")
 }
+
+// Reports a saguaro and digs it today, and returns its tag.
+pub fn dug(crew: TestClient, height_cm: Int) -> Text {
+  tag = tagged(crew, height_cm)
+  expect crew.post("/tags/{tag}/dig", `{}`).status() == 200
+  tag
+}
+
+// What a stranger is told about a live tag.
+pub fn status_of(tag: Str) -> Text { anonymous().get("/tags/{tag}").text_at("status") }
+
+pub fn permission_of(crew: TestClient, tag: Str) -> Text {
+  crew.get("/tags/{tag}/plant").text_at("find.permission")
+}

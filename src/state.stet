@@ -15,13 +15,28 @@ pub data Permission { terms: Terms }
 // `line` is a position in that permission's allowances.
 pub data Backing { permission: Text, line: Size }
 
-// A plant as it was found on the land, and its authority.
-pub data Find { specimen: Specimen, found: Stamp, backing: Backing? = none }
+// `order` sorts digs as they were recorded, even if the clock has been set back.
+pub data Dig { permission: Text, order: Text, stamp: Stamp }
+
+// A plant as it was found on the land, and its authority. A dug plant can lose its backing and get
+// it again, but only from the permission that it was dug under.
+pub data Find { specimen: Specimen, found: Stamp, backing: Backing? = none, dig: Dig? = none }
+
+pub type Status = to_dig | do_not_dig | clear | held
+
+pub fn Find.status(self) -> Status {
+  match (@dig, @backing) {
+    (none, some(_)) => :to_dig
+    (none, none) => :do_not_dig
+    (some(_), some(_)) => :clear
+    (some(_), none) => :held
+  }
+}
 
 // What a tag is tied to. `origin` is the id of its find.
 pub data Plant { origin: Text, tag: Text }
 
-pub type VoidReason = lost | damaged | stolen
+pub type VoidReason = lost | damaged | stolen | released
 pub data Voiding { reason: VoidReason, stamp: Stamp }
 
 // A tag is live until it's voided, and its row is kept for good.
@@ -97,6 +112,29 @@ pub State is saved_state.Stored {
       })
 
     tx.guard_rule("a permission backs only what it allows", within_terms)
+
+    stays_dug = finds.all_changes(before.finds, (_, was, now) => {
+      if was is some(find) and find.dig is not none {
+        now?.dig == find.dig and now?.specimen == find.specimen
+      } else {
+        true
+      }
+    })
+
+    tx.guard_rule("a dug plant's record and permission never change", stays_dug)
+
+    backed_where_dug = finds.all_changes(before.finds, (_, _, now) => {
+      if now?.dig is some(dig) and now?.backing is some(backing) {
+        backing.permission == dig.permission
+      } else {
+        true
+      }
+    })
+
+    tx.guard_rule(
+      "a dug plant is backed only by the permission that it was dug under",
+      backed_where_dug,
+    )
 
     // Between them, these cover both plants and tags, as they were and as they are.
     one_live_tag = plants.all_changes(before.plants, (id, was, _) => {

@@ -4,7 +4,7 @@ import json { Json }
 import server/http { Anyone, Created, Reply, Request, Response, SignedIn }
 import server/saved_state { Tx }
 import server/verbs { Verbs }
-import ./state { database, Plant, stamp, State, Tag, Voiding, VoidReason }
+import ./state { database, Plant, stamp, State, Status, Tag, Voiding, VoidReason }
 import ./terms { Name }
 import ./views { PlantRecord }
 
@@ -60,6 +60,7 @@ pub fn void(edit state: State, tx: Tx, code: Str, reason: VoidReason) {
 }
 
 data Replacement is Json { reason: VoidReason }
+  where reason != :released, "reason must be lost, damaged or stolen"
 
 fn replace_tag(caller: SignedIn<Text>, request: Request, code: Str, sent: Replacement) -> Response {
   database.write(request, caller, (state, tx) => {
@@ -73,7 +74,7 @@ fn replace_tag(caller: SignedIn<Text>, request: Request, code: Str, sent: Replac
 
 // What anyone who holds a tag may know. It names no landowner or parcel, and a voided tag doesn't
 // lead to the one that replaced it.
-data TagCheck is Json { tag: Text, is_live: Bool, species: Name? = none }
+data TagCheck is Json { tag: Text, is_live: Bool, status: Status? = none, species: Name? = none }
 
 fn check(_: Anyone, request: Request, code: Str) -> TagCheck {
   database.read(request, state => {
@@ -82,7 +83,8 @@ fn check(_: Anyone, request: Request, code: Str) -> TagCheck {
     if tag.voided is not none { return TagCheck { tag: known, is_live: false } }
 
     (_, plant) = bearer(state, code)
-    TagCheck { tag: known, is_live: true, species: state.origin(plant).specimen.species }
+    find = state.origin(plant)
+    TagCheck { tag: known, is_live: true, status: find.status(), species: find.specimen.species }
   })
 }
 

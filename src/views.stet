@@ -4,7 +4,7 @@ import error
 import json { Json }
 import time
 import server/store
-import ./state { Find, Stamp, State, VoidReason }
+import ./state { Find, Stamp, State, Status, VoidReason }
 import ./terms { Name }
 
 pub type PageSize = Int where 1 <= it <= 200
@@ -26,9 +26,11 @@ pub data FindView is Json {
   species: Name,
   height_cm: Int,
   dig_on: time.Date,
+  status: Status,
   permission: Text?,
   line: Int?,
   found: StampView,
+  dug: StampView?,
 }
 
 pub fn find_view(id: Str, find: Find) -> FindView {
@@ -38,9 +40,11 @@ pub fn find_view(id: Str, find: Find) -> FindView {
     species: find.specimen.species,
     height_cm: find.specimen.height_cm,
     dig_on: find.specimen.day,
-    permission: find.backing?.permission,
+    status: find.status(),
+    permission: find.dig?.permission else find.backing?.permission,
     line: find.backing?.line,
     found: stamp_view(find.found),
+    dug: find.dig.map(dig => stamp_view(dig.stamp)),
   }
 }
 
