@@ -9,17 +9,18 @@ const max_finds = 20_000
 const max_lines = 250
 
 // What has changed on a parcel.
-pub type Change = added_or_removed | day_of(Text)
+pub type Change = added_or_removed | day_of(Text) | permission(Text)
 
 // Where there isn't room for all, dug plants come first, in the order of their digs. An undug plant
-// that has a place keeps it, unless the change was to that plant. Among equals, the older find
-// wins.
+// that has a place keeps it, unless the change was to that plant or its permission. Among equals,
+// the older find wins.
 fn priority(id: Str, find: Find, change: Change) -> (Int, Text) {
   if find.dig is some(dig) { return (0, dig.order) }
 
   is_disturbed = match change {
     :added_or_removed => false
     :day_of(changed) => id == changed
+    :permission(changed) => find.backing?.permission == changed
   }
 
   (if find.backing is none { 3 } else if is_disturbed { 2 } else { 1 }, id)
@@ -61,7 +62,10 @@ pub fn settle(edit state: State, parcel: Name, change: Change = :added_or_remove
 fn slots_on(state: State, parcel: Name) -> List<Slot> {
   var slots = List<Slot>()
   for row in state.permissions.all_with_key(it => it.parcel, parcel.key) {
-    terms = Frozen.of(row.value().terms)
+    permission = row.value()
+    if permission.is_withdrawn { continue }
+
+    terms = Frozen.of(permission.terms)
     for line, allowance in terms.allowances {
       slots.push(Slot { permission: row.key(), terms, line, capacity: allowance.count })
     }

@@ -1,33 +1,58 @@
-// Recording landowners' permissions.
+// Recording, correcting and withdrawing landowners' permissions.
 import error
 import json { Json }
 import server/http { Created, Reply, Request, Response, SignedIn, Staff }
+import server/saved_state { Tx }
 import server/verbs { Verbs }
 import ./parcels
-import ./state { database, Permission, State }
-import ./terms { Name, Terms }
-import ./views { Listing, PageSize }
+import ./state { database, Permission, Revision, stamp, State }
+import ./terms { Name, Terms, Words }
+import ./views { Listing, PageSize, Paging, StampView }
 
 pub fn add_routes(edit router: http.Router<Text>) {
   router.write("POST /permissions", create)
   router.read("GET /permissions", list)
   router.read("GET /permissions/:id", show)
+  router.read("GET /permissions/:id/revisions", list_revisions)
+  router.write("PUT /permissions/:id", correct)
+  router.write("POST /permissions/:id/withdraw", withdraw)
+  router.write("POST /permissions/:id/reinstate", reinstate)
 }
 
 // `backed` has the number of plants that each line backs.
-data PermissionView is Json { id: Text, terms: Terms, backed: List<Int> }
+data PermissionView is Json {
+  id: Text,
+  revision: Int,
+  is_withdrawn: Bool,
+  terms: Terms,
+  backed: List<Int>,
+}
 
 fn view(state: State, id: Str) -> PermissionView {
-  Permission { terms } = error.found(state.permissions.get(id))
+  Permission { terms, is_withdrawn } = error.found(state.permissions.get(id))
   backed = List.filled_by(terms.allowances.size, line => state.backed_count(id, line))
-  PermissionView { id, terms, backed }
+  PermissionView { id, revision: state.revisions.count_under(id), is_withdrawn, terms, backed }
+}
+
+// Every version of a permission is saved here, and the plants that it could affect are assigned
+// again.
+fn save(edit state: State, tx: Tx, id: Str, permission: Permission, take reason: Text?) {
+  parcel = permission.terms.parcel
+  earlier = state.permissions.get(id)
+  state.permissions.put(id, permission)
+  number = state.revisions.count_under(id) + 1
+  state.revisions.insert((id, number), Revision { permission, reason, stamp: stamp(tx) })
+
+  parcels.settle(edit state, parcel, :permission(id))
+  if earlier is some(was) and was.terms.parcel != parcel {
+    parcels.settle(edit state, was.terms.parcel, :permission(id))
+  }
 }
 
 fn create(caller: Staff<Text>, request: Request, terms: Terms) -> Response {
   database.write(request, caller, (state, tx) => {
     id = tx.new_id()
-    state.permissions.insert(id, Permission { terms })
-    parcels.settle(edit state, terms.parcel)
+    save(edit state, tx, id, Permission { terms }, reason: none)
     Created(view(state, id)).respond()
   })
 }
@@ -47,4 +72,87 @@ fn list(_: SignedIn<Text>, request: Request, wanted: Wanted) -> Listing<Permissi
 
 fn show(_: SignedIn<Text>, request: Request, id: Str) -> PermissionView {
   database.read(request, state => view(state, id))
+}
+
+data RevisionView is Json {
+  revision: Int,
+  is_withdrawn: Bool,
+  terms: Terms,
+  reason: Text?,
+  stamp: StampView,
+}
+
+fn list_revisions(
+  _: SignedIn<Text>,
+  request: Request,
+  id: Str,
+  paging: Paging,
+) -> Listing<RevisionView> {
+  database.read(request, state => {
+    if not state.permissions.has(id) { fail error.not_found() }
+    views.listing(
+      state.revisions.all().under(id).page(paging.from, paging.limit, ((_, revision), row) => {
+        Permission { terms, is_withdrawn } = row.permission
+        RevisionView {
+          revision,
+          is_withdrawn,
+          terms,
+          reason: row.reason,
+          stamp: views.stamp_view(row.stamp),
+        }
+      })
+    )
+  })
+}
+
+// `do_not_dig` has the tags of the undug plants that have just lost their place.
+data Revised is Json { permission: PermissionView, do_not_dig: List<Text> }
+
+fn revise(edit state: State, tx: Tx, id: Str, permission: Permission, reason: Str) -> Response {
+  were_backed = state.finds.all_by(it => it.backing).under(id).keys()
+  save(edit state, tx, id, permission, reason)
+
+  do_not_dig = were_backed
+    .filter(find => state.finds.get(find)?.status() == :do_not_dig)
+    .map(find => state.plants.get(find)?.tag else panic("a find's first plant has its id"))
+  http.json_of(200, Revised { permission: view(state, id), do_not_dig })
+}
+
+// `revision` is the one that's being corrected, so that nobody undoes a change that they haven't
+// seen.
+data Correction is Json { revision: Int, terms: Terms, reason: Words }
+
+fn correct(caller: Staff<Text>, request: Request, id: Str, sent: Correction) -> Response {
+  database.write(request, caller, (state, tx) => {
+    permission = error.found(state.permissions.get(id))
+    if sent.revision != state.revisions.count_under(id) {
+      fail error.conflict("that isn't this permission's latest revision", code: "stale_revision")
+    }
+
+    revise(edit state, tx, id, Permission { ..permission, terms: sent.terms }, sent.reason)
+  })
+}
+
+data Reason is Json { reason: Words }
+
+fn withdraw(caller: Staff<Text>, request: Request, id: Str, sent: Reason) -> Response {
+  database.write(request, caller, (state, tx) => {
+    permission = error.found(state.permissions.get(id))
+    if permission.is_withdrawn {
+      fail error.conflict("it's already withdrawn", code: "withdrawn")
+    }
+
+    revise(edit state, tx, id, Permission { ..permission, is_withdrawn: true }, sent.reason)
+  })
+}
+
+fn reinstate(caller: Staff<Text>, request: Request, id: Str, sent: Reason) -> Response {
+  database.write(request, caller, (state, tx) => {
+    permission = error.found(state.permissions.get(id))
+    if not permission.is_withdrawn {
+      fail error.conflict("it isn't withdrawn", code: "not_withdrawn")
+    }
+
+    revise(edit state, tx, id, Permission { ..permission, is_withdrawn: false }, sent.reason)
+  })
 }

@@ -1,5 +1,9 @@
+import tasks
 import server/scenarios { anonymous }
-import ./scenes { grant, march, saguaros, tagged, with_owner }
+import ./scenes {
+  corrected, dug, grant, march, permission_of, saguaros, status_of, tagged, try_find, with_owner,
+  withdrawn,
+}
 
 with scenarios
 
@@ -29,5 +33,85 @@ test "a permission shows how many plants each line backs" {
     expect olga.get("/permissions/nothing").status() == 404
     expect olga.get("/permissions").int_at("items.size") == 2
     expect olga.get("/permissions?parcel=lot+7").int_at("items.size") == 1
+  })
+}
+
+test "a withdrawal holds dug plants, and moves the undug ones that fit elsewhere" {
+  with_owner(olga => {
+    first = grant(olga, march(saguaros(3)))
+    (was_dug, older, newer) = (dug(olga, 40), tagged(olga, 40), tagged(olga, 40))
+    second = grant(olga, march(saguaros(2)))
+    bystander = tagged(olga, 40)
+
+    expect withdrawn(olga, first).json_at("do_not_dig") == json.encode([newer])
+    expect status_of(was_dug) == "held" and permission_of(olga, was_dug) == first
+    expect permission_of(olga, older) == second and permission_of(olga, bystander) == second
+    expect olga.post("/tags/{newer}/dig", `{}`).text_at("error") == "no_room"
+    expect olga.get("/finds?parcel=lot+7&status=do_not_dig").int_at("items.size") == 1
+    expect withdrawn(olga, first).status() == 409
+
+    // New room goes to the undug plant. The dug one needs its own permission back.
+    _ = grant(olga, march(saguaros(5)))
+    expect status_of(newer) == "to_dig" and status_of(was_dug) == "held"
+    expect olga.post("/permissions/{first}/reinstate", `{"reason":"a mistake"}`).status() == 200
+    expect status_of(was_dug) == "clear"
+  })
+}
+
+test "a lower count drops undug plants first, and then those that were dug last" {
+  with_owner(olga => {
+    id = grant(olga, march(saguaros(3)))
+    (undug, dug_last, dug_first) = (tagged(olga, 40), tagged(olga, 40), dug(olga, 40))
+    _ = olga.post("/tags/{dug_last}/dig", `{}`)
+
+    for (count, statuses) in [
+      (2, "clear clear do_not_dig"),
+      (1, "clear held do_not_dig"),
+      (0, "held held do_not_dig"),
+      (2, "clear clear do_not_dig"),
+      (3, "clear clear to_dig"),
+    ] {
+      expect corrected(olga, id, march(saguaros(count))).status() == 200
+      expect "{status_of(dug_first)} {status_of(dug_last)} {status_of(undug)}" == statuses
+    }
+  })
+}
+
+test "a dug plant is held if the corrected parcel, species, heights or days leave it out" {
+  with_owner(olga => {
+    terms = march(saguaros(1, max_cm: 50))
+    id = grant(olga, terms)
+    tag = dug(olga, 40)
+    for (right, wrong) in [
+      ("Lot 7", "Lot 8"),
+      ("Saguaro", "Cholla"),
+      (":50", ":39"),
+      ("03-01", "03-02"),
+    ] {
+      _ = corrected(olga, id, terms.replace(right, wrong))
+      expect status_of(tag) == "held"
+      _ = corrected(olga, id, terms)
+      expect status_of(tag) == "clear"
+    }
+
+    // Its place is found again if the lines are in another order.
+    _ = corrected(olga, id, march(saguaros(1, min_cm: 51) + "," + saguaros(1, max_cm: 50)))
+    expect status_of(tag) == "clear" and try_find(olga, 40) is none
+  })
+}
+
+test "of two corrections to the same revision one is saved, and the earlier terms are kept" {
+  with_owner(olga => {
+    id = grant(olga, march(saguaros(1)))
+    body = `{"revision":1,"reason":"a recount","terms":` + march(saguaros(4)) + "}"
+    statuses = simulate(
+      only: [],
+      () => tasks.map_index(2, _ => olga.put("/permissions/{id}", body).status()),
+    )
+    expect statuses.sorted() == [200, 409]
+
+    history = olga.get("/permissions/{id}/revisions")
+    expect history.int_at("items.size") == 2 and history.text_at("items.1.reason") == "a recount"
+    expect history.int_at("items.0.terms.allowances.0.count") == 1
   })
 }

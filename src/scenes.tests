@@ -1,7 +1,7 @@
 // Helpers for the tests that run the real server on a simulated network, disk and clock. That clock
 // starts on 2027-03-01 at 02:00 in Tucson.
 import json
-import server/scenarios { TestClient, anonymous, as_user }
+import server/scenarios { Reply, TestClient, anonymous, as_user }
 import ./main
 
 pub fn with_server(scene: fn()) {
@@ -74,4 +74,16 @@ pub fn status_of(tag: Str) -> Text { anonymous().get("/tags/{tag}").text_at("sta
 
 pub fn permission_of(crew: TestClient, tag: Str) -> Text {
   crew.get("/tags/{tag}/plant").text_at("find.permission")
+}
+
+pub fn corrected(manager: TestClient, id: Str, terms: Str) -> Reply {
+  revision = manager.get("/permissions/{id}").int_at("revision")
+  manager.put(
+    "/permissions/{id}",
+    "\{\"revision\":{revision},\"reason\":\"a typo\",\"terms\":{terms}}",
+  )
+}
+
+pub fn withdrawn(manager: TestClient, id: Str) -> Reply {
+  manager.post("/permissions/{id}/withdraw", `{"reason":"the land was sold"}`)
 }

@@ -10,7 +10,10 @@ pub data Stamp { by: Text, at: Moment }
 
 pub fn stamp(tx: Tx) -> Stamp { Stamp { by: tx.user_id, at: tx.now } }
 
-pub data Permission { terms: Terms }
+pub data Permission { terms: Terms, is_withdrawn: Bool = false }
+
+// A permission as it stood after a change. The first has no reason.
+pub data Revision { permission: Permission, reason: Text?, stamp: Stamp }
 
 // `line` is a position in that permission's allowances.
 pub data Backing { permission: Text, line: Size }
@@ -74,6 +77,7 @@ pub TagIndexes is store.Indexes<Text, Tag> {
 // Ids sort in the order that they were made. A plant that was found on the land has its find's id.
 pub type State {
   pub permissions: store.Table<Text, Permission, store.InMemory, PermissionIndexes> = store.Table(),
+  pub revisions: store.Table<(Text, Int), Revision> = store.Table(),  // by permission, from 1
   pub finds: store.Table<Text, Find, store.InMemory, FindIndexes> = store.Table(),
   pub plants: store.Table<Text, Plant, store.InMemory, PlantIndexes> = store.Table(),
   pub tags: store.Table<Text, Tag, store.InMemory, TagIndexes> = store.Table(),  // by code
@@ -98,10 +102,16 @@ pub State is saved_state.Stored {
   // This runs after every change. If a rule is broken, nothing is saved.
   fn rules(before: State, after: State, edit tx: Tx) {
     // A new table won't compile until it's listed here.
-    State { permissions, finds, plants, tags } = after
+    State { permissions, revisions, finds, plants, tags } = after
 
     by_manager = permissions.all_changes(before.permissions, (_, _, _) => tx.role >= manager_role)
     tx.guard_rule("only a manager changes a permission", by_manager)
+
+    is_recorded = permissions.all_changes(before.permissions, (id, _, now) => {
+      now is not none and revisions.get((id, revisions.count_under(id)))?.permission == now
+    }) and revisions.all_old_rows(before.revisions, _ => false)
+
+    tx.guard_rule("every version of a permission is kept", is_recorded)
 
     // A change to either a find or its permission could break this.
     within_terms = finds.all_changes(before.finds, (_, _, now) => {
@@ -172,7 +182,8 @@ fn State.is_on_its_plant(self, code: Str) -> Bool {
 fn State.is_within_terms(self, find: Find) -> Bool {
   Backing { permission: id, line } = find.backing else return true
   @permissions.read(id, permission => {
-    permission.terms.covers(line, find.specimen)
+    not permission.is_withdrawn
+      and permission.terms.covers(line, find.specimen)
       and @backed_count(id, line) <= permission.terms.allowances[line].count
   }) == true
 }

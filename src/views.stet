@@ -3,11 +3,13 @@
 import error
 import json { Json }
 import time
+import server/http
 import server/store
 import ./state { Find, Stamp, State, Status, VoidReason }
 import ./terms { Name }
 
 pub type PageSize = Int where 1 <= it <= 200
+pub data Paging is http.Query { from: Text = "", limit: PageSize = 50 }
 
 pub data Listing<T> { items: List<T>, next: Text? }
 pub Listing<T: Json> is Json
