@@ -14,12 +14,14 @@ import ./finds
 import ./permissions
 import ./state { database, manager_role }
 import ./tags
+import ./yard
 
 fn add_routes(edit router: http.Router<Text>) {
   accounts.add_routes(edit router)
   permissions.add_routes(edit router)
   finds.add_routes(edit router)
   tags.add_routes(edit router)
+  yard.add_routes(edit router)
   router.health("/healthz", () => true)
 }
 

@@ -87,3 +87,12 @@ pub fn corrected(manager: TestClient, id: Str, terms: Str) -> Reply {
 pub fn withdrawn(manager: TestClient, id: Str) -> Reply {
   manager.post("/permissions/{id}/withdraw", `{"reason":"the land was sold"}`)
 }
+
+// Takes one cutting, and returns its tag.
+pub fn cutting_of(crew: TestClient, tag: Str) -> Text {
+  crew.post("/tags/{tag}/cuttings", `{}`).text_at("plants.0.tag")
+}
+
+pub fn sold(clerk: TestClient, tag: Str, buyer: Str, take seller: Text? = none) -> Reply {
+  clerk.post("/tags/{tag}/sell", json.object().put("seller", seller).put("buyer", buyer).finish())
+}

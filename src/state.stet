@@ -36,8 +36,16 @@ pub fn Find.status(self) -> Status {
   }
 }
 
-// What a tag is tied to. `origin` is the id of its find.
-pub data Plant { origin: Text, tag: Text }
+// What a tag is tied to: the plant that was found, or a cutting.
+pub data Plant {
+  origin: Text,  // the id of the find that it comes from
+  tag: Text,
+  parent: Text? = none,  // the id of the plant that it was cut from
+  holder: Text? = none,  // who has it, if the yard doesn't
+}
+
+// The yard's own sales have no seller.
+pub data Sale { seller: Text?, buyer: Text, stamp: Stamp }
 
 pub type VoidReason = lost | damaged | stolen | released
 pub data Voiding { reason: VoidReason, stamp: Stamp }
@@ -81,6 +89,7 @@ pub type State {
   pub finds: store.Table<Text, Find, store.InMemory, FindIndexes> = store.Table(),
   pub plants: store.Table<Text, Plant, store.InMemory, PlantIndexes> = store.Table(),
   pub tags: store.Table<Text, Tag, store.InMemory, TagIndexes> = store.Table(),  // by code
+  pub sales: store.Table<(Text, Text), Sale> = store.Table(),                    // by plant and id
 }
 
 pub State is store.Tables
@@ -102,7 +111,7 @@ pub State is saved_state.Stored {
   // This runs after every change. If a rule is broken, nothing is saved.
   fn rules(before: State, after: State, edit tx: Tx) {
     // A new table won't compile until it's listed here.
-    State { permissions, revisions, finds, plants, tags } = after
+    State { permissions, revisions, finds, plants, tags, sales } = after
 
     by_manager = permissions.all_changes(before.permissions, (_, _, _) => tx.role >= manager_role)
     tx.guard_rule("only a manager changes a permission", by_manager)
@@ -164,7 +173,36 @@ pub State is saved_state.Stored {
     })
 
     tx.guard_rule("a tag is for one plant, and a voided one never changes", single_use)
+
+    inherits = plants.all_changes(before.plants, (id, was, now) => match (was, now) {
+      (none, some(plant)) => match plant.parent {
+        none => plant.origin == id
+        some(parent) => before.plants.get(parent)?.origin == plant.origin
+      }
+      (some(earlier), some(plant)) =>
+        plant.origin == earlier.origin and plant.parent == earlier.parent
+      (_, none) => true
+    })
+
+    tx.guard_rule("a cutting has its parent's record for good", inherits)
+
+    sold_when_clear = sales.all_changes(
+      before.sales,
+      ((plant, _), was, _) => was is none and after.may_sell(plant),
+    )
+      and plants.all_changes(before.plants, (id, was, now) => {
+        was is none or now is none or now?.holder == was?.holder or after.may_sell(id)
+      })
+
+    tx.guard_rule("a plant is sold only if it's dug and backed", sold_when_clear)
   }
+}
+
+fn State.may_sell(self, id: Str) -> Bool {
+  @plants.get(id) is some(plant)
+    and @finds.get(plant.origin) is some(find)
+    and find.dig is not none
+    and find.backing is not none
 }
 
 // If there's such a plant, the tag that it names is live and was issued for it.

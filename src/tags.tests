@@ -15,13 +15,13 @@ test "a lost tag is voided and replaced, and can still be traced" {
   with_owner(olga => {
     _ = grant(olga, march(saguaros(1)))
     first = tagged(olga, 40)
-    second = olga.post("/tags/{first}/replace", lost).text_at("tag")
+    second = olga.post("/tags/{first}/replace", lost).text_at("plant.tag")
     expect olga.post("/tags/{first}/replace", lost).text_at("error") == "void_tag"
 
     expect anonymous().get("/tags/{first}").json_at("is_live") == "false"
     expect anonymous().get("/tags/{second}").json_at("is_live") == "true"
     record = olga.get("/tags/{first}/plant")
-    expect record.text_at("tag") == second and record.int_at("tags.size") == 2
+    expect record.text_at("plant.tag") == second and record.int_at("tags.size") == 2
     expect record.text_at("tags.0.voided.reason") == "lost"
   })
 }
@@ -30,7 +30,7 @@ test "a stranger learns neither the parcel nor the replacement" {
   with_owner(olga => {
     _ = grant(olga, march(saguaros(1)))
     first = tagged(olga, 40)
-    second = olga.post("/tags/{first}/replace", lost).text_at("tag")
+    second = olga.post("/tags/{first}/replace", lost).text_at("plant.tag")
     expect not anonymous().get("/tags/{first}").contains(second)
     expect anonymous().get("/tags/{second}").text_at("species") == "saguaro"
     expect not anonymous().get("/tags/{second}").contains("lot 7")

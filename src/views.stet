@@ -5,7 +5,7 @@ import json { Json }
 import time
 import server/http
 import server/store
-import ./state { Find, Stamp, State, Status, VoidReason }
+import ./state { Find, Plant, Stamp, State, Status, VoidReason }
 import ./terms { Name }
 
 pub type PageSize = Int where 1 <= it <= 200
@@ -50,23 +50,32 @@ pub fn find_view(id: Str, find: Find) -> FindView {
   }
 }
 
-pub data PlantView is Json { id: Text, tag: Text }
+pub data PlantView is Json { id: Text, tag: Text, parent: Text?, holder: Text? }
+
+pub fn plant_view(id: Str, plant: Plant) -> PlantView {
+  PlantView { id, tag: plant.tag, parent: plant.parent, holder: plant.holder }
+}
 
 // A find, and every plant that has its authority.
 pub data Family is Json { find: FindView, plants: List<PlantView> }
 
 pub fn family(state: State, id: Str, find: Find) -> Family {
-  plants = state.plants
-    .all_with_key(it => it.origin, id)
-    .map(row => { PlantView { id: row.key(), tag: row.value().tag } })
+  plants =
+    state.plants.all_with_key(it => it.origin, id).map(row => plant_view(row.key(), row.value()))
   Family { find: find_view(id, find), plants }
 }
 
 pub data VoidingView is Json { reason: VoidReason, stamp: StampView }
 pub data TagView is Json { tag: Text, issued: StampView, voided: VoidingView? }
+pub data SaleView is Json { seller: Text?, buyer: Text, stamp: StampView }
 
-// All that's known about one plant. `tags` has every tag that it has had, oldest first.
-pub data PlantRecord is Json { id: Text, tag: Text, find: FindView, tags: List<TagView> }
+// All that's known about one plant, with every tag and sale that it has had, oldest first.
+pub data PlantRecord is Json {
+  plant: PlantView,
+  find: FindView,
+  tags: List<TagView>,
+  sales: List<SaleView>,
+}
 
 pub fn plant_record(state: State, id: Str) -> PlantRecord {
   plant = error.found(state.plants.get(id))
@@ -76,5 +85,14 @@ pub fn plant_record(state: State, id: Str) -> PlantRecord {
     voided: tag.voided.map(it => VoidingView { reason: it.reason, stamp: stamp_view(it.stamp) }),
   })
 
-  PlantRecord { id, tag: plant.tag, find: find_view(plant.origin, state.origin(plant)), tags }
+  sales = state.sales.all().under(id).values().map(sale => {
+    SaleView { seller: sale.seller, buyer: sale.buyer, stamp: stamp_view(sale.stamp) }
+  })
+
+  PlantRecord {
+    plant: plant_view(id, plant),
+    find: find_view(plant.origin, state.origin(plant)),
+    tags,
+    sales,
+  }
 }

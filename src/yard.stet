@@ -1,0 +1,77 @@
+// Plants that have been dug: their cuttings and their sales.
+import error
+import json { Json }
+import unicode
+import server/http { Created, Reply, Request, Response, SignedIn }
+import server/verbs { Verbs }
+import ./state { database, Plant, Sale, stamp }
+import ./tags
+import ./terms { Words }
+import ./views { PlantView }
+
+pub fn add_routes(edit router: http.Router<Text>) {
+  router.write("POST /tags/:code/cuttings", take_cuttings)
+  router.write("POST /tags/:code/sell", sell)
+}
+
+// A find is listed with all of its plants, so this keeps replies to a few megabytes.
+const max_plants_per_find = 10_000
+
+fn not_dug() -> error.Error {
+  error.conflict("this plant hasn't been dug", code: "not_dug")
+}
+
+type CuttingCount = Int where 1 <= it <= 1_000
+data Wanted is Json { count: CuttingCount = 1 }
+data Cuttings is Json { plants: List<PlantView> }
+
+// A cutting shares its parent's find and doesn't copy it, so a hold reaches every generation at
+// once.
+fn take_cuttings(caller: SignedIn<Text>, request: Request, code: Str, wanted: Wanted) -> Response {
+  database.write(request, caller, (state, tx) => {
+    (parent_id, parent) = tags.bearer(state, code)
+    if state.origin(parent).dig is none { fail not_dug() }
+    if state.plants.count_by(it => it.origin, parent.origin) > max_plants_per_find - wanted.count {
+      fail error.conflict("one find can lead to up to 10,000 plants", code: "too_many_cuttings")
+    }
+
+    var plants = List<PlantView>()
+    for _ in 0..wanted.count {
+      id = tx.new_id()
+      cutting = Plant { ..parent, parent: parent_id, tag: tags.issue(edit state, tx, id) }
+      state.plants.insert(id, cutting)
+      plants.push(views.plant_view(id, cutting))
+    }
+
+    Created(Cuttings { plants }).respond()
+  })
+}
+
+// A resale names its seller. Otherwise a plant that two clerks both sold would look as if the first
+// buyer had sold it on.
+data NewSale is Json { seller: Words? = none, buyer: Words }
+
+fn sell(caller: SignedIn<Text>, request: Request, code: Str, sent: NewSale) -> Response {
+  database.write(request, caller, (state, tx) => {
+    (id, plant) = tags.bearer(state, code)
+    match state.origin(plant).status() {
+      :to_dig | :do_not_dig => fail not_dug()
+      :held => fail error.conflict("this plant is held back from sale", code: "held")
+      :clear => {}
+    }
+
+    if sent.seller.map(name => unicode.name_key(name))
+        != plant.holder.map(name => unicode.name_key(name)) {
+      fail error.conflict("the seller doesn't have this plant", code: "wrong_seller")
+    }
+
+    state.sales.insert((id, tx.new_id()), Sale {
+      seller: plant.holder,
+      buyer: sent.buyer,
+      stamp: stamp(tx),
+    })
+
+    state.plants.put(id, Plant { ..plant, holder: sent.buyer })
+    Created(views.plant_record(state, id)).respond()
+  })
+}

@@ -1,0 +1,64 @@
+import tasks
+import server/scenarios { anonymous }
+import ./scenes {
+  cutting_of, dug, grant, march, saguaros, sold, status_of, tagged, with_owner, withdrawn,
+}
+
+with scenarios
+
+test "a cutting has its parent's record and a tag of its own, and takes no room" {
+  with_owner(olga => {
+    id = grant(olga, march(saguaros(2)))
+    parent = dug(olga, 40)
+    child = cutting_of(olga, parent)
+    grandchild = olga.get("/tags/{cutting_of(olga, child)}/plant")
+
+    expect grandchild.json_at("find") == olga.get("/tags/{parent}/plant").json_at("find")
+    expect grandchild.text_at("plant.parent") == olga.get("/tags/{child}/plant").text_at("plant.id")
+    expect olga.get("/permissions/{id}").json_at("backed") == "[1]"
+    expect olga.post("/tags/{child}/release", "").text_at("error") == "already_dug"
+    expect olga.post("/tags/{tagged(olga, 40)}/cuttings", `{}`).text_at("error") == "not_dug"
+  })
+}
+
+test "a plant is sold by whoever has it, once it's dug" {
+  with_owner(olga => {
+    _ = grant(olga, march(saguaros(2)))
+    expect sold(olga, tagged(olga, 40), "Ana").text_at("error") == "not_dug"
+
+    tag = dug(olga, 40)
+    expect sold(olga, tag, "Bo", seller: "Ana").text_at("error") == "wrong_seller"
+    expect sold(olga, tag, "Ana Soto").status() == 201
+    record = sold(olga, tag, "Bo", seller: "ana soto")
+    expect record.text_at("plant.holder") == "Bo" and record.text_at("sales.1.seller") == "Ana Soto"
+    expect olga.get("/tags/{cutting_of(olga, tag)}/plant").text_at("plant.holder") == "Bo"
+    expect not anonymous().get("/tags/{tag}").contains("Ana Soto")
+  })
+}
+
+test "a hold stops sales and resales, and no new tag or cutting gets round it" {
+  with_owner(olga => {
+    id = grant(olga, march(saguaros(1)))
+    parent = dug(olga, 40)
+    (kept, gone) = (cutting_of(olga, parent), cutting_of(olga, parent))
+    _ = sold(olga, gone, "Ana")
+    _ = withdrawn(olga, id)
+
+    retagged = olga.post("/tags/{parent}/replace", `{"reason":"lost"}`).text_at("plant.tag")
+    expect sold(olga, parent, "Bo").text_at("error") == "void_tag"
+    expect sold(olga, gone, "Bo", seller: "Ana").text_at("error") == "held"
+    for tag in [retagged, kept, cutting_of(olga, kept)] {
+      expect status_of(tag) == "held" and sold(olga, tag, "Bo").text_at("error") == "held"
+    }
+  })
+}
+
+test "when two clerks sell the same plant at once, only one succeeds" {
+  with_owner(olga => {
+    _ = grant(olga, march(saguaros(1)))
+    tag = dug(olga, 40)
+    statuses =
+      simulate(only: [], () => tasks.map_index(2, i => sold(olga, tag, "buyer {i}").status()))
+    expect statuses.sorted() == [201, 409]
+  })
+}
