@@ -11,6 +11,7 @@ import server/members
 import server/saved_state
 import ./accounts
 import ./finds
+import ./holds
 import ./permissions
 import ./state { database, manager_role }
 import ./tags
@@ -22,6 +23,7 @@ fn add_routes(edit router: http.Router<Text>) {
   finds.add_routes(edit router)
   tags.add_routes(edit router)
   yard.add_routes(edit router)
+  holds.add_routes(edit router)
   router.health("/healthz", () => true)
 }
 

@@ -4,6 +4,7 @@ import json { Json }
 import server/http { Created, Reply, Request, Response, SignedIn, Staff }
 import server/saved_state { Tx }
 import server/verbs { Verbs }
+import ./holds { Hold }
 import ./parcels
 import ./state { database, Permission, Revision, stamp, State }
 import ./terms { Name, Terms, Words }
@@ -19,19 +20,29 @@ pub fn add_routes(edit router: http.Router<Text>) {
   router.write("POST /permissions/:id/reinstate", reinstate)
 }
 
-// `backed` has the number of plants that each line backs.
+// `backed` has the number of plants that each line backs, and `held` the number that were dug under
+// the permission and that it no longer backs.
 data PermissionView is Json {
   id: Text,
   revision: Int,
   is_withdrawn: Bool,
   terms: Terms,
   backed: List<Int>,
+  held: Int,
 }
 
 fn view(state: State, id: Str) -> PermissionView {
   Permission { terms, is_withdrawn } = error.found(state.permissions.get(id))
   backed = List.filled_by(terms.allowances.size, line => state.backed_count(id, line))
-  PermissionView { id, revision: state.revisions.count_under(id), is_withdrawn, terms, backed }
+  held = state.finds.count_by(it => it.held, id)
+  PermissionView {
+    id,
+    revision: state.revisions.count_under(id),
+    is_withdrawn,
+    terms,
+    backed,
+    held,
+  }
 }
 
 // Every version of a permission is saved here, and the plants that it could affect are assigned
@@ -105,8 +116,9 @@ fn list_revisions(
   })
 }
 
-// `do_not_dig` has the tags of the undug plants that have just lost their place.
-data Revised is Json { permission: PermissionView, do_not_dig: List<Text> }
+// `holds` is the first page of the permission's holds. `do_not_dig` has the tags of the undug
+// plants that have just lost their place.
+data Revised is Json { permission: PermissionView, holds: Listing<Hold>, do_not_dig: List<Text> }
 
 fn revise(edit state: State, tx: Tx, id: Str, permission: Permission, reason: Str) -> Response {
   were_backed = state.finds.all_by(it => it.backing).under(id).keys()
@@ -115,7 +127,11 @@ fn revise(edit state: State, tx: Tx, id: Str, permission: Permission, reason: St
   do_not_dig = were_backed
     .filter(find => state.finds.get(find)?.status() == :do_not_dig)
     .map(find => state.plants.get(find)?.tag else panic("a find's first plant has its id"))
-  http.json_of(200, Revised { permission: view(state, id), do_not_dig })
+  http.json_of(200, Revised {
+    permission: view(state, id),
+    holds: holds.under(state, id),
+    do_not_dig,
+  })
 }
 
 // `revision` is the one that's being corrected, so that nobody undoes a change that they haven't

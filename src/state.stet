@@ -61,12 +61,17 @@ pub PermissionIndexes is store.Indexes<Text, Permission> {
   }
 }
 
-pub data FindIndexes { parcel: store.Index<Text>, backing: store.Index<(Text, Int)> }
+pub data FindIndexes {
+  parcel: store.Index<Text>,
+  backing: store.Index<(Text, Int)>,
+  held: store.Index<Text>,
+}
 
 pub FindIndexes is store.Indexes<Text, Find> {
   fn add_keys(edit self, _id: Text, find: Find) {
     @parcel.add(find.specimen.parcel.key)
     if find.backing is some(backing) { @backing.add((backing.permission, backing.line)) }
+    if find.backing is none and find.dig is some(dig) { @held.add(dig.permission) }
   }
 }
 

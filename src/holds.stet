@@ -1,0 +1,57 @@
+// Which plants have to be held back from sale, and why. A hold isn't stored: it's a dug find that
+// has no backing.
+import error
+import json { Json }
+import server/http { Request, SignedIn }
+import server/verbs { Verbs }
+import ./state { database, Find, State }
+import ./views { FindView, Listing, Paging, PlantView }
+
+pub fn add_routes(edit router: http.Router<Text>) {
+  router.read("GET /holds", list_all)
+  router.read("GET /permissions/:id/holds", list_for_permission)
+}
+
+pub type Reason = withdrawn | not_covered | over_count
+
+// `plants` has the plant that was dug and all of its cuttings, including any that have been sold.
+pub data Hold is Json { reason: Reason, find: FindView, plants: List<PlantView> }
+
+fn reason_for(state: State, find: Find) -> Reason {
+  dig = find.dig else panic("only a dug plant is held")
+  permission = state.permissions.get(dig.permission) else panic("a permission is never removed")
+  if permission.is_withdrawn { return :withdrawn }
+
+  terms = permission.terms
+  is_covered = any line in 0..terms.allowances.size { terms.covers(line, find.specimen) }
+  if is_covered { :over_count } else { :not_covered }
+}
+
+fn hold(state: State, id: Str, find: Find) -> Hold {
+  family = views.family(state, id, find)
+  Hold { reason: reason_for(state, find), find: family.find, plants: family.plants }
+}
+
+pub fn under(state: State, permission: Str, paging: Paging = Paging {}) -> Listing<Hold> {
+  held = state.finds.all_with_key(it => it.held, permission)
+  views.listing(held.page(paging.from, paging.limit, (id, find) => hold(state, id, find)))
+}
+
+fn list_for_permission(
+  _: SignedIn<Text>,
+  request: Request,
+  id: Str,
+  paging: Paging,
+) -> Listing<Hold> {
+  database.read(request, state => {
+    if not state.permissions.has(id) { fail error.not_found() }
+    under(state, id, paging)
+  })
+}
+
+fn list_all(_: SignedIn<Text>, request: Request, paging: Paging) -> Listing<Hold> {
+  database.read(request, state => {
+    held = state.finds.all_by(it => it.held)
+    views.listing(held.page(paging.from, paging.limit, (id, find) => hold(state, id, find)))
+  })
+}
