@@ -19,8 +19,13 @@ import ./yard
 
 fn add_routes(edit router: http.Router<Text>) {
   accounts.add_routes(edit router)
-  permissions.add_routes(edit router)
-  finds.add_routes(edit router)
+
+  // These can reassign a whole parcel, and a withdrawal mustn't be cut off for taking too long.
+  router.with(http.Options { cpu: 5s }, group => {
+    permissions.add_routes(edit group)
+    finds.add_routes(edit group)
+  })
+
   tags.add_routes(edit router)
   yard.add_routes(edit router)
   holds.add_routes(edit router)

@@ -5,7 +5,7 @@ import ./state { Backing, Find, State }
 import ./terms { Name }
 
 // Other writes wait while a parcel is settled, so these keep that short.
-const max_finds = 20_000
+const max_finds = 10_000
 const max_lines = 250
 
 // What has changed on a parcel.
@@ -30,7 +30,7 @@ fn priority(id: Str, find: Find, change: Change) -> (Int, Text) {
 // room that there is or the plants that need it.
 pub fn settle(edit state: State, parcel: Name, change: Change = :added_or_removed) {
   if state.finds.count_by(it => it.parcel, parcel.key) > max_finds {
-    fail error.conflict("a parcel can have up to 20,000 finds", code: "too_many_finds")
+    fail error.conflict("a parcel can have up to 10,000 finds", code: "too_many_finds")
   }
 
   slots = slots_on(state, parcel)

@@ -14,7 +14,7 @@ pub fn add_routes(edit router: http.Router<Text>) {
   router.write("POST /tags/:code/sell", sell)
 }
 
-// A find is listed with all of its plants, so this keeps replies to a few megabytes.
+// A find is listed with all of its plants, so this limits the size of a reply.
 const max_plants_per_find = 10_000
 
 fn not_dug() -> error.Error {

@@ -1,0 +1,118 @@
+// Runs the built server on the largest parcel that its quotas allow, and kills it part way through.
+import error
+import exec
+import json
+import settings
+import web
+
+const password = "a long password"
+const no_body = `{}`
+
+// Starts the server, and waits until it says that it's ready.
+fn start() -> exec.Child {
+  program = settings.program("PROGRAM") else panic("PROGRAM isn't set")
+  options = exec.Start {
+    output: :pipe,
+    env: [
+      exec.Variable { name: "OWNER_NAME", value: "olga" },
+      exec.Variable { name: "OWNER_PASSWORD", value: password },
+    ],
+    overrides: exec.any_environment(),
+  }
+
+  :started(server) = exec.start(program, options) else panic("the server didn't start")
+  if Exec.stream(server, :output)?.next() is none { panic("the server didn't start") }
+  server
+}
+
+fn check(what: Literal, holds: Bool) {
+  if not holds { fail error.other("it isn't true that {what}") }
+}
+
+fn post(api: web.Client, path: Url, body: Str) -> json.Doc {
+  request = web.Request {
+    method: "POST",
+    body: :bytes("application/json", body.bytes),
+    max_body: 32 << 20,
+  }
+
+  json.parse(api.request(path, request).body)
+}
+
+// Returns the code of the error that the server answers with.
+fn refusal(api: web.Client, path: Url, body: Str) -> Text {
+  request = web.Request { method: "POST", body: :bytes("application/json", body.bytes) }
+  :response(response) = api.send(path, request) else panic("the server didn't answer")
+  json.parse(response.body).at("error").text()
+}
+
+// Each line has room for 40 plants, and ends 10 cm lower than the one before.
+fn top_of(line: Int) -> Int { 3_000 - 10 * line }
+
+fn terms(first_line: Int, lines: Int) -> Text {
+  allowances = List.filled_by(lines, at => {
+    json.object()
+      .put("species", "saguaro")
+      .put("max_cm", top_of(first_line + at))
+      .put("count", 40)
+      .finish()
+  })
+
+  `{"landowner":"Ruiz","parcel":"a","first_day":"2020-01-01","last_day":"9999-12-31",`
+    + `"allowances":[`
+    + allowances.join(",")
+    + "]}"
+}
+
+fn report(heights: [Int]) -> Text {
+  plants = heights.map(cm => json.object().put("species", "saguaro").put("height_cm", cm).finish())
+  `{"parcel":"a","plants":[` + plants.join(",") + "]}"
+}
+
+fn main() {
+  url = settings.url("URL") else panic("URL isn't set")
+  var api = web.Client { site: web.site(url) }, server = start()
+  login = json.object().put("name", "olga").put("password", password).finish()
+  api.auth = web.bearer_from_secret(post(api, "/login", login).at("token").text(), url)
+
+  id = post(api, "/permissions", terms(0, 100)).at("id").text()
+  _ = post(api, "/permissions", terms(100, 100))
+  _ = post(api, "/permissions", terms(200, 50))
+  check("a 251st line is refused", refusal(api, "/permissions", terms(0, 1)) == "too_many_lines")
+
+  // The shortest come first and take the tallest lines, so most have to move for all to fit.
+  heights = List.filled_by(10_000, at => top_of(249 - at / 40))
+  var tags = List<Text>()
+  for batch in heights.chunks(1_000) {
+    reply = post(api, "/finds", report(batch))
+    for plant in reply.at("plants").items() { tags.push(plant.at("tag").text()) }
+  }
+
+  check("a 10,001st find is refused", refusal(api, "/finds", report([1])) == "too_many_finds")
+
+  // The tallest plant is sold to the longest name, and has as many cuttings as it can.
+  tag = tags[9_999]
+  cuttings: Url = "/tags/{tag}/cuttings"
+  _ = post(api, "/tags/{tag}/dig", no_body)
+  _ = post(api, "/tags/{tag}/sell", json.object().put("buyer", "🌵".repeat(500)).finish())
+  for _ in 0..9 { _ = post(api, cuttings, `{"count":1000}`) }
+  _ = post(api, cuttings, `{"count":999}`)
+  check("a 10,000th cutting is refused", refusal(api, cuttings, no_body) == "too_many_cuttings")
+
+  withdrawal = post(api, "/permissions/{id}/withdraw", `{"reason":"the land was sold"}`)
+  check("the undug plants are listed", withdrawal.at("do_not_dig").items().count() == 3_999)
+  held = withdrawal.at("holds").at("items").item(0).at("plants")
+  check("every cutting is held", held.items().count() == 10_000)
+
+  _ = exec.stop(server, :kill, 0s)
+  server = start()
+  check(
+    "a hold outlasts a kill",
+    json.parse(api.get("/tags/{tag}").body).at("status").text() == "held",
+  )
+
+  reinstated = post(api, "/permissions/{id}/reinstate", `{"reason":"a mistake"}`)
+  backed = reinstated.at("permission").at("backed")
+  check("every line is full again", backed.items().all(count => count.as_int() == 40))
+  check("the server stops cleanly", exec.stop(server, :term, 10s) is :exited(0))
+}
