@@ -1,7 +1,102 @@
-// Runs generated work through the real server, and judges every step by a plain model that's
-// written from SPEC.md. The model tries every assignment, and calls none of the server's code.
-import server/scenarios { TestClient, anonymous, kill, start }
-import ./scenes { corrected, cutting_of, grant, sold, with_owner, withdrawn }
+// Tests of the whole server: who may use each route, what outlasts a fault, and a plain model.
+import tasks
+import server/access_test { Customer }
+import server/request_search
+import server/scenarios { Reply, TestClient, anonymous, kill, start }
+import ./scenes {
+  corrected, cutting_of, dug, grant, march, person, saguaros, signed_in, sold, status_of, tagged,
+  with_owner, with_server, withdrawn,
+}
+
+// ## Every route
+
+// Everyone works for the same yard. This passes through each state that a plant can be in.
+fn set_up_people(name: Str) -> Customer {
+  olga = signed_in("olga")
+  _ = olga.post("/people", person("{name}-boss", is_manager: true))
+  _ = olga.post("/people", person("{name}-crew"))
+  leaver_id = olga.post("/people", person("{name}-leaver")).text_at("id")
+  (boss, crew, leaver) =
+    (signed_in("{name}-boss"), signed_in("{name}-crew"), signed_in("{name}-leaver"))
+  expect boss.delete("/people/{leaver_id}").status() == 204
+
+  terms = march(saguaros(4, max_cm: 100)).replace("Ruiz", name)
+  id = grant(boss, terms)
+  tag = dug(crew, 40)
+  _ = sold(crew, cutting_of(crew, tag), name)
+  _ = crew.post("/tags/{tag}/replace", `{"reason":"lost"}`)
+  _ = crew.post("/tags/{tagged(crew, 40)}/release", "")
+  _ = crew.post("/tags/{tagged(crew, 40)}/reschedule", `{"dig_on":"2027-03-02"}`)
+  _ = corrected(boss, id, terms)
+
+  // This leaves a hold to list, and a permission to reinstate.
+  tall_only = grant(boss, march(saguaros(1, min_cm: 500)))
+  _ = dug(crew, 500)
+  _ = withdrawn(boss, tall_only)
+
+  Customer {
+    people: [boss, crew],
+    refused: [
+      (crew, "POST PUT DELETE /permissions/*"),
+      (crew, "POST DELETE /people/*"),
+      (leaver, "/* except /login /healthz /tags/:code"),
+    ],
+  }
+}
+
+test "each route refuses those who may not use it" with scenarios {
+  set_time_limit(5m)
+  access_test.run(with_server, set_up_people, [:shared("/*")])
+}
+
+test "no sequence of requests breaks a rule" (seed: request_search.Seed) with scenarios {
+  set_time_limit(5m)
+  request_search.run(with_server, seed, set_up_people)
+}
+
+// ## Faults
+
+// The first two requests replace a tag and report a find, and the third withdraws another
+// permission.
+fn send_once(olga: TestClient, number: Int, tag: Str, permission: Str) -> Reply {
+  client = olga.with_header("idempotency-key", "key-{number}")
+  match number {
+    0 => client.post("/tags/{tag}/replace", `{"reason":"lost"}`)
+    1 => client.post("/finds", scenes.sightings([200]))
+    else => withdrawn(client, permission)
+  }
+}
+
+test "whatever fails, what was acknowledged is kept, and a retry issues no second tag"
+    with scenarios {
+  set_time_limit(5m)
+  with_owner(olga => {
+    short = grant(olga, march(saguaros(1, max_cm: 50)))
+    tag = dug(olga, 40)
+    _ = grant(olga, march(saguaros(5)))
+    replies = simulate(() => tasks.map_index(3, i => send_once(olga, i, tag, short)))
+
+    if replies[0].end is :status(201) {
+      expect anonymous().get("/tags/{tag}").json_at("is_live") == "false"
+    }
+
+    if replies[1].end is :status(200) {
+      expect status_of(replies[1].text_at("plants.0.tag")) == "to_dig"
+    }
+
+    if replies[2].end is :status(200) { expect olga.get("/holds").int_at("items.size") == 1 }
+
+    retries = tasks.map_index(3, i => send_once(olga, i, tag, short))
+    expect retries.map(reply => reply.status()) == [201, 200, 200]
+    expect status_of(retries[0].text_at("plant.tag")) == "held"
+    expect olga.get("/tags/{tag}/plant").int_at("tags.size") == 2
+    expect olga.get("/finds?parcel=lot+7").int_at("items.size") == 2
+  })
+}
+
+// ## A plain model
+//
+// It's written from SPEC.md, tries every assignment, and calls none of the server's code.
 
 // Heights are 1 to 3 cm, and days are 1 and 2 March, so that permissions often overlap.
 type Small = Int where 1 <= it <= 3
