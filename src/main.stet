@@ -1,5 +1,5 @@
 // A cactus yard's service, which turns landowners' salvage permissions into plant tags. NOTES.md
-// lists the rules that must always hold, and `State.rules` in state.stet enforces them.
+// lists the rules that must always hold, and rules.stet and allocation.stet enforce them.
 
 import cores
 import settings

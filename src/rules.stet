@@ -1,0 +1,126 @@
+// The rules that are checked after every change, whichever route made it. If one is broken, nothing
+// is saved.
+part of state
+
+fn check_rules(before: State, after: State, edit tx: Tx) {
+  // A new table won't compile until it's listed here, so that its rules aren't forgotten.
+  State { permissions: _, revisions: _, finds: _, plants: _, tags: _, sales: _ } = after
+
+  by_manager =
+    after.permissions.all_changes(before.permissions, (_, _, _) => tx.role >= manager_role)
+  tx.guard_rule("only a manager changes a permission", by_manager)
+  tx.guard_rule("every version of a permission is kept", keeps_versions(before, after))
+  tx.guard_rule("a permission backs only what it allows", keeps_to_terms(before, after))
+  tx.guard_rule("a dug plant's record never changes", keeps_digs(before, after))
+  tx.guard_rule("only its own permission backs a dug plant", backs_where_dug(before, after))
+  tx.guard_rule("each plant has one live tag", keeps_one_live_tag(before, after))
+  tx.guard_rule("a tag is used once", uses_tags_once(before, after))
+  tx.guard_rule("a cutting has its parent's record", keeps_lineage(before, after))
+  tx.guard_rule("only a dug and backed plant is sold", sells_only_clear(before, after))
+}
+
+fn keeps_versions(before: State, after: State) -> Bool {
+  latest_is_saved = after.permissions.all_changes(before.permissions, (id, _, now) => {
+    now is not none
+      and after.revisions.get((id, after.revisions.count_under(id)))?.permission == now
+  })
+
+  latest_is_saved and after.revisions.all_old_rows(before.revisions, _ => false)
+}
+
+// A change to either a find or its permission could break this.
+fn keeps_to_terms(before: State, after: State) -> Bool {
+  finds_fit = after.finds.all_changes(before.finds, (_, _, now) => {
+    if now is some(find) { after.is_within_terms(find) } else { true }
+  })
+
+  finds_fit and after.permissions.all_changes(before.permissions, (id, _, _) => {
+    backed = after.finds.all_by(it => it.backing).under(id).values()
+    backed.all(find => after.is_within_terms(find))
+  })
+}
+
+fn State.is_within_terms(self, find: Find) -> Bool {
+  Backing { permission: id, line } = find.backing else return true
+  @permissions.read(id, permission => {
+    not permission.is_withdrawn
+      and permission.terms.covers(line, find.specimen)
+      and @backed_count(id, line) <= permission.terms.allowances[line].count
+  }) == true
+}
+
+// A dug find is never removed, and keeps its description and the permission that it was dug under.
+fn keeps_digs(before: State, after: State) -> Bool {
+  after.finds.all_changes(before.finds, (_, was, now) => {
+    was?.dig is none or (now?.dig == was?.dig and now?.specimen == was?.specimen)
+  })
+}
+
+fn backs_where_dug(before: State, after: State) -> Bool {
+  after.finds.all_changes(before.finds, (_, _, now) => {
+    now?.dig is none or now?.backing is none or now?.backing?.permission == now?.dig?.permission
+  })
+}
+
+// This looks at the changed plants and tags, and at what each was paired with before.
+fn keeps_one_live_tag(before: State, after: State) -> Bool {
+  plants_agree = after.plants.all_changes(before.plants, (id, was, _) => {
+    after.has_live_tag(id)
+      and if was is some(plant) { after.is_on_its_plant(plant.tag) } else { true }
+  })
+
+  plants_agree and after.tags.all_changes(before.tags, (code, was, _) => {
+    after.is_on_its_plant(code)
+      and if was is some(tag) { after.has_live_tag(tag.plant) } else { true }
+  })
+}
+
+// If there's such a plant, the tag that it names is live and was issued for it.
+fn State.has_live_tag(self, id: Str) -> Bool {
+  plant = @plants.get(id) else return true
+  @tags.get(plant.tag) is some(tag) and tag.voided is none and tag.plant == id
+}
+
+// If there's such a live tag, it's the one that its plant names.
+fn State.is_on_its_plant(self, code: Str) -> Bool {
+  tag = @tags.get(code) else return true
+  tag.voided is not none or (@plants.get(tag.plant) is some(plant) and plant.tag == code)
+}
+
+// A tag is never removed or given to another plant, and a voided one never changes at all.
+fn uses_tags_once(before: State, after: State) -> Bool {
+  after.tags.all_changes(before.tags, (_, was, now) => {
+    was is none or (was?.voided is none and now?.plant == was?.plant)
+  })
+}
+
+// A new plant is either a find or a cutting that shares its parent's find, and that never changes.
+fn keeps_lineage(before: State, after: State) -> Bool {
+  after.plants.all_changes(before.plants, (id, was, now) => {
+    plant = now else return true
+    if was is some(earlier) {
+      return plant.origin == earlier.origin and plant.parent == earlier.parent
+    }
+
+    match plant.parent {
+      none => plant.origin == id
+      some(parent) => before.plants.get(parent)?.origin == plant.origin
+    }
+  })
+}
+
+// A sale is both a row of its own and a change of holder.
+fn sells_only_clear(before: State, after: State) -> Bool {
+  sales_are_clear = after.sales.all_changes(before.sales, ((plant, _), was, _) => {
+    was is none and after.may_sell(plant)
+  })
+
+  sales_are_clear and after.plants.all_changes(before.plants, (id, was, now) => {
+    was is none or now is none or now?.holder == was?.holder or after.may_sell(id)
+  })
+}
+
+fn State.may_sell(self, id: Str) -> Bool {
+  plant = @plants.get(id) else return false
+  @finds.get(plant.origin) is some(find) and find.dig is not none and find.backing is not none
+}

@@ -1,0 +1,139 @@
+// These tests break each rule on purpose. The routes never do, so nothing else would notice if a
+// rule were weakened or removed.
+import json
+
+const long_ago: Stamp = Stamp { by: "olga", at: Moment.epoch() }
+const voiding: Voiding = Voiding { reason: :lost, stamp: long_ago }
+
+fn two_saguaros() -> Permission {
+  Permission {
+    terms: json.decode<Terms>("""
+      \{"landowner": "Ruiz", "parcel": "a", "first_day": "2027-03-01", "last_day": "2027-03-31",
+      "allowances": [\{"species": "saguaro", "max_cm": 50, "count": 2}]}
+      """),
+  }
+}
+
+fn State.save_permission(edit self, id: Str, permission: Permission) {
+  @permissions.put(id, permission)
+  @revisions.put((id, @revisions.count_under(id) + 1), Revision {
+    permission,
+    reason: none,
+    stamp: long_ago,
+  })
+}
+
+// Adds a find that `permission` backs, with its plant, and a tag whose code is its id.
+fn State.add(edit self, id: Str, permission: Str) {
+  terms = two_saguaros().terms
+  specimen = Specimen {
+    parcel: terms.parcel,
+    species: terms.allowances[0].species,
+    height_cm: 40,
+    day: terms.first_day,
+  }
+
+  @finds.put(id, Find { specimen, found: long_ago, backing: Backing { permission, line: 0 } })
+  @plants.put(id, Plant { origin: id, tag: id })
+  @tags.put(id, Tag { plant: id, issued: long_ago })
+}
+
+fn State.edit_find(edit self, id: Str, change: fn(edit Find)) { _ = @finds.update(id, change) }
+
+// Returns the name of the rule that this edit breaks, or "". At first the permission "full" backs
+// the plants "dug" and "undug", the permission "spare" backs none, and the tag "void" is void.
+fn broken_by(make_edit: fn(edit State), role: Int = manager_role) -> Text {
+  var before = State {}
+  for id in ["full", "spare"] { before.save_permission(id, two_saguaros()) }
+  for id in ["dug", "undug"] { before.add(id, "full") }
+  before.edit_find("dug", find => find.dig = Dig {
+    permission: "full",
+    order: "1",
+    stamp: long_ago,
+  })
+
+  before.tags.put("void", Tag { plant: "dug", issued: long_ago, voided: voiding })
+
+  var after = copy before, tx = saved_state.fake_tx("olga", Moment.epoch(), role)
+  make_edit(edit after)
+  saved_state.run_rules(before, after, edit tx)
+  if tx.broken_rule is some(rule) { "{rule.text()}" } else { "" }
+}
+
+test "only a manager changes a permission, and its versions are kept" {
+  expect broken_by(state => state.save_permission("new", two_saguaros())) == ""
+  expect broken_by(state => state.save_permission("new", two_saguaros()), role: 0)
+    .contains("manager")
+  expect broken_by(state => state.permissions.put("new", two_saguaros())).contains("version")
+  expect broken_by(state => state.revisions.remove(("spare", 1))).contains("version")
+}
+
+test "a permission backs only what it allows" {
+  expect broken_by(state => state.add("third", "spare")) == ""
+  expect broken_by(state => match each(0..4) {
+    0 => state.add("third", "full")
+    1 => state.edit_find("undug", find => find.specimen.height_cm = 51)
+    2 => state.save_permission("full", Permission { ..two_saguaros(), is_withdrawn: true })
+    else => {
+      var lowered = two_saguaros()
+      lowered.terms.allowances[0].count = 1
+      state.save_permission("full", lowered)
+    }
+  }).contains("only what it allows")
+}
+
+test "a dug plant never moves" {
+  spare = Backing { permission: "spare", line: 0 }
+  expect broken_by(state => state.edit_find("undug", find => find.backing = spare)) == ""
+  expect broken_by(state => state.edit_find("dug", find => find.backing = none)) == ""
+  expect broken_by(state => state.edit_find("dug", find => find.backing = spare))
+    .contains("its own")
+  expect broken_by(state => match each(0..3) {
+    0 => state.edit_find("dug", find => find.dig = none)
+    1 => state.edit_find("dug", find => find.specimen.height_cm = 41)
+    else => state.finds.remove("dug")
+  }).contains("never changes")
+}
+
+test "each plant has one live tag" {
+  expect broken_by(state => match each(0..4) {
+    0 => state.tags.put("second", Tag { plant: "dug", issued: long_ago })
+    1 => state.tags.put("dug", Tag { plant: "dug", issued: long_ago, voided: voiding })
+    2 => state.plants.put("twin", Plant { origin: "dug", tag: "dug", parent: "dug" })
+    else => state.plants.remove("undug")
+  }).contains("one live tag")
+}
+
+test "a voided tag never returns" {
+  expect broken_by(state => state.tags.remove("void")).contains("used once")
+  expect broken_by(state => {
+    state.tags.put("dug", Tag { plant: "dug", issued: long_ago, voided: voiding })
+    state.tags.put("void", Tag { plant: "dug", issued: long_ago })
+    state.plants.put("dug", Plant { origin: "dug", tag: "void" })
+  }).contains("used once")
+}
+
+fn State.cut(edit self, origin: Str) {
+  @plants.put("cutting", Plant { origin, tag: "new", parent: "dug" })
+  @tags.put("new", Tag { plant: "cutting", issued: long_ago })
+}
+
+test "a cutting has its parent's record" {
+  expect broken_by(state => state.cut("dug")) == ""
+  expect broken_by(state => state.cut("undug")).contains("parent's")
+  expect broken_by(state => state.plants.put("dug", Plant { origin: "undug", tag: "dug" }))
+    .contains("parent's")
+}
+
+test "only a dug and backed plant is sold" {
+  sale = Sale { seller: none, buyer: "Ana", stamp: long_ago }
+  expect broken_by(state => state.sales.put(("dug", "1"), sale)) == ""
+  expect broken_by(state => match each(0..3) {
+    0 => state.sales.put(("undug", "1"), sale)
+    1 => state.plants.put("undug", Plant { origin: "undug", tag: "undug", holder: "Ana" })
+    else => {
+      state.edit_find("dug", find => find.backing = none)
+      state.sales.put(("dug", "1"), sale)
+    }
+  }).contains("is sold")
+}
