@@ -51,10 +51,31 @@ fn planned_day(tx: Tx, wanted: time.Date?) -> time.Date {
   day
 }
 
+spec fn is_new_or_reassigned(was: Find?, now: Find?) -> Bool {
+  if was is none { now?.dig is none } else { parcels.is_reassigned(was, now) }
+}
+
+spec fn is_kept_or_found(was: Plant?, now: Plant?, id: Text) -> Bool {
+  now == was or (was is none and now is some(plant) and plant.origin == id and plant.parent is none)
+}
+
 // Tags each plant that there's room for, in turn. Nothing is kept of the others.
 fn add_finds(edit state: State, edit tx: Tx, parcel: Name, specimens: [Specimen]) -> List<Outcome> {
+  claim every key: Text {
+    is_new_or_reassigned((old state).finds.row(key), state.finds.row(key))
+  }
+
+  claim every key: Text {
+    is_kept_or_found((old state).plants.row(key), state.plants.row(key), key)
+  }
+
   var ids = List<Text>()
   for specimen in specimens {
+    invariant every id in ids { (old state).finds.row(id) is none }
+    invariant every key: Text {
+      is_new_or_reassigned((old state).finds.row(key), state.finds.row(key))
+    }
+
     id = tx.new_id()
     state.finds.insert(id, Find { specimen, found: stamp(tx) })
     ids.push(id)
@@ -64,6 +85,14 @@ fn add_finds(edit state: State, edit tx: Tx, parcel: Name, specimens: [Specimen]
 
   var outcomes = List<Outcome>()
   for id in ids {
+    invariant every key: Text {
+      is_new_or_reassigned((old state).finds.row(key), state.finds.row(key))
+    }
+
+    invariant every key: Text {
+      is_kept_or_found((old state).plants.row(key), state.plants.row(key), key)
+    }
+
     if state.finds.get(id)?.backing is some(backing) {
       tag = tags.issue(edit state, tx, id)
       state.plants.insert(id, Plant { origin: id, tag })

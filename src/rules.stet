@@ -2,22 +2,57 @@
 // is saved.
 part of state
 
-fn check_rules(before: State, after: State, edit tx: Tx) {
-  // A new table won't compile until it's listed here, so that its rules aren't forgotten.
-  State { permissions: _, revisions: _, finds: _, plants: _, tags: _, sales: _ } = after
+pub State is saved_state.Stored {
+  keeps_members = true
 
-  by_manager =
-    after.permissions.all_changes(before.permissions, (_, _, _) => tx.role >= manager_role)
-  tx.guard_rule("only a manager changes a permission", by_manager)
-  tx.guard_rule("every version of a permission is kept", keeps_versions(before, after))
-  tx.guard_rule("a permission backs only what it allows", keeps_to_terms(before, after))
-  tx.guard_rule("a dug plant's record never changes", keeps_digs(before, after))
-  tx.guard_rule("only its own permission backs a dug plant", backs_where_dug(before, after))
-  tx.guard_rule("each plant has one live tag", keeps_one_live_tag(before, after))
-  tx.guard_rule("a tag is used once", uses_tags_once(before, after))
-  tx.guard_rule("a cutting has its parent's record", keeps_lineage(before, after))
-  tx.guard_rule("only a dug and backed plant is sold", sells_only_clear(before, after))
+  fn rules(before: State, after: State, edit tx: Tx) {
+    // A new table won't compile until it's listed here, so that its rules aren't forgotten.
+    State { permissions, revisions: _, finds: _, plants: _, tags: _, sales: _ } = after
+
+    by_manager = permissions.all_changes(before.permissions, (_, _, _) => tx.role >= manager_role)
+    tx.guard_rule("only a manager changes a permission", by_manager)
+    tx.guard_rule("every version of a permission is kept", keeps_versions(before, after))
+    tx.guard_rule("a permission backs only what it allows", keeps_to_terms(before, after))
+    tx.guard_rule("each plant has one live tag", keeps_one_live_tag(before, after))
+
+    // No route can break the rest, which are proved as well as checked.
+    digs = tx.keeps_rule("a dug plant's record never changes", keeps_digs(before, after))
+    proved require digs
+
+    backers =
+      tx.keeps_rule("only its own permission backs a dug plant", backs_where_dug(before, after))
+    proved require backers
+
+    single_use = tx.keeps_rule("a tag is used once", uses_tags_once(before, after))
+    proved require single_use
+
+    lineage = tx.keeps_rule("a cutting has its parent's record", keeps_lineage(before, after))
+    proved require lineage
+
+    sales = tx.keeps_rule("only a dug and backed plant is sold", sells_only_clear(before, after))
+    proved require sales
+
+    if not tx.skips_proof {
+      proved require if before.tags_pair_with_plants() { after.tags_pair_with_plants() }
+    }
+  }
 }
+
+// Each plant has a live tag, and no other live tag is for that plant.
+pub spec fn State.tags_pair_with_plants(self) -> Bool {
+  (every id: Text {
+    if @plants.row(id) is some(plant) {
+      @tags.row(plant.tag) is some(tag) and tag.voided is none and tag.plant == id
+    }
+  })
+    and every code: Text {
+      if @tags.row(code) is some(tag) and tag.voided is none {
+        @plants.row(tag.plant) is some(plant) and plant.tag == code
+      }
+    }
+}
+
+pub proof fn a_new_store_is_paired() { claim State {}.tags_pair_with_plants() }
 
 fn keeps_versions(before: State, after: State) -> Bool {
   latest_is_saved = after.permissions.all_changes(before.permissions, (id, _, now) => {

@@ -111,9 +111,3 @@ pub fn State.origin(self, plant: Plant) -> Find {
 pub fn State.backed_count(self, permission: Str, line: Size) -> Int {
   @finds.count_by(it => it.backing, (permission, line))
 }
-
-pub State is saved_state.Stored {
-  keeps_members = true
-
-  fn rules(before: State, after: State, edit tx: Tx) { check_rules(before, after, edit tx) }
-}

@@ -47,12 +47,15 @@ fn code_from(typed: Str) -> Text {
 // Returns the id and the row of the plant that bears this tag. Everything that's done to a plant
 // starts here, so nothing can be done with a voided tag.
 pub fn bearer(state: State, typed: Str) -> (Text, Plant) {
-  tag = error.found(state.tags.get(code_from(typed)))
+  code = code_from(typed)
+  tag = error.found(state.tags.get(code))
   if tag.voided is not none {
     fail error.conflict("this tag has been voided", code: "void_tag")
   }
 
-  (tag.plant, state.plants.get(tag.plant) else panic("a live tag is on a plant"))
+  plant = state.plants.get(tag.plant) else panic("a live tag is on a plant")
+  if plant.tag != code { panic("a plant has one live tag") }
+  (tag.plant, plant)
 }
 
 pub fn void(edit state: State, tx: Tx, code: Str, reason: VoidReason) {

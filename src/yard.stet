@@ -3,8 +3,9 @@ import error
 import json { Json }
 import unicode
 import server/http { Created, Reply, Request, Response, SignedIn }
+import server/saved_state { Tx }
 import server/verbs { Verbs }
-import ./state { database, Plant, Sale, stamp }
+import ./state { database, Plant, Sale, stamp, State }
 import ./tags
 import ./terms { Words }
 import ./views { PlantView }
@@ -25,8 +26,6 @@ type CuttingCount = Int where 1 <= it <= 1_000
 data Wanted is Json { count: CuttingCount = 1 }
 data Cuttings is Json { plants: List<PlantView> }
 
-// A cutting shares its parent's find and doesn't copy it, so a hold reaches every generation at
-// once.
 fn take_cuttings(caller: SignedIn<Text>, request: Request, code: Str, wanted: Wanted) -> Response {
   database.write(request, caller, (state, tx) => {
     (parent_id, parent) = tags.bearer(state, code)
@@ -35,16 +34,42 @@ fn take_cuttings(caller: SignedIn<Text>, request: Request, code: Str, wanted: Wa
       fail error.conflict("one find can lead to up to 10,000 plants", code: "too_many_cuttings")
     }
 
-    var plants = List<PlantView>()
-    for _ in 0..wanted.count {
-      id = tx.new_id()
-      cutting = Plant { ..parent, parent: parent_id, tag: tags.issue(edit state, tx, id) }
-      state.plants.insert(id, cutting)
-      plants.push(views.plant_view(id, cutting))
-    }
-
+    plants = add_cuttings(edit state, edit tx, parent_id, parent, wanted.count)
     Created(Cuttings { plants }).respond()
   })
+}
+
+// A plant's row is as it was, or else is a new cutting of this parent.
+spec fn is_kept_or_cut(was: Plant?, now: Plant?, parent_id: Text, parent: Plant) -> Bool {
+  now == was
+    or (was is none
+      and now is some(plant)
+      and plant.origin == parent.origin
+      and plant.parent == parent_id)
+}
+
+// A cutting shares its parent's find and doesn't copy it, so a hold reaches every generation at
+// once.
+fn add_cuttings(
+  edit state: State,
+  edit tx: Tx,
+  parent_id: Text,
+  parent: Plant,
+  count: CuttingCount,
+) -> List<PlantView> {
+  claim every key: Text {
+    is_kept_or_cut((old state).plants.row(key), state.plants.row(key), parent_id, parent)
+  }
+
+  var plants = List<PlantView>()
+  for _ in 0..count {
+    id = tx.new_id()
+    cutting = Plant { ..parent, parent: parent_id, tag: tags.issue(edit state, tx, id) }
+    state.plants.insert(id, cutting)
+    plants.push(views.plant_view(id, cutting))
+  }
+
+  plants
 }
 
 // A resale names its seller. Otherwise a plant that two clerks both sold would look as if the first
