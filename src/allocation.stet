@@ -83,7 +83,6 @@ fn is_right(slots: [Slot], plants: [Candidate], found: Matching) -> Bool {
 
   var loads = List.filled(slots.size, 0)
   for p, plant in plants {
-    invariant loads.size == slots.size
     invariant every s in 0..slots.size { loads[s] == load(slot_of[..p], s) }
     invariant every q in 0..p { is_explained(slots, plants, found, q) }
 

@@ -85,14 +85,6 @@ fn add_finds(edit state: State, edit tx: Tx, parcel: Name, specimens: [Specimen]
 
   var outcomes = List<Outcome>()
   for id in ids {
-    invariant every key: Text {
-      is_new_or_reassigned((old state).finds.row(key), state.finds.row(key))
-    }
-
-    invariant every key: Text {
-      is_kept_or_found((old state).plants.row(key), state.plants.row(key), key)
-    }
-
     if state.finds.get(id)?.backing is some(backing) {
       tag = tags.issue(edit state, tx, id)
       state.plants.insert(id, Plant { origin: id, tag })

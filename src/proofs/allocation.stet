@@ -70,24 +70,11 @@ proof fn jam_holds_no_more(
 
   if end > 0 {
     jam_holds_no_more(other, slot_of, jammed_by, turn, end - 1)
+
+    // Both totals then grow by the last slot's load.
     jam_load_adds_a_slot(other, jammed_by, turn, end - 1)
     jam_load_adds_a_slot(slot_of, jammed_by, turn, end - 1)
   }
-}
-
-// If `b` passes a test wherever `a` does, it has at least as high a count, and a higher one if it
-// alone passes at `extra`.
-proof fn count_grows(a: [Size?], b: [Size?], passes: fn(Size?) -> Bool, extra: Int) {
-  require a.size == b.size,
-    every i in 0..a.size {
-      if passes(a[i]) { passes(b[i]) }
-    }
-
-  claim a.count(passes) + Int(0 <= extra < a.size and passes(b[extra]) and not passes(a[extra]))
-    <= b.count(passes)
-  decreases a.size
-
-  if a.size > 0 { count_grows(a[..a.size - 1], b[..b.size - 1], passes, extra) }
 }
 
 proof fn jams_leave_no_room(
@@ -107,14 +94,12 @@ proof fn jams_leave_no_room(
   Matching { slot_of, jammed_by } = found
   if slot_of[p] is none and is_lawful(slots, plants, other) and makes_room(other, slot_of, p) {
     jam_holds_no_more(other, slot_of, jammed_by, p, slots.size)
+
+    // Yet `other` has in those slots every plant that's there now, and the refused one too.
     prove every q in 0..plants.size {
       if q == p or in_jam(slot_of[q], jammed_by, p, slots.size) {
         in_jam(other[q], jammed_by, p, slots.size)
       }
-    } by {
-      prove is_explained(slots, plants, found, q)
     }
-
-    count_grows(slot_of, other, it => in_jam(it, jammed_by, p, slots.size), p)
   }
 }
