@@ -18,8 +18,10 @@ pub fn add_routes(edit router: http.Router<Text>) {
   // These hash a password, so they get a longer time limit.
   router.with(members.slow, group => {
     group.write("POST /login", log_in)
-    group.write("POST /people", add_person)
     group.write("POST /password", change_password)
+
+    // This one reads its password as plain text, so the library has to be told to keep none of it.
+    group.with(http.Options { sensitive: true }, inner => inner.write("POST /people", add_person))
   })
 }
 
