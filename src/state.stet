@@ -52,8 +52,8 @@ pub data Sale { seller: Text?, buyer: Text, stamp: Stamp }
 pub type VoidReason = lost | damaged | stolen | released
 pub data Voiding { reason: VoidReason, stamp: Stamp }
 
-// A tag is live until it's voided, and its row is kept for good.
-pub data Tag { plant: Text, issued: Stamp, voided: Voiding? = none }
+// A tag is live until it's voided, and its row is kept for good. A plant's first has the number 0.
+pub data Tag { plant: Text, number: Int = 0, issued: Stamp, voided: Voiding? = none }
 
 pub data PermissionIndexes { parcel: store.Index<Text> }
 
@@ -83,10 +83,10 @@ pub PlantIndexes is store.Indexes<Text, Plant> {
   fn add_keys(edit self, _id: Text, plant: Plant) { @origin.add(plant.origin) }
 }
 
-pub data TagIndexes { plant: store.Index<(Text, Moment)> }
+pub data TagIndexes { plant: store.Index<Text> }
 
 pub TagIndexes is store.Indexes<Text, Tag> {
-  fn add_keys(edit self, _code: Text, tag: Tag) { @plant.add((tag.plant, tag.issued.at)) }
+  fn add_keys(edit self, _code: Text, tag: Tag) { @plant.add(tag.plant) }
 }
 
 // Ids sort in the order that they were made. A plant that was found on the land has its find's id.

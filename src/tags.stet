@@ -32,7 +32,8 @@ fn random_code() -> Text {
 pub fn issue(edit state: State, tx: Tx, plant: Str) -> Text {
   var code = random_code()
   while state.tags.has(code) { code = random_code() }
-  state.tags.insert(code, Tag { plant, issued: stamp(tx) })
+  number = state.tags.count_by(it => it.plant, plant)
+  state.tags.insert(code, Tag { plant, number, issued: stamp(tx) })
   code
 }
 

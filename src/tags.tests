@@ -51,3 +51,16 @@ test "when two people replace the same tag at once, only one new tag is issued" 
     expect olga.get("/tags/{tag}/plant").int_at("tags.size") == 2
   })
 }
+
+test "a plant's tags are listed in the order that they were issued, however quickly" {
+  with_owner(olga => {
+    _ = grant(olga, march(saguaros(1)))
+    var codes: List<Text> = [tagged(olga, 40)]
+    for at in 0..5 {
+      codes.push(olga.post("/tags/{codes[at]}/replace", lost).text_at("plant.tag"))
+    }
+
+    record = olga.get("/tags/{codes[0]}/plant")
+    for at, code in codes { expect record.text_at("tags.{at}.tag") == code }
+  })
+}

@@ -79,7 +79,8 @@ pub data PlantRecord is Json {
 
 pub fn plant_record(state: State, id: Str) -> PlantRecord {
   plant = error.found(state.plants.get(id))
-  tags = state.tags.all_by(it => it.plant).under(id).to_list().map(((code, tag)) => TagView {
+  issued = state.tags.all_with_key(it => it.plant, id).to_list()
+  tags = issued.sorted_by(((_, tag)) => tag.number).map(((code, tag)) => TagView {
     tag: code,
     issued: stamp_view(tag.issued),
     voided: tag.voided.map(it => VoidingView { reason: it.reason, stamp: stamp_view(it.stamp) }),
