@@ -1,6 +1,7 @@
 // Issuing, checking and replacing tags.
 import error
 import json { Json }
+import time
 import server/http { Anyone, Created, Reply, Request, Response, SignedIn }
 import server/saved_state { Tx }
 import server/verbs { Verbs }
@@ -78,7 +79,13 @@ fn replace_tag(caller: SignedIn<Text>, request: Request, code: Str, sent: Replac
 
 // What anyone who holds a tag may know. It names no landowner or parcel, and a voided tag doesn't
 // lead to the one that replaced it.
-data TagCheck is Json { tag: Text, is_live: Bool, status: Status? = none, species: Name? = none }
+data TagCheck is Json {
+  tag: Text,
+  is_live: Bool,
+  status: Status? = none,
+  species: Name? = none,
+  dig_on: time.Date? = none,
+}
 
 fn check(_: Anyone, request: Request, code: Str) -> TagCheck {
   database.read(request, state => {
@@ -88,7 +95,13 @@ fn check(_: Anyone, request: Request, code: Str) -> TagCheck {
 
     (_, plant) = bearer(state, code)
     find = state.origin(plant)
-    TagCheck { tag: known, is_live: true, status: find.status(), species: find.specimen.species }
+    TagCheck {
+      tag: known,
+      is_live: true,
+      status: find.status(),
+      species: find.specimen.species,
+      dig_on: find.specimen.day,
+    }
   })
 }
 

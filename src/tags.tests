@@ -33,6 +33,7 @@ test "a stranger learns neither the parcel nor the replacement" {
     second = olga.post("/tags/{first}/replace", lost).text_at("plant.tag")
     expect not anonymous().get("/tags/{first}").contains(second)
     expect anonymous().get("/tags/{second}").text_at("species") == "saguaro"
+    expect anonymous().get("/tags/{second}").text_at("dig_on") == "2027-03-01"
     expect not anonymous().get("/tags/{second}").contains("lot 7")
     expect anonymous().get("/tags/{second}/plant").status() == 401
     expect anonymous().get("/tags/0000-0000-0000").status() == 404
