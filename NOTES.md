@@ -9,6 +9,8 @@
 - **Is a withdrawal final?** Taken as no. A dug plant can't move, so one mistaken withdrawal would
   otherwise hold it for good.
 - **Do cuttings count against a permission?** Taken as no, since nothing more leaves the land.
+- **Is there one yard, or many?** Taken as one, whose people all see everything. They also record
+  buyers' resales.
 
 ## Rules that must always hold
 1. No permission backs more plants than it allows, or a plant that it doesn't cover.
@@ -18,3 +20,33 @@
 5. A voided tag never returns.
 6. A cutting has its parent's record, and is held whenever its parent is.
 7. A plant is sold only if it's been dug and a permission backs it at that moment.
+
+## Other rules
+- Days are Tucson's, UTC-7. Both ends of a permission's days and heights are included.
+- Heights are whole centimeters, from 1 to 3,000. A line without heights covers all of those.
+- Parcels and species are compared and shown in lower case, with single spaces. Any other difference
+  in spelling makes another parcel or species.
+- A report's plants are taken in order, and nothing is kept of one that's refused.
+- A plant goes to the oldest permission that has room. Until it's dug, that can change under its tag.
+- `dig_on` is today by default, and can't be in the past. `dug_on` is today by default, and can be
+  any day from the find to today.
+- A `to_dig` plant has a place for its `dig_on` only, so reschedule it before digging on another day.
+  Recording a dig for a day that has no room is refused.
+- An undug plant keeps its place after its day has passed, until it's dug, rescheduled or released.
+- A dug plant can move between the lines of its own permission. It stays `clear` after that
+  permission's last day.
+- A correction or a withdrawal takes places only from that permission's plants: first the undug ones
+  that fit nowhere else, newest first, and then the dug ones.
+- A `do_not_dig` plant keeps its tag, and gets a place as soon as there's room, oldest first.
+- A hold lifts by itself once the permission backs the plant again. It doesn't void the tag.
+- A held plant can be cut and retagged, and its cuttings are held too.
+- A cutting starts with whoever has its parent. A resale has to name whoever has the plant.
+- A released plant's record is removed, apart from its voided tags. Digs and sales can't be undone.
+- A withdrawn permission can be corrected, and stays withdrawn.
+- A tag can be typed in any case and without dashes. O is read as 0, and I and L as 1.
+- There's no password reset. Dismiss the person and add them under a new name. For the owner, restart
+  with a new `OWNER_NAME`.
+- A permission has up to 100 lines of up to 1,000,000 plants, and a request up to 1,000 plants or
+  cuttings. Parcels and species have up to 100 characters, and people and reasons up to 500.
+- A parcel has up to 10,000 finds and 250 lines that aren't withdrawn, and a find leads to up to
+  10,000 plants. A request that would pass one of those gets 409 `too_many_…`, and saves nothing.
