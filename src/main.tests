@@ -49,9 +49,20 @@ test "each route refuses those who may not use it" with scenarios {
   access_test.run(with_server, set_up_people, [:shared("/*")])
 }
 
+// The search keeps going until every route has saved something, and seldom reinstates by chance.
+// The access test can't have this step, since it would repeat a request that only works once.
+fn set_up_for_search(name: Str) -> Customer {
+  customer = set_up_people(name)
+  boss = customer.people[0]
+  id = grant(boss, march(saguaros(1)))
+  _ = withdrawn(boss, id)
+  _ = boss.post("/permissions/{id}/reinstate", `{"reason":"a mistake"}`)
+  customer
+}
+
 test "no sequence of requests breaks a rule" (seed: request_search.Seed) with scenarios {
   set_time_limit(5m)
-  request_search.run(with_server, seed, set_up_people)
+  request_search.run(with_server, seed, set_up_for_search)
 }
 
 // ## Faults
