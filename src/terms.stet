@@ -59,8 +59,21 @@ pub data Terms is Json {
 // What a permission has to cover. `day` is when the plant is to be dug, or when it was.
 pub data Specimen { parcel: Name, species: Name, height_cm: Height, day: time.Date }
 
+// The spec's words: a permission covers a parcel, dates, and plants by species and height. Proofs
+// use this and not `covers`, which both the search and the stored rule call, so keep the two apart.
+pub spec fn Terms.has_line_for(self, line: Int, plant: Specimen) -> Bool {
+  plant.parcel.key == @parcel.key
+    and not (plant.day < @first_day or @last_day < plant.day)
+    and 0 <= line < @allowances.size
+    and plant.species.key == @allowances[line].species.key
+    and not (plant.height_cm < @allowances[line].min_cm
+      or @allowances[line].max_cm < plant.height_cm)
+}
+
 // `line` is a position in the allowances. This doesn't ask whether that line has room.
 pub fn Terms.covers(self, line: Size, specimen: Specimen) -> Bool {
+  claim result == @has_line_for(line, specimen)
+
   allowance = @allowances.get(line) else return false
   allowance.min_cm <= specimen.height_cm <= allowance.max_cm
     and @first_day <= specimen.day <= @last_day
