@@ -55,8 +55,17 @@ spec fn is_new_or_reassigned(was: Find?, now: Find?) -> Bool {
   if was is none { now?.dig is none } else { parcels.is_reassigned(was, now) }
 }
 
-spec fn is_kept_or_found(was: Plant?, now: Plant?, id: Text) -> Bool {
-  now == was or (was is none and now is some(plant) and plant.origin == id and plant.parent is none)
+// A plant's row is new, and is the one that was found, just when there's a new find with its id.
+spec fn is_kept_or_found(was: State, now: State, id: Text) -> Bool {
+  if was.finds.row(id) is none and now.finds.row(id) is not none {
+    is_found(was.plants.row(id), now.plants.row(id), id)
+  } else {
+    now.plants.row(id) == was.plants.row(id)
+  }
+}
+
+spec fn is_found(was: Plant?, now: Plant?, id: Text) -> Bool {
+  was is none and now is some(plant) and plant.origin == id and plant.parent is none
 }
 
 // Tags each plant that there's room for, in turn. Nothing is kept of the others.
@@ -66,14 +75,39 @@ fn add_finds(edit state: State, edit tx: Tx, parcel: Name, specimens: [Specimen]
   }
 
   claim every key: Text {
-    is_kept_or_found((old state).plants.row(key), state.plants.row(key), key)
+    if succeeds { is_kept_or_found(old state, state, key) }
+  }
+
+  ids = insert_finds(edit state, edit tx, specimens)
+  parcels.settle(edit state, parcel)
+  tag_or_drop(edit state, tx, ids)
+}
+
+spec fn is_fresh(was: Find?, now: Find?, specimen: Specimen) -> Bool {
+  was is none and now is some(find) and find.specimen == specimen and find.status() == :do_not_dig
+}
+
+// Adds a find with no backing for each specimen, and returns their ids.
+fn insert_finds(edit state: State, edit tx: Tx, specimens: [Specimen]) -> List<Text> {
+  claim identical(state, State { ..old state, finds: state.finds })
+  claim result.size == specimens.size
+  claim every at, id in result {
+    is_fresh((old state).finds.row(id), state.finds.row(id), specimens[at])
+  }
+
+  claim every key: Text {
+    result.has(key) or state.finds.row(key) == (old state).finds.row(key)
   }
 
   var ids = List<Text>()
-  for specimen in specimens {
-    invariant every id in ids { (old state).finds.row(id) is none }
+  for done, specimen in specimens {
+    invariant ids.size == done
+    invariant every at, id in ids {
+      is_fresh((old state).finds.row(id), state.finds.row(id), specimens[at])
+    }
+
     invariant every key: Text {
-      is_new_or_reassigned((old state).finds.row(key), state.finds.row(key))
+      ids.has(key) or state.finds.row(key) == (old state).finds.row(key)
     }
 
     id = tx.new_id()
@@ -81,10 +115,30 @@ fn add_finds(edit state: State, edit tx: Tx, parcel: Name, specimens: [Specimen]
     ids.push(id)
   }
 
-  parcels.settle(edit state, parcel)
+  ids
+}
+
+// What `tag_or_drop` has done to the rows with this id, given whether it was asked to.
+spec fn is_tagged_or_dropped(was: State, now: State, id: Text, is_asked: Bool) -> Bool {
+  is_backed = was.finds.row(id)?.backing is not none
+  now.finds.row(id) == (if is_asked and not is_backed { none } else { was.finds.row(id) })
+    and if is_asked and is_backed {
+      is_found(was.plants.row(id), now.plants.row(id), id)
+    } else {
+      now.plants.row(id) == was.plants.row(id)
+    }
+}
+
+// Gives a plant and a tag to each of these finds that has a backing, and removes the others.
+fn tag_or_drop(edit state: State, tx: Tx, ids: [Text]) -> List<Outcome> {
+  claim every key: Text { is_tagged_or_dropped(old state, state, key, ids.has(key)) }
 
   var outcomes = List<Outcome>()
-  for id in ids {
+  for done, id in ids {
+    invariant every key: Text {
+      is_tagged_or_dropped(old state, state, key, ids[..done].has(key))
+    }
+
     if state.finds.get(id)?.backing is some(backing) {
       tag = tags.issue(edit state, tx, id)
       state.plants.insert(id, Plant { origin: id, tag })

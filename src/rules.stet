@@ -15,7 +15,7 @@ pub State is saved_state.Stored {
     tx.guard_rule("a permission backs only what it allows", keeps_to_terms(before, after))
     tx.guard_rule("each plant has one live tag", keeps_one_live_tag(before, after))
 
-    // No route can break the rest, which are proved as well as checked.
+    // No route can break these, which are proved as well as checked.
     digs = tx.keeps_rule("a dug plant's record never changes", keeps_digs(before, after))
     proved require digs
 
@@ -29,11 +29,18 @@ pub State is saved_state.Stored {
     lineage = tx.keeps_rule("a cutting has its parent's record", keeps_lineage(before, after))
     proved require lineage
 
+    kept = tx.keeps_rule("only a plant in the ground is removed", keeps_plants(before, after))
+    proved require kept
+
     sales = tx.keeps_rule("only a dug and backed plant is sold", sells_only_clear(before, after))
     proved require sales
 
+    tx.guard_rule("a find and its plant come and go together", keeps_finds_planted(before, after))
+
+    // What holds of all the rows together is proved to hold in a new store, and after each change.
     if not tx.skips_proof {
       proved require if before.tags_pair_with_plants() { after.tags_pair_with_plants() }
+      proved require if before.has_whole_families() { after.has_whole_families() }
     }
   }
 }
@@ -52,7 +59,26 @@ pub spec fn State.tags_pair_with_plants(self) -> Bool {
     }
 }
 
-pub proof fn a_new_store_is_paired() { claim State {}.tags_pair_with_plants() }
+// Each find has the plant that was found, and any other plant is a cutting of a dug one whose
+// record it shares. So a hold on a find has a tag to show, and reaches all that was cut from it.
+pub spec fn State.has_whole_families(self) -> Bool {
+  (every id: Text {
+    if @finds.row(id) is not none { @plants.row(id) is some(plant) and plant.origin == id }
+  })
+    and every id: Text {
+      if @plants.row(id) is some(plant) {
+        @finds.row(plant.origin) is some(find) and match plant.parent {
+          none => plant.origin == id
+          some(parent) => find.dig is not none and @plants.row(parent)?.origin == plant.origin
+        }
+      }
+    }
+}
+
+pub proof fn a_new_store_is_valid() {
+  claim State {}.tags_pair_with_plants()
+  claim State {}.has_whole_families()
+}
 
 fn keeps_versions(before: State, after: State) -> Bool {
   latest_is_saved = after.permissions.all_changes(before.permissions, (id, _, now) => {
@@ -130,6 +156,7 @@ fn uses_tags_once(before: State, after: State) -> Bool {
 }
 
 // A new plant is either a find or a cutting that shares its parent's find, and that never changes.
+// Only a dug plant is cut.
 fn keeps_lineage(before: State, after: State) -> Bool {
   after.plants.all_changes(before.plants, (id, was, now) => {
     plant = now else return true
@@ -140,7 +167,27 @@ fn keeps_lineage(before: State, after: State) -> Bool {
     match plant.parent {
       none => plant.origin == id
       some(parent) => before.plants.get(parent)?.origin == plant.origin
+        and before.finds.get(plant.origin)?.dig is not none
     }
+  })
+}
+
+// A dug plant or a cutting is never removed, so it can't drop out of a list of holds.
+fn keeps_plants(before: State, after: State) -> Bool {
+  after.plants.all_changes(before.plants, (_, was, now) => {
+    plant = was else return true
+    now is not none or before.finds.get(plant.origin)?.dig is none
+  })
+}
+
+// The plant that was found has its find's id.
+fn keeps_finds_planted(before: State, after: State) -> Bool {
+  finds_agree = after.finds.all_changes(before.finds, (id, was, now) => {
+    (was is none) == (now is none) or after.plants.has(id) == (now is not none)
+  })
+
+  finds_agree and after.plants.all_changes(before.plants, (id, _, now) => {
+    if now is some(plant) { after.finds.has(plant.origin) } else { not after.finds.has(id) }
   })
 }
 

@@ -41,7 +41,8 @@ fn State.add(edit self, id: Str, permission: Str) {
 fn State.edit_find(edit self, id: Str, change: fn(edit Find)) { _ = @finds.update(id, change) }
 
 // Returns the name of the rule that this edit breaks, or "". At first the permission "full" backs
-// the plants "dug" and "undug", the permission "spare" backs none, and the tag "void" is void.
+// the plants "dug" and "undug", the permission "spare" backs none, "cutting" was cut from "dug",
+// and the tag "void" is void.
 fn broken_by(make_edit: fn(edit State), role: Int = manager_role) -> Text {
   var before = State {}
   for id in ["full", "spare"] { before.save_permission(id, two_saguaros()) }
@@ -52,6 +53,7 @@ fn broken_by(make_edit: fn(edit State), role: Int = manager_role) -> Text {
     stamp: long_ago,
   })
 
+  before.cut("cutting", parent: "dug", origin: "dug")
   before.tags.put("void", Tag { plant: "dug", issued: long_ago, voided: voiding })
 
   var after = copy before, tx = saved_state.fake_tx("olga", Moment.epoch(), role)
@@ -113,16 +115,47 @@ test "a voided tag never returns" {
   }).contains("used once")
 }
 
-fn State.cut(edit self, origin: Str) {
-  @plants.put("cutting", Plant { origin, tag: "new", parent: "dug" })
-  @tags.put("new", Tag { plant: "cutting", issued: long_ago })
+fn State.cut(edit self, id: Str, parent: Str, origin: Str) {
+  @plants.put(id, Plant { origin, tag: id, parent })
+  @tags.put(id, Tag { plant: id, issued: long_ago })
 }
 
 test "a cutting has its parent's record" {
-  expect broken_by(state => state.cut("dug")) == ""
-  expect broken_by(state => state.cut("undug")).contains("parent's")
+  expect broken_by(state => state.cut("new", parent: "cutting", origin: "dug")) == ""
+  expect broken_by(state => state.cut("new", parent: each("dug", "undug"), origin: "undug"))
+    .contains("parent's")
   expect broken_by(state => state.plants.put("dug", Plant { origin: "undug", tag: "dug" }))
     .contains("parent's")
+}
+
+// Removes a plant and voids its tag, so that the rules about tags are kept.
+fn State.remove_plant(edit self, id: Str) {
+  @plants.remove(id)
+  @tags.put(id, Tag { plant: id, issued: long_ago, voided: voiding })
+}
+
+test "a dug plant or a cutting never vanishes" {
+  expect broken_by(state => state.remove_plant(each("dug", "cutting"))).contains("in the ground")
+}
+
+test "a find and its plant come and go together" {
+  expect broken_by(state => {
+    state.remove_plant("undug")
+    state.finds.remove("undug")
+  }) == ""
+
+  expect broken_by(state => match each(0..4) {
+    0 => state.remove_plant("undug")
+    1 => state.finds.remove("undug")
+    2 => {
+      state.add("third", "spare")
+      state.finds.remove("third")
+    }
+    else => {
+      state.add("third", "spare")
+      state.remove_plant("third")
+    }
+  }).contains("together")
 }
 
 test "only a dug and backed plant is sold" {
