@@ -23,7 +23,7 @@ fn may_back(slot: Slot, plant: Candidate) -> Bool {
 }
 
 // Each plant that has a slot may be in it, and no slot has more plants than it allows.
-spec fn is_lawful(slots: [Slot], plants: [Candidate], slot_of: [Size?]) -> Bool {
+pub spec fn is_lawful(slots: [Slot], plants: [Candidate], slot_of: [Size?]) -> Bool {
   slot_of.size == plants.size
     and (every p in 0..plants.size {
       if slot_of[p] is some(s) { s < slots.size and may_back(slots[s], plants[p]) }
@@ -31,7 +31,7 @@ spec fn is_lawful(slots: [Slot], plants: [Candidate], slot_of: [Size?]) -> Bool 
     and (every s in 0..slots.size { load(slot_of, s) <= slots[s].capacity })
 }
 
-spec fn load(slot_of: [Size?], slot: Int) -> Int {
+pub spec fn load(slot_of: [Size?], slot: Int) -> Int {
   slot_of.count(it => it is some(s) and s == slot)
 }
 

@@ -5,6 +5,7 @@ import time
 import server/http { Request, Response, SignedIn }
 import server/saved_state { Tx }
 import server/verbs { Verbs }
+import ./backings
 import ./parcels
 import ./state { database, Dig, Find, Plant, stamp, State, Status }
 import ./tags
@@ -70,6 +71,8 @@ spec fn is_found(was: Plant?, now: Plant?, id: Text) -> Bool {
 
 // Tags each plant that there's room for, in turn. Nothing is kept of the others.
 fn add_finds(edit state: State, edit tx: Tx, parcel: Name, specimens: [Specimen]) -> List<Outcome> {
+  proved require every specimen in specimens { specimen.parcel == parcel }
+  claim if succeeds and backings.are_all_settled(old state) { backings.are_all_settled(state) }
   claim every key: Text {
     is_new_or_reassigned((old state).finds.row(key), state.finds.row(key))
   }
@@ -79,8 +82,13 @@ fn add_finds(edit state: State, edit tx: Tx, parcel: Name, specimens: [Specimen]
   }
 
   ids = insert_finds(edit state, edit tx, specimens)
+  proof backings.stays_settled(old state, state)
   parcels.settle(edit state, parcel)
-  tag_or_drop(edit state, tx, ids)
+
+  spec settled = state
+  outcomes = tag_or_drop(edit state, tx, ids)
+  proof backings.stays_settled(settled, state)
+  outcomes
 }
 
 spec fn is_fresh(was: Find?, now: Find?, specimen: Specimen) -> Bool {
@@ -183,8 +191,12 @@ fn undug(state: State, code: Str) -> (Text, Find) {
 // Gives an undug plant a place for this day, and returns its permission. If there's none, this
 // fails, so the change is dropped and the plant keeps what it had.
 fn book_day(edit state: State, id: Str, find: Find, day: time.Date) -> Text {
+  proved require state.finds.row(id) == find
+  claim if succeeds and backings.are_all_settled(old state) { backings.are_all_settled(state) }
+
   if day != find.specimen.day {
     state.finds.put(id, Find { ..find, specimen: Specimen { ..find.specimen, day } })
+    proof backings.stays_settled(old state, state)
     parcels.settle(edit state, find.specimen.parcel, :day_of(id))
   }
 
@@ -218,7 +230,9 @@ fn dig(caller: SignedIn<Text>, request: Request, code: Str, sent: Digging) -> Re
 
     permission = book_day(edit state, id, find, day)
     record = Dig { permission, order: tx.new_id(), stamp: stamp(tx) }
+    spec booked = state
     _ = state.finds.update(id, stored => { stored.dig = record })
+    proof backings.stays_settled(booked, state)
     http.json_of(200, views.plant_record(state, id))
   })
 }
@@ -230,7 +244,9 @@ fn release(caller: SignedIn<Text>, request: Request, code: Str) -> Response {
     (id, plant) = tags.bearer(state, code)
     tags.void(edit state, tx, plant.tag, :released)
     state.plants.remove(id)
+    spec kept = state
     state.finds.remove(find_id)
+    proof backings.stays_settled(kept, state)
     parcels.settle(edit state, find.specimen.parcel)
     http.empty(204)
   })

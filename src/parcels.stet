@@ -1,8 +1,11 @@
 // Keeps the finds on a parcel assigned to its permissions.
+part proofs/parcels
+
 import error
 import ./allocation { Candidate, Slot }
-import ./state { Backing, Find, State }
-import ./terms { Name }
+import ./backings { Finds, Permissions }
+import ./state { Backing, Find, Permission, State }
+import ./terms { Name, Terms }
 
 // Other writes wait while a parcel is settled, so these keep that short.
 const max_finds = 10_000
@@ -34,6 +37,13 @@ pub fn settle(edit state: State, parcel: Name, change: Change = :added_or_remove
     is_reassigned((old state).finds.row(key), state.finds.row(key))
   }
 
+  claim if succeeds { backings.is_settled_on(state, parcel) }
+  claim every other: Name {
+    if succeeds and backings.is_settled_on(old state, other) {
+      backings.is_settled_on(state, other)
+    }
+  }
+
   if state.finds.count_by(it => it.parcel, parcel.key) > max_finds {
     fail error.conflict("a parcel can have up to 10,000 finds", code: "too_many_finds")
   }
@@ -44,14 +54,20 @@ pub fn settle(edit state: State, parcel: Name, change: Change = :added_or_remove
   }
 
   finds = finds_on(state, parcel, change)
-  for at, backing in choose_backings(slots, finds) {
-    invariant every key: Text {
-      is_reassigned((old state).finds.row(key), state.finds.row(key))
-    }
+  plants = candidates(slots, finds)
+  slot_of = allocation.allocate(slots, plants)
+  save_backings(edit state, finds, slots, slot_of)
 
-    (id, find) = finds[at]
-    if backing != find.backing { state.finds.put(id, Find { ..find, backing }) }
+  spec permissions = backings.permissions_on(state, parcel)
+  spec settled = backings.finds_on(state, parcel)
+  prove identical(permissions, backings.permissions_on(old state, parcel))
+  prove is_saved_in(settled, finds, slots, slot_of)
+  proof allocation_is_lawful(permissions, settled, finds, slots, plants, slot_of)
+  prove every other: Name {
+    other == parcel or backings.is_left_alone(old state, state, other)
   }
+
+  proof backings.stays_settled(old state, state)
 }
 
 // Nothing but the backing has changed, and a dug plant hasn't gone to another permission.
@@ -66,25 +82,55 @@ spec fn may_have(find: Find, backing: Backing?) -> Bool {
   if find.dig is some(dig) and backing is some(by) { by.permission == dig.permission } else { true }
 }
 
-// Returns a backing or none for each find.
-fn choose_backings(slots: [Slot], finds: [(Text, Find)]) -> List<Backing?> {
-  claim result.size == finds.size
-  claim every at in 0..finds.size { may_have(finds[at].1, result[at]) }
+fn backing_in(slot: Slot) -> Backing { Backing { permission: slot.permission, line: slot.line } }
 
-  backings = slots.map(slot => Backing { permission: slot.permission, line: slot.line })
-  positions = Map.of_pairs(List.filled_by(slots.size, at => (backings[at], Size(at))))
-  candidates = finds.map(((_, find)) => Candidate {
+fn candidates(slots: [Slot], finds: [(Text, Find)]) -> List<Candidate> {
+  claim stand_for(result, finds)
+
+  positions = Map.of_pairs(List.filled_by(slots.size, at => (backing_in(slots[at]), Size(at))))
+  finds.map(((_, find)) => Candidate {
     specimen: find.specimen,
     dug_under: find.dig?.permission,
     preferred: if find.backing is some(backing) { positions.get(backing) } else { none },
   })
+}
 
-  allocation.allocate(slots, candidates).map(slot => slot.map(chosen => backings[chosen]))
+// Gives each find the backing of its slot, or none.
+fn save_backings(edit state: State, finds: [(Text, Find)], slots: [Slot], slot_of: [Size?]) {
+  proved require slot_of.size == finds.size and finds.all_distinct(row => row.0)
+  proved require every row in finds { state.finds.row(row.0) == row.1 }
+  claim identical(state, State { ..old state, finds: state.finds })
+  claim every at, row in finds { state.finds.row(row.0) == in_slot(row.1, slots, slot_of[at]) }
+  claim every key: Text {
+    lists(finds, key) or state.finds.row(key) == (old state).finds.row(key)
+  }
+
+  for done, slot in slot_of {
+    invariant every at, row in finds {
+      state.finds.row(row.0) == if at < done { in_slot(row.1, slots, slot_of[at]) } else { row.1 }
+    }
+
+    invariant every key: Text {
+      lists(finds, key) or state.finds.row(key) == (old state).finds.row(key)
+    }
+
+    (id, find) = finds[done]
+    backing = slot.map(chosen => backing_in(slots[chosen]))
+    if backing != find.backing { state.finds.put(id, Find { ..find, backing }) }
+  }
 }
 
 // They're in order of priority.
 fn finds_on(state: State, parcel: Name, change: Change) -> List<(Text, Find)> {
-  claim every row in result { state.finds.row(row.0) == row.1 }
+  // It has each find on the parcel once, and nothing else.
+  claim result.all_distinct(row => row.0)
+  claim every row in result {
+    state.finds.row(row.0) == row.1 and row.1.specimen.parcel == parcel
+  }
+
+  claim every id: Text {
+    if state.finds.row(id)?.specimen.parcel == parcel { lists(result, id) }
+  }
 
   var finds = state.finds.all_with_key(it => it.parcel, parcel.key).to_list()
   finds.sort_by(((id, find)) => priority(id, find, change))
@@ -93,16 +139,40 @@ fn finds_on(state: State, parcel: Name, change: Change) -> List<(Text, Find)> {
 
 // The oldest permission comes first.
 fn slots_on(state: State, parcel: Name) -> List<Slot> {
+  claim are_the_lines(result, backings.permissions_on(state, parcel))
+
+  spec permissions = backings.permissions_on(state, parcel)
   var slots = List<Slot>()
   for row in state.permissions.all_with_key(it => it.parcel, parcel.key) {
+    invariant slots.all_distinct(slot => backing_in(slot))
+    invariant every slot in slots {
+      is_a_line(slot, permissions) and not _rest.rows_left().has(slot.permission)
+    }
+
+    invariant every backing: Backing {
+      if is_in_force(permissions, backing) {
+        has_slot(slots, backing) or _rest.rows_left().has(backing.permission)
+      }
+    }
+
     permission = row.value()
     if permission.is_withdrawn { continue }
 
-    terms = Frozen.of(permission.terms)
-    for line, allowance in terms.allowances {
-      slots.push(Slot { permission: row.key(), terms, line, capacity: allowance.count })
-    }
+    spec earlier = slots
+    spec added = permission
+    add_lines(edit slots, row.key(), Frozen.of(permission.terms))
+    proof lines_are_added(earlier, slots, permissions, row.key(), added)
   }
 
   slots
+}
+
+fn add_lines(edit slots: List<Slot>, permission: Text, terms: Frozen<Terms>) {
+  claim adds_lines(old slots, slots, permission, terms, terms.allowances.size)
+
+  for line, allowance in terms.allowances {
+    invariant adds_lines(old slots, slots, permission, terms, line)
+
+    slots.push(Slot { permission, terms, line, capacity: allowance.count })
+  }
 }

@@ -4,6 +4,7 @@ import json { Json }
 import server/http { Created, Reply, Request, Response, SignedIn, Staff }
 import server/saved_state { Tx }
 import server/verbs { Verbs }
+import ./backings
 import ./holds { Hold }
 import ./parcels
 import ./state { database, Permission, Revision, stamp, State }
@@ -48,12 +49,15 @@ fn view(state: State, id: Str) -> PermissionView {
 // Every version of a permission is saved here, and the plants that it could affect are assigned
 // again.
 fn save(edit state: State, tx: Tx, id: Str, permission: Permission, take reason: Text?) {
+  claim if succeeds and backings.are_all_settled(old state) { backings.are_all_settled(state) }
+
   parcel = permission.terms.parcel
   earlier = state.permissions.get(id)
   state.permissions.put(id, permission)
   number = state.revisions.count_under(id) + 1
   state.revisions.insert((id, number), Revision { permission, reason, stamp: stamp(tx) })
 
+  proof backings.stays_settled(old state, state)
   parcels.settle(edit state, parcel, :permission(id))
   if earlier is some(was) and was.terms.parcel != parcel {
     parcels.settle(edit state, was.terms.parcel, :permission(id))

@@ -41,6 +41,7 @@ pub State is saved_state.Stored {
     if not tx.skips_proof {
       proved require if before.tags_pair_with_plants() { after.tags_pair_with_plants() }
       proved require if before.has_whole_families() { after.has_whole_families() }
+      proved require if backings.are_all_settled(before) { backings.are_all_settled(after) }
     }
   }
 }
@@ -78,6 +79,7 @@ pub spec fn State.has_whole_families(self) -> Bool {
 pub proof fn a_new_store_is_valid() {
   claim State {}.tags_pair_with_plants()
   claim State {}.has_whole_families()
+  claim backings.are_all_settled(State {})
 }
 
 fn keeps_versions(before: State, after: State) -> Bool {
@@ -91,6 +93,11 @@ fn keeps_versions(before: State, after: State) -> Bool {
 
 // A change to either a find or its permission could break this.
 fn keeps_to_terms(before: State, after: State) -> Bool {
+  // Every route leaves its parcels settled, so this only guards against rows that were already
+  // wrong.
+  claim if backings.are_all_settled(after) { result }
+
+  proof backings.parcels_add_up(after)
   finds_fit = after.finds.all_changes(before.finds, (_, _, now) => {
     if now is some(find) { after.is_within_terms(find) } else { true }
   })
@@ -102,7 +109,17 @@ fn keeps_to_terms(before: State, after: State) -> Bool {
 }
 
 fn State.is_within_terms(self, find: Find) -> Bool {
+  claim every id: Text {
+    if @finds.row(id) == find and backings.is_lawful(@permissions.contents(), @finds.contents()) {
+      result
+    }
+  }
+
   Backing { permission: id, line } = find.backing else return true
+  proof backings.a_part_is_no_larger(
+    @finds.rows_with(it => it.backing, (id, line)),
+    backings.backed_by(@finds.contents(), Backing { permission: id, line }),
+  )
   @permissions.read(id, permission => {
     not permission.is_withdrawn
       and permission.terms.covers(line, find.specimen)

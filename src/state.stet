@@ -3,6 +3,7 @@ part rules
 
 import server/saved_state { Tx }
 import server/store
+import ./backings
 import ./terms { Specimen, Terms }
 
 pub const manager_role = 1

@@ -1,0 +1,158 @@
+// Carries what allocation.stet proves of its lists over to a parcel's stored rows.
+part of parcels
+
+spec fn lists(finds: [(Text, Find)], id: Text) -> Bool {
+  any row in finds { row.0 == id }
+}
+
+spec fn is_in_force(permissions: Permissions, backing: Backing) -> Bool {
+  permissions.get(backing.permission) is some(permission)
+    and not permission.is_withdrawn
+    and backing.line < permission.terms.allowances.size
+}
+
+spec fn is_a_line(slot: Slot, permissions: Permissions) -> Bool {
+  is_in_force(permissions, backing_in(slot))
+    and permissions.get(slot.permission) is some(permission)
+    and slot.terms == permission.terms
+    and slot.capacity == backings.capacity(permissions, backing_in(slot))
+}
+
+spec fn has_slot(slots: [Slot], backing: Backing) -> Bool {
+  any slot in slots { backing_in(slot) == backing }
+}
+
+// There's one slot for each line that's in force, and no other.
+spec fn are_the_lines(slots: [Slot], permissions: Permissions) -> Bool {
+  slots.all_distinct(slot => backing_in(slot))
+    and (every slot in slots { is_a_line(slot, permissions) })
+    and every backing: Backing {
+      if is_in_force(permissions, backing) { has_slot(slots, backing) }
+    }
+}
+
+// `now` is `was`, followed by a slot for each of a permission's first `count` lines.
+spec fn adds_lines(was: [Slot], now: [Slot], id: Text, terms: Terms, count: Int) -> Bool {
+  count <= terms.allowances.size and now.size == was.size + count and every at, slot in now {
+    if at < was.size {
+      slot == was[at]
+    } else {
+      slot.permission == id
+        and slot.terms == terms
+        and slot.line == at - was.size
+        and slot.capacity == terms.allowances[slot.line].count
+    }
+  }
+}
+
+proof fn lines_are_added(
+  was: [Slot],
+  now: [Slot],
+  permissions: Permissions,
+  id: Text,
+  permission: Permission,
+) {
+  require permissions.get(id) == permission and not permission.is_withdrawn
+  require adds_lines(was, now, id, permission.terms, permission.terms.allowances.size)
+  require was.all_distinct(slot => backing_in(slot))
+  require every slot in was { is_a_line(slot, permissions) and slot.permission != id }
+  claim now.all_distinct(slot => backing_in(slot))
+  claim every slot in now { is_a_line(slot, permissions) }
+  claim every backing: Backing {
+    if has_slot(was, backing) or (backing.permission == id and is_in_force(permissions, backing)) {
+      has_slot(now, backing)
+    }
+  }
+
+  prove every backing: Backing {
+    if backing.permission == id and is_in_force(permissions, backing) { has_slot(now, backing) }
+  } by {
+    prove backing_in(now[was.size + backing.line]) == backing
+  }
+
+  prove every at, slot in was { backing_in(now[at]) == backing_in(slot) }
+}
+
+spec fn stand_for(plants: [Candidate], finds: [(Text, Find)]) -> Bool {
+  plants.size == finds.size and every at, plant in plants {
+    plant.specimen == finds[at].1.specimen and plant.dug_under == finds[at].1.dig?.permission
+  }
+}
+
+spec fn in_slot(find: Find, slots: [Slot], slot: Size?) -> Find {
+  if slot is some(s) and s < slots.size {
+    Find { ..find, backing: backing_in(slots[s]) }
+  } else {
+    Find { ..find, backing: none }
+  }
+}
+
+// `settled` has just these finds, each in its slot.
+spec fn is_saved_in(
+  settled: Finds,
+  finds: [(Text, Find)],
+  slots: [Slot],
+  slot_of: [Size?],
+) -> Bool {
+  slot_of.size == finds.size
+    and (every at, row in finds { settled.get(row.0) == in_slot(row.1, slots, slot_of[at]) })
+    and every id: Text {
+      if settled.has(id) { lists(finds, id) }
+    }
+}
+
+// If each row of `part` is listed as being in this slot, the slot's load counts them all.
+proof fn load_is_at_least(part: Finds, finds: [(Text, Find)], slot_of: [Size?], s: Int, end: Int) {
+  require 0 <= end <= finds.size == slot_of.size
+  require every id: Text {
+    if part.has(id) {
+      any at in 0..end { finds[at].0 == id and slot_of[at] is some(t) and t == s }
+    }
+  }
+
+  claim part.size() <= allocation.load(slot_of[..end], s)
+  decreases end
+
+  if end > 0 {
+    is_counted = slot_of[end - 1] is some(t) and t == s
+    load_is_at_least(
+      if is_counted { part.without(finds[end - 1].0) } else { part },
+      finds,
+      slot_of,
+      s,
+      end - 1,
+    )
+  } else if part.size() > 0 {
+    prove part.has(part.keys()[0])
+  }
+}
+
+proof fn allocation_is_lawful(
+  permissions: Permissions,
+  settled: Finds,
+  finds: [(Text, Find)],
+  slots: [Slot],
+  plants: [Candidate],
+  slot_of: [Size?],
+) {
+  require are_the_lines(slots, permissions), stand_for(plants, finds)
+  require allocation.is_lawful(slots, plants, slot_of), is_saved_in(settled, finds, slots, slot_of)
+  claim backings.is_lawful(permissions, settled)
+
+  prove every id: Text {
+    if settled.get(id) is some(find) and find.backing is some(backing) {
+      backings.allows(permissions, backing, find.specimen)
+    }
+  }
+
+  prove every backing: Backing {
+    backings.backed_by(settled, backing).size() <= backings.capacity(permissions, backing)
+  } by {
+    part = backings.backed_by(settled, backing)
+    if slots.find_where(slot => backing_in(slot) == backing) is some(s) {
+      load_is_at_least(part, finds, slot_of, s, finds.size)
+    } else {
+      load_is_at_least(part, finds, slot_of, 0, 0)
+    }
+  }
+}
