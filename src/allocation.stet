@@ -14,7 +14,7 @@ pub data Candidate {
   preferred: Size? = none,  // the slot that it should stay in, unless that's needed
 }
 
-fn may_back(slot: Slot, plant: Candidate) -> Bool {
+pub fn may_back(slot: Slot, plant: Candidate) -> Bool {
   // A dug plant is never backed by another permission.
   claim if result and plant.dug_under is some(id) { id == slot.permission }
 
@@ -36,9 +36,20 @@ pub spec fn load(slot_of: [Size?], slot: Int) -> Int {
 }
 
 // Whether `other` has room for this plant, and for all of the plants before it that have a slot.
-spec fn makes_room(other: [Size?], slot_of: [Size?], plant: Int) -> Bool {
+pub spec fn makes_room(other: [Size?], slot_of: [Size?], plant: Int) -> Bool {
   0 <= plant < other.size == slot_of.size and other[plant] is not none and every p in 0..plant {
     if slot_of[p] is not none { other[p] is not none }
+  }
+}
+
+// A plant is left out only if no reassignment makes room for it.
+pub spec fn is_fullest(slots: [Slot], plants: [Candidate], slot_of: [Size?]) -> Bool {
+  slot_of.size == plants.size and every p in 0..plants.size {
+    every other: List<Size?> {
+      if slot_of[p] is none and is_lawful(slots, plants, other) {
+        not makes_room(other, slot_of, p)
+      }
+    }
   }
 }
 
@@ -47,12 +58,7 @@ spec fn makes_room(other: [Size?], slot_of: [Size?], plant: Int) -> Bool {
 pub fn allocate(slots: [Slot], plants: [Candidate]) -> List<Size?> {
   claim is_lawful(slots, plants, result)
 
-  // A plant is left out only if no reassignment makes room for it.
-  claim every p in 0..plants.size {
-    every other: List<Size?> {
-      if result[p] is none and is_lawful(slots, plants, other) { not makes_room(other, result, p) }
-    }
-  }
+  claim is_fullest(slots, plants, result)
 
   found = matching.place_in_turn(
     slots.map(slot => slot.capacity),

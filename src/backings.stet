@@ -2,7 +2,7 @@
 // none of the code that assigns or checks them.
 part proofs/backings
 
-import ./state { Backing, Find, Permission, State }
+import ./state { Backing, Dig, Find, Permission, State }
 import ./terms { Name, Specimen }
 
 pub type Permissions = SpecMap<Text, Permission>
@@ -37,6 +37,52 @@ pub spec fn is_lawful(permissions: Permissions, finds: Finds) -> Bool {
     }
 }
 
+// A dug plant can only be backed by the permission that it was dug under.
+pub spec fn may_take(dig: Dig?, backing: Backing) -> Bool {
+  dig is none or dig?.permission == backing.permission
+}
+
+// `other` backs each plant that has a place in `placed`, though it may have moved the undug ones.
+pub spec fn keeps_places(other: Finds, placed: Finds) -> Bool {
+  every id: Text {
+    if placed.get(id) is some(find) and find.backing is not none {
+      other.get(id) is some(moved)
+        and moved.specimen == find.specimen
+        and moved.backing is some(backing)
+        and may_take(find.dig, backing)
+    }
+  }
+}
+
+// `other` is a lawful reassignment, and has a place left for this plant on the line `free`.
+pub spec fn leaves_room(
+  permissions: Permissions,
+  other: Finds,
+  free: Backing,
+  plant: Specimen,
+  dig: Dig?,
+) -> Bool {
+  is_lawful(permissions, other)
+    and allows(permissions, free, plant)
+    and may_take(dig, free)
+    and backed_by(other, free).size() < capacity(permissions, free)
+}
+
+// No reassignment makes room for this plant beside those of `placed` that have a place.
+pub spec fn has_no_room(
+  permissions: Permissions,
+  placed: Finds,
+  plant: Specimen,
+  dig: Dig?,
+) -> Bool {
+  opaque
+  every other: Finds {
+    every free: Backing {
+      not (keeps_places(other, placed) and leaves_room(permissions, other, free, plant, dig))
+    }
+  }
+}
+
 pub spec fn permissions_on(state: State, parcel: Name) -> Permissions {
   state.permissions.contents().filter((_, permission) => permission.terms.parcel == parcel)
 }
@@ -45,10 +91,14 @@ pub spec fn finds_on(state: State, parcel: Name) -> Finds {
   state.finds.contents().filter((_, find) => find.specimen.parcel == parcel)
 }
 
-// What's true of a parcel once `parcels.settle` has run.
+// A parcel's backings are lawful, and no plant goes without one while there's room for it.
 pub spec fn is_settled(permissions: Permissions, finds: Finds) -> Bool {
   opaque
-  is_lawful(permissions, finds)
+  is_lawful(permissions, finds) and every id: Text {
+    if finds.get(id) is some(find) and find.backing is none {
+      has_no_room(permissions, finds, find.specimen, find.dig)
+    }
+  }
 }
 
 pub spec fn is_settled_on(state: State, parcel: Name) -> Bool {

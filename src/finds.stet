@@ -69,10 +69,40 @@ spec fn is_found(was: Plant?, now: Plant?, id: Text) -> Bool {
   was is none and now is some(plant) and plant.origin == id and plant.parent is none
 }
 
+// A plant is refused only if no reassignment makes room for it. Otherwise the tag is on a find of
+// that plant, which the permission backs.
+spec fn is_right(outcome: Outcome, specimen: Specimen, state: State) -> Bool {
+  match outcome {
+    :refused => backings.has_no_room(
+      backings.permissions_on(state, specimen.parcel),
+      backings.finds_on(state, specimen.parcel),
+      specimen,
+      none,
+    )
+    :tagged(_) => any id: Text {
+      state.finds.row(id)?.specimen == specimen and is_told(outcome, state, id)
+    }
+  }
+}
+
+// The outcome tells what's stored under this id.
+spec fn is_told(outcome: Outcome, state: State, id: Text) -> Bool {
+  match outcome {
+    :refused => state.finds.row(id) is none
+    :tagged(tagged) => state.plants.row(id)?.tag == tagged.tag
+      and state.finds.row(id)?.backing?.permission == tagged.permission
+  }
+}
+
 // Tags each plant that there's room for, in turn. Nothing is kept of the others.
 fn add_finds(edit state: State, edit tx: Tx, parcel: Name, specimens: [Specimen]) -> List<Outcome> {
   proved require every specimen in specimens { specimen.parcel == parcel }
   claim if succeeds and backings.are_all_settled(old state) { backings.are_all_settled(state) }
+  claim if succeeds {
+    result.size == specimens.size
+      and every at, outcome in result { is_right(outcome, specimens[at], state) }
+  }
+
   claim every key: Text {
     is_new_or_reassigned((old state).finds.row(key), state.finds.row(key))
   }
@@ -88,6 +118,12 @@ fn add_finds(edit state: State, edit tx: Tx, parcel: Name, specimens: [Specimen]
   spec settled = state
   outcomes = tag_or_drop(edit state, tx, ids)
   proof backings.stays_settled(settled, state)
+  prove every at, outcome in outcomes { is_right(outcome, specimens[at], state) } by {
+    if outcome is :refused {
+      backings.dropped_has_no_room(settled, state, parcel, ids[at], specimens[at])
+    }
+  }
+
   outcomes
 }
 
@@ -140,9 +176,12 @@ spec fn is_tagged_or_dropped(was: State, now: State, id: Text, is_asked: Bool) -
 // Gives a plant and a tag to each of these finds that has a backing, and removes the others.
 fn tag_or_drop(edit state: State, tx: Tx, ids: [Text]) -> List<Outcome> {
   claim every key: Text { is_tagged_or_dropped(old state, state, key, ids.has(key)) }
+  claim result.size == ids.size and every at, outcome in result { is_told(outcome, state, ids[at]) }
 
   var outcomes = List<Outcome>()
   for done, id in ids {
+    invariant outcomes.size == done
+      and every at, outcome in outcomes { is_told(outcome, state, ids[at]) }
     invariant every key: Text {
       is_tagged_or_dropped(old state, state, key, ids[..done].has(key))
     }

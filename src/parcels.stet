@@ -62,7 +62,7 @@ pub fn settle(edit state: State, parcel: Name, change: Change = :added_or_remove
   spec settled = backings.finds_on(state, parcel)
   prove identical(permissions, backings.permissions_on(old state, parcel))
   prove is_saved_in(settled, finds, slots, slot_of)
-  proof allocation_is_lawful(permissions, settled, finds, slots, plants, slot_of)
+  proof allocation_settles(permissions, settled, finds, slots, plants, slot_of)
   prove every other: Name {
     other == parcel or backings.is_left_alone(old state, state, other)
   }

@@ -27,13 +27,72 @@ proof fn fewer_are_lawful(permissions: Permissions, finds: Finds, same: Permissi
   }
 }
 
+// `more` has a place for each plant that has one in `placed`, and may have dug some of them.
+pub spec fn places_all(more: Finds, placed: Finds) -> Bool {
+  every id: Text {
+    if placed.get(id) is some(find) and find.backing is not none {
+      more.get(id) is some(now)
+        and now.backing is not none
+        and now.specimen == find.specimen
+        and (find.dig is none or now.dig == find.dig)
+    }
+  }
+}
+
+pub proof fn more_leave_no_room(
+  permissions: Permissions,
+  placed: Finds,
+  same: Permissions,
+  more: Finds,
+  plant: Specimen,
+  dig: Dig?,
+) {
+  require has_no_room(permissions, placed, plant, dig), places_all(more, placed)
+  require every id: Text { same.get(id) == permissions.get(id) }
+  claim has_no_room(same, more, plant, dig)
+
+  prove every other: Finds {
+    every free: Backing {
+      not (keeps_places(other, more) and leaves_room(same, other, free, plant, dig))
+    }
+  } by {
+    if keeps_places(other, more) and leaves_room(same, other, free, plant, dig) {
+      fewer_are_lawful(same, other, permissions, other)
+      prove keeps_places(other, placed) and leaves_room(permissions, other, free, plant, dig)
+    }
+  }
+}
+
+proof fn harmless_changes_keep_it_settled(
+  permissions: Permissions,
+  was: Finds,
+  same: Permissions,
+  now: Finds,
+) {
+  require is_settled(permissions, was)
+  require every id: Text { same.get(id) == permissions.get(id) }
+  require every id: Text { is_harmless(was.get(id), now.get(id)) }
+  claim is_settled(same, now)
+
+  fewer_are_lawful(permissions, was, same, now)
+  prove every id: Text {
+    if now.get(id) is some(find) and find.backing is none {
+      has_no_room(same, now, find.specimen, find.dig)
+    }
+  } by {
+    if now.get(id) is some(find) and find.backing is none {
+      more_leave_no_room(permissions, was, same, now, find.specimen, find.dig)
+    }
+  }
+}
+
 // Which changes need no call of `parcels.settle`.
 pub proof fn stays_settled(was: State, now: State) {
   claim every parcel: Name {
     if is_left_alone(was, now, parcel) and is_settled_on(was, parcel) { is_settled_on(now, parcel) }
   } by {
     if is_left_alone(was, now, parcel) and is_settled_on(was, parcel) {
-      fewer_are_lawful(
+      harmless_changes_keep_it_settled(
         permissions_on(was, parcel),
         finds_on(was, parcel),
         permissions_on(now, parcel),
@@ -41,6 +100,26 @@ pub proof fn stays_settled(was: State, now: State) {
       )
     }
   }
+}
+
+// There's still no room for a refused plant once its row has gone.
+pub proof fn dropped_has_no_room(was: State, now: State, parcel: Name, id: Text, plant: Specimen) {
+  require is_settled_on(was, parcel), is_left_alone(was, now, parcel), plant.parcel == parcel
+  require was.finds.row(id) is some(find)
+    and find.specimen == plant
+    and find.status() == :do_not_dig
+  claim has_no_room(permissions_on(now, parcel), finds_on(now, parcel), plant, none)
+
+  prove finds_on(was, parcel).get(id) == was.finds.row(id)
+
+  more_leave_no_room(
+    permissions_on(was, parcel),
+    finds_on(was, parcel),
+    permissions_on(now, parcel),
+    finds_on(now, parcel),
+    plant,
+    none,
+  )
 }
 
 // The parcel's permissions are as they were, and so are its finds, apart from harmless changes.

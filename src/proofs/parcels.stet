@@ -156,3 +156,161 @@ proof fn allocation_is_lawful(
     }
   }
 }
+
+// ## A reassignment of the stored rows would be one of the lists too
+
+spec fn slot_with(slots: [Slot], backing: Backing?) -> Size? {
+  Size.of(try slots.find_where(slot => backing_in(slot) == backing))
+}
+
+// The slots that `other` has for the plants before `p` that have one now, and `free` for that
+// plant.
+spec fn planned_slot(
+  other: Finds,
+  free: Backing,
+  finds: [(Text, Find)],
+  slots: [Slot],
+  slot_of: [Size?],
+  p: Int,
+  q: Int,
+) -> Size? {
+  if q == p { return slot_with(slots, free) }
+  if 0 <= q < p and q < finds.size == slot_of.size and slot_of[q] is not none {
+    slot_with(slots, other.get(finds[q].0)?.backing)
+  } else {
+    none
+  }
+}
+
+// If each plant in this slot but `p` has a row in `part`, the slot's load is no more than those.
+proof fn load_is_at_most(
+  part: Finds,
+  finds: [(Text, Find)],
+  slot_of: [Size?],
+  s: Int,
+  p: Int,
+  end: Int,
+) {
+  require 0 <= end <= finds.size == slot_of.size, finds.all_distinct(row => row.0)
+  require every at in 0..end {
+    if at != p and slot_of[at] is some(t) and t == s { part.has(finds[at].0) }
+  }
+
+  claim allocation.load(slot_of[..end], s)
+    <= part.size() + if 0 <= p < end and slot_of[p] is some(t) and t == s { 1 } else { 0 }
+  decreases end
+
+  if end > 0 {
+    is_counted = end - 1 != p and slot_of[end - 1] is some(t) and t == s
+    load_is_at_most(
+      if is_counted { part.without(finds[end - 1].0) } else { part },
+      finds,
+      slot_of,
+      s,
+      p,
+      end - 1,
+    )
+  }
+}
+
+// Each plant before `p` that has a slot has a place in `placed`.
+spec fn places_earlier(placed: Finds, finds: [(Text, Find)], slot_of: [Size?], p: Int) -> Bool {
+  0 <= p < finds.size == slot_of.size and every q in 0..p {
+    if slot_of[q] is not none {
+      placed.get(finds[q].0) is some(find)
+        and find.backing is not none
+        and find.specimen == finds[q].1.specimen
+        and find.dig == finds[q].1.dig
+    }
+  }
+}
+
+proof fn left_out_has_no_room(
+  permissions: Permissions,
+  placed: Finds,
+  finds: [(Text, Find)],
+  slots: [Slot],
+  plants: [Candidate],
+  slot_of: [Size?],
+  p: Int,
+) {
+  require finds.size <= 1 << 48, slots.size <= 1 << 48, finds.all_distinct(row => row.0)
+  require are_the_lines(slots, permissions), stand_for(plants, finds)
+  require allocation.is_fullest(slots, plants, slot_of)
+  require places_earlier(placed, finds, slot_of, p), slot_of[p] is none
+  claim backings.has_no_room(permissions, placed, finds[p].1.specimen, finds[p].1.dig)
+
+  find = finds[p].1
+  prove every other: Finds {
+    every free: Backing {
+      not (backings.keeps_places(other, placed)
+        and backings.leaves_room(permissions, other, free, find.specimen, find.dig))
+    }
+  } by {
+    if backings.keeps_places(other, placed)
+        and backings.leaves_room(permissions, other, free, find.specimen, find.dig) {
+      plan =
+        range_list(0, finds.size).map(q => planned_slot(other, free, finds, slots, slot_of, p, q))
+      prove every q in 0..finds.size {
+        if plan[q] is some(s) { s < slots.size and allocation.may_back(slots[s], plants[q]) }
+      }
+
+      prove every s in 0..slots.size { allocation.load(plan, s) <= slots[s].capacity } by {
+        load_is_at_most(
+          backings.backed_by(other, backing_in(slots[s])),
+          finds,
+          plan,
+          s,
+          p,
+          finds.size,
+        )
+      }
+
+      prove allocation.is_lawful(slots, plants, plan)
+      prove allocation.makes_room(plan, slot_of, p)
+    }
+  }
+}
+
+// What `settle` has in hand once it has saved the allocation. `settled` is the parcel's rows by
+// then.
+spec fn is_allocated(
+  permissions: Permissions,
+  settled: Finds,
+  finds: [(Text, Find)],
+  slots: [Slot],
+  plants: [Candidate],
+  slot_of: [Size?],
+) -> Bool {
+  finds.size <= 1 << 48
+    and slots.size <= 1 << 48
+    and finds.all_distinct(row => row.0)
+    and are_the_lines(slots, permissions)
+    and stand_for(plants, finds)
+    and allocation.is_lawful(slots, plants, slot_of)
+    and allocation.is_fullest(slots, plants, slot_of)
+    and is_saved_in(settled, finds, slots, slot_of)
+}
+
+proof fn allocation_settles(
+  permissions: Permissions,
+  settled: Finds,
+  finds: [(Text, Find)],
+  slots: [Slot],
+  plants: [Candidate],
+  slot_of: [Size?],
+) {
+  require is_allocated(permissions, settled, finds, slots, plants, slot_of)
+  claim backings.is_settled(permissions, settled)
+
+  allocation_is_lawful(permissions, settled, finds, slots, plants, slot_of)
+  prove every p, row in finds {
+    if slot_of[p] is none {
+      backings.has_no_room(permissions, settled, row.1.specimen, row.1.dig)
+    }
+  } by {
+    if slot_of[p] is none {
+      left_out_has_no_room(permissions, settled, finds, slots, plants, slot_of, p)
+    }
+  }
+}
