@@ -91,12 +91,30 @@ pub spec fn finds_on(state: State, parcel: Name) -> Finds {
   state.finds.contents().filter((_, find) => find.specimen.parcel == parcel)
 }
 
+pub spec fn is_dug_before(id: Text, find: Find, later_id: Text, later: Dig) -> Bool {
+  find.dig is some(dig)
+    and (dig.order < later.order or (dig.order == later.order and id < later_id))
+}
+
+// The plants that this one can't displace. A dug plant only waits for those that were dug before
+// it.
+pub spec fn ahead_of(finds: Finds, id: Text, dig: Dig?) -> Finds {
+  finds.filter((other_id, other) => if dig is some(own) {
+    is_dug_before(other_id, other, id, own)
+  } else {
+    true
+  })
+}
+
 // A parcel's backings are lawful, and no plant goes without one while there's room for it.
 pub spec fn is_settled(permissions: Permissions, finds: Finds) -> Bool {
   opaque
   is_lawful(permissions, finds) and every id: Text {
-    if finds.get(id) is some(find) and find.backing is none {
-      has_no_room(permissions, finds, find.specimen, find.dig)
+    if finds.get(id) is some(find) {
+      match find.backing {
+        some(backing) => may_take(find.dig, backing)
+        none => has_no_room(permissions, ahead_of(finds, id, find.dig), find.specimen, find.dig)
+      }
     }
   }
 }
@@ -107,4 +125,13 @@ pub spec fn is_settled_on(state: State, parcel: Name) -> Bool {
 
 pub spec fn are_all_settled(state: State) -> Bool {
   every parcel: Name { is_settled_on(state, parcel) }
+}
+
+// Each plant that had a place has one still, unless it's gone.
+pub spec fn takes_no_place(was: State, now: State) -> Bool {
+  every id: Text {
+    if was.finds.row(id)?.backing is not none and now.finds.row(id) is some(find) {
+      find.backing is not none
+    }
+  }
 }

@@ -97,7 +97,10 @@ spec fn is_told(outcome: Outcome, state: State, id: Text) -> Bool {
 // Tags each plant that there's room for, in turn. Nothing is kept of the others.
 fn add_finds(edit state: State, edit tx: Tx, parcel: Name, specimens: [Specimen]) -> List<Outcome> {
   proved require every specimen in specimens { specimen.parcel == parcel }
-  claim if succeeds and backings.are_all_settled(old state) { backings.are_all_settled(state) }
+  claim if succeeds and backings.are_all_settled(old state) {
+    backings.are_all_settled(state) and backings.takes_no_place(old state, state)
+  }
+
   claim if succeeds {
     result.size == specimens.size
       and every at, outcome in result { is_right(outcome, specimens[at], state) }
@@ -113,6 +116,7 @@ fn add_finds(edit state: State, edit tx: Tx, parcel: Name, specimens: [Specimen]
 
   ids = insert_finds(edit state, edit tx, specimens)
   proof backings.stays_settled(old state, state)
+  proof parcels.starts_from(old state, state, parcel, :added_or_removed)
   parcels.settle(edit state, parcel)
 
   spec settled = state
@@ -230,12 +234,15 @@ fn undug(state: State, code: Str) -> (Text, Find) {
 // Gives an undug plant a place for this day, and returns its permission. If there's none, this
 // fails, so the change is dropped and the plant keeps what it had.
 fn book_day(edit state: State, id: Str, find: Find, day: time.Date) -> Text {
-  proved require state.finds.row(id) == find
-  claim if succeeds and backings.are_all_settled(old state) { backings.are_all_settled(state) }
+  proved require state.finds.row(id) == find and find.dig is none
+  claim if succeeds and backings.are_all_settled(old state) {
+    backings.are_all_settled(state) and backings.takes_no_place(old state, state)
+  }
 
   if day != find.specimen.day {
     state.finds.put(id, Find { ..find, specimen: Specimen { ..find.specimen, day } })
     proof backings.stays_settled(old state, state)
+    proof parcels.starts_from(old state, state, find.specimen.parcel, :day_of(id))
     parcels.settle(edit state, find.specimen.parcel, :day_of(id))
   }
 
@@ -286,6 +293,7 @@ fn release(caller: SignedIn<Text>, request: Request, code: Str) -> Response {
     spec kept = state
     state.finds.remove(find_id)
     proof backings.stays_settled(kept, state)
+    proof parcels.starts_from(kept, state, find.specimen.parcel, :added_or_removed)
     parcels.settle(edit state, find.specimen.parcel)
     http.empty(204)
   })

@@ -17,8 +17,8 @@ pub type Change = added_or_removed | day_of(Text) | permission(Text)
 // Where there isn't room for all, dug plants come first, in the order of their digs. An undug plant
 // that has a place keeps it, unless the change was to that plant or its permission. Among equals,
 // the older find wins.
-fn priority(id: Str, find: Find, change: Change) -> (Int, Text) {
-  if find.dig is some(dig) { return (0, dig.order) }
+fn priority(id: Str, find: Find, change: Change) -> (Int, Str, Str) {
+  if find.dig is some(dig) { return (0, dig.order, id) }
 
   is_disturbed = match change {
     :added_or_removed => false
@@ -26,7 +26,26 @@ fn priority(id: Str, find: Find, change: Change) -> (Int, Text) {
     :permission(changed) => find.backing?.permission == changed
   }
 
-  (if find.backing is none { 3 } else if is_disturbed { 2 } else { 1 }, id)
+  (if find.backing is none { 3 } else if is_disturbed { 2 } else { 1 }, "", id)
+}
+
+// This plant doesn't give way to a new find, a waiting one or one that has been disturbed.
+pub spec fn is_secure(id: Text, find: Find, change: Change) -> Bool {
+  find.dig is not none
+    or (find.backing is some(backing)
+      and change != :day_of(id)
+      and change != :permission(backing.permission))
+}
+
+// `earlier` was settled, and the parcel still has its dug plants and no other secure ones.
+pub spec fn is_based_on(state: State, parcel: Name, earlier: Finds, change: Change) -> Bool {
+  finds = backings.finds_on(state, parcel)
+  backings.is_settled(backings.permissions_on(state, parcel), earlier) and every id: Text {
+    if earlier.get(id)?.dig is not none
+        or (finds.get(id) is some(find) and is_secure(id, find, change)) {
+      finds.get(id) == earlier.get(id)
+    }
+  }
 }
 
 // Works out again which permission backs each find on the parcel. Call it after any change to the
@@ -41,6 +60,18 @@ pub fn settle(edit state: State, parcel: Name, change: Change = :added_or_remove
   claim every other: Name {
     if succeeds and backings.is_settled_on(old state, other) {
       backings.is_settled_on(state, other)
+    }
+  }
+
+  // If the parcel was settled before, and its permissions haven't changed, only a plant that's been
+  // disturbed can lose its place.
+  claim every earlier: Finds {
+    if succeeds and is_based_on(old state, parcel, earlier, change) {
+      every id: Text {
+        if (old state).finds.row(id) is some(find) and is_secure(id, find, change) {
+          state.finds.row(id)?.status() == find.status()
+        }
+      }
     }
   }
 
@@ -62,7 +93,19 @@ pub fn settle(edit state: State, parcel: Name, change: Change = :added_or_remove
   spec settled = backings.finds_on(state, parcel)
   prove identical(permissions, backings.permissions_on(old state, parcel))
   prove is_saved_in(settled, finds, slots, slot_of)
-  proof allocation_settles(permissions, settled, finds, slots, plants, slot_of)
+  proof allocation_settles(permissions, settled, finds, slots, plants, slot_of, change)
+  prove every earlier: Finds {
+    if is_based_on(old state, parcel, earlier, change) {
+      keeps_secure_places(finds, slot_of, change, finds.size)
+    }
+  } by {
+    if is_based_on(old state, parcel, earlier, change) {
+      secure_places_are_kept(
+        permissions, earlier, settled, finds, slots, plants, slot_of, change, finds.size,
+      )
+    }
+  }
+
   prove every other: Name {
     other == parcel or backings.is_left_alone(old state, state, other)
   }
@@ -120,7 +163,6 @@ fn save_backings(edit state: State, finds: [(Text, Find)], slots: [Slot], slot_o
   }
 }
 
-// They're in order of priority.
 fn finds_on(state: State, parcel: Name, change: Change) -> List<(Text, Find)> {
   // It has each find on the parcel once, and nothing else.
   claim result.all_distinct(row => row.0)
@@ -131,6 +173,9 @@ fn finds_on(state: State, parcel: Name, change: Change) -> List<(Text, Find)> {
   claim every id: Text {
     if state.finds.row(id)?.specimen.parcel == parcel { lists(result, id) }
   }
+
+  // Dug plants are in the order of their digs, and a new find is behind every plant that's secure.
+  claim is_in_order(result, change)
 
   var finds = state.finds.all_with_key(it => it.parcel, parcel.key).to_list()
   finds.sort_by(((id, find)) => priority(id, find, change))

@@ -42,6 +42,12 @@ pub State is saved_state.Stored {
       proved require if before.tags_pair_with_plants() { after.tags_pair_with_plants() }
       proved require if before.has_whole_families() { after.has_whole_families() }
       proved require if backings.are_all_settled(before) { backings.are_all_settled(after) }
+
+      // Only a permission's revision takes a plant's place away, or puts it on hold.
+      proved require if backings.are_all_settled(before)
+          and identical(before.revisions, after.revisions) {
+        backings.takes_no_place(before, after)
+      }
     }
   }
 }

@@ -77,11 +77,18 @@ proof fn harmless_changes_keep_it_settled(
   fewer_are_lawful(permissions, was, same, now)
   prove every id: Text {
     if now.get(id) is some(find) and find.backing is none {
-      has_no_room(same, now, find.specimen, find.dig)
+      has_no_room(same, ahead_of(now, id, find.dig), find.specimen, find.dig)
     }
   } by {
     if now.get(id) is some(find) and find.backing is none {
-      more_leave_no_room(permissions, was, same, now, find.specimen, find.dig)
+      more_leave_no_room(
+        permissions,
+        ahead_of(was, id, find.dig),
+        same,
+        ahead_of(now, id, find.dig),
+        find.specimen,
+        find.dig,
+      )
     }
   }
 }
@@ -114,7 +121,7 @@ pub proof fn dropped_has_no_room(was: State, now: State, parcel: Name, id: Text,
 
   more_leave_no_room(
     permissions_on(was, parcel),
-    finds_on(was, parcel),
+    ahead_of(finds_on(was, parcel), id, none),
     permissions_on(now, parcel),
     finds_on(now, parcel),
     plant,
@@ -143,8 +150,23 @@ spec fn is_harmless(was: Find?, now: Find?) -> Bool {
   after = now else return before.backing is none
   after == before
     or (before.dig is none
-      and before.backing is not none
+      and before.backing is some(backing)
+      and may_take(after.dig, backing)
       and after == Find { ..before, dig: after.dig })
+}
+
+// A plant that has a place has room, since the others could stay where they are.
+pub proof fn own_place_is_room(permissions: Permissions, finds: Finds, id: Text, find: Find) {
+  require is_settled(permissions, finds), finds.get(id) == find, find.backing is not none
+  claim not has_no_room(permissions, finds.without(id), find.specimen, find.dig)
+
+  others = finds.without(id)
+  if find.backing is some(own) {
+    fewer_are_lawful(permissions, finds, permissions, others)
+    a_part_is_no_larger(backed_by(others, own), backed_by(finds, own).without(id))
+    prove keeps_places(others, others)
+      and leaves_room(permissions, others, own, find.specimen, find.dig)
+  }
 }
 
 // A line only covers plants on its own parcel, so it's enough to count them a parcel at a time.

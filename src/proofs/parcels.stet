@@ -292,6 +292,22 @@ spec fn is_allocated(
     and is_saved_in(settled, finds, slots, slot_of)
 }
 
+// ## The order of the finds
+
+spec fn may_precede(first: (Text, Find), second: (Text, Find), change: Change) -> Bool {
+  (if second.1.dig is some(dig) {
+    backings.is_dug_before(first.0, first.1, second.0, dig)
+  } else {
+    true
+  }) and (is_secure(first.0, first.1, change) or not is_secure(second.0, second.1, change))
+}
+
+spec fn is_in_order(finds: [(Text, Find)], change: Change) -> Bool {
+  every second in 0..finds.size {
+    every first in 0..second { may_precede(finds[first], finds[second], change) }
+  }
+}
+
 proof fn allocation_settles(
   permissions: Permissions,
   settled: Finds,
@@ -299,18 +315,110 @@ proof fn allocation_settles(
   slots: [Slot],
   plants: [Candidate],
   slot_of: [Size?],
+  change: Change,
 ) {
-  require is_allocated(permissions, settled, finds, slots, plants, slot_of)
+  require is_allocated(permissions, settled, finds, slots, plants, slot_of),
+    is_in_order(finds, change)
   claim backings.is_settled(permissions, settled)
 
   allocation_is_lawful(permissions, settled, finds, slots, plants, slot_of)
   prove every p, row in finds {
     if slot_of[p] is none {
-      backings.has_no_room(permissions, settled, row.1.specimen, row.1.dig)
+      backings.has_no_room(
+        permissions,
+        backings.ahead_of(settled, row.0, row.1.dig),
+        row.1.specimen,
+        row.1.dig,
+      )
     }
   } by {
     if slot_of[p] is none {
-      left_out_has_no_room(permissions, settled, finds, slots, plants, slot_of, p)
+      left_out_has_no_room(
+        permissions,
+        backings.ahead_of(settled, row.0, row.1.dig),
+        finds,
+        slots,
+        plants,
+        slot_of,
+        p,
+      )
     }
+  }
+}
+
+spec fn keeps_secure_places(
+  finds: [(Text, Find)],
+  slot_of: [Size?],
+  change: Change,
+  end: Int,
+) -> Bool {
+  end <= finds.size == slot_of.size and every p in 0..end {
+    if is_secure(finds[p].0, finds[p].1, change) {
+      (slot_of[p] is none) == (finds[p].1.backing is none)
+    }
+  }
+}
+
+// The secure plants come first, and each one finds the same plants placed ahead of it as it did
+// earlier. So there's room for it just if there was then.
+proof fn secure_places_are_kept(
+  permissions: Permissions,
+  earlier: Finds,
+  settled: Finds,
+  finds: [(Text, Find)],
+  slots: [Slot],
+  plants: [Candidate],
+  slot_of: [Size?],
+  change: Change,
+  end: Int,
+) {
+  require is_allocated(permissions, settled, finds, slots, plants, slot_of),
+    is_in_order(finds, change)
+  require backings.is_settled(permissions, earlier), backings.is_settled(permissions, settled)
+  require every row in finds {
+    if is_secure(row.0, row.1, change) { earlier.get(row.0) == row.1 }
+  }
+
+  require every id: Text {
+    if earlier.get(id) is some(find) and find.dig is not none { finds.has((id, find)) }
+  }
+
+  require 0 <= end <= finds.size
+  claim keeps_secure_places(finds, slot_of, change, end)
+  decreases end
+
+  if end > 0 {
+    p = end - 1
+    secure_places_are_kept(permissions, earlier, settled, finds, slots, plants, slot_of, change, p)
+    (id, find) = finds[p]
+    if is_secure(id, find, change) and find.backing is not none and slot_of[p] is none {
+      left_out_has_no_room(permissions, earlier.without(id), finds, slots, plants, slot_of, p)
+      backings.own_place_is_room(permissions, earlier, id, find)
+    } else if find.status() == :held and slot_of[p] is not none {
+      ahead = backings.ahead_of(earlier, id, find.dig)
+      backings.more_leave_no_room(
+        permissions,
+        ahead,
+        permissions,
+        settled.without(id),
+        find.specimen,
+        find.dig,
+      )
+      backings.own_place_is_room(permissions, settled, id, in_slot(find, slots, slot_of[p]))
+    }
+  }
+}
+
+// Adding, moving or removing undug plants leaves what `settle` needs to keep the others' places.
+pub proof fn starts_from(was: State, now: State, parcel: Name, change: Change) {
+  require identical(was.permissions, now.permissions)
+  require every id: Text {
+    now.finds.row(id) == was.finds.row(id)
+      or (was.finds.row(id)?.dig is none
+        and not (now.finds.row(id) is some(find) and is_secure(id, find, change)))
+  }
+
+  claim if backings.is_settled_on(was, parcel) {
+    is_based_on(now, parcel, backings.finds_on(was, parcel), change)
   }
 }
