@@ -7,3 +7,5 @@ limits src/main.stet
   // `including` lets an operator link a subfolder to another disk, which they name in MORE_DATA.
   may edit ($DATA or data) including $MORE_DATA
   nobody may use saved_state.Tx.skip_proof
+  // Only the check of a tag and the login are open to strangers.
+  only src/tags, src/accounts may use http.Anyone.admit, http.IfSignedIn.admit

@@ -1,4 +1,6 @@
 // Issuing, checking and replacing tags.
+part proofs/tags
+
 import error
 import json { Json }
 import time
@@ -87,22 +89,25 @@ data TagCheck is Json {
   dig_on: time.Date? = none,
 }
 
+// Keep the whole reply in `tag_check`, which proofs/tags.stet proves tells no more.
 fn check(_: Anyone, request: Request, code: Str) -> TagCheck {
-  database.read(request, state => {
-    known = code_from(code)
-    tag = error.found(state.tags.get(known))
-    if tag.voided is not none { return TagCheck { tag: known, is_live: false } }
+  database.read(request, state => tag_check(state, code))
+}
 
-    (_, plant) = bearer(state, code)
-    find = state.origin(plant)
-    TagCheck {
-      tag: known,
-      is_live: true,
-      status: find.status(),
-      species: find.specimen.species,
-      dig_on: find.specimen.day,
-    }
-  })
+fn tag_check(state: State, typed: Str) -> TagCheck {
+  code = code_from(typed)
+  tag = error.found(state.tags.get(code))
+  if tag.voided is not none { return TagCheck { tag: code, is_live: false } }
+
+  (_, plant) = bearer(state, typed)
+  find = state.origin(plant)
+  TagCheck {
+    tag: code,
+    is_live: true,
+    status: find.status(),
+    species: find.specimen.species,
+    dig_on: find.specimen.day,
+  }
 }
 
 // This takes a voided tag too, so that the yard can trace one that turns up.

@@ -1,6 +1,11 @@
+import json
 import tasks
 import server/scenarios { anonymous }
-import ./scenes { grant, march, saguaros, tagged, with_owner }
+import server/two_worlds
+import ./scenes {
+  corrected, cutting_of, dug, grant, march, saguaros, sightings, signed_in, sold, tagged,
+  with_owner, with_server,
+}
 
 with scenarios
 
@@ -32,11 +37,42 @@ test "a stranger learns neither the parcel nor the replacement" {
     first = tagged(olga, 40)
     second = olga.post("/tags/{first}/replace", lost).text_at("plant.tag")
     expect not anonymous().get("/tags/{first}").contains(second)
+    expect anonymous().get("/tags/{first}").body
+      == json.object().put("tag", first).put("is_live", false).finish()
     expect anonymous().get("/tags/{second}").text_at("species") == "saguaro"
     expect anonymous().get("/tags/{second}").text_at("dig_on") == "2027-03-01"
     expect not anonymous().get("/tags/{second}").contains("lot 7")
     expect anonymous().get("/tags/{second}/plant").status() == 401
     expect anonymous().get("/tags/0000-0000-0000").status() == 404
+  })
+}
+
+test "nothing that a stranger is sent depends on a landowner, parcel, height, buyer or reason" {
+  set_time_limit(5m)
+  two_worlds.run(with_server, worlds => {
+    olga = signed_in("olga")
+    terms = march(saguaros(5))
+    id = grant(olga, terms)
+    _ = grant(olga, terms.replace("Lot 7", "Lot 8"))
+    tag = dug(olga, 40)
+    cutting = cutting_of(olga, tag)
+
+    _ = worlds.secretly_either(
+      owner: olga,
+      outsiders: [anonymous()],
+      () => {
+        _ = olga.post("/finds", sightings([40]))
+        _ = olga.post("/tags/{tag}/replace", lost)
+        _ = corrected(olga, id, terms)
+        sold(olga, cutting, "Ana")
+      },
+      () => {
+        _ = olga.post("/finds", sightings([41]).replace("lot 7", "lot 8"))
+        _ = olga.post("/tags/{tag}/replace", `{"reason":"stolen"}`)
+        _ = corrected(olga, id, terms.replace("Ruiz", "Yazzie"))
+        sold(olga, cutting, "Bo")
+      },
+    )
   })
 }
 
