@@ -1,0 +1,385 @@
+// Judges random work at the real server by a plain model. The model is written from SPEC.md and
+// NOTES.md, tries every assignment, and calls none of the server's code.
+//
+// It works out which plants have a place. Several assignments may do that, so it reads from the
+// server which line backs each, and checks that.
+import json { Json }
+import random
+import server/scenarios { Reply, TestClient, kill, move_clock, start }
+import ./scenes { corrected, grant, with_owner }
+
+// ## The model
+
+// Days are those of March 2027. Heights are 1 to 3 cm, so that lines often overlap.
+data Line is Json { species: Text, min_cm: Int, max_cm: Int, count: Int }
+data Offer { parcel: Text, first_day: Int, last_day: Int, lines: List<Line> }
+data Granted { id: Text, offer: Offer, is_withdrawn: Bool = false }
+
+data Cactus {
+  parcel: Text,
+  species: Text,
+  height: Int,
+  found_on: Int,
+  day: Int,
+  tag: Text = "",
+  dug_under: Text? = none,
+  dig_number: Int = 0,
+  has_place: Bool = false,
+  place: (Text, Int)? = none,  // the permission and line that the server last showed
+  is_disturbed: Bool = false,  // its day or its permission has just changed
+}
+
+// Permissions and plants are in the order that they were recorded.
+data Model {
+  today: Int = 1,
+  permissions: List<Granted> = [],
+  plants: List<Cactus> = [],
+  digs: Int = 0,
+}
+
+fn covers(offer: Offer, line: Line, plant: Cactus) -> Bool {
+  offer.parcel == plant.parcel
+    and offer.first_day <= plant.day <= offer.last_day
+    and line.species == plant.species
+    and line.min_cm <= plant.height <= line.max_cm
+}
+
+// The permissions and lines that may back this plant, oldest first, each with its count.
+fn Model.options(self, plant: Cactus) -> List<((Text, Int), Int)> {
+  var options = List<((Text, Int), Int)>()
+  for Granted { id, offer, is_withdrawn } in @permissions {
+    if is_withdrawn or (plant.dug_under else id) != id { continue }
+    for at, line in offer.lines {
+      if covers(offer, line, plant) { options.push(((id, at), line.count)) }
+    }
+  }
+
+  options
+}
+
+// Tries every way of backing these plants, when the places in `taken` have gone.
+fn Model.all_fit(self, plants: [Cactus], edit taken: List<(Text, Int)>) -> Bool {
+  plant = plants.last() else return true
+  for (place, count) in @options(plant) {
+    if taken.count(it => it == place) >= count { continue }
+    taken.push(place)
+    rest_fit = @all_fit(plants[..plants.size - 1], edit taken)
+    _ = taken.pop()
+    if rest_fit { return true }
+  }
+
+  false
+}
+
+// Gives a place to each plant in turn that fits beside those before it. The dug ones go in the
+// order of their digs, and then come those that have a place, with the disturbed ones last, and
+// then those that are waiting. Among equals, the older goes first.
+fn Model.share_out(edit self) {
+  turns = List.filled_by(@plants.size, at => at).sorted_by(at => {
+    plant = @plants[at]
+    if plant.dug_under is not none { return (0, plant.dig_number) }
+    (if not plant.has_place { 3 } else if plant.is_disturbed { 2 } else { 1 }, at)
+  })
+
+  var placed = List<Cactus>()
+  for at in turns {
+    plant = copy @plants[at]
+    rivals = placed.filter(it => it.parcel == plant.parcel and it.species == plant.species)
+    var taken = List<(Text, Int)>()
+    has_place = @all_fit(rivals + [plant], edit taken)
+    if has_place { placed.push(plant) }
+    @plants[at] = Cactus { ..plant, has_place, is_disturbed: false }
+  }
+}
+
+fn Model.load(self, place: (Text, Int)) -> Int { @plants.count(it => it.place == place) }
+
+fn Cactus.status(self) -> Text {
+  match (@dug_under is not none, @has_place) {
+    (false, true) => "to_dig"
+    (false, false) => "do_not_dig"
+    (true, true) => "clear"
+    (true, false) => "held"
+  }
+}
+
+// ## Requests, and the replies that they should get
+
+fn date_of(day: Int) -> Text {
+  if day < 1 { "2027-02-{28 + day}" } else { "2027-03-{day.zero_pad(2)}" }
+}
+
+fn terms_of(offer: Offer) -> Text {
+  json.object()
+    .put("landowner", "Ruiz")
+    .put("parcel", offer.parcel)
+    .put("first_day", date_of(offer.first_day))
+    .put("last_day", date_of(offer.last_day))
+    .put("allowances", offer.lines)
+    .finish()
+}
+
+// The code of a refusal, or "ok".
+fn outcome_of(reply: Reply) -> Text {
+  if reply.status() < 300 { "ok" } else { reply.text_at("error") }
+}
+
+fn Model.add_permission(edit self, olga: TestClient, offer: Offer) {
+  @permissions.push(Granted { id: grant(olga, terms_of(offer)), offer })
+  @share_out()
+}
+
+// Corrects a permission, or with no offer, withdraws or reinstates it.
+fn Model.revise(edit self, olga: TestClient, at: Size, offer: Offer?) {
+  Granted { id, is_withdrawn, .. } = copy @permissions[at]
+  verb = if is_withdrawn { "reinstate" } else { "withdraw" }
+  reply = match offer {
+    some(new) => corrected(olga, id, terms_of(new))
+    none => olga.post("/permissions/{id}/{verb}", `{"reason":"x"}`)
+  }
+
+  match offer {
+    some(new) => @permissions[at].offer = new
+    none => @permissions[at].is_withdrawn = not is_withdrawn
+  }
+
+  for edit plant in @plants { plant.is_disturbed = plant.place?.0 == id }
+  before = copy @plants
+  @share_out()
+
+  var put_out = List<Text>()
+  for position, was in before {
+    if not was.has_place or @plants[position].has_place { continue }
+    expect was.is_disturbed  // No other permission's plant loses its place.
+    if was.dug_under is none { put_out.push(was.tag) }
+  }
+
+  // The reply has these by line, and no order is promised.
+  expect json.decode<List<Text>>(reply.json_at("do_not_dig")).sorted() == put_out.sorted()
+}
+
+data Sighting is Json { species: Text, height_cm: Int }
+
+fn Model.report(edit self, olga: TestClient, parcel: Str, day: Int, seen: List<Sighting>) {
+  body = json.object().put("parcel", parcel).put("plants", seen)
+  reply = olga.post(
+    "/finds",
+    if day == @today { body.finish() } else { body.put("dig_on", date_of(day)).finish() },
+  )
+  expect outcome_of(reply) == if day < @today { "bad_day" } else { "ok" }
+  if day < @today { return }
+
+  for at, Sighting { species, height_cm } in seen {
+    plant = Cactus { parcel, species, height: height_cm, found_on: @today, day }
+    oldest_with_room = @options(plant).first_where(((place, count)) => @load(place) < count)?.0
+    @plants.push(plant)
+    @share_out()
+
+    is_tagged = @plants.last()?.has_place == true
+    expect reply.text_at("plants.{at}.outcome") == if is_tagged { "tagged" } else { "refused" }
+    _ = @plants.pop()
+    if not is_tagged { continue }
+
+    @plants.push(Cactus { ..plant, tag: reply.text_at("plants.{at}.tag"), has_place: true })
+    if seen.size == 1 and oldest_with_room is some((id, _)) {
+      expect reply.text_at("plants.0.permission") == id
+    }
+  }
+}
+
+// Returns the outcome of moving an undug plant to this day. A refusal changes nothing.
+fn Model.book(edit self, at: Size, day: Int, is_allowed_day: Bool) -> Text {
+  if @plants[at].dug_under is not none { return "already_dug" }
+  if not is_allowed_day { return "bad_day" }
+
+  var booked = copy self
+  booked.plants[at].day = day
+  booked.plants[at].is_disturbed = true
+  booked.share_out()
+  if not booked.plants[at].has_place { return "no_room" }
+  self = booked
+  "ok"
+}
+
+fn Model.reschedule(edit self, olga: TestClient, at: Size, day: Int) {
+  body = json.object().put("dig_on", date_of(day)).finish()
+  reply = olga.post("/tags/{@plants[at].tag}/reschedule", body)
+  expect outcome_of(reply) == @book(at, day, day >= @today)
+}
+
+fn Model.dig(edit self, olga: TestClient, at: Size, day: Int) {
+  was = copy @plants[at]
+  body = if day == @today { "\{}" } else { json.object().put("dug_on", date_of(day)).finish() }
+  reply = olga.post("/tags/{was.tag}/dig", body)
+  outcome = @book(at, day, was.found_on <= day <= @today)
+  expect outcome_of(reply) == outcome
+  if outcome != "ok" { return }
+
+  permission = reply.text_at("find.permission")
+  if day == was.day { expect was.place?.0 == permission }
+  @digs += 1
+  @plants[at].dug_under = permission
+  @plants[at].dig_number = @digs
+}
+
+fn Model.release(edit self, olga: TestClient, at: Size) {
+  is_dug = @plants[at].dug_under is not none
+  reply = olga.post("/tags/{@plants[at].tag}/release", "")
+  expect outcome_of(reply) == if is_dug { "already_dug" } else { "ok" }
+  if is_dug { return }
+
+  _ = @plants.remove(at)
+  @share_out()
+}
+
+// ## What the server should show
+
+data ShownFind is Json {
+  species: Text,
+  height_cm: Int,
+  dig_on: Text,
+  status: Text,
+  permission: Text? = none,
+  line: Int? = none,
+}
+
+data ShownPlant is Json { tag: Text }
+data Shown is Json { find: ShownFind, plants: List<ShownPlant> }
+data Listing is Json { items: List<Shown>, next: Text? = none }
+
+// Follows a list through its pages.
+fn listed(olga: TestClient, path_and_query: Str) -> List<Shown> {
+  var items = List<Shown>(), from = ""
+  loop {
+    page = json.decode<Listing>(olga.get("{path_and_query}&from={from}").body)
+    items.append(page.items)
+    from = page.next else return items
+  }
+}
+
+const parcels: List<Text> = ["north", "south"]
+
+fn Model.review(edit self, olga: TestClient) {
+  for parcel in parcels {
+    shown = listed(olga, "/finds?parcel={parcel}&limit=10")
+    here = List.filled_by(@plants.size, at => at).filter(at => @plants[at].parcel == parcel)
+    expect shown.size == here.size
+    for position, at in here { @plants[at].place = @judge(@plants[at], shown[position]) }
+  }
+
+  counts = olga.get("/permissions")
+  for at, Granted { id, offer, .. } in @permissions {
+    loads = List.filled_by(offer.lines.size, line => @load((id, line)))
+    expect counts.json_at("items.{at}.backed") == json.encode(loads)
+    for line, load in loads { expect load <= offer.lines[line].count }
+  }
+}
+
+// Checks what's shown of one plant, and returns its place.
+fn Model.judge(self, plant: Cactus, shown: Shown) -> (Text, Int)? {
+  ShownFind { species, height_cm, dig_on, status, permission, line } = shown.find
+  expect (species, height_cm, dig_on) == (plant.species, plant.height, date_of(plant.day))
+  expect shown.plants[0].tag == plant.tag
+  expect status == plant.status()
+  expect (line is not none) == plant.has_place
+  expect plant.dug_under is none or permission == plant.dug_under
+
+  place = (try permission, try line)
+  expect @options(plant).any(option => option.0 == place)
+  place
+}
+
+// ## Random work
+//
+// Most of it is for one parcel and one species, and for about today, so that plants compete.
+
+fn mostly<T: Copy + Owned>(edit rng: random.Rng, usual: T, rare: [T]) -> T {
+  if rng.below(5) > 0 { usual } else { rare[rng.below(rare.size)] }
+}
+
+fn any_parcel(edit rng: random.Rng) -> Text { mostly(edit rng, parcels[0], parcels[1..]) }
+
+fn any_species(edit rng: random.Rng) -> Text {
+  if rng.below(5) > 0 { "saguaro" } else { "cholla" }
+}
+
+fn Model.any_offer(self, edit rng: random.Rng) -> Offer {
+  var lines = List<Line>()
+  for _ in 0..1 + rng.below(2) {
+    min_cm = mostly(edit rng, 1, [2, 3])
+    max_cm = max(min_cm, 1 + rng.below(4))
+    lines.push(Line { species: any_species(edit rng), min_cm, max_cm, count: rng.below(4) })
+  }
+
+  first_day = @today + mostly(edit rng, -2, [0, 1])
+  Offer {
+    parcel: any_parcel(edit rng),
+    first_day,
+    last_day: max(first_day, @today + rng.below(4)),
+    lines,
+  }
+}
+
+// Usually a change to just one count, which makes plants lose their places and get them back.
+fn Model.any_correction(self, edit rng: random.Rng, at: Size) -> Offer {
+  if rng.below(3) == 0 { return @any_offer(edit rng) }
+  var offer = copy @permissions[at].offer
+  line = rng.below(offer.lines.size)
+  offer.lines[line].count = rng.below(4)
+  offer
+}
+
+// Usually one that's dug, or else usually one that isn't.
+fn Model.any_plant(self, edit rng: random.Rng, is_dug: Bool) -> Size? {
+  all = List.filled_by(@plants.size, at => Size(at))
+  wanted = all.filter(at => (@plants[at].dug_under is not none) == is_dug)
+  rng.choice(if rng.below(8) > 0 { wanted } else { all })
+}
+
+// Returns none if there was nothing to do it to.
+fn Model.act(edit self, olga: TestClient, edit rng: random.Rng) -> ()? {
+  permission = rng.below(@permissions.size)
+  match rng.below(32) {
+    0..=8 => {
+      var seen = List<Sighting>()
+      for _ in 0..1 + rng.below(3) {
+        seen.push(Sighting { species: any_species(edit rng), height_cm: 1 + rng.below(3) })
+      }
+
+      @report(olga, any_parcel(edit rng), @today + mostly(edit rng, 0, [-1, 1, 1, 2]), seen)
+    }
+    9..=13 => {
+      at = try @any_plant(edit rng, is_dug: false)
+      @dig(olga, at, mostly(edit rng, min(@plants[at].day + rng.below(2), @today), [
+        @today - 1,
+        @today + 1,
+      ]))
+    }
+    14..=16 => @reschedule(olga, try @any_plant(edit rng, is_dug: false), @today - 1 + rng.below(4))
+    17..=18 => @release(olga, try @any_plant(edit rng, is_dug: false))
+    19..=23 => @revise(olga, permission, @any_correction(edit rng, permission))
+    24..=26 => @revise(olga, @permissions.find_where(it => it.is_withdrawn) else permission, none)
+    27..=28 => if @permissions.size < 5 { @add_permission(olga, @any_offer(edit rng)) }
+    29..=30 => {
+      move_clock(24h)
+      @today += 1
+    }
+    else => {
+      kill()
+      start([])
+    }
+  }
+
+  ()
+}
+
+test "the server agrees with a plain model" (seed: u64) with scenarios {
+  set_time_limit(5m)
+  with_owner(olga => {
+    var rng = random.new(seed), model = Model {}
+    for _ in 0..2 { model.add_permission(olga, model.any_offer(edit rng)) }
+    for _ in 0..60 {
+      if model.act(olga, edit rng) is not none { model.review(olga) }
+    }
+  })
+}
