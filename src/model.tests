@@ -5,8 +5,8 @@
 // server which line backs each, and checks that.
 import json { Json }
 import random
-import server/scenarios { Reply, TestClient, kill, move_clock, start }
-import ./scenes { corrected, grant, with_owner }
+import server/scenarios { Reply, TestClient, anonymous, kill, move_clock, start }
+import ./scenes { corrected, grant, sold, with_owner }
 
 // ## The model
 
@@ -15,13 +15,23 @@ data Line is Json { species: Text, min_cm: Int, max_cm: Int, count: Int }
 data Offer { parcel: Text, first_day: Int, last_day: Int, lines: List<Line> }
 data Granted { id: Text, offer: Offer, is_withdrawn: Bool = false }
 
+// The plant that was found, or a cutting. Its tags are oldest first, and only the last is live.
+data Piece {
+  tags: List<Text>,
+  parent: Size? = none,  // a position in the family
+  holder: Text? = none,
+  sales: List<(Text?, Text)> = [],
+}
+
+fn Piece.tag(self) -> Text { @tags[@tags.size - 1] }
+
 data Cactus {
   parcel: Text,
   species: Text,
   height: Int,
   found_on: Int,
   day: Int,
-  tag: Text = "",
+  family: List<Piece> = [],
   dug_under: Text? = none,
   dig_number: Int = 0,
   has_place: Bool = false,
@@ -35,6 +45,7 @@ data Model {
   permissions: List<Granted> = [],
   plants: List<Cactus> = [],
   digs: Int = 0,
+  void_tags: List<Text> = [],
 }
 
 fn covers(offer: Offer, line: Line, plant: Cactus) -> Bool {
@@ -94,6 +105,8 @@ fn Model.share_out(edit self) {
 
 fn Model.load(self, place: (Text, Int)) -> Int { @plants.count(it => it.place == place) }
 
+fn Cactus.tag(self) -> Text { @family[0].tag() }
+
 fn Cactus.status(self) -> Text {
   match (@dug_under is not none, @has_place) {
     (false, true) => "to_dig"
@@ -151,11 +164,12 @@ fn Model.revise(edit self, olga: TestClient, at: Size, offer: Offer?) {
   for position, was in before {
     if not was.has_place or @plants[position].has_place { continue }
     expect was.is_disturbed  // No other permission's plant loses its place.
-    if was.dug_under is none { put_out.push(was.tag) }
+    if was.dug_under is none { put_out.push(was.tag()) }
   }
 
   // The reply has these by line, and no order is promised.
   expect json.decode<List<Text>>(reply.json_at("do_not_dig")).sorted() == put_out.sorted()
+  @judge_holds(json.decode<Listing>(reply.json_at("holds")).items, [id])
 }
 
 data Sighting is Json { species: Text, height_cm: Int }
@@ -180,7 +194,8 @@ fn Model.report(edit self, olga: TestClient, parcel: Str, day: Int, seen: List<S
     _ = @plants.pop()
     if not is_tagged { continue }
 
-    @plants.push(Cactus { ..plant, tag: reply.text_at("plants.{at}.tag"), has_place: true })
+    found = Piece { tags: [reply.text_at("plants.{at}.tag")] }
+    @plants.push(Cactus { ..plant, family: [found], has_place: true })
     if seen.size == 1 and oldest_with_room is some((id, _)) {
       expect reply.text_at("plants.0.permission") == id
     }
@@ -203,14 +218,14 @@ fn Model.book(edit self, at: Size, day: Int, is_allowed_day: Bool) -> Text {
 
 fn Model.reschedule(edit self, olga: TestClient, at: Size, day: Int) {
   body = json.object().put("dig_on", date_of(day)).finish()
-  reply = olga.post("/tags/{@plants[at].tag}/reschedule", body)
+  reply = olga.post("/tags/{@plants[at].tag()}/reschedule", body)
   expect outcome_of(reply) == @book(at, day, day >= @today)
 }
 
 fn Model.dig(edit self, olga: TestClient, at: Size, day: Int) {
   was = copy @plants[at]
   body = if day == @today { "\{}" } else { json.object().put("dug_on", date_of(day)).finish() }
-  reply = olga.post("/tags/{was.tag}/dig", body)
+  reply = olga.post("/tags/{was.tag()}/dig", body)
   outcome = @book(at, day, was.found_on <= day <= @today)
   expect outcome_of(reply) == outcome
   if outcome != "ok" { return }
@@ -224,12 +239,62 @@ fn Model.dig(edit self, olga: TestClient, at: Size, day: Int) {
 
 fn Model.release(edit self, olga: TestClient, at: Size) {
   is_dug = @plants[at].dug_under is not none
-  reply = olga.post("/tags/{@plants[at].tag}/release", "")
+  reply = olga.post("/tags/{@plants[at].tag()}/release", "")
   expect outcome_of(reply) == if is_dug { "already_dug" } else { "ok" }
   if is_dug { return }
 
-  _ = @plants.remove(at)
+  @void_tags.push(@plants.remove(at).tag())
   @share_out()
+}
+
+fn Model.replace_tag(edit self, olga: TestClient, at: Size, member: Size) {
+  edit piece = @plants[at].family[member]
+  lost = piece.tag()
+  piece.tags.push(olga.post("/tags/{lost}/replace", `{"reason":"lost"}`).text_at("plant.tag"))
+  @void_tags.push(lost)
+}
+
+fn Cactus.cut(edit self, olga: TestClient, member: Size, count: Int) {
+  parent = copy @family[member]
+  reply = olga.post("/tags/{parent.tag()}/cuttings", json.object().put("count", count).finish())
+  expect outcome_of(reply) == if @dug_under is none { "not_dug" } else { "ok" }
+  if @dug_under is none { return }
+
+  for at in 0..count {
+    tag = reply.text_at("plants.{at}.tag")
+    @family.push(Piece { tags: [tag], parent: member, holder: parent.holder })
+  }
+}
+
+fn Cactus.sell(edit self, olga: TestClient, member: Size, seller: Text?, buyer: Text) {
+  outcome = if @dug_under is none {
+    "not_dug"
+  } else if not @has_place {
+    "held"
+  } else if seller != @family[member].holder {
+    "wrong_seller"
+  } else {
+    "ok"
+  }
+
+  expect outcome_of(sold(olga, @family[member].tag(), buyer, seller)) == outcome
+  if outcome != "ok" { return }
+
+  @family[member].sales.push((seller, buyer))
+  @family[member].holder = buyer
+}
+
+fn try_void_tag(olga: TestClient, tag: Str, today: Int) {
+  for (verb, body) in [
+    ("reschedule", json.object().put("dig_on", date_of(today)).finish()),
+    ("dig", `{}`),
+    ("release", ""),
+    ("cuttings", `{}`),
+    ("sell", `{"buyer":"Ana"}`),
+    ("replace", `{"reason":"lost"}`),
+  ] {
+    expect outcome_of(olga.post("/tags/{tag}/{verb}", body)) == "void_tag"
+  }
 }
 
 // ## What the server should show
@@ -243,8 +308,9 @@ data ShownFind is Json {
   line: Int? = none,
 }
 
-data ShownPlant is Json { tag: Text }
-data Shown is Json { find: ShownFind, plants: List<ShownPlant> }
+data ShownPlant is Json { id: Text, tag: Text, parent: Text? = none, holder: Text? = none }
+data Shown is Json { find: ShownFind, plants: List<ShownPlant>, reason: Text? = none }
+data ShownSale is Json { seller: Text? = none, buyer: Text }
 data Listing is Json { items: List<Shown>, next: Text? = none }
 
 // Follows a list through its pages.
@@ -272,6 +338,52 @@ fn Model.review(edit self, olga: TestClient) {
     loads = List.filled_by(offer.lines.size, line => @load((id, line)))
     expect counts.json_at("items.{at}.backed") == json.encode(loads)
     for line, load in loads { expect load <= offer.lines[line].count }
+
+    holds = listed(olga, "/permissions/{id}/holds?limit=2")
+    @judge_holds(holds, [id])
+    expect counts.int_at("items.{at}.held") == holds.size
+  }
+
+  @judge_holds(listed(olga, "/holds?limit=2"), @permissions.map(permission => permission.id))
+}
+
+// The list has to have just the plants that are held under these permissions, with their cuttings.
+fn Model.judge_holds(self, shown: [Shown], ids: [Text]) {
+  var held = List<(Cactus, Granted)>()
+  for permission in @permissions.filter(it => ids.has(it.id)) {
+    for plant in @plants {
+      if plant.dug_under == permission.id and not plant.has_place { held.push((plant, permission)) }
+    }
+  }
+
+  expect shown.size == held.size
+  for at, (plant, Granted { offer, is_withdrawn, .. }) in held {
+    expect @judge(plant, shown[at]) is none
+    is_covered = offer.lines.any(line => covers(offer, line, plant))
+    expect shown[at].reason
+      == if is_withdrawn { "withdrawn" } else if is_covered { "over_count" } else { "not_covered" }
+  }
+}
+
+// Checks a plant's own record, and what a stranger is told of each tag that it has had.
+fn Cactus.review_piece(self, olga: TestClient, member: Size) {
+  Piece { tags, sales, .. } = @family[member]
+  record = olga.get("/tags/{tags[0]}/plant")
+  expect record.text_at("find.status") == @status()
+  expect json.decode<List<ShownSale>>(record.json_at("sales")).map(it => (it.seller, it.buyer))
+    == sales
+  expect record.int_at("tags.size") == tags.size
+
+  for at, tag in tags {
+    expect record.text_at("tags.{at}.tag") == tag
+    is_live = at == tags.size - 1
+    told = json.object().put("tag", tag).put("is_live", is_live)
+    expect anonymous().get("/tags/{tag}").body
+      == if is_live {
+        told.put("status", @status()).put("species", @species).put("dig_on", date_of(@day)).finish()
+      } else {
+        told.finish()
+      }
   }
 }
 
@@ -279,7 +391,10 @@ fn Model.review(edit self, olga: TestClient) {
 fn Model.judge(self, plant: Cactus, shown: Shown) -> (Text, Int)? {
   ShownFind { species, height_cm, dig_on, status, permission, line } = shown.find
   expect (species, height_cm, dig_on) == (plant.species, plant.height, date_of(plant.day))
-  expect shown.plants[0].tag == plant.tag
+  expect shown.plants.map(it => (it.tag, it.holder))
+    == plant.family.map(it => (it.tag(), it.holder))
+  expect shown.plants.map(it => it.parent)
+    == plant.family.map(it => it.parent.map(at => shown.plants[at].id))
   expect status == plant.status()
   expect (line is not none) == plant.has_place
   expect plant.dug_under is none or permission == plant.dug_under
@@ -339,7 +454,7 @@ fn Model.any_plant(self, edit rng: random.Rng, is_dug: Bool) -> Size? {
 // Returns none if there was nothing to do it to.
 fn Model.act(edit self, olga: TestClient, edit rng: random.Rng) -> ()? {
   permission = rng.below(@permissions.size)
-  match rng.below(32) {
+  match rng.below(44) {
     0..=8 => {
       var seen = List<Sighting>()
       for _ in 0..1 + rng.below(3) {
@@ -364,13 +479,29 @@ fn Model.act(edit self, olga: TestClient, edit rng: random.Rng) -> ()? {
       move_clock(24h)
       @today += 1
     }
-    else => {
+    31 => {
       kill()
       start([])
     }
+    32 => try_void_tag(olga, try rng.choice(@void_tags), @today)
+    else => @act_in_yard(olga, edit rng, try @any_plant(edit rng, is_dug: true))
   }
 
   ()
+}
+
+fn Model.act_in_yard(edit self, olga: TestClient, edit rng: random.Rng, at: Size) {
+  member = rng.below(@plants[at].family.size)
+  match rng.below(6) {
+    0 => @replace_tag(olga, at, member)
+    1..=2 => @plants[at].cut(olga, member, 1 + rng.below(2))
+    else => {
+      seller = mostly<Text?>(edit rng, @plants[at].family[member].holder, [none, "buyer 0"])
+      @plants[at].sell(olga, member, seller, "buyer {rng.below(3)}")
+    }
+  }
+
+  @plants[at].review_piece(olga, member)
 }
 
 test "the server agrees with a plain model" (seed: u64) with scenarios {
@@ -378,8 +509,16 @@ test "the server agrees with a plain model" (seed: u64) with scenarios {
   with_owner(olga => {
     var rng = random.new(seed), model = Model {}
     for _ in 0..2 { model.add_permission(olga, model.any_offer(edit rng)) }
-    for _ in 0..60 {
+    for _ in 0..80 {
       if model.act(olga, edit rng) is not none { model.review(olga) }
+    }
+
+    for plant in model.plants {
+      for member in 0..plant.family.size { plant.review_piece(olga, member) }
+    }
+
+    for tag in model.void_tags {
+      expect anonymous().get("/tags/{tag}").json_at("is_live") == "false"
     }
   })
 }
