@@ -66,7 +66,7 @@ spec fn is_kept_or_found(was: State, now: State, id: Text) -> Bool {
 }
 
 spec fn is_found(was: Plant?, now: Plant?, id: Text) -> Bool {
-  was is none and now is some(plant) and plant.origin == id and plant.parent is none
+  was is none and now is some(plant) and plant == Plant { origin: id, tag: plant.tag }
 }
 
 // A plant is refused only if no reassignment makes room for it. Otherwise the tag is on a find of

@@ -23,6 +23,9 @@ pub State is saved_state.Stored {
       tx.keeps_rule("only its own permission backs a dug plant", backs_where_dug(before, after))
     proved require backers
 
+    placed = tx.keeps_rule("only a plant that has a place is dug", digs_only_placed(before, after))
+    proved require placed
+
     single_use = tx.keeps_rule("a tag is used once", uses_tags_once(before, after))
     proved require single_use
 
@@ -146,6 +149,12 @@ fn backs_where_dug(before: State, after: State) -> Bool {
   })
 }
 
+fn digs_only_placed(before: State, after: State) -> Bool {
+  after.finds.all_changes(before.finds, (_, was, now) => {
+    was?.dig is not none or now?.dig is none or now?.backing is not none
+  })
+}
+
 // This looks at the changed plants and tags, and at what each was paired with before.
 fn keeps_one_live_tag(before: State, after: State) -> Bool {
   plants_agree = after.plants.all_changes(before.plants, (id, was, _) => {
@@ -214,14 +223,22 @@ fn keeps_finds_planted(before: State, after: State) -> Bool {
   })
 }
 
-// A sale is both a row of its own and a change of holder.
+// A sale is both a row of its own and a change of holder. A cutting starts with whoever has its
+// parent, and a find with the yard, so a new plant with any other holder has been sold too.
 fn sells_only_clear(before: State, after: State) -> Bool {
   sales_are_clear = after.sales.all_changes(before.sales, ((plant, _), was, _) => {
     was is none and after.may_sell(plant)
   })
 
   sales_are_clear and after.plants.all_changes(before.plants, (id, was, now) => {
-    was is none or now is none or now?.holder == was?.holder or after.may_sell(id)
+    plant = now else return true
+    earlier = if was is none and plant.parent is some(parent) {
+      before.plants.get(parent)
+    } else {
+      was
+    }
+
+    plant.holder == earlier?.holder or after.may_sell(id)
   })
 }
 

@@ -97,6 +97,16 @@ test "a dug plant never moves" {
   }).contains("never changes")
 }
 
+test "only a plant that has a place is dug" {
+  dig = Dig { permission: "full", order: "2", stamp: long_ago }
+  expect broken_by(state => state.edit_find("undug", find => find.dig = dig)) == ""
+  expect broken_by(state => state.edit_find("undug", find => find = Find {
+    ..find,
+    dig,
+    backing: none,
+  })).contains("has a place")
+}
+
 test "each plant has one live tag" {
   expect broken_by(state => match each(0..4) {
     0 => state.tags.put("second", Tag { plant: "dug", issued: long_ago })
@@ -161,9 +171,18 @@ test "a find and its plant come and go together" {
 test "only a dug and backed plant is sold" {
   sale = Sale { seller: none, buyer: "Ana", stamp: long_ago }
   expect broken_by(state => state.sales.put(("dug", "1"), sale)) == ""
-  expect broken_by(state => match each(0..3) {
+  expect broken_by(state => match each(0..5) {
     0 => state.sales.put(("undug", "1"), sale)
     1 => state.plants.put("undug", Plant { origin: "undug", tag: "undug", holder: "Ana" })
+    2 => {
+      state.add("third", "spare")
+      state.plants.put("third", Plant { origin: "third", tag: "third", holder: "Ana" })
+    }
+    3 => {
+      state.edit_find("dug", find => find.backing = none)
+      state.cut("new", parent: "dug", origin: "dug")
+      state.plants.put("new", Plant { origin: "dug", tag: "new", parent: "dug", holder: "Ana" })
+    }
     else => {
       state.edit_find("dug", find => find.backing = none)
       state.sales.put(("dug", "1"), sale)

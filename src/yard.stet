@@ -45,7 +45,8 @@ spec fn is_kept_or_cut(was: Plant?, now: Plant?, parent_id: Text, parent: Plant)
     or (was is none
       and now is some(plant)
       and plant.origin == parent.origin
-      and plant.parent == parent_id)
+      and plant.parent == parent_id
+      and plant.holder == parent.holder)
 }
 
 // A cutting shares its parent's find and doesn't copy it, so a hold reaches every generation at
