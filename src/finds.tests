@@ -122,3 +122,22 @@ test "a new day never takes another plant's place" {
     expect try_find(olga, 40) is not none
   })
 }
+
+test "when a dig races a find that needs that plant to move, the plant isn't moved once it's dug" {
+  with_owner(olga => {
+    any_height = grant(olga, march(saguaros(1)))
+    short = grant(olga, march(saguaros(1, max_cm: 50)))
+    tag = tagged(olga, 40)
+    replies = simulate(only: [], () => tasks.map_index(2, i => {
+      if i == 0 {
+        olga.post("/tags/{tag}/dig", `{}`)
+      } else {
+        olga.post("/finds", sightings([200]))
+      }
+    }))
+
+    dug_under = if replies[1].text_at("plants.0.outcome") == "tagged" { short } else { any_height }
+    expect replies[0].text_at("find.permission") == dug_under
+    expect permission_of(olga, tag) == dug_under and status_of(tag) == "clear"
+  })
+}

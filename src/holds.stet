@@ -28,6 +28,8 @@ fn reason_for(state: State, find: Find) -> Reason {
 }
 
 fn hold(state: State, id: Str, find: Find) -> Hold {
+  claim views.has_whole_family(result.plants, state, id)
+
   family = views.family(state, id, find)
   Hold { reason: reason_for(state, find), find: family.find, plants: family.plants }
 }

@@ -1,6 +1,8 @@
-import server/scenarios
+import tasks
+import server/scenarios { move_clock }
 import ./scenes {
-  corrected, cutting_of, dug, grant, march, saguaros, sold, tagged, with_owner, withdrawn,
+  corrected, cutting_of, dug, grant, march, saguaros, sold, status_of, tagged, with_owner,
+  withdrawn,
 }
 
 with scenarios
@@ -41,5 +43,34 @@ test "a correction says why each plant is held, and another lifts the holds" {
 
     expect corrected(olga, id, march(saguaros(3))).int_at("holds.items.size") == 0
     expect sold(olga, tall, "Ana").status() == 201
+  })
+}
+
+test "a sale that races a withdrawal is listed or refused, and a cutting is held either way" {
+  with_owner(olga => {
+    id = grant(olga, march(saguaros(1)))
+    tag = dug(olga, 40)
+    [sale, cut, withdrawal] = simulate(only: [], () => tasks.map_index(3, i => match i {
+      0 => sold(olga, tag, "Ana")
+      1 => olga.post("/tags/{tag}/cuttings", `{}`)
+      else => withdrawn(olga, id)
+    })) else panic("there are three")
+
+    expect sale.status() == if withdrawal.contains("Ana") { 201 } else { 409 }
+    cutting = cut.text_at("plants.0.tag")
+    expect olga.get("/holds").text_at("items.0.plants.1.tag") == cutting
+    expect status_of(cutting) == "held"
+  })
+}
+
+test "the plant that was dug last is the one that's held, even if the clock was set back" {
+  with_owner(olga => {
+    id = grant(olga, march(saguaros(2)))
+    (last, first) = (tagged(olga, 40), dug(olga, 40))
+    move_clock(-1h)
+    expect olga.post("/tags/{last}/dig", `{}`).status() == 200
+
+    _ = corrected(olga, id, march(saguaros(1)))
+    expect status_of(first) == "clear" and status_of(last) == "held"
   })
 }

@@ -31,6 +31,10 @@ pub data Find { specimen: Specimen, found: Stamp, backing: Backing? = none, dig:
 pub type Status = to_dig | do_not_dig | clear | held
 
 pub fn Find.status(self) -> Status {
+  // Only a plant that has a backing is shown as fit to dig or to sell.
+  claim (result is :to_dig | :clear) == (@backing is not none)
+  claim (result is :clear | :held) == (@dig is not none)
+
   match (@dig, @backing) {
     (none, some(_)) => :to_dig
     (none, none) => :do_not_dig
@@ -72,6 +76,12 @@ pub data FindIndexes {
 
 pub FindIndexes is store.Indexes<Text, Find> {
   fn add_keys(edit self, _id: Text, find: Find) {
+    // The lists of holds page through this index.
+    claim every id: Text {
+      @held.has(id)
+        == ((old @held).has(id) or (find.status() == :held and find.dig?.permission == id))
+    }
+
     @parcel.add(find.specimen.parcel.key)
     if find.backing is some(backing) { @backing.add((backing.permission, backing.line)) }
     if find.backing is none and find.dig is some(dig) { @held.add(dig.permission) }

@@ -51,6 +51,15 @@ fn code_from(typed: Str) -> Text {
 // Returns the id and the row of the plant that bears this tag. Everything that's done to a plant
 // starts here, so nothing can be done with a voided tag.
 pub fn bearer(state: State, typed: Str) -> (Text, Plant) {
+  claim if succeeds {
+    (id, plant) = result
+    plant.tag == code_from(typed)
+      and state.plants.row(id) == plant
+      and state.tags.row(plant.tag) is some(tag)
+      and tag.voided is none
+      and tag.plant == id
+  }
+
   code = code_from(typed)
   tag = error.found(state.tags.get(code))
   if tag.voided is not none {

@@ -59,9 +59,33 @@ pub fn plant_view(id: Str, plant: Plant) -> PlantView {
 // A find, and every plant that has its authority.
 pub data Family is Json { find: FindView, plants: List<PlantView> }
 
+// Each plant that comes from this find is shown, with its tag and whoever has it.
+pub spec fn has_whole_family(shown: [PlantView], state: State, origin: Str) -> Bool {
+  every id: Text {
+    if state.plants.row(id) is some(plant) and plant.origin == origin { shows(shown, id, plant) }
+  }
+}
+
+spec fn shows(shown: [PlantView], id: Text, plant: Plant) -> Bool {
+  any view in shown {
+    view.id == id and view.tag == plant.tag and view.holder == plant.holder
+  }
+}
+
 pub fn family(state: State, id: Str, find: Find) -> Family {
-  plants =
-    state.plants.all_with_key(it => it.origin, id).map(row => plant_view(row.key(), row.value()))
+  claim has_whole_family(result.plants, state, id)
+
+  var plants = List<PlantView>()
+  for row in state.plants.all_with_key(it => it.origin, id) {
+    invariant every key: Text {
+      if state.plants.row(key) is some(plant) and plant.origin == id {
+        shows(plants, key, plant) or _rest.rows_left().has(key)
+      }
+    }
+
+    plants.push(plant_view(row.key(), row.value()))
+  }
+
   Family { find: find_view(id, find), plants }
 }
 
