@@ -150,10 +150,6 @@ fn insert_finds(edit state: State, edit tx: Tx, specimens: [Specimen]) -> List<T
   var ids = List<Text>()
   for done, specimen in specimens {
     invariant ids.size == done
-    invariant every at, id in ids {
-      is_fresh((old state).finds.row(id), state.finds.row(id), specimens[at])
-    }
-
     invariant every key: Text {
       ids.has(key) or state.finds.row(key) == (old state).finds.row(key)
     }
@@ -184,8 +180,6 @@ fn tag_or_drop(edit state: State, tx: Tx, ids: [Text]) -> List<Outcome> {
 
   var outcomes = List<Outcome>()
   for done, id in ids {
-    invariant outcomes.size == done
-      and every at, outcome in outcomes { is_told(outcome, state, ids[at]) }
     invariant every key: Text {
       is_tagged_or_dropped(old state, state, key, ids[..done].has(key))
     }

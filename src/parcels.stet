@@ -91,8 +91,6 @@ pub fn settle(edit state: State, parcel: Name, change: Change = :added_or_remove
 
   spec permissions = backings.permissions_on(state, parcel)
   spec settled = backings.finds_on(state, parcel)
-  prove identical(permissions, backings.permissions_on(old state, parcel))
-  prove is_saved_in(settled, finds, slots, slot_of)
   proof allocation_settles(permissions, settled, finds, slots, plants, slot_of, change)
   prove every earlier: Finds {
     if is_based_on(old state, parcel, earlier, change) {
@@ -104,10 +102,6 @@ pub fn settle(edit state: State, parcel: Name, change: Change = :added_or_remove
         permissions, earlier, settled, finds, slots, plants, slot_of, change, finds.size,
       )
     }
-  }
-
-  prove every other: Name {
-    other == parcel or backings.is_left_alone(old state, state, other)
   }
 
   proof backings.stays_settled(old state, state)
@@ -216,8 +210,6 @@ fn add_lines(edit slots: List<Slot>, permission: Text, terms: Frozen<Terms>) {
   claim adds_lines(old slots, slots, permission, terms, terms.allowances.size)
 
   for line, allowance in terms.allowances {
-    invariant adds_lines(old slots, slots, permission, terms, line)
-
     slots.push(Slot { permission, terms, line, capacity: allowance.count })
   }
 }

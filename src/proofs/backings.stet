@@ -7,8 +7,6 @@ pub proof fn a_part_is_no_larger(part: Finds, whole: Finds) {
   }
 
   claim part.size() <= whole.size()
-
-  pigeonhole(part.keys(), id => id, whole.keys())
 }
 
 proof fn fewer_are_lawful(permissions: Permissions, finds: Finds, same: Permissions, fewer: Finds) {
@@ -50,17 +48,6 @@ pub proof fn more_leave_no_room(
   require has_no_room(permissions, placed, plant, dig), places_all(more, placed)
   require every id: Text { same.get(id) == permissions.get(id) }
   claim has_no_room(same, more, plant, dig)
-
-  prove every other: Finds {
-    every free: Backing {
-      not (keeps_places(other, more) and leaves_room(same, other, free, plant, dig))
-    }
-  } by {
-    if keeps_places(other, more) and leaves_room(same, other, free, plant, dig) {
-      fewer_are_lawful(same, other, permissions, other)
-      prove keeps_places(other, placed) and leaves_room(permissions, other, free, plant, dig)
-    }
-  }
 }
 
 proof fn harmless_changes_keep_it_settled(
@@ -164,6 +151,8 @@ pub proof fn own_place_is_room(permissions: Permissions, finds: Finds, id: Text,
   if find.backing is some(own) {
     fewer_are_lawful(permissions, finds, permissions, others)
     a_part_is_no_larger(backed_by(others, own), backed_by(finds, own).without(id))
+
+    // So leaving the others where they are is a reassignment that makes room.
     prove keeps_places(others, others)
       and leaves_room(permissions, others, own, find.specimen, find.dig)
   }
@@ -180,13 +169,6 @@ pub proof fn parcels_add_up(state: State) {
     prove every id: Text {
       if finds.get(id) is some(find) and find.backing is some(backing) {
         allows(permissions, backing, find.specimen)
-      }
-    } by {
-      if finds.get(id) is some(find) {
-        prove is_lawful(
-          permissions_on(state, find.specimen.parcel),
-          finds_on(state, find.specimen.parcel),
-        )
       }
     }
 

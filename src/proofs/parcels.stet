@@ -69,8 +69,6 @@ proof fn lines_are_added(
   } by {
     prove backing_in(now[was.size + backing.line]) == backing
   }
-
-  prove every at, slot in was { backing_in(now[at]) == backing_in(slot) }
 }
 
 spec fn stand_for(plants: [Candidate], finds: [(Text, Find)]) -> Bool {
@@ -122,8 +120,6 @@ proof fn load_is_at_least(part: Finds, finds: [(Text, Find)], slot_of: [Size?], 
       s,
       end - 1,
     )
-  } else if part.size() > 0 {
-    prove part.has(part.keys()[0])
   }
 }
 
@@ -138,12 +134,6 @@ proof fn allocation_is_lawful(
   require are_the_lines(slots, permissions), stand_for(plants, finds)
   require allocation.is_lawful(slots, plants, slot_of), is_saved_in(settled, finds, slots, slot_of)
   claim backings.is_lawful(permissions, settled)
-
-  prove every id: Text {
-    if settled.get(id) is some(find) and find.backing is some(backing) {
-      backings.allows(permissions, backing, find.specimen)
-    }
-  }
 
   prove every backing: Backing {
     backings.backed_by(settled, backing).size() <= backings.capacity(permissions, backing)
@@ -249,6 +239,7 @@ proof fn left_out_has_no_room(
   } by {
     if backings.keeps_places(other, placed)
         and backings.leaves_room(permissions, other, free, find.specimen, find.dig) {
+      // Written as a list of slots, that would have made room in the allocation too.
       plan =
         range_list(0, finds.size).map(q => planned_slot(other, free, finds, slots, slot_of, p, q))
       prove every q in 0..finds.size {
