@@ -20,6 +20,9 @@
 5. A voided tag never returns.
 6. A cutting has its parent's record, and is held whenever its parent is.
 7. A plant is sold only if it's been dug and a permission backs it at that moment.
+8. A dug plant or a cutting is never removed, so it can't drop out of a list of holds.
+9. Only a change to a permission takes a plant's place away.
+10. The public check of a tag reveals no landowner, parcel, buyer or replacement tag.
 
 ## Other rules
 - Days are Tucson's, UTC-7. Both ends of a permission's days and heights are included.
@@ -50,3 +53,4 @@
   cuttings. Parcels and species have up to 100 characters, and people and reasons up to 500.
 - A parcel has up to 10,000 finds and 250 lines that aren't withdrawn, and a find leads to up to
   10,000 plants. A request that would pass one of those gets 409 `too_many_…`, and saves nothing.
+  For that, a report counts all of its plants, even those that would be refused.

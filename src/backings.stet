@@ -1,5 +1,7 @@
 // What the spec asks of the stored backings, in words for proofs. None of it runs, and it calls
 // none of the code that assigns or checks them.
+// rules.stet has every route prove `are_all_settled`, and `parcels_add_up` shows that the whole
+// store is then lawful.
 part proofs/backings
 
 import ./state { Backing, Dig, Find, Permission, State }
