@@ -1,4 +1,4 @@
-import server/scenarios
+import server/scenarios { TestClient, start }
 import ./scenes { signed_in, march, person, saguaros, with_owner }
 
 with scenarios
@@ -38,5 +38,19 @@ test "a new password ends the old sessions" {
     reply = olga.post("/password", change)
     expect olga.get("/people").status() == 401
     expect scenarios.as_user("olga").with_login(reply).get("/people").status() == 200
+  })
+}
+
+// Restarts the server with a new owner's name, and signs them in.
+fn new_owner(name: Str) -> TestClient {
+  start(["OWNER_NAME={name}", "OWNER_PASSWORD={name} password"])
+  signed_in(name)
+}
+
+test "a new owner can dismiss the one that they replace" {
+  with_owner(olga => {
+    olga_id = olga.get("/people").text_at("items.0.id")
+    expect new_owner("nina").delete("/people/{olga_id}").status() == 204
+    expect olga.post("/permissions", march(saguaros(1))).status() == 401
   })
 }
