@@ -54,3 +54,51 @@ test "a new owner can dismiss the one that they replace" {
     expect olga.post("/permissions", march(saguaros(1))).status() == 401
   })
 }
+
+// ## Who may dismiss whom
+
+type Job = crew | manager | owner
+data Worker { client: TestClient, job: Job, is_dismissed: Bool = false }
+
+// Both are positions among the people, who are in the order that they joined.
+fn may_dismiss(people: [Worker], by: Size, whom: Size) -> Bool {
+  match people[by].job {
+    :crew => false
+    :manager => people[whom].job == :crew
+    :owner => people[whom].job != :owner or whom < by
+  }
+}
+
+type Joiners = List<Job> where it.size <= 5
+
+test "the newest owner can shut out anyone else, and nobody can shut them out" (joiners: Joiners) {
+  set_time_limit(2m)
+  with_owner(olga => {
+    var people: List<Worker> = [Worker { client: olga, job: :owner }]
+    var owner = olga
+    for at, job in joiners {
+      name = "person{at}"
+      if job == :owner {
+        owner = new_owner(name)
+      } else {
+        expect owner.post("/people", person(name, is_manager: job == :manager)).status() == 201
+      }
+
+      people.push(Worker { client: signed_in(name), job })
+    }
+
+    start([])  // A restart with the same name changes nobody's standing.
+    for by in 0..people.size {
+      for whom in 0..people.size {
+        id = owner.get("/people").text_at("items.{whom}.id")
+        is_allowed = may_dismiss(people, by, whom)
+        expected = if people[by].is_dismissed { 401 } else if is_allowed { 204 } else { 403 }
+        expect people[by].client.delete("/people/{id}").status() == expected
+        if expected == 204 { people[whom].is_dismissed = true }
+      }
+    }
+
+    expect people.count(it => it.client.get("/people").status() == 200) == 1
+    expect owner.get("/people").status() == 200
+  })
+}
