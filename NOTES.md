@@ -48,7 +48,8 @@
 - A withdrawn permission can be corrected, and stays withdrawn.
 - A tag can be typed in any case and without dashes. O is read as 0, and I and L as 1.
 - There's no password reset. Dismiss the person and add them under a new name. For the owner, restart
-  with a new `OWNER_NAME`.
+  with a new `OWNER_NAME`, and then dismiss the old owner, whose account works until you do. An owner
+  can dismiss an earlier one, but not a later one.
 - A permission has up to 100 lines of up to 1,000,000 plants, and a request up to 1,000 plants or
   cuttings. Parcels and species have up to 100 characters, and people and reasons up to 500.
 - A parcel has up to 10,000 finds and 250 lines that aren't withdrawn, and a find leads to up to

@@ -8,7 +8,14 @@ import server/verbs { Verbs }
 import ./state { database, manager_role }
 
 // The owner is a manager who can also add and dismiss other managers.
-pub const owner_role = 2
+const owner_role = 2
+
+// A person can only be dismissed from a higher role, so each new owner's is above all that there
+// are. That lets them shut out an owner whose password was lost or stolen.
+pub fn role_for_new_owner() -> Int {
+  highest = database.members().list().items.map(member => member.role).max() else 0
+  max(owner_role, highest + 1)
+}
 
 pub fn add_routes(edit router: http.Router<Text>) {
   router.write("POST /logout", log_out)

@@ -45,7 +45,8 @@ fn main() {
   // Check the settings first, since opening the data may upgrade it, and that can't be undone.
   http_config.validate(host)
   with saved_state.Store = database.open() {
-    members.add_admin_from_env("OWNER_NAME", "OWNER_PASSWORD", database, accounts.owner_role)
+    role = accounts.role_for_new_owner()
+    members.add_admin_from_env("OWNER_NAME", "OWNER_PASSWORD", database, role)
     cores.each(config.core_count(port), _ => {
       http.serve(
         host,
