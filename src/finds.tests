@@ -26,6 +26,22 @@ test "each plant of a report is tagged or refused in turn" {
   })
 }
 
+test "plants that are refused don't count toward a parcel's 10,000 finds" {
+  set_time_limit(2m)
+  with_owner(olga => {
+    id = grant(olga, march(saguaros(9_002)))
+    thousand = sightings(List.filled(1_000, 40))
+    for _ in 0..9 { _ = olga.post("/finds", thousand) }
+    _ = tagged(olga, 40)
+
+    reply = olga.post("/finds", thousand)
+    expect reply.status() == 200
+    expect reply.text_at("plants.0.outcome") == "tagged"
+    expect reply.text_at("plants.1.outcome") == "refused"
+    expect olga.get("/permissions/{id}").json_at("backed") == "[9002]"
+  })
+}
+
 test "a permission lasts until midnight in Tucson" {
   with_owner(olga => {
     _ = grant(olga, march(saguaros(5)).replace("03-31", "03-01"))
