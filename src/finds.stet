@@ -106,6 +106,15 @@ fn add_finds(edit state: State, edit tx: Tx, parcel: Name, specimens: [Specimen]
       and every at, outcome in result { is_right(outcome, specimens[at], state) }
   }
 
+  // A whole report is turned away only if the finds that it would keep pass the parcel's quota.
+  claim if fails {
+    parcels.find_count(state, parcel) > 10_000 and every id: Text {
+      if (old state).finds.row(id) is none and state.finds.row(id) is some(find) {
+        find.backing is not none
+      }
+    }
+  }
+
   claim every key: Text {
     is_new_or_reassigned((old state).finds.row(key), state.finds.row(key))
   }

@@ -11,6 +11,10 @@ import ./terms { Name, Terms }
 const max_finds = 10_000
 const max_lines = 250
 
+pub fn find_count(state: State, parcel: Name) -> Int {
+  state.finds.count_by(it => it.parcel, parcel.key)
+}
+
 // What has changed on a parcel.
 pub type Change = added_or_removed | day_of(Text) | permission(Text)
 
@@ -75,7 +79,7 @@ pub fn settle(edit state: State, parcel: Name, change: Change = :added_or_remove
     }
   }
 
-  if state.finds.count_by(it => it.parcel, parcel.key) > max_finds {
+  if find_count(state, parcel) > max_finds {
     fail error.conflict("a parcel can have up to 10,000 finds", code: "too_many_finds")
   }
 
