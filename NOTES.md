@@ -54,4 +54,4 @@
   cuttings. Parcels and species have up to 100 characters, and people and reasons up to 500.
 - A parcel has up to 10,000 finds and 250 lines that aren't withdrawn, and a find leads to up to
   10,000 plants. A request that would pass one of those gets 409 `too_many_…`, and saves nothing.
-  For that, a report counts all of its plants, even those that would be refused.
+  A refused plant doesn't count.

@@ -130,6 +130,7 @@ fn add_finds(edit state: State, edit tx: Tx, parcel: Name, specimens: [Specimen]
 
   spec settled = state
   outcomes = tag_or_drop(edit state, tx, ids)
+  parcels.check_find_quota(state, parcel)
   proof backings.stays_settled(settled, state)
   prove every at, outcome in outcomes { is_right(outcome, specimens[at], state) } by {
     if outcome is :refused {

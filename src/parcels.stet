@@ -15,6 +15,20 @@ pub fn find_count(state: State, parcel: Name) -> Int {
   state.finds.count_by(it => it.parcel, parcel.key)
 }
 
+pub fn check_find_quota(state: State, parcel: Name) {
+  claim fails == (find_count(state, parcel) > max_finds)
+
+  if find_count(state, parcel) > max_finds {
+    fail error.conflict("a parcel can have up to 10,000 finds", code: "too_many_finds")
+  }
+}
+
+pub fn check_line_quota(state: State, parcel: Name) {
+  if slots_on(state, parcel).size > max_lines {
+    fail error.conflict("a parcel's permissions can have up to 250 lines", code: "too_many_lines")
+  }
+}
+
 // What has changed on a parcel.
 pub type Change = added_or_removed | day_of(Text) | permission(Text)
 
@@ -60,17 +74,15 @@ pub fn settle(edit state: State, parcel: Name, change: Change = :added_or_remove
     is_reassigned((old state).finds.row(key), state.finds.row(key))
   }
 
-  claim if succeeds { backings.is_settled_on(state, parcel) }
+  claim backings.is_settled_on(state, parcel)
   claim every other: Name {
-    if succeeds and backings.is_settled_on(old state, other) {
-      backings.is_settled_on(state, other)
-    }
+    if backings.is_settled_on(old state, other) { backings.is_settled_on(state, other) }
   }
 
   // If the parcel was settled before, and its permissions haven't changed, only a plant that's been
   // disturbed can lose its place.
   claim every earlier: Finds {
-    if succeeds and is_based_on(old state, parcel, earlier, change) {
+    if is_based_on(old state, parcel, earlier, change) {
       every id: Text {
         if (old state).finds.row(id) is some(find) and is_secure(id, find, change) {
           state.finds.row(id)?.status() == find.status()
@@ -79,15 +91,7 @@ pub fn settle(edit state: State, parcel: Name, change: Change = :added_or_remove
     }
   }
 
-  if find_count(state, parcel) > max_finds {
-    fail error.conflict("a parcel can have up to 10,000 finds", code: "too_many_finds")
-  }
-
   slots = slots_on(state, parcel)
-  if slots.size > max_lines {
-    fail error.conflict("a parcel's permissions can have up to 250 lines", code: "too_many_lines")
-  }
-
   finds = finds_on(state, parcel, change)
   plants = candidates(slots, finds)
   slot_of = allocation.allocate(slots, plants)

@@ -54,6 +54,8 @@ fn save(edit state: State, tx: Tx, id: Str, permission: Permission, take reason:
   parcel = permission.terms.parcel
   earlier = state.permissions.get(id)
   state.permissions.put(id, permission)
+  if not permission.is_withdrawn { parcels.check_line_quota(state, parcel) }
+
   number = state.revisions.count_under(id) + 1
   state.revisions.insert((id, number), Revision { permission, reason, stamp: stamp(tx) })
 

@@ -115,3 +115,20 @@ test "of two corrections to the same revision one is saved, and the earlier term
     expect history.int_at("items.0.terms.allowances.0.count") == 1
   })
 }
+
+fn lines(count: Size) -> Text { march(List.filled(count, saguaros(1)).join(",")) }
+
+test "no change takes a parcel past 250 lines, and withdrawn ones don't count" {
+  with_owner(olga => {
+    for _ in 0..2 { _ = grant(olga, lines(100)) }
+    last = grant(olga, lines(50))
+    elsewhere = grant(olga, lines(1).replace("Lot 7", "Lot 8"))
+    expect corrected(olga, last, lines(51)).text_at("error") == "too_many_lines"
+    expect corrected(olga, elsewhere, lines(1)).text_at("error") == "too_many_lines"
+
+    expect withdrawn(olga, last).status() == 200
+    expect corrected(olga, last, lines(51)).status() == 200
+    expect olga.post("/permissions/{last}/reinstate", `{"reason":"a mistake"}`).text_at("error")
+      == "too_many_lines"
+  })
+}

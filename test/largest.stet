@@ -46,15 +46,20 @@ fn refusal(api: web.Client, path: Url, body: Str) -> Text {
   json.parse(response.body).at("error").text()
 }
 
-// Each line has room for 40 plants, and ends 10 cm lower than the one before.
+// Each line ends 10 cm lower than the one before.
 fn top_of(line: Int) -> Int { 3_000 - 10 * line }
+
+// The lines have room for one plant more than a parcel can have.
+fn room_in(line: Int) -> Int {
+  if line == 249 { 41 } else { 40 }
+}
 
 fn terms(first_line: Int, lines: Int) -> Text {
   allowances = List.filled_by(lines, at => {
     json.object()
       .put("species", "saguaro")
       .put("max_cm", top_of(first_line + at))
-      .put("count", 40)
+      .put("count", room_in(first_line + at))
       .finish()
   })
 
@@ -89,6 +94,11 @@ fn main() {
   }
 
   check("a 10,001st find is refused", refusal(api, "/finds", report([1])) == "too_many_finds")
+  too_tall = post(api, "/finds", report(List.filled(1_000, 3_000))).at("plants").items()
+  check(
+    "plants with no room are told so",
+    too_tall.all(it => it.at("outcome").as_text() == "refused"),
+  )
 
   // The tallest plant is sold to the longest name, and has as many cuttings as it can.
   tag = tags[9_999]
