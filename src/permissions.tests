@@ -100,6 +100,16 @@ test "a dug plant is held if the corrected parcel, species, heights or days leav
   })
 }
 
+test "a parcel that's pasted with a no-break space is the same parcel" {
+  with_owner(olga => {
+    id = grant(olga, march(saguaros(2)))
+    tag = dug(olga, 40)
+    _ = corrected(olga, id, march(saguaros(2)).replace("Lot 7", "Lot\u{a0}7"))
+    expect status_of(tag) == "clear"
+    expect try_find(olga, 40) is not none
+  })
+}
+
 test "of two corrections to the same revision one is saved, and the earlier terms are kept" {
   with_owner(olga => {
     id = grant(olga, march(saguaros(1)))

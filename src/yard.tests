@@ -36,6 +36,16 @@ test "a plant is sold by whoever has it, once it's dug" {
   })
 }
 
+test "a stray space in a buyer's name doesn't stop them from reselling" {
+  with_owner(olga => {
+    _ = grant(olga, march(saguaros(1)))
+    tag = dug(olga, 40)
+    _ = sold(olga, tag, "Ana  Soto")
+    expect sold(olga, tag, "Bo", seller: "AnaSoto").text_at("error") == "wrong_seller"
+    expect sold(olga, tag, "Bo", seller: "Ana Soto").status() == 201
+  })
+}
+
 test "a hold stops sales and resales, and no new tag or cutting gets round it" {
   with_owner(olga => {
     id = grant(olga, march(saguaros(1)))
