@@ -1,7 +1,9 @@
+import json
 import tasks
 import server/scenarios { anonymous }
 import ./scenes {
-  cutting_of, dug, grant, march, saguaros, sold, status_of, tagged, with_owner, withdrawn,
+  cutting_of, dug, grant, march, saguaros, sightings, sold, status_of, tagged, with_owner,
+  withdrawn,
 }
 
 with scenarios
@@ -70,5 +72,30 @@ test "when two clerks sell the same plant at once, only one succeeds" {
     statuses =
       simulate(only: [], () => tasks.map_index(2, i => sold(olga, tag, "buyer {i}").status()))
     expect statuses.sorted() == [201, 409]
+  })
+}
+
+test "parcels, species and sellers match, whatever spaces are in them or around them" {
+  spaces = List
+    .filled_by(0x3001, at => u32(at))
+    .filter_map(code => Char.of(code))
+    .filter(c => c.is_space())
+  with_owner(olga => {
+    _ = grant(olga, march(saguaros(100)).replace("Saguaro", "Carnegiea gigantea"))
+    for space in spaces {
+      for gap in ["{space}", "{space} {space}"] {
+        report = sightings([40])
+          .replace(`"lot 7"`, json.quote("{gap}Lot{gap}7{gap}"))
+          .replace(`"saguaro"`, json.quote("{gap}Carnegiea{gap}gigantea{gap}"))
+        found = olga.post("/finds", report)
+        expect found.text_at("plants.0.outcome") == "tagged"
+
+        tag = found.text_at("plants.0.tag")
+        expect olga.post("/tags/{tag}/dig", `{}`).text_at("find.parcel") == "lot 7"
+        _ = sold(olga, tag, "{gap}Ana{gap}Soto{gap}")
+        expect sold(olga, tag, "Bo Li", seller: "Ana Soto").status() == 201
+        expect sold(olga, tag, "Cy", seller: "{gap}Bo{gap}Li{gap}").status() == 201
+      }
+    }
   })
 }
