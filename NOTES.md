@@ -28,7 +28,8 @@
 - Days are Tucson's, UTC-7. Both ends of a permission's days and heights are included.
 - Heights are whole centimeters, from 1 to 3,000. A line without heights covers all of those.
 - Parcels and species are compared and shown in lower case, with single spaces. Any other difference
-  in spelling makes another parcel or species.
+  in spelling makes another parcel or species. Any Unicode space counts as a space, and a seller's
+  name is compared in the same way.
 - A report's plants are taken in order, and nothing is kept of one that's refused.
 - A plant goes to the oldest permission that has room. Until it's dug, that can change under its tag.
 - `dig_on` is today by default, and can't be in the past. `dug_on` is today by default, and can be

@@ -4,6 +4,11 @@ import time
 import unicode
 import server/store
 
+// Names are compared by this, which drops their case and spacing.
+pub fn key_of(name: Str) -> Text { single_spaced(unicode.name_key(name)) }
+
+fn single_spaced(text: Str) -> Text { unicode.words(text).join(" ") }
+
 // The name of a parcel or a species. Case and spacing are dropped as it's read, so that "Saguaro"
 // on a permission and "saguaro " from a crew are the same.
 pub type Name { pub readonly key: Text }
@@ -17,7 +22,7 @@ pub Name is FromText {
 
   fn read(text: Str) -> Name? {
     if text.char_count() > 100 { return none }
-    key = unicode.name_key(text).words().list().join(" ")
+    key = key_of(text)
     if key.is_empty() { none } else { Name { key } }
   }
 
@@ -79,4 +84,51 @@ pub fn Terms.covers(self, line: Size, specimen: Specimen) -> Bool {
     and @first_day <= specimen.day <= @last_day
     and allowance.species == specimen.species
     and @parcel == specimen.parcel
+}
+
+// ## Rows from before version 2
+//
+// Their names can have spaces other than ASCII's, which no name that's read now would match.
+
+fn Name.respaced(self) -> Name { Name { key: single_spaced(@key) } }
+
+data TermsV1 {
+  landowner: Words,
+  parcel: Name,
+  first_day: time.Date,
+  last_day: time.Date,
+  allowances: Allowances,
+} where first_day <= last_day, "first_day can't be after last_day"
+
+pub TermsV1 is store.Row
+
+pub Terms is store.Row {
+  version = 2
+  fn upgrade(take old: TermsV1) -> Terms {
+    Terms {
+      landowner: old.landowner,
+      parcel: old.parcel.respaced(),
+      first_day: old.first_day,
+      last_day: old.last_day,
+      allowances: old.allowances.map(line => Allowance {
+        ..line,
+        species: line.species.respaced(),
+      }),
+    }
+  }
+}
+
+data SpecimenV1 { parcel: Name, species: Name, height_cm: Height, day: time.Date }
+pub SpecimenV1 is store.Row
+
+pub Specimen is store.Row {
+  version = 2
+  fn upgrade(take old: SpecimenV1) -> Specimen {
+    Specimen {
+      parcel: old.parcel.respaced(),
+      species: old.species.respaced(),
+      height_cm: old.height_cm,
+      day: old.day,
+    }
+  }
 }

@@ -1,3 +1,6 @@
+import bytes
+import server/store
+
 test "names that differ only in case or spacing are the same" {
   expect Name.read(" Carnegiea \t GIGANTEA ")?.key == "carnegiea gigantea"
   expect Name.read("  ") is none and Name.read("a".repeat(101)) is none
@@ -22,4 +25,27 @@ test "a permission covers its parcel and species, with both ends of its days and
   expect not covers("a", "saguaro", 40, each("2027-03-01", "2027-03-05", "9999-03-03"))
   expect not covers("b", "saguaro", 40, "2027-03-03")
   expect not covers("a", "cholla", 40, "2027-03-03")
+}
+
+fn saved<T: store.Row>(row: T) -> List<u8> {
+  var cell = List<u8>()
+  bytes.write_row(row, edit cell)
+  cell
+}
+
+test "a name that was saved with other spaces is read as the one that's typed now" {
+  name = Name { key: "lot\u{a0} 7" }
+  day = time.Date.of(2027, 3, 2) else panic("that's a date")
+  old_specimen = SpecimenV1 { parcel: name, species: name, height_cm: 40, day }
+  old_terms = TermsV1 {
+    landowner: "Ruiz",
+    parcel: name,
+    first_day: day,
+    last_day: day,
+    allowances: [Allowance { species: name, count: 1 }],
+  }
+
+  specimen = bytes.read_row<Specimen>(saved(old_specimen)) else panic("it can't be read")
+  expect specimen.parcel == Name.read("Lot 7") and specimen.species == Name.read("Lot 7")
+  expect bytes.read_row<Terms>(saved(old_terms))?.covers(0, specimen) == true
 }

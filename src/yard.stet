@@ -1,13 +1,12 @@
 // Plants that have been dug: their cuttings and their sales.
 import error
 import json { Json }
-import unicode
 import server/http { Created, Reply, Request, Response, SignedIn }
 import server/saved_state { Tx }
 import server/verbs { Verbs }
 import ./state { database, Plant, Sale, stamp, State }
 import ./tags
-import ./terms { Words }
+import ./terms { key_of, Words }
 import ./views { PlantView }
 
 pub fn add_routes(edit router: http.Router<Text>) {
@@ -86,8 +85,7 @@ fn sell(caller: SignedIn<Text>, request: Request, code: Str, sent: NewSale) -> R
       :clear => {}
     }
 
-    if sent.seller.map(name => unicode.name_key(name))
-        != plant.holder.map(name => unicode.name_key(name)) {
+    if sent.seller.map(key_of) != plant.holder.map(key_of) {
       fail error.conflict("the seller doesn't have this plant", code: "wrong_seller")
     }
 
