@@ -94,6 +94,17 @@ spec fn is_told(outcome: Outcome, state: State, id: Text) -> Bool {
   }
 }
 
+// No tag is handed out twice, even for two plants that are described alike.
+spec fn has_new_tags(outcomes: [Outcome], was: State) -> Bool {
+  every at, outcome in outcomes {
+    if outcome is :tagged(tagged) {
+      was.tags.row(tagged.tag) is none and every earlier in 0..at {
+        not (outcomes[earlier] is :tagged(other) and other.tag == tagged.tag)
+      }
+    }
+  }
+}
+
 // Tags each plant that there's room for, in turn. Nothing is kept of the others.
 fn add_finds(edit state: State, edit tx: Tx, parcel: Name, specimens: [Specimen]) -> List<Outcome> {
   proved require every specimen in specimens { specimen.parcel == parcel }
@@ -105,6 +116,8 @@ fn add_finds(edit state: State, edit tx: Tx, parcel: Name, specimens: [Specimen]
     result.size == specimens.size
       and every at, outcome in result { is_right(outcome, specimens[at], state) }
   }
+
+  claim if succeeds { has_new_tags(result, old state) }
 
   // A whole report is turned away only if the finds that it would keep pass the parcel's quota.
   claim if fails {
@@ -187,11 +200,21 @@ spec fn is_tagged_or_dropped(was: State, now: State, id: Text, is_asked: Bool) -
 fn tag_or_drop(edit state: State, tx: Tx, ids: [Text]) -> List<Outcome> {
   claim every key: Text { is_tagged_or_dropped(old state, state, key, ids.has(key)) }
   claim result.size == ids.size and every at, outcome in result { is_told(outcome, state, ids[at]) }
+  claim has_new_tags(result, old state)
 
   var outcomes = List<Outcome>()
   for done, id in ids {
     invariant every key: Text {
       is_tagged_or_dropped(old state, state, key, ids[..done].has(key))
+    }
+
+    invariant has_new_tags(outcomes, old state)
+    invariant every code: Text {
+      if (old state).tags.row(code) is not none { state.tags.row(code) is not none }
+    }
+
+    invariant every outcome in outcomes {
+      if outcome is :tagged(tagged) { state.tags.row(tagged.tag) is not none }
     }
 
     if state.finds.get(id)?.backing is some(backing) {
