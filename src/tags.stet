@@ -104,6 +104,18 @@ fn check(_: Anyone, request: Request, code: Str) -> TagCheck {
 }
 
 fn tag_check(state: State, typed: Str) -> TagCheck {
+  // A voided tag is never shown as live, or a held plant as clear.
+  claim if succeeds {
+    result.tag == code_from(typed) and match public_facts(state, result.tag) {
+      :unknown => false
+      :voided => not result.is_live and result.status is none
+      :live(status, species, day) => result.is_live
+        and result.status == status
+        and result.species == species
+        and result.dig_on == day
+    }
+  }
+
   code = code_from(typed)
   tag = error.found(state.tags.get(code))
   if tag.voided is not none { return TagCheck { tag: code, is_live: false } }
