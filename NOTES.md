@@ -11,6 +11,19 @@
 - **Do cuttings count against a permission?** Taken as no, since nothing more leaves the land.
 - **Is there one yard, or many?** Taken as one, whose people all see everything. They also record
   buyers' resales.
+- **Is a plant dug when it leaves the ground, or when that's recorded?** Taken as when it's recorded.
+  Until then it can move to another permission. If it loses its place first, its dig is refused, and
+  it's shown as `do_not_dig` and in no list of holds. Such a dig could be recorded as held instead.
+- **Does a held plant use up its permission's count?** Taken as no. If a permission for two is
+  corrected to leave out the two that were dug, two more can be tagged, so four leave the land.
+- **Can a find be corrected?** Taken as no. If a parcel or species was mistyped on both a permission
+  and its finds, correcting the permission holds the dug plants for as long as it stays correct.
+- **Does a place lapse when its day passes?** Taken as no. A forgotten plant keeps later finds out
+  until it's released, and its tag still shows `to_dig` after the permission has ended.
+- **Can a sold plant come back to the yard?** Taken as no, so a held one that's recalled is still
+  listed with its buyer.
+- **Are 10,000 finds and 250 lines enough for a parcel?** Taken as yes, to keep changes quick. Dug
+  plants and permissions that have ended count for good, so a find that has room can be turned away.
 
 ## Rules that must always hold
 1. No permission backs more plants than it allows, or a plant that it doesn't cover.
