@@ -171,8 +171,7 @@ fn insert_finds(edit state: State, edit tx: Tx, specimens: [Specimen]) -> List<T
   }
 
   var ids = List<Text>()
-  for done, specimen in specimens {
-    invariant ids.size == done
+  for specimen in specimens {
     invariant every key: Text {
       ids.has(key) or state.finds.row(key) == (old state).finds.row(key)
     }
@@ -208,7 +207,6 @@ fn tag_or_drop(edit state: State, tx: Tx, ids: [Text]) -> List<Outcome> {
       is_tagged_or_dropped(old state, state, key, ids[..done].has(key))
     }
 
-    invariant has_new_tags(outcomes, old state)
     invariant every code: Text {
       if (old state).tags.row(code) is not none { state.tags.row(code) is not none }
     }

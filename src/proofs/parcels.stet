@@ -142,7 +142,7 @@ proof fn allocation_is_lawful(
     if slots.find_where(slot => backing_in(slot) == backing) is some(s) {
       load_is_at_least(part, finds, slot_of, s, finds.size)
     } else {
-      load_is_at_least(part, finds, slot_of, 0, 0)
+      load_is_at_least(part, finds, slot_of, 0, 0)  // A line that has no slot backs nothing.
     }
   }
 }
