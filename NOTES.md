@@ -1,30 +1,5 @@
 # Notes
 
-## Open questions about the spec
-- **Which date does a permission have to cover?** Taken as the day of digging. A find names the day
-  that it's to be dug, and is fitted in again if it's dug on another.
-- **When a correction leaves too little room, which dug plants are held?** Taken as those whose digs
-  were recorded last, even if they've been sold and others haven't.
-- **Does a withdrawal reach back to plants that were already dug?** Taken as yes, with their cuttings.
-- **Is a withdrawal final?** Taken as no. A dug plant can't move, so one mistaken withdrawal would
-  otherwise hold it for good.
-- **Do cuttings count against a permission?** Taken as no, since nothing more leaves the land.
-- **Is there one yard, or many?** Taken as one, whose people all see everything. They also record
-  buyers' resales.
-- **Is a plant dug when it leaves the ground, or when that's recorded?** Taken as when it's recorded.
-  Until then it can move to another permission. If it loses its place first, its dig is refused, and
-  it's shown as `do_not_dig` and in no list of holds. Such a dig could be recorded as held instead.
-- **Does a held plant use up its permission's count?** Taken as no. If a permission for two is
-  corrected to leave out the two that were dug, two more can be tagged, so four leave the land.
-- **Can a find be corrected?** Taken as no. If a parcel or species was mistyped on both a permission
-  and its finds, correcting the permission holds the dug plants for as long as it stays correct.
-- **Does a place lapse when its day passes?** Taken as no. A forgotten plant keeps later finds out
-  until it's released, and its tag still shows `to_dig` after the permission has ended.
-- **Can a sold plant come back to the yard?** Taken as no, so a held one that's recalled is still
-  listed with its buyer.
-- **Are 10,000 finds and 250 lines enough for a parcel?** Taken as yes, to keep changes quick. Dug
-  plants and permissions that have ended count for good, so a find that has room can be turned away.
-
 ## Rules that must always hold
 1. No permission backs more plants than it allows, or a plant that it doesn't cover.
 2. A dug plant never moves to another permission.
@@ -34,30 +9,56 @@
 6. A cutting has its parent's record, and is held whenever its parent is.
 7. A plant is sold only if it's been dug and a permission backs it at that moment.
 8. A dug plant or a cutting is never removed, so it can't drop out of a list of holds.
-9. Only a change to a permission takes a plant's place away.
+9. Only a change to a permission, or an admission, takes a plant's place away.
 10. The public check of a tag reveals no landowner, parcel, buyer or replacement tag.
+11. A plant is dug only while it has a place, unless a manager admits it.
+12. An admitted plant is either backed by the permission that was named, within what that allows, or
+    is on its list of holds.
+13. An admission never puts another plant on hold, or leaves another permission's plant without a
+    place.
+14. Nothing that someone who isn't a manager does takes another plant's place away.
 
 ## Other rules
+- There's one yard, whose people all see everything. They also record buyers' resales.
 - Days are Tucson's, UTC-7. Both ends of a permission's days and heights are included.
+- A permission has to cover the day of digging. A find names the day that it's to be dug, and is
+  fitted in again if it's dug on another.
 - Heights are whole centimeters, from 1 to 3,000. A line without heights covers all of those.
 - Parcels and species are compared and shown in lower case, with single spaces. Any other difference
   in spelling makes another parcel or species. Any Unicode space counts as a space, and a seller's
   name is compared in the same way.
 - A report's plants are taken in order, and nothing is kept of one that's refused.
+- A find can't be corrected. If a parcel or species was mistyped on both a permission and its finds,
+  correcting the permission holds the dug plants for as long as it stays correct.
+- A plant counts as dug once that's recorded, by a dig or an admission.
 - A plant goes to the oldest permission that has room. Until it's dug, that can change under its tag.
 - `dig_on` is today by default, and can't be in the past. `dug_on` is today by default, and can be
   any day from the find to today.
 - A `to_dig` plant has a place for its `dig_on` only, so reschedule it before digging on another day.
   Recording a dig for a day that has no room is refused.
 - An undug plant keeps its place after its day has passed, until it's dug, rescheduled or released.
+  Its tag shows `to_dig` even after the permission has ended.
+- An admission refuses a bad tag, a dug plant or a bad day as a dig does. Then, in this order, it gives
+  404 for an unknown permission, 409 `wrong_parcel` if no version of that permission was for the
+  plant's parcel, and 409 `has_room` if a dig for that day would succeed. A refusal saves nothing.
+- An admitted plant is dug on that day, under that permission for good, as the latest dig. It keeps its
+  tag, and frees any place that it had for another day. It's `clear` if the permission can back it
+  beside the plants dug before it, and otherwise `held` until the permission can.
+- An admitted plant comes before undug ones, like any dug plant. So one of that permission's may lose
+  its place, chosen as a correction chooses.
 - A dug plant can move between the lines of its own permission. It stays `clear` after that
   permission's last day.
 - A correction or a withdrawal takes places only from that permission's plants: first the undug ones
-  that fit nowhere else, newest first, and then the dug ones.
+  that fit nowhere else, newest first, and then the dug ones, from the last that was recorded, even if
+  those have been sold and others haven't.
+- A withdrawal holds the plants that were already dug, with their cuttings. It can be undone.
+- Neither a cutting nor a held plant uses up a permission's count. If a permission for two is corrected
+  to leave out the two that were dug, two more can be tagged.
 - A `do_not_dig` plant keeps its tag, and gets a place as soon as there's room, oldest first.
 - A hold lifts by itself once the permission backs the plant again. It doesn't void the tag.
 - A held plant can be cut and retagged, and its cuttings are held too.
 - A cutting starts with whoever has its parent. A resale has to name whoever has the plant.
+- A sold plant can't come back to the yard, so a held one that's recalled is still listed with its buyer.
 - A released plant's record is removed, apart from its voided tags. Digs and sales can't be undone.
 - A withdrawn permission can be corrected, and stays withdrawn.
 - A tag can be typed in any case and without dashes. O is read as 0, and I and L as 1.
@@ -68,4 +69,5 @@
   cuttings. Parcels and species have up to 100 characters, and people and reasons up to 500.
 - A parcel has up to 10,000 finds and 250 lines that aren't withdrawn, and a find leads to up to
   10,000 plants. A request that would pass one of those gets 409 `too_many_…`, and saves nothing.
-  A refused plant doesn't count.
+  A refused plant doesn't count. Dug plants and permissions that have ended count for good, so a find
+  that has room can be turned away.
