@@ -1,9 +1,9 @@
 import json
 import tasks
-import server/scenarios { anonymous }
+import server/scenarios { anonymous, wait }
 import server/two_worlds
 import ./scenes {
-  corrected, cutting_of, dug, grant, march, saguaros, sightings, signed_in, sold, tagged,
+  corrected, cutting_of, dug, grant, march, person, saguaros, sightings, signed_in, sold, tagged,
   with_owner, with_server,
 }
 
@@ -28,6 +28,32 @@ test "a lost tag is voided and replaced, and can still be traced" {
     record = olga.get("/tags/{first}/plant")
     expect record.text_at("plant.tag") == second and record.int_at("tags.size") == 2
     expect record.text_at("tags.0.voided.reason") == "lost"
+  })
+}
+
+test "a released plant can be traced by any tag that it had" {
+  with_owner(olga => {
+    _ = grant(olga, march(saguaros(1)))
+    cal_id = olga.post("/people", person("cal")).text_at("id")
+    first = tagged(olga, 40)
+    replaced = olga.post("/tags/{first}/replace", lost)
+    second = replaced.text_at("plant.tag")
+    wait(24h)
+    expect signed_in("cal").post("/tags/{second}/release", "").status() == 204
+
+    record = olga.get("/tags/{first}/plant")
+    expect record.status() == 200 and olga.get("/tags/{second}/plant").body == record.body
+    expect json.parse(record.body).root().entries().map(entry => entry.name) == ["tags", "sales"]
+    expect record.json_at("sales") == "[]" and record.int_at("tags.size") == 2
+    expect record.json_at("tags.0") == replaced.json_at("tags.0")
+    expect record.text_at("tags.0.voided.reason") == "lost"
+    expect record.text_at("tags.1.tag") == second
+    expect record.text_at("tags.1.voided.reason") == "released"
+    expect record.text_at("tags.1.voided.stamp.by") == cal_id
+    expect record.text_at("tags.1.voided.stamp.at").starts_with("2027-03-02T09:")
+
+    expect anonymous().get("/tags/{second}/plant").status() == 401
+    expect olga.get("/tags/0000-0000-0000/plant").status() == 404
   })
 }
 
