@@ -46,6 +46,7 @@ data Model {
   plants: List<Cactus> = [],
   digs: Int = 0,
   void_tags: List<Text> = [],
+  released: List<Piece> = [],
 }
 
 fn covers(offer: Offer, line: Line, plant: Cactus) -> Bool {
@@ -243,7 +244,9 @@ fn Model.release(edit self, olga: TestClient, at: Size) {
   expect outcome_of(reply) == if is_dug { "already_dug" } else { "ok" }
   if is_dug { return }
 
-  @void_tags.push(@plants.remove(at).tag())
+  gone = @plants.remove(at)
+  @void_tags.push(gone.tag())
+  @released.push(gone.family[0])
   @share_out()
 }
 
@@ -311,6 +314,16 @@ data ShownFind is Json {
 data ShownPlant is Json { id: Text, tag: Text, parent: Text? = none, holder: Text? = none }
 data Shown is Json { find: ShownFind, plants: List<ShownPlant>, reason: Text? = none }
 data ShownSale is Json { seller: Text? = none, buyer: Text }
+data ShownVoiding is Json { reason: Text }
+data ShownTag is Json { tag: Text, voided: ShownVoiding? = none }
+
+data Record is Json {
+  plant: ShownPlant? = none,
+  find: ShownFind? = none,
+  tags: List<ShownTag>,
+  sales: List<ShownSale>,
+}
+
 data Listing is Json { items: List<Shown>, next: Text? = none }
 
 // Follows a list through its pages.
@@ -365,17 +378,30 @@ fn Model.judge_holds(self, shown: [Shown], ids: [Text]) {
   }
 }
 
+// Every tag that was ever issued leads to all of its plant's tags and sales, whatever became of
+// that plant. One that was released has no status.
+fn Piece.review_record(self, olga: TestClient, take status: Text?) {
+  var voidings = List<Text?>.filled(@tags.size - 1, "lost")
+  voidings.push(if status is none { "released" } else { none })
+
+  for tag in @tags {
+    reply = olga.get("/tags/{tag}/plant")
+    expect reply.status() == 200
+
+    record = json.decode<Record>(reply.body)
+    expect record.find?.status == status and record.plant?.tag == status.map(_ => @tag())
+    expect record.sales.map(it => (it.seller, it.buyer)) == @sales
+    expect record.tags.map(it => it.tag) == @tags
+    expect record.tags.map(it => it.voided?.reason) == voidings
+  }
+}
+
 // Checks a plant's own record, and what a stranger is told of each tag that it has had.
 fn Cactus.review_piece(self, olga: TestClient, member: Size) {
-  Piece { tags, sales, .. } = @family[member]
-  record = olga.get("/tags/{tags[0]}/plant")
-  expect record.text_at("find.status") == @status()
-  expect json.decode<List<ShownSale>>(record.json_at("sales")).map(it => (it.seller, it.buyer))
-    == sales
-  expect record.int_at("tags.size") == tags.size
+  @family[member].review_record(olga, @status())
 
+  tags = @family[member].tags
   for at, tag in tags {
-    expect record.text_at("tags.{at}.tag") == tag
     is_live = at == tags.size - 1
     told = json.object().put("tag", tag).put("is_live", is_live)
     expect anonymous().get("/tags/{tag}").body
@@ -517,6 +543,7 @@ test "the server agrees with a plain model" (seed: u64) with scenarios {
       for member in 0..plant.family.size { plant.review_piece(olga, member) }
     }
 
+    for piece in model.released { piece.review_record(olga, status: none) }
     for tag in model.void_tags {
       expect anonymous().get("/tags/{tag}").json_at("is_live") == "false"
     }
