@@ -59,7 +59,8 @@
 - A held plant can be cut and retagged, and its cuttings are held too.
 - A cutting starts with whoever has its parent. A resale has to name whoever has the plant.
 - A sold plant can't come back to the yard, so a held one that's recalled is still listed with its buyer.
-- A released plant's record is removed, apart from its voided tags. Digs and sales can't be undone.
+- A released plant's record is removed, apart from its voided tags, any of which still shows them all.
+- Digs and sales can't be undone.
 - A withdrawn permission can be corrected, and stays withdrawn.
 - A tag can be typed in any case and without dashes. O is read as 0, and I and L as 1.
 - There's no password reset. Dismiss the person and add them under a new name. For the owner, restart

@@ -1,6 +1,5 @@
 // What replies show of the stored rows. They have their own types, so that a field that's added to
 // a row isn't sent by accident.
-import error
 import json { Json }
 import time
 import server/http
@@ -93,16 +92,16 @@ pub data VoidingView is Json { reason: VoidReason, stamp: StampView }
 pub data TagView is Json { tag: Text, issued: StampView, voided: VoidingView? }
 pub data SaleView is Json { seller: Text?, buyer: Text, stamp: StampView }
 
-// All that's known about one plant, with every tag and sale that it has had, oldest first.
+// All that's known about one plant, with every tag and sale that it has had, oldest first. A
+// released plant has only its tags.
 pub data PlantRecord is Json {
-  plant: PlantView,
-  find: FindView,
+  plant: PlantView?,
+  find: FindView?,
   tags: List<TagView>,
   sales: List<SaleView>,
 }
 
 pub fn plant_record(state: State, id: Str) -> PlantRecord {
-  plant = error.found(state.plants.get(id))
   issued = state.tags.all_with_key(it => it.plant, id).to_list()
   tags = issued.sorted_by(((_, tag)) => tag.number).map(((code, tag)) => TagView {
     tag: code,
@@ -114,9 +113,10 @@ pub fn plant_record(state: State, id: Str) -> PlantRecord {
     SaleView { seller: sale.seller, buyer: sale.buyer, stamp: stamp_view(sale.stamp) }
   })
 
+  plant = state.plants.get(id)
   PlantRecord {
-    plant: plant_view(id, plant),
-    find: find_view(plant.origin, state.origin(plant)),
+    plant: plant.map(it => plant_view(id, it)),
+    find: plant.map(it => find_view(it.origin, state.origin(it))),
     tags,
     sales,
   }
