@@ -1,8 +1,8 @@
 import tasks
 import server/scenarios { anonymous }
 import ./scenes {
-  corrected, dug, grant, march, permission_of, saguaros, status_of, tagged, try_find, with_owner,
-  withdrawn,
+  corrected, dug, grant, march, permission_of, saguaros, sightings, status_of, tagged, try_find,
+  with_owner, withdrawn,
 }
 
 with scenarios
@@ -107,6 +107,26 @@ test "a parcel that's pasted with a no-break space is the same parcel" {
     _ = corrected(olga, id, march(saguaros(2)).replace("Lot 7", "Lot\u{a0}7"))
     expect status_of(tag) == "clear"
     expect try_find(olga, 40) is not none
+  })
+}
+
+test "a parcel or species that would be shown with over 100 characters is refused" {
+  // In lower case, İ is two characters.
+  (too_long, longest) = ("İ" + "x".repeat(99), "İ" + "x".repeat(98))
+  with_owner(olga => {
+    terms = march(saguaros(1))
+    for name in ["Lot 7", "Saguaro"] {
+      expect olga.post("/permissions", terms.replace(name, too_long)).status() == 400
+      created = olga.post("/permissions", terms.replace(name, longest))
+      expect created.status() == 201
+
+      shown = created.json_at("terms")
+      expect corrected(olga, created.text_at("id"), shown).json_at("permission.terms") == shown
+    }
+
+    for name in ["lot 7", "saguaro"] {
+      expect olga.post("/finds", sightings([40]).replace(name, too_long)).status() == 400
+    }
   })
 }
 
