@@ -6,6 +6,44 @@ test "names that differ only in case or spacing are the same" {
   expect Name.read("  ") is none and Name.read("a".repeat(101)) is none
 }
 
+// A name is accepted unless it's blank, or too long as it's typed or shown. What's shown of it can
+// be sent back, and is then the same name.
+fn expect_to_come_back(typed: Str) {
+  match Name.read(typed) {
+    some(name) => expect Name.read(name.text()) == name
+    none => expect typed.char_count() > 100 or not (1 <= key_of(typed).char_count() <= 100)
+  }
+}
+
+test "a name can be sent back as it's shown, with any character at the limit of its length" {
+  set_time_limit(2m)
+  for code in 0..=0x10ffff {
+    character = Char.of(u32(code)) else continue
+    shown = key_of("{character}")
+    if shown == "{character}" { continue }
+    for padding in 96..=100 { expect_to_come_back("{character}" + "x".repeat(padding)) }
+  }
+}
+
+// Characters that grow, shrink, join or change with their neighbors.
+const odd_characters: List<Char> = [
+  'İ', 'J', 'Σ', 'ẞ', 'e', ' ', '\u{a0}', '\u{301}', '\u{307}', '\u{30c}', '\u{323}', '\u{344}',
+  '\u{958}', '\u{1100}', '\u{1161}', '\u{2000}', '\u{fb2c}',
+]
+
+test "a name can be sent back as it's shown, whatever its characters do to each other" {
+  set_time_limit(2m)
+  for first in odd_characters {
+    for second in odd_characters {
+      for third in odd_characters {
+        for padding in 90..=97 {
+          expect_to_come_back("x".repeat(padding) + "{first}{second}{third}")
+        }
+      }
+    }
+  }
+}
+
 fn covers(parcel: Str, species: Str, height_cm: Height, day: Str) -> Bool {
   terms = json.decode<Terms>("""
     \{"landowner": "Ruiz", "parcel": "a", "first_day": "2027-03-02", "last_day": "2027-03-04",
