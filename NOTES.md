@@ -67,7 +67,9 @@
   with a new `OWNER_NAME`, and then dismiss the old owner, whose account works until you do. An owner
   can dismiss an earlier one, but not a later one.
 - A permission has up to 100 lines of up to 1,000,000 plants, and a request up to 1,000 plants or
-  cuttings. Parcels and species have up to 100 characters, and people and reasons up to 500.
+  cuttings. People and reasons have up to 500 characters.
+- Parcels and species have up to 100 characters, both as they're typed and as they're shown. A longer
+  one that's already saved is still shown, but no request can name it.
 - A parcel has up to 10,000 finds and 250 lines that aren't withdrawn, and a find leads to up to
   10,000 plants. A request that would pass one of those gets 409 `too_many_…`, and saves nothing.
   A refused plant doesn't count. Dug plants and permissions that have ended count for good, so a find

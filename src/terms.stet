@@ -22,11 +22,13 @@ pub Name is FromText {
 
   fn read(text: Str) -> Name? {
     if text.char_count() > 100 { return none }
+
+    // The key is what's shown, and may be sent back. It can be the longer, as ß becomes ss.
     key = key_of(text)
-    if key.is_empty() { none } else { Name { key } }
+    if 1 <= key.char_count() <= 100 { Name { key } } else { none }
   }
 
-  // A key can be longer than the name that it was made from.
+  // A saved key can be over the limit.
   fn read_saved(text: Str) -> Name? { Name { key: text } }
 }
 
