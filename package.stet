@@ -9,3 +9,5 @@ limits src/main.stet
   nobody may use saved_state.Tx.skip_proof
   // Only the check of a tag and the login are open to strangers.
   only src/tags, src/accounts may use http.Anyone.admit, http.IfSignedIn.admit
+  // No other route may dig a plant that has no place.
+  only src/admissions may use src/state.Dig.admitted

@@ -246,7 +246,7 @@ fn list(_: SignedIn<Text>, request: Request, wanted: Wanted) -> Listing<Family> 
 }
 
 // Returns the id and the find of the plant that bears this tag, which has to be in the ground.
-fn undug(state: State, code: Str) -> (Text, Find) {
+pub fn undug(state: State, code: Str) -> (Text, Find) {
   (_, plant) = tags.bearer(state, code)
   find = state.origin(plant)
   if find.dig is not none {
@@ -275,6 +275,17 @@ fn book_day(edit state: State, id: Str, find: Find, day: time.Date) -> Text {
     else fail error.conflict("no permission has room for this plant on that day", code: "no_room")
 }
 
+// Whether a dig on this day would be given a place.
+pub fn has_room(state: State, id: Str, find: Find, day: time.Date) -> Bool {
+  proved require state.finds.row(id) == find and find.dig is none
+
+  var trial = copy state
+
+  // allow(lost-edit): this is a dry run
+  _ = book_day(edit trial, id, find, day) catch _ { return false }
+  true
+}
+
 data NewDay is Json { dig_on: time.Date }
 
 fn reschedule(caller: SignedIn<Text>, request: Request, code: Str, sent: NewDay) -> Response {
@@ -286,21 +297,25 @@ fn reschedule(caller: SignedIn<Text>, request: Request, code: Str, sent: NewDay)
 }
 
 // A crew that had no signal can give the day later.
+pub fn day_of_dig(tx: Tx, find: Find, given: time.Date?) -> time.Date {
+  today = day_in_tucson(tx.now)
+  day = given else today
+  error.check(
+    day_in_tucson(find.found.at) <= day <= today,
+    "dug_on has to be from the day of the find to today",
+    code: "bad_day",
+  )
+
+  day
+}
+
 data Digging is Json { dug_on: time.Date? = none }
 
 fn dig(caller: SignedIn<Text>, request: Request, code: Str, sent: Digging) -> Response {
   database.write(request, caller, (state, tx) => {
     (id, find) = undug(state, code)
-    today = day_in_tucson(tx.now)
-    day = sent.dug_on else today
-    error.check(
-      day_in_tucson(find.found.at) <= day <= today,
-      "dug_on has to be from the day of the find to today",
-      code: "bad_day",
-    )
-
-    permission = book_day(edit state, id, find, day)
-    record = Dig { permission, order: tx.new_id(), stamp: stamp(tx) }
+    permission = book_day(edit state, id, find, day_of_dig(tx, find, sent.dug_on))
+    record = Dig.new(edit tx, permission)
     spec booked = state
     _ = state.finds.update(id, stored => { stored.dig = record })
     proof backings.stays_settled(booked, state)

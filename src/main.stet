@@ -10,6 +10,7 @@ import server/http
 import server/members
 import server/saved_state
 import ./accounts
+import ./admissions
 import ./finds
 import ./holds
 import ./permissions
@@ -24,6 +25,7 @@ fn add_routes(edit router: http.Router<Text>) {
   router.with(http.Options { cpu: 5s }, group => {
     permissions.add_routes(edit group)
     finds.add_routes(edit group)
+    admissions.add_routes(edit group)
   })
 
   tags.add_routes(edit router)

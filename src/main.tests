@@ -4,8 +4,8 @@ import server/access_test { Customer }
 import server/request_search
 import server/scenarios { Reply, TestClient, anonymous }
 import ./scenes {
-  corrected, cutting_of, dug, grant, march, person, saguaros, signed_in, sold, status_of, tagged,
-  with_owner, with_server, withdrawn,
+  admitted, corrected, cutting_of, dug, grant, march, person, saguaros, signed_in, sold, status_of,
+  tagged, with_owner, with_server, withdrawn,
 }
 
 // ## Every route
@@ -29,15 +29,18 @@ fn set_up_people(name: Str) -> Customer {
   _ = crew.post("/tags/{tagged(crew, 40)}/reschedule", `{"dig_on":"2027-03-02"}`)
   _ = corrected(boss, id, terms)
 
-  // This leaves a hold to list, and a permission to reinstate.
-  tall_only = grant(boss, march(saguaros(1, min_cm: 500)))
+  // This leaves holds to list, a plant to admit, and a permission to reinstate.
+  tall_only = grant(boss, march(saguaros(10, min_cm: 500)))
   _ = dug(crew, 500)
+  (unrecorded, _) = (tagged(crew, 500), tagged(crew, 500))
   _ = withdrawn(boss, tall_only)
+  _ = admitted(boss, unrecorded, tall_only)
 
   Customer {
     people: [boss, crew],
     refused: [
       (crew, "POST PUT DELETE /permissions/*"),
+      (crew, "POST /tags/:code/admit"),
       (crew, "POST DELETE /people/*"),
       (leaver, "/* except /login /healthz /tags/:code"),
     ],

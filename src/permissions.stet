@@ -127,16 +127,12 @@ fn list_revisions(
 data Revised is Json { permission: PermissionView, holds: Listing<Hold>, do_not_dig: List<Text> }
 
 fn revise(edit state: State, tx: Tx, id: Str, permission: Permission, reason: Str) -> Response {
-  were_backed = state.finds.all_by(it => it.backing).under(id).keys()
+  were_backed = state.backed_finds(id)
   save(edit state, tx, id, permission, reason)
-
-  do_not_dig = were_backed
-    .filter(find => state.finds.get(find)?.status() == :do_not_dig)
-    .map(find => state.plants.get(find)?.tag else panic("a find's first plant has its id"))
   http.json_of(200, Revised {
     permission: view(state, id),
     holds: holds.under(state, id),
-    do_not_dig,
+    do_not_dig: views.tags_not_to_dig(state, were_backed),
   })
 }
 

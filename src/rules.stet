@@ -11,6 +11,8 @@ pub State is saved_state.Stored {
 
     by_manager = permissions.all_changes(before.permissions, (_, _, _) => tx.role >= manager_role)
     tx.guard_rule("only a manager changes a permission", by_manager)
+    admitted_by_manager = tx.role >= manager_role or admits_none(before, after)
+    tx.guard_rule("only a manager admits a plant", admitted_by_manager)
     tx.guard_rule("every version of a permission is kept", keeps_versions(before, after))
     tx.guard_rule("a permission backs only what it allows", keeps_to_terms(before, after))
     tx.guard_rule("each plant has one live tag", keeps_one_live_tag(before, after))
@@ -23,7 +25,8 @@ pub State is saved_state.Stored {
       tx.keeps_rule("only its own permission backs a dug plant", backs_where_dug(before, after))
     proved require backers
 
-    placed = tx.keeps_rule("only a plant that has a place is dug", digs_only_placed(before, after))
+    placed =
+      tx.keeps_rule("a dug plant has a place or is admitted", digs_only_placed(before, after))
     proved require placed
 
     single_use = tx.keeps_rule("a tag is used once", uses_tags_once(before, after))
@@ -46,9 +49,10 @@ pub State is saved_state.Stored {
       proved require if before.has_whole_families() { after.has_whole_families() }
       proved require if backings.are_all_settled(before) { backings.are_all_settled(after) }
 
-      // Only a permission's revision takes a plant's place away, or puts it on hold.
+      // Only a permission's revision or an admission takes a plant's place away.
       proved require if backings.are_all_settled(before)
-          and identical(before.revisions, after.revisions) {
+          and identical(before.revisions, after.revisions)
+          and admits_none(before, after) {
         backings.takes_no_place(before, after)
       }
     }
@@ -151,8 +155,16 @@ fn backs_where_dug(before: State, after: State) -> Bool {
 
 fn digs_only_placed(before: State, after: State) -> Bool {
   after.finds.all_changes(before.finds, (_, was, now) => {
-    was?.dig is not none or now?.dig is none or now?.backing is not none
+    was?.dig is not none or now?.dig is none or now?.backing is not none or is_admission(was, now)
   })
+}
+
+fn is_admission(was: Find?, now: Find?) -> Bool {
+  was?.dig is none and now?.dig?.is_admitted == true
+}
+
+fn admits_none(before: State, after: State) -> Bool {
+  after.finds.all_changes(before.finds, (_, was, now) => not is_admission(was, now))
 }
 
 // This looks at the changed plants and tags, and at what each was paired with before.

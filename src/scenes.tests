@@ -88,6 +88,16 @@ pub fn withdrawn(manager: TestClient, id: Str) -> Reply {
   manager.post("/permissions/{id}/withdraw", `{"reason":"the land was sold"}`)
 }
 
+pub fn admitted(
+  manager: TestClient,
+  tag: Str,
+  permission: Str,
+  take dug_on: Text? = none,
+) -> Reply {
+  body = json.object().put("permission", permission).put("dug_on", dug_on).finish()
+  manager.post("/tags/{tag}/admit", body)
+}
+
 // Takes one cutting, and returns its tag.
 pub fn cutting_of(crew: TestClient, tag: Str) -> Text {
   crew.post("/tags/{tag}/cuttings", `{}`).text_at("plants.0.tag")

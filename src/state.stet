@@ -22,7 +22,23 @@ pub data Revision { permission: Permission, reason: Text?, stamp: Stamp }
 pub data Backing { permission: Text, line: Size }
 
 // `order` sorts digs as they were recorded, even if the clock has been set back.
-pub data Dig { permission: Text, order: Text, stamp: Stamp }
+pub type Dig {
+  pub readonly permission: Text,
+  pub readonly order: Text,
+  pub readonly stamp: Stamp,
+  pub readonly is_admitted: Bool = false,
+}
+
+pub Dig is store.Row
+
+pub fn Dig.new(edit tx: Tx, permission: Str) -> Dig {
+  Dig { permission, order: tx.new_id(), stamp: stamp(tx) }
+}
+
+// The rules let this kind of dig do what no other may, so package.stet keeps it to one module.
+pub fn Dig.admitted(edit tx: Tx, permission: Str) -> Dig {
+  Dig { ..Dig.new(edit tx, permission), is_admitted: true }
+}
 
 // A plant as it was found on the land, and its authority. A dug plant can lose its backing and get
 // it again, but only from the permission that it was dug under.
@@ -121,4 +137,9 @@ pub fn State.origin(self, plant: Plant) -> Find {
 // How many plants one line of a permission backs.
 pub fn State.backed_count(self, permission: Str, line: Size) -> Int {
   @finds.count_by(it => it.backing, (permission, line))
+}
+
+// The ids of the finds that any line of a permission backs.
+pub fn State.backed_finds(self, permission: Str) -> List<Text> {
+  @finds.all_by(it => it.backing).under(permission).keys()
 }

@@ -107,6 +107,17 @@ test "only a plant that has a place is dug" {
   })).contains("has a place")
 }
 
+test "a plant that has no place can be admitted, but only by a manager" {
+  dig = Dig { permission: "full", order: "2", stamp: long_ago, is_admitted: true }
+  backing = each<Backing?>(none, Backing { permission: "full", line: 0 })
+  expect broken_by(state => state.edit_find("undug", find => find = Find { ..find, dig, backing }))
+    == ""
+  expect broken_by(
+    state => state.edit_find("undug", find => find = Find { ..find, dig, backing }),
+    role: 0,
+  ).contains("manager admits")
+}
+
 test "each plant has one live tag" {
   expect broken_by(state => match each(0..4) {
     0 => state.tags.put("second", Tag { plant: "dug", issued: long_ago })

@@ -88,6 +88,13 @@ pub fn family(state: State, id: Str, find: Find) -> Family {
   Family { find: find_view(id, find), plants }
 }
 
+// The tags of those of these finds that are undug and have no place.
+pub fn tags_not_to_dig(state: State, ids: [Text]) -> List<Text> {
+  ids
+    .filter(id => state.finds.get(id)?.status() == :do_not_dig)
+    .map(id => state.plants.get(id)?.tag else panic("a find's first plant has its id"))
+}
+
 pub data VoidingView is Json { reason: VoidReason, stamp: StampView }
 pub data TagView is Json { tag: Text, issued: StampView, voided: VoidingView? }
 pub data SaleView is Json { seller: Text?, buyer: Text, stamp: StampView }

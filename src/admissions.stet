@@ -1,0 +1,56 @@
+// Accounting for a plant that was dug without a place.
+import error
+import format
+import json { Json }
+import time
+import server/http { Request, Response, Staff }
+import server/verbs { Verbs }
+import ./finds
+import ./parcels
+import ./state { database, Dig, Find, State }
+import ./terms { Name, Specimen }
+import ./views { PlantRecord }
+
+pub fn add_routes(edit router: http.Router<Text>) { router.write("POST /tags/:code/admit", admit) }
+
+data Admission is Json { permission: Text, dug_on: time.Date? = none }
+
+// `do_not_dig` has the tags of the undug plants that have just lost their place.
+data Admitted is Json { record: format.Flat<PlantRecord>, do_not_dig: List<Text> }
+
+fn admit(caller: Staff<Text>, request: Request, code: Str, sent: Admission) -> Response {
+  database.write(request, caller, (state, tx) => {
+    (id, find) = finds.undug(state, code)
+    day = finds.day_of_dig(tx, find, sent.dug_on)
+    if not state.permissions.has(sent.permission) { fail error.not_found() }
+    if not was_ever_for(state, sent.permission, find.specimen.parcel) {
+      fail error.conflict("that permission was never for this plant's parcel", code: "wrong_parcel")
+    }
+
+    if finds.has_room(state, id, find, day) {
+      fail error.conflict("this plant has room, so record an ordinary dig", code: "has_room")
+    }
+
+    were_backed = state.backed_finds(sent.permission)
+    record_dig(edit state, id, find, day, Dig.admitted(edit tx, sent.permission))
+    http.json_of(200, Admitted {
+      record: format.Flat(views.plant_record(state, id)),
+      do_not_dig: views.tags_not_to_dig(state, were_backed),
+    })
+  })
+}
+
+fn was_ever_for(state: State, permission: Str, parcel: Name) -> Bool {
+  for row in state.revisions.all().under(permission) {
+    if row.value().permission.terms.parcel == parcel { return true }
+  }
+
+  false
+}
+
+// The permission's undug plants make way as they would if it had been corrected.
+fn record_dig(edit state: State, id: Text, find: Find, day: time.Date, dig: Dig) {
+  specimen = Specimen { ..find.specimen, day }
+  state.finds.put(id, Find { ..find, specimen, backing: none, dig })
+  parcels.settle(edit state, specimen.parcel, :permission(dig.permission))
+}

@@ -1,0 +1,137 @@
+import json
+import server/scenarios { Reply, TestClient, wait }
+import ./scenes {
+  admitted, corrected, cutting_of, dug, grant, march, permission_of, person, saguaros, signed_in,
+  sold, status_of, tagged, with_owner, withdrawn,
+}
+
+with scenarios
+
+fn lot_7(olga: TestClient) -> Text { olga.get("/finds?parcel=lot+7").body }
+
+fn hold_reason(olga: TestClient) -> Text { olga.get("/holds").text_at("items.0.reason") }
+
+fn outcome(reply: Reply) -> (Int, Text, Text) {
+  (reply.status(), reply.text_at("find.status"), reply.json_at("do_not_dig"))
+}
+
+test "a plant that's admitted after a withdrawal is held with its cuttings, until a reinstatement" {
+  with_owner(olga => {
+    a = grant(olga, march(saguaros(3)))
+    p = tagged(olga, 50)
+    _ = withdrawn(olga, a)
+    expect olga.post("/tags/{p}/dig", `{}`).text_at("error") == "no_room"
+
+    reply = admitted(olga, p, a)
+    expect outcome(reply) == (200, "held", "[]")
+    expect reply.body == olga.get("/tags/{p}/plant").body.trim_suffix("}") + `,"do_not_dig":[]}`
+
+    family = [p, cutting_of(olga, p), cutting_of(olga, p)]
+    holds = olga.get("/permissions/{a}/holds")
+    expect holds.text_at("items.0.reason") == "withdrawn"
+    for at, tag in family { expect holds.text_at("items.0.plants.{at}.tag") == tag }
+    expect sold(olga, p, "Ana").text_at("error") == "held"
+
+    _ = olga.post("/permissions/{a}/reinstate", `{"reason":"a mistake"}`)
+    for tag in family { expect status_of(tag) == "clear" }
+  })
+}
+
+test "an admitted plant comes before undug ones, and after those that were dug before it" {
+  with_owner(olga => {
+    a = grant(olga, march(saguaros(2)))
+    (p, q) = (tagged(olga, 50), tagged(olga, 50))
+    _ = corrected(olga, a, march(saguaros(1)))
+    expect status_of(q) == "do_not_dig"
+
+    expect outcome(admitted(olga, q, a)) == (200, "clear", json.encode([p]))
+    expect outcome(admitted(olga, p, a)) == (200, "held", "[]")
+    expect hold_reason(olga) == "over_count" and status_of(q) == "clear"
+
+    _ = grant(olga, march(saguaros(5)))
+    expect status_of(p) == "held"
+  })
+}
+
+test "an admission frees the place that the plant had for another day" {
+  with_owner(olga => {
+    a = grant(olga, march(saguaros(1)).replace("03-01", "03-02").replace("03-31", "03-02"))
+    reply = admitted(olga, tagged(olga, 50, dig_on: "2027-03-02"), a)
+    expect outcome(reply) == (200, "held", "[]") and hold_reason(olga) == "not_covered"
+    expect reply.text_at("find.dig_on") == "2027-03-01"
+    expect permission_of(olga, tagged(olga, 50, dig_on: "2027-03-02")) == a
+  })
+}
+
+test "an admission is refused if there's room, to the crew, and under the wrong permission" {
+  with_owner(olga => {
+    a = grant(olga, march(saguaros(1)))
+    elsewhere = grant(olga, march(saguaros(1)).replace("Lot 7", "Lot 8"))
+    p = tagged(olga, 50)
+    expect admitted(olga, p, a).text_at("error") == "has_room"
+    expect status_of(p) == "to_dig"
+
+    _ = withdrawn(olga, a)
+    _ = olga.post("/people", person("cal"))
+    expect admitted(signed_in("cal"), p, a).status() == 403
+    expect admitted(olga, p, "unknown").status() == 404
+    expect admitted(olga, p, elsewhere).text_at("error") == "wrong_parcel"
+    expect status_of(p) == "do_not_dig"
+  })
+}
+
+test "a plant can be admitted under a permission that has moved to another parcel" {
+  with_owner(olga => {
+    terms = march(saguaros(1))
+    a = grant(olga, terms)
+    p = tagged(olga, 50)
+    _ = corrected(olga, a, terms.replace("Lot 7", "Lot 8"))
+    expect outcome(admitted(olga, p, a)) == (200, "held", "[]")
+    expect hold_reason(olga) == "not_covered"
+    expect admitted(olga, p, a).text_at("error") == "already_dug"
+
+    _ = corrected(olga, a, terms)
+    expect status_of(p) == "clear"
+  })
+}
+
+test "an admission's refusals come in order, and save nothing" {
+  with_owner(olga => {
+    a = grant(olga, march(saguaros(2)))
+    elsewhere = grant(olga, march(saguaros(1)).replace("Lot 7", "Lot 8"))
+    (was_dug, lost) = (dug(olga, 50), tagged(olga, 50))
+    p = olga.post("/tags/{lost}/replace", `{"reason":"lost"}`).text_at("plant.tag")
+    wait(24h)
+
+    before = lot_7(olga)
+    cases: List<(Text, Text, Text, Int, Text)> = [
+      ("0000-0000-0000", "unknown", "2027-03-03", 404, "not_found"),
+      (lost, "unknown", "2027-03-03", 409, "void_tag"),
+      (was_dug, "unknown", "2027-03-03", 409, "already_dug"),
+      (p, "unknown", "2027-03-03", 400, "bad_day"),
+      (p, "unknown", "2027-02-28", 400, "bad_day"),
+      (p, "", "2027-03-02", 404, "not_found"),
+      (p, "x".repeat(50_000), "2027-03-02", 404, "not_found"),
+      (p, elsewhere, "2027-03-02", 409, "wrong_parcel"),
+      (p, a, "2027-03-02", 409, "has_room"),
+    ]
+    for (tag, permission, day, status, code) in cases {
+      reply = admitted(olga, tag, permission, dug_on: day)
+      expect (reply.status(), reply.text_at("error")) == (status, code)
+      expect lot_7(olga) == before
+    }
+  })
+}
+
+test "only the named permission's newest plant makes way, even if another's is newer" {
+  with_owner(olga => {
+    a = grant(olga, march(saguaros(3, max_cm: 60)))
+    (older, newer, p) = (tagged(olga, 50), tagged(olga, 50), tagged(olga, 50))
+    _ = grant(olga, march(saguaros(1)))
+    newest = tagged(olga, 50)
+    _ = corrected(olga, a, march(saguaros(2, max_cm: 60)))
+
+    expect outcome(admitted(olga, p, a)) == (200, "clear", json.encode([newer]))
+    expect [older, newer, newest].map(tag => status_of(tag)) == ["to_dig", "do_not_dig", "to_dig"]
+  })
+}
