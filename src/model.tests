@@ -6,14 +6,16 @@
 import json { Json }
 import random
 import server/scenarios { Reply, TestClient, anonymous, kill, move_clock, start }
-import ./scenes { corrected, grant, sold, with_owner }
+import ./scenes { admitted, corrected, grant, sold, with_owner }
 
 // ## The model
 
 // Days are those of March 2027. Heights are 1 to 3 cm, so that lines often overlap.
 data Line is Json { species: Text, min_cm: Int, max_cm: Int, count: Int }
 data Offer { parcel: Text, first_day: Int, last_day: Int, lines: List<Line> }
-data Granted { id: Text, offer: Offer, is_withdrawn: Bool = false }
+
+// `parcels` has that of each version.
+data Granted { id: Text, offer: Offer, parcels: List<Text>, is_withdrawn: Bool = false }
 
 // The plant that was found, or a cutting. Its tags are oldest first, and only the last is live.
 data Piece {
@@ -59,7 +61,7 @@ fn covers(offer: Offer, line: Line, plant: Cactus) -> Bool {
 // The permissions and lines that may back this plant, oldest first, each with its count.
 fn Model.options(self, plant: Cactus) -> List<((Text, Int), Int)> {
   var options = List<((Text, Int), Int)>()
-  for Granted { id, offer, is_withdrawn } in @permissions {
+  for Granted { id, offer, is_withdrawn, .. } in @permissions {
     if is_withdrawn or (plant.dug_under else id) != id { continue }
     for at, line in offer.lines {
       if covers(offer, line, plant) { options.push(((id, at), line.count)) }
@@ -139,7 +141,7 @@ fn outcome_of(reply: Reply) -> Text {
 }
 
 fn Model.add_permission(edit self, olga: TestClient, offer: Offer) {
-  @permissions.push(Granted { id: grant(olga, terms_of(offer)), offer })
+  @permissions.push(Granted { id: grant(olga, terms_of(offer)), offer, parcels: [offer.parcel] })
   @share_out()
 }
 
@@ -153,7 +155,10 @@ fn Model.revise(edit self, olga: TestClient, at: Size, offer: Offer?) {
   }
 
   match offer {
-    some(new) => @permissions[at].offer = new
+    some(new) => {
+      @permissions[at].offer = new
+      @permissions[at].parcels.push(new.parcel)
+    }
     none => @permissions[at].is_withdrawn = not is_withdrawn
   }
 
@@ -238,6 +243,39 @@ fn Model.dig(edit self, olga: TestClient, at: Size, day: Int) {
   @plants[at].dig_number = @digs
 }
 
+fn Model.admit(edit self, olga: TestClient, at: Size, permission: Size, day: Int) {
+  (was, Granted { id, parcels: ever_for, .. }) = (copy @plants[at], copy @permissions[permission])
+  reply = admitted(olga, was.tag(), id, if day == @today { none } else { date_of(day) })
+
+  var trial = copy self
+  outcome = match trial.book(at, day, was.found_on <= day <= @today) {
+    "already_dug" => "already_dug"
+    "bad_day" => "bad_day"
+    _ if not ever_for.has(was.parcel) => "wrong_parcel"
+    "ok" => "has_room"
+    else => "ok"
+  }
+
+  expect outcome_of(reply) == outcome
+  if outcome != "ok" { return }
+
+  @digs += 1
+  @plants[at] = Cactus { ..was, day, dug_under: id, dig_number: @digs, has_place: false }
+  for edit plant in @plants { plant.is_disturbed = plant.place?.0 == id }
+  before = copy @plants
+  @share_out()
+
+  var put_out = List<Text>()
+  for position, other in before {
+    if not other.has_place or @plants[position].has_place { continue }
+    expect other.dug_under is none and other.is_disturbed  // No hold, and no other permission's.
+    put_out.push(other.tag())
+  }
+
+  expect put_out.size <= 1 and reply.json_at("do_not_dig") == json.encode(put_out)
+  expect reply.text_at("find.status") == @plants[at].status()
+}
+
 fn Model.release(edit self, olga: TestClient, at: Size) {
   is_dug = @plants[at].dug_under is not none
   reply = olga.post("/tags/{@plants[at].tag()}/release", "")
@@ -291,6 +329,7 @@ fn try_void_tag(olga: TestClient, tag: Str, today: Int) {
   for (verb, body) in [
     ("reschedule", json.object().put("dig_on", date_of(today)).finish()),
     ("dig", `{}`),
+    ("admit", `{"permission":"any"}`),
     ("release", ""),
     ("cuttings", `{}`),
     ("sell", `{"buyer":"Ana"}`),
@@ -477,10 +516,20 @@ fn Model.any_plant(self, edit rng: random.Rng, is_dug: Bool) -> Size? {
   rng.choice(if rng.below(8) > 0 { wanted } else { all })
 }
 
+// Usually one that has no place for today, if there is one.
+fn Model.any_to_admit(self, edit rng: random.Rng) -> Size? {
+  unplaced = List.filled_by(@plants.size, at => Size(at)).filter(at => {
+    @plants[at].dug_under is none and (not @plants[at].has_place or @plants[at].day != @today)
+  })
+
+  if rng.below(5) > 0 and rng.choice(unplaced) is some(at) { return at }
+  @any_plant(edit rng, is_dug: false)
+}
+
 // Returns none if there was nothing to do it to.
 fn Model.act(edit self, olga: TestClient, edit rng: random.Rng) -> ()? {
   permission = rng.below(@permissions.size)
-  match rng.below(44) {
+  match rng.below(50) {
     0..=8 => {
       var seen = List<Sighting>()
       for _ in 0..1 + rng.below(3) {
@@ -510,6 +559,10 @@ fn Model.act(edit self, olga: TestClient, edit rng: random.Rng) -> ()? {
       start([])
     }
     32 => try_void_tag(olga, try rng.choice(@void_tags), @today)
+    33..=38 => {
+      at = try @any_to_admit(edit rng)
+      @admit(olga, at, permission, @today + mostly(edit rng, 0, [-1, -1, 1]))
+    }
     else => @act_in_yard(olga, edit rng, try @any_plant(edit rng, is_dug: true))
   }
 
@@ -535,7 +588,7 @@ test "the server agrees with a plain model" (seed: u64) with scenarios {
   with_owner(olga => {
     var rng = random.new(seed), model = Model {}
     for _ in 0..2 { model.add_permission(olga, model.any_offer(edit rng)) }
-    for _ in 0..80 {
+    for _ in 0..90 {
       if model.act(olga, edit rng) is not none { model.review(olga) }
     }
 
