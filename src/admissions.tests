@@ -1,4 +1,5 @@
 import json
+import tasks
 import server/scenarios { Reply, TestClient, wait }
 import ./scenes {
   admitted, corrected, cutting_of, dug, grant, march, permission_of, person, saguaros, signed_in,
@@ -133,5 +134,41 @@ test "only the named permission's newest plant makes way, even if another's is n
 
     expect outcome(admitted(olga, p, a)) == (200, "clear", json.encode([newer]))
     expect [older, newer, newest].map(tag => status_of(tag)) == ["to_dig", "do_not_dig", "to_dig"]
+  })
+}
+
+test "when two admissions and a dig race for one place, whichever is first has it" {
+  with_owner(olga => {
+    a = grant(olga, march(saguaros(3)))
+    tags = [tagged(olga, 50), tagged(olga, 50), tagged(olga, 50)]
+    _ = corrected(olga, a, march(saguaros(1)))
+    replies = simulate(only: [], () => tasks.map_index(3, i => {
+      if i == 0 { olga.post("/tags/{tags[0]}/dig", `{}`) } else { admitted(olga, tags[i], a) }
+    }))
+
+    statuses = tags.map(tag => status_of(tag))
+    put_out = replies[1..].flat_map(reply => json.decode<List<Text>>(reply.json_at("do_not_dig")))
+    for i in 1..3 { expect replies[i].text_at("find.status") == statuses[i] }
+    if replies[0].status() == 200 {
+      expect statuses == ["clear", "held", "held"] and put_out.is_empty()
+    } else {
+      expect statuses.sorted() == ["clear", "do_not_dig", "held"] and put_out == [tags[0]]
+    }
+  })
+}
+
+test "whatever fails, an admission is saved whole or not at all, and a retry gets its reply" {
+  set_time_limit(5m)
+  with_owner(olga => {
+    a = grant(olga, march(saguaros(2)))
+    (p, q) = (tagged(olga, 50), tagged(olga, 50))
+    _ = corrected(olga, a, march(saguaros(1)))
+    client = olga.with_header("idempotency-key", "key")
+    reply = simulate(() => admitted(client, q, a))
+
+    statuses = (status_of(p), status_of(q))
+    expect statuses == ("do_not_dig", "clear")
+      or (statuses == ("to_dig", "do_not_dig") and reply.end is not :status(200))
+    expect outcome(admitted(client, q, a)) == (200, "clear", json.encode([p]))
   })
 }
