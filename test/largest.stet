@@ -81,7 +81,7 @@ fn main() {
   api.auth = web.bearer_from_secret(post(api, "/login", login).at("token").text(), url)
 
   id = post(api, "/permissions", terms(0, 100)).at("id").text()
-  _ = post(api, "/permissions", terms(100, 100))
+  middle = post(api, "/permissions", terms(100, 100)).at("id").text()
   _ = post(api, "/permissions", terms(200, 50))
   check("a 251st line is refused", refusal(api, "/permissions", terms(0, 1)) == "too_many_lines")
 
@@ -124,5 +124,14 @@ fn main() {
   reinstated = post(api, "/permissions/{id}/reinstate", `{"reason":"a mistake"}`)
   backed = reinstated.at("permission").at("backed")
   check("every line is full again", backed.items().all(count => count.as_int() == 40))
+
+  // A plant that was planned for another day has the parcel settled twice, once to look for room.
+  late = tags[2_000]
+  _ = post(api, "/tags/{late}/reschedule", `{"dig_on":"9999-01-01"}`)
+  _ = post(api, "/permissions/{middle}/withdraw", `{"reason":"the land was sold"}`)
+  admission = post(api, "/tags/{late}/admit", json.object().put("permission", id).finish())
+  check("the admitted plant is clear", admission.at("find").at("status").text() == "clear")
+  put_out = admission.at("do_not_dig").items().map(it => it.text())
+  check("the newest undug plant makes way", put_out == [tags[9_998]])
   check("the server stops cleanly", exec.stop(server, :term, 10s) is :exited(0))
 }
