@@ -5,6 +5,7 @@ import json { Json }
 import time
 import server/http { Request, Response, Staff }
 import server/verbs { Verbs }
+import ./backings
 import ./finds
 import ./parcels
 import ./state { database, Dig, Find, State }
@@ -50,7 +51,17 @@ fn was_ever_for(state: State, permission: Str, parcel: Name) -> Bool {
 
 // The permission's undug plants make way as they would if it had been corrected.
 fn record_dig(edit state: State, id: Text, find: Find, day: time.Date, dig: Dig) {
+  proved require state.finds.row(id) == find and find.dig is none
+  claim if backings.are_all_settled(old state) { backings.are_all_settled(state) }
+
+  // The plant is dug on that day, and is backed by the permission that was named or else is held.
+  claim state.finds.row(id) is some(now)
+    and now.dig == dig
+    and now.specimen == Specimen { ..find.specimen, day }
+    and (now.backing?.permission == dig.permission or now.status() == :held)
+
   specimen = Specimen { ..find.specimen, day }
   state.finds.put(id, Find { ..find, specimen, backing: none, dig })
+  proof backings.stays_settled(old state, state)
   parcels.settle(edit state, specimen.parcel, :permission(dig.permission))
 }

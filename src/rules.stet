@@ -7,12 +7,13 @@ pub State is saved_state.Stored {
 
   fn rules(before: State, after: State, edit tx: Tx) {
     // A new table won't compile until it's listed here, so that its rules aren't forgotten.
-    State { permissions, revisions: _, finds: _, plants: _, tags: _, sales: _ } = after
+    State { permissions, revisions, finds: _, plants: _, tags: _, sales: _ } = after
 
-    by_manager = permissions.all_changes(before.permissions, (_, _, _) => tx.role >= manager_role)
+    is_manager = tx.role >= manager_role
+    by_manager = permissions.all_changes(before.permissions, (_, _, _) => is_manager)
+      and revisions.all_changes(before.revisions, (_, _, _) => is_manager)
     tx.guard_rule("only a manager changes a permission", by_manager)
-    admitted_by_manager = tx.role >= manager_role or admits_none(before, after)
-    tx.guard_rule("only a manager admits a plant", admitted_by_manager)
+    tx.guard_rule("only a manager admits a plant", is_manager or admits_none(before, after))
     tx.guard_rule("every version of a permission is kept", keeps_versions(before, after))
     tx.guard_rule("a permission backs only what it allows", keeps_to_terms(before, after))
     tx.guard_rule("each plant has one live tag", keeps_one_live_tag(before, after))
@@ -49,14 +50,19 @@ pub State is saved_state.Stored {
       proved require if before.has_whole_families() { after.has_whole_families() }
       proved require if backings.are_all_settled(before) { backings.are_all_settled(after) }
 
-      // Only a permission's revision or an admission takes a plant's place away.
+      // Only a permission's revision or an admission takes a plant's place away, and those are
+      // refused above from anyone but a manager.
       proved require if backings.are_all_settled(before)
           and identical(before.revisions, after.revisions)
-          and admits_none(before, after) {
+          and not has_admission(before, after) {
         backings.takes_no_place(before, after)
       }
     }
   }
+}
+
+spec fn has_admission(before: State, after: State) -> Bool {
+  any id: Text { is_admission(before.finds.row(id), after.finds.row(id)) }
 }
 
 // Each plant has a live tag, and no other live tag is for that plant.

@@ -66,6 +66,8 @@ test "only a manager changes a permission, and its versions are kept" {
   expect broken_by(state => state.save_permission("new", two_saguaros())) == ""
   expect broken_by(state => state.save_permission("new", two_saguaros()), role: 0)
     .contains("manager")
+  expect broken_by(state => state.save_permission("full", two_saguaros()), role: 0)
+    .contains("manager")
   expect broken_by(state => state.permissions.put("new", two_saguaros())).contains("version")
   expect broken_by(state => state.revisions.remove(("spare", 1))).contains("version")
 }
