@@ -52,7 +52,9 @@ fn was_ever_for(state: State, permission: Str, parcel: Name) -> Bool {
 // The permission's undug plants make way as they would if it had been corrected.
 fn record_dig(edit state: State, id: Text, find: Find, day: time.Date, dig: Dig) {
   proved require state.finds.row(id) == find and find.dig is none
-  claim if backings.are_all_settled(old state) { backings.are_all_settled(state) }
+  claim if backings.are_all_settled(old state) {
+    backings.are_all_settled(state) and backings.spares_others(old state, state, id)
+  }
 
   // The plant is dug on that day, and is backed by the permission that was named or else is held.
   claim state.finds.row(id) is some(now)
@@ -60,8 +62,26 @@ fn record_dig(edit state: State, id: Text, find: Find, day: time.Date, dig: Dig)
     and now.specimen == Specimen { ..find.specimen, day }
     and (now.backing?.permission == dig.permission or now.status() == :held)
 
+  if not is_latest(state, find.specimen.parcel, dig) { panic("later ids sort after earlier ones") }
+
   specimen = Specimen { ..find.specimen, day }
   state.finds.put(id, Find { ..find, specimen, backing: none, dig })
   proof backings.stays_settled(old state, state)
+  spec earlier = backings.finds_on(old state, specimen.parcel)
+  prove if backings.are_all_settled(old state) {
+    parcels.adds_last_dig(state, specimen.parcel, earlier, id, :permission(dig.permission))
+  }
+
   parcels.settle(edit state, specimen.parcel, :permission(dig.permission))
+}
+
+fn is_latest(state: State, parcel: Name, dig: Dig) -> Bool {
+  claim if result {
+    every id: Text {
+      if backings.finds_on(state, parcel).get(id)?.dig is some(other) { other.order < dig.order }
+    }
+  }
+
+  on_parcel = state.finds.all_with_key(it => it.parcel, parcel.key).values()
+  on_parcel.all(find => if find.dig is some(other) { other.order < dig.order } else { true })
 }

@@ -137,3 +137,16 @@ pub spec fn takes_no_place(was: State, now: State) -> Bool {
     }
   }
 }
+
+// Any other plant that has lost its place is undug, and had it from the permission that this one
+// was dug under.
+pub spec fn spares_others(was: State, now: State, admitted: Text) -> Bool {
+  every id: Text {
+    if id != admitted
+        and was.finds.row(id) is some(find)
+        and find.backing is some(backing)
+        and now.finds.row(id)?.backing is none {
+      find.dig is none and now.finds.row(admitted)?.dig?.permission == backing.permission
+    }
+  }
+}

@@ -66,6 +66,29 @@ pub spec fn is_based_on(state: State, parcel: Name, earlier: Finds, change: Chan
   }
 }
 
+// `earlier` was settled, and all that has changed is that `last` has been dug, after all the
+// others. The change disturbs the permission that it was dug under.
+pub spec fn adds_last_dig(
+  state: State,
+  parcel: Name,
+  earlier: Finds,
+  last: Text,
+  change: Change,
+) -> Bool {
+  finds = backings.finds_on(state, parcel)
+  backings.is_settled(backings.permissions_on(state, parcel), earlier)
+    and earlier.get(last)?.dig is none
+    and finds.get(last) is some(dug)
+    and dug.backing is none
+    and dug.dig is some(dig)
+    and change == :permission(dig.permission)
+    and every id: Text {
+      id == last
+        or (finds.get(id) == earlier.get(id)
+          and if earlier.get(id)?.dig is some(other) { other.order < dig.order } else { true })
+    }
+}
+
 // Works out again which permission backs each find on the parcel. Call it after any change to the
 // room that there is or the plants that need it.
 pub fn settle(edit state: State, parcel: Name, change: Change = :added_or_removed) {
@@ -91,6 +114,21 @@ pub fn settle(edit state: State, parcel: Name, change: Change = :added_or_remove
     }
   }
 
+  // Nor does a dig that had no place take one from a plant that's secure.
+  claim every earlier: Finds {
+    every last: Text {
+      if adds_last_dig(old state, parcel, earlier, last, change) {
+        every id: Text {
+          if (old state).finds.row(id) is some(find)
+              and find.backing is not none
+              and is_secure(id, find, change) {
+            state.finds.row(id)?.backing is not none
+          }
+        }
+      }
+    }
+  }
+
   slots = slots_on(state, parcel)
   finds = finds_on(state, parcel, change)
   plants = candidates(slots, finds)
@@ -108,6 +146,29 @@ pub fn settle(edit state: State, parcel: Name, change: Change = :added_or_remove
     if is_based_on(old state, parcel, earlier, change) {
       secure_places_are_kept(
         permissions, earlier, settled, finds, slots, plants, slot_of, change, finds.size,
+      )
+    }
+  }
+
+  prove every earlier: Finds {
+    every last: Text {
+      if adds_last_dig(old state, parcel, earlier, last, change) {
+        takes_no_secure_place(finds, slot_of, change)
+      }
+    }
+  } by {
+    if adds_last_dig(old state, parcel, earlier, last, change) {
+      last_dig_spares_the_secure(
+        old state,
+        parcel,
+        earlier,
+        last,
+        settled,
+        finds,
+        slots,
+        plants,
+        slot_of,
+        change,
       )
     }
   }

@@ -57,6 +57,15 @@ pub State is saved_state.Stored {
           and not has_admission(before, after) {
         backings.takes_no_place(before, after)
       }
+
+      // An admission puts no other plant on hold, and takes no place from another permission's.
+      proved require if backings.are_all_settled(before) {
+        every id: Text {
+          if is_admission(before.finds.row(id), after.finds.row(id)) {
+            backings.spares_others(before, after, id)
+          }
+        }
+      }
     }
   }
 }

@@ -158,6 +158,36 @@ pub proof fn own_place_is_room(permissions: Permissions, finds: Finds, id: Text,
   }
 }
 
+// The dug plants that this permission backs in `own`, and all that the others back in `rest`.
+pub spec fn mix(own: Finds, permission: Text, rest: Finds) -> Finds {
+  rest
+    .filter((_, find) => find.backing is some(backing) and backing.permission != permission)
+    .union(own.filter((_, find) => find.dig is not none and find.backing?.permission == permission))
+}
+
+// Each line has its plants from just one of the two, and no plant of a mix is without a place.
+pub proof fn mix_is_settled(
+  permissions: Permissions,
+  own: Finds,
+  permission: Text,
+  rest: Finds,
+  left_out: Text,
+) {
+  require is_settled(permissions, own), is_settled(permissions, rest)
+  claim is_settled(permissions, mix(own, permission, rest.without(left_out)))
+
+  mixed = mix(own, permission, rest.without(left_out))
+  prove is_lawful(permissions, own) and is_lawful(permissions, rest)
+  prove every backing: Backing {
+    backed_by(mixed, backing).size() <= capacity(permissions, backing)
+  } by {
+    source = if backing.permission == permission { own } else { rest }
+    a_part_is_no_larger(backed_by(mixed, backing), backed_by(source, backing))
+  }
+
+  prove is_lawful(permissions, mixed)
+}
+
 // A line only covers plants on its own parcel, so it's enough to count them a parcel at a time.
 pub proof fn parcels_add_up(state: State) {
   claim if are_all_settled(state) {

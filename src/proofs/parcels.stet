@@ -366,15 +366,15 @@ proof fn secure_places_are_kept(
   require is_allocated(permissions, settled, finds, slots, plants, slot_of),
     is_in_order(finds, change)
   require backings.is_settled(permissions, earlier), backings.is_settled(permissions, settled)
-  require every row in finds {
-    if is_secure(row.0, row.1, change) { earlier.get(row.0) == row.1 }
+  require 0 <= end <= finds.size
+  require every p in 0..end {
+    if is_secure(finds[p].0, finds[p].1, change) { earlier.get(finds[p].0) == finds[p].1 }
   }
 
   require every id: Text {
     if earlier.get(id) is some(find) and find.dig is not none { finds.has((id, find)) }
   }
 
-  require 0 <= end <= finds.size
   claim keeps_secure_places(finds, slot_of, change, end)
   decreases end
 
@@ -396,6 +396,67 @@ proof fn secure_places_are_kept(
         find.dig,
       )
       backings.own_place_is_room(permissions, settled, id, in_slot(find, slots, slot_of[p]))
+    }
+  }
+}
+
+spec fn takes_no_secure_place(finds: [(Text, Find)], slot_of: [Size?], change: Change) -> Bool {
+  finds.size == slot_of.size and every p, row in finds {
+    if row.1.backing is not none and is_secure(row.0, row.1, change) { slot_of[p] is not none }
+  }
+}
+
+// The plants that were dug before the last one are placed as they were. The secure ones behind it
+// are other permissions', and there's room for each, since they could all stay where they are.
+proof fn last_dig_spares_the_secure(
+  state: State,
+  parcel: Name,
+  earlier: Finds,
+  last: Text,
+  settled: Finds,
+  finds: [(Text, Find)],
+  slots: [Slot],
+  plants: [Candidate],
+  slot_of: [Size?],
+  change: Change,
+) {
+  require adds_last_dig(state, parcel, earlier, last, change), is_in_order(finds, change)
+  require is_allocated(
+    backings.permissions_on(state, parcel),
+    settled,
+    finds,
+    slots,
+    plants,
+    slot_of,
+  )
+  require backings.is_settled(backings.permissions_on(state, parcel), settled)
+  require every row in finds { backings.finds_on(state, parcel).get(row.0) == row.1 }
+  require every id: Text {
+    if backings.finds_on(state, parcel).has(id) { lists(finds, id) }
+  }
+
+  claim takes_no_secure_place(finds, slot_of, change)
+
+  permissions = backings.permissions_on(state, parcel)
+  if finds.find_where(row => row.0 == last) is some(at) and change is :permission(named) {
+    prove every id: Text {
+      if earlier.get(id) is some(find) and find.dig is not none { finds.has((id, find)) }
+    }
+
+    secure_places_are_kept(permissions, earlier, settled, finds, slots, plants, slot_of, change, at)
+    prove every q in at + 1..finds.size { finds[q].1.dig is none }
+
+    mixed = backings.mix(settled, named, earlier.without(last))
+    backings.mix_is_settled(permissions, settled, named, earlier, last)
+    prove every p, row in finds {
+      if row.1.backing is not none and is_secure(row.0, row.1, change) { slot_of[p] is not none }
+    } by {
+      if p > at and is_secure(row.0, row.1, change) and slot_of[p] is none {
+        prove mixed.get(row.0) == row.1
+        prove places_earlier(mixed.without(row.0), finds, slot_of, p)
+        left_out_has_no_room(permissions, mixed.without(row.0), finds, slots, plants, slot_of, p)
+        backings.own_place_is_room(permissions, mixed, row.0, row.1)
+      }
     }
   }
 }
