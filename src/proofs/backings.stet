@@ -184,8 +184,6 @@ pub proof fn mix_is_settled(
     source = if backing.permission == permission { own } else { rest }
     a_part_is_no_larger(backed_by(mixed, backing), backed_by(source, backing))
   }
-
-  prove is_lawful(permissions, mixed)
 }
 
 // A line only covers plants on its own parcel, so it's enough to count them a parcel at a time.
