@@ -58,7 +58,8 @@
 - A hold lifts by itself once the permission backs the plant again. It doesn't void the tag.
 - A held plant can be cut and retagged, and its cuttings are held too.
 - A cutting starts with whoever has its parent. A resale has to name whoever has the plant.
-- A sold plant can't come back to the yard, so a held one that's recalled is still listed with its buyer.
+- A sold plant can't come back to the yard, so a held one that's recalled is still listed with its
+  buyer.
 - A released plant's record is removed, apart from its voided tags, any of which still shows them all.
 - Digs and sales can't be undone.
 - A withdrawn permission can be corrected, and stays withdrawn.
