@@ -4,12 +4,15 @@
 1. No permission backs more plants than it allows, or a plant that it doesn't cover.
 2. A dug plant never moves to another permission.
 3. A find is refused only if no reassignment of undug plants makes room.
-4. Each plant has one live tag.
+4. An ended plant never has a live tag again, and every other plant has exactly one.
 5. A voided tag never returns.
 6. A cutting has its parent's record, and is held whenever its parent is.
-7. A plant is sold only if it's been dug and a permission backs it at that moment.
-8. A dug plant or a cutting is never removed, so it can't drop out of a list of holds.
-9. Only a change to a permission, or an admission, takes a plant's place away.
+7. A plant is sold only if it's been dug, hasn't ended, and a permission backs it at that moment. A
+   held one changes hands only by a return to the yard.
+8. A dug plant or a cutting is never removed. A held one that hasn't ended is on its permission's
+   list of holds, whoever has had it.
+9. Only a change to a permission, or an admission, takes a plant's place away. Neither an ending nor
+   a return takes one from another find.
 10. The public check of a tag reveals no landowner, parcel, buyer or replacement tag.
 11. A plant is dug only while it has a place, unless a manager admits it.
 12. An admitted plant is either backed by the permission that was named, within what that allows, or
@@ -17,6 +20,9 @@
 13. An admission never puts another plant on hold, or leaves another permission's plant without a
     place.
 14. Nothing that someone who isn't a manager does takes another plant's place away.
+15. An ending frees a place only once the dug plant is given back and all of its cuttings have ended.
+    That find is then `given_back` for good, and is never held or backed again.
+16. Only a manager gives a plant back, and only one that the yard has.
 
 ## Other rules
 - There's one yard, whose people all see everything. They also record buyers' resales.
@@ -25,8 +31,8 @@
   fitted in again if it's dug on another.
 - Heights are whole centimeters, from 1 to 3,000. A line without heights covers all of those.
 - Parcels and species are compared and shown in lower case, with single spaces. Any other difference
-  in spelling makes another parcel or species. Any Unicode space counts as a space, and a seller's
-  name is compared in the same way.
+  in spelling makes another parcel or species. Any Unicode space counts as a space, and the name of
+  a seller or a holder is compared in the same way.
 - A report's plants are taken in order, and nothing is kept of one that's refused.
 - A find can't be corrected. If a parcel or species was mistyped on both a permission and its finds,
   correcting the permission holds the dug plants for as long as it stays correct.
@@ -58,10 +64,24 @@
 - A hold lifts by itself once the permission backs the plant again. It doesn't void the tag.
 - A held plant can be cut and retagged, and its cuttings are held too.
 - A cutting starts with whoever has its parent. A resale has to name whoever has the plant.
-- A sold plant can't come back to the yard, so a held one that's recalled is still listed with its
-  buyer.
+- A return brings one plant back to the yard, without its cuttings, and it keeps its tag and status.
+  It refuses a bad tag or an undug plant as a sale does, and then gives 409 `wrong_holder` unless
+  `from` has the plant. It's listed among the plant's `sales`, with a `seller` and no `buyer`.
+- An ending gives 400 for another reason, and then 403 for `given_back` from anyone but a manager,
+  whatever the tag. Next it refuses a bad tag or an undug plant as a sale does, and last it gives 409
+  `not_in_yard` for giving back a plant that the yard doesn't have.
+- An ending voids the tag with its reason, and the plant's cuttings live on. The plant is still shown
+  with its last tag and holder, and the quotas still count it.
+- A find whose dug plant died counts as before and keeps its turn among the digs, whatever becomes of
+  its cuttings. So it can take a freed place, though no tag is `cleared`.
+- A `given_back` find still names its permission. Its place goes to held finds in the order of their
+  digs, and then to waiting ones.
+- The lists of holds leave out ended plants, and a find that has no others, though its status may be
+  `held`. A permission's `held` counts the finds on its list.
+- With `holder` or `in_yard`, a list of holds shows only the plants that match all that's given, and
+  only the finds that have one. An empty value filters nothing.
 - A released plant's record is removed, apart from its voided tags, any of which still shows them all.
-- Digs and sales can't be undone.
+- Digs, sales, returns and endings can't be undone.
 - A withdrawn permission can be corrected, and stays withdrawn.
 - A tag can be typed in any case and without dashes. O is read as 0, and I and L as 1.
 - There's no password reset. Dismiss the person and add them under a new name. For the owner, restart
