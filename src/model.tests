@@ -6,7 +6,7 @@
 import json { Json }
 import random
 import server/scenarios { Reply, TestClient, anonymous, kill, move_clock, start }
-import ./scenes { admitted, corrected, grant, sold, with_owner }
+import ./scenes { admitted, corrected, grant, returned, sold, with_owner }
 
 // ## The model
 
@@ -22,7 +22,7 @@ data Piece {
   tags: List<Text>,
   parent: Size? = none,  // a position in the family
   holder: Text? = none,
-  sales: List<(Text?, Text)> = [],
+  sales: List<(Text?, Text?)> = [],
 }
 
 fn Piece.tag(self) -> Text { @tags[@tags.size - 1] }
@@ -325,6 +325,22 @@ fn Cactus.sell(edit self, olga: TestClient, member: Size, seller: Text?, buyer: 
   @family[member].holder = buyer
 }
 
+fn Cactus.take_back(edit self, olga: TestClient, member: Size, from: Text) {
+  outcome = if @dug_under is none {
+    "not_dug"
+  } else if @family[member].holder != from {
+    "wrong_holder"
+  } else {
+    "ok"
+  }
+
+  expect outcome_of(returned(olga, @family[member].tag(), from.upper_ascii())) == outcome
+  if outcome != "ok" { return }
+
+  @family[member].sales.push((from, none))
+  @family[member].holder = none
+}
+
 fn try_void_tag(olga: TestClient, tag: Str, today: Int) {
   for (verb, body) in [
     ("reschedule", json.object().put("dig_on", date_of(today)).finish()),
@@ -333,6 +349,7 @@ fn try_void_tag(olga: TestClient, tag: Str, today: Int) {
     ("release", ""),
     ("cuttings", `{}`),
     ("sell", `{"buyer":"Ana"}`),
+    ("return", `{"from":"Ana"}`),
     ("replace", `{"reason":"lost"}`),
   ] {
     expect outcome_of(olga.post("/tags/{tag}/{verb}", body)) == "void_tag"
@@ -352,7 +369,7 @@ data ShownFind is Json {
 
 data ShownPlant is Json { id: Text, tag: Text, parent: Text? = none, holder: Text? = none }
 data Shown is Json { find: ShownFind, plants: List<ShownPlant>, reason: Text? = none }
-data ShownSale is Json { seller: Text? = none, buyer: Text }
+data ShownSale is Json { seller: Text? = none, buyer: Text? = none }
 data ShownVoiding is Json { reason: Text }
 data ShownTag is Json { tag: Text, voided: ShownVoiding? = none }
 
@@ -529,7 +546,7 @@ fn Model.any_to_admit(self, edit rng: random.Rng) -> Size? {
 // Returns none if there was nothing to do it to.
 fn Model.act(edit self, olga: TestClient, edit rng: random.Rng) -> ()? {
   permission = rng.below(@permissions.size)
-  match rng.below(50) {
+  match rng.below(54) {
     0..=8 => {
       var seen = List<Sighting>()
       for _ in 0..1 + rng.below(3) {
@@ -571,9 +588,13 @@ fn Model.act(edit self, olga: TestClient, edit rng: random.Rng) -> ()? {
 
 fn Model.act_in_yard(edit self, olga: TestClient, edit rng: random.Rng, at: Size) {
   member = rng.below(@plants[at].family.size)
-  match rng.below(6) {
+  match rng.below(8) {
     0 => @replace_tag(olga, at, member)
     1..=2 => @plants[at].cut(olga, member, 1 + rng.below(2))
+    3..=4 => {
+      from = mostly<Text>(edit rng, @plants[at].family[member].holder else "buyer 0", ["buyer 1"])
+      @plants[at].take_back(olga, member, from)
+    }
     else => {
       seller = mostly<Text?>(edit rng, @plants[at].family[member].holder, [none, "buyer 0"])
       @plants[at].sell(olga, member, seller, "buyer {rng.below(3)}")
@@ -588,7 +609,7 @@ test "the server agrees with a plain model" (seed: u64) with scenarios {
   with_owner(olga => {
     var rng = random.new(seed), model = Model {}
     for _ in 0..2 { model.add_permission(olga, model.any_offer(edit rng)) }
-    for _ in 0..90 {
+    for _ in 0..97 {
       if model.act(olga, edit rng) is not none { model.review(olga) }
     }
 

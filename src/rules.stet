@@ -252,9 +252,14 @@ fn keeps_finds_planted(before: State, after: State) -> Bool {
 
 // A sale is both a row of its own and a change of holder. A cutting starts with whoever has its
 // parent, and a find with the yard, so a new plant with any other holder has been sold too.
+// A return isn't a sale, so a held plant can come back.
 fn sells_only_clear(before: State, after: State) -> Bool {
-  sales_are_clear = after.sales.all_changes(before.sales, ((plant, _), was, _) => {
-    was is none and after.may_sell(plant)
+  sales_are_clear = after.sales.all_changes(before.sales, ((id, _), was, now) => {
+    sale = now else return false
+    was is none and match sale.buyer {
+      some(_) => after.may_sell(id)
+      none => is_returned(before, after, id) and sale.seller == before.plants.get(id)?.holder
+    }
   })
 
   sales_are_clear and after.plants.all_changes(before.plants, (id, was, now) => {
@@ -265,8 +270,16 @@ fn sells_only_clear(before: State, after: State) -> Bool {
       was
     }
 
-    plant.holder == earlier?.holder or after.may_sell(id)
+    plant.holder == earlier?.holder or after.may_sell(id) or is_returned(before, after, id)
   })
+}
+
+// Someone had this dug plant, and now the yard has it.
+fn is_returned(before: State, after: State, id: Str) -> Bool {
+  plant = after.plants.get(id) else return false
+  before.plants.get(id)?.holder is not none
+    and plant.holder is none
+    and after.finds.get(plant.origin)?.dig is not none
 }
 
 fn State.may_sell(self, id: Str) -> Bool {

@@ -106,3 +106,19 @@ pub fn cutting_of(crew: TestClient, tag: Str) -> Text {
 pub fn sold(clerk: TestClient, tag: Str, buyer: Str, take seller: Text? = none) -> Reply {
   clerk.post("/tags/{tag}/sell", json.object().put("seller", seller).put("buyer", buyer).finish())
 }
+
+pub fn returned(clerk: TestClient, tag: Str, from: Str) -> Reply {
+  clerk.post("/tags/{tag}/return", json.object().put("from", from).finish())
+}
+
+pub fn reinstated(manager: TestClient, id: Str) -> Reply {
+  manager.post("/permissions/{id}/reinstate", `{"reason":"a mistake"}`)
+}
+
+// The status and the code of an error.
+pub fn refusal(reply: Reply) -> (Int, Text) { (reply.status(), reply.text_at("error")) }
+
+// The names of the fields of an object in a reply.
+pub fn fields_at(reply: Reply, path: Str) -> List<Text> {
+  json.parse(reply.json_at(path)).root().entries().map(entry => entry.name)
+}

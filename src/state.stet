@@ -67,8 +67,8 @@ pub data Plant {
   holder: Text? = none,  // who has it, if the yard doesn't
 }
 
-// The yard's own sales have no seller.
-pub data Sale { seller: Text?, buyer: Text, stamp: Stamp }
+// The yard's own sales have no seller, and a return to the yard has no buyer.
+pub data Sale { seller: Text?, buyer: Text?, stamp: Stamp }
 
 pub type VoidReason = lost | damaged | stolen | released
 pub data Voiding { reason: VoidReason, stamp: Stamp }

@@ -44,6 +44,15 @@ fn State.edit_find(edit self, id: Str, change: fn(edit Find)) { _ = @finds.updat
 // the plants "dug" and "undug", the permission "spare" backs none, "cutting" was cut from "dug",
 // and the tag "void" is void.
 fn broken_by(make_edit: fn(edit State), role: Int = manager_role) -> Text {
+  broken_after(_ => {}, make_edit, role)
+}
+
+// The same, for a store in which `prepare` has already been done.
+fn broken_after(
+  prepare: fn(edit State),
+  make_edit: fn(edit State),
+  role: Int = manager_role,
+) -> Text {
   var before = State {}
   for id in ["full", "spare"] { before.save_permission(id, two_saguaros()) }
   for id in ["dug", "undug"] { before.add(id, "full") }
@@ -55,6 +64,7 @@ fn broken_by(make_edit: fn(edit State), role: Int = manager_role) -> Text {
 
   before.cut("cutting", parent: "dug", origin: "dug")
   before.tags.put("void", Tag { plant: "dug", issued: long_ago, voided: voiding })
+  prepare(edit before)
 
   var after = copy before, tx = saved_state.fake_tx("olga", Moment.epoch(), role)
   make_edit(edit after)
@@ -200,5 +210,33 @@ test "only a dug and backed plant is sold" {
       state.edit_find("dug", find => find.backing = none)
       state.sales.put(("dug", "1"), sale)
     }
+  }).contains("is sold")
+}
+
+fn State.edit_plant(edit self, id: Str, change: fn(edit Plant)) { _ = @plants.update(id, change) }
+
+// Ana has the plant "dug", which is held.
+fn recall(edit state: State) {
+  state.edit_plant("dug", plant => plant.holder = "Ana")
+  state.edit_find("dug", find => find.backing = none)
+}
+
+fn State.hand_over(edit self, id: Str, take seller: Text?, take buyer: Text?) {
+  @edit_plant(id, plant => plant.holder = buyer)
+  @sales.put((id, "1"), Sale { seller, buyer, stamp: long_ago })
+}
+
+test "a held plant changes hands only by a return from whoever has it" {
+  expect broken_after(recall, state => state.hand_over("dug", "Ana", none)) == ""
+  expect broken_after(recall, state => match each(0..6) {
+    0 => state.hand_over("dug", "Ana", "Bo")
+    1 => state.hand_over("dug", "Bo", none)
+    2 => state.hand_over("cutting", none, none)
+    3 => state.sales.put(("dug", "1"), Sale { seller: "Ana", buyer: none, stamp: long_ago })
+    4 => {
+      state.hand_over("dug", "Ana", none)
+      state.edit_plant("dug", plant => plant.holder = "Bo")
+    }
+    else => state.cut("new", parent: "dug", origin: "dug")
   }).contains("is sold")
 }

@@ -97,7 +97,7 @@ pub fn tags_not_to_dig(state: State, ids: [Text]) -> List<Text> {
 
 pub data VoidingView is Json { reason: VoidReason, stamp: StampView }
 pub data TagView is Json { tag: Text, issued: StampView, voided: VoidingView? }
-pub data SaleView is Json { seller: Text?, buyer: Text, stamp: StampView }
+pub data SaleView is Json { seller: Text?, buyer: Text?, stamp: StampView }
 
 // All that's known about one plant, with every tag and sale that it has had, oldest first. A
 // released plant has only its tags.

@@ -1,4 +1,4 @@
-// Plants that have been dug: their cuttings and their sales.
+// Plants that have been dug: their cuttings, sales and returns.
 import error
 import json { Json }
 import server/http { Created, Reply, Request, Response, SignedIn }
@@ -12,13 +12,20 @@ import ./views { PlantView }
 pub fn add_routes(edit router: http.Router<Text>) {
   router.write("POST /tags/:code/cuttings", take_cuttings)
   router.write("POST /tags/:code/sell", sell)
+  router.write("POST /tags/:code/return", take_back)
 }
 
 // A find is listed with all of its plants, so this limits the size of a reply.
 const max_plants_per_find = 10_000
 
-fn not_dug() -> error.Error {
-  error.conflict("this plant hasn't been dug", code: "not_dug")
+// Returns the id and the row of the plant that bears this tag, which has to be out of the ground.
+pub fn dug_bearer(state: State, code: Str) -> (Text, Plant) {
+  (id, plant) = tags.bearer(state, code)
+  if state.origin(plant).dig is none {
+    fail error.conflict("this plant hasn't been dug", code: "not_dug")
+  }
+
+  (id, plant)
 }
 
 type CuttingCount = Int where 1 <= it <= 1_000
@@ -27,8 +34,7 @@ data Cuttings is Json { plants: List<PlantView> }
 
 fn take_cuttings(caller: SignedIn<Text>, request: Request, code: Str, wanted: Wanted) -> Response {
   database.write(request, caller, (state, tx) => {
-    (parent_id, parent) = tags.bearer(state, code)
-    if state.origin(parent).dig is none { fail not_dug() }
+    (parent_id, parent) = dug_bearer(state, code)
     if state.plants.count_by(it => it.origin, parent.origin) > max_plants_per_find - wanted.count {
       fail error.conflict("one find can lead to up to 10,000 plants", code: "too_many_cuttings")
     }
@@ -78,24 +84,37 @@ data NewSale is Json { seller: Words? = none, buyer: Words }
 
 fn sell(caller: SignedIn<Text>, request: Request, code: Str, sent: NewSale) -> Response {
   database.write(request, caller, (state, tx) => {
-    (id, plant) = tags.bearer(state, code)
-    match state.origin(plant).status() {
-      :to_dig | :do_not_dig => fail not_dug()
-      :held => fail error.conflict("this plant is held back from sale", code: "held")
-      :clear => {}
+    (id, plant) = dug_bearer(state, code)
+    if state.origin(plant).status() != :clear {
+      fail error.conflict("this plant is held back from sale", code: "held")
     }
 
     if sent.seller.map(key_of) != plant.holder.map(key_of) {
       fail error.conflict("the seller doesn't have this plant", code: "wrong_seller")
     }
 
-    state.sales.insert((id, tx.new_id()), Sale {
-      seller: plant.holder,
-      buyer: sent.buyer,
-      stamp: stamp(tx),
-    })
-
-    state.plants.put(id, Plant { ..plant, holder: sent.buyer })
+    hand_over(edit state, edit tx, id, plant, sent.buyer)
     Created(views.plant_record(state, id)).respond()
   })
+}
+
+data Return is Json { from: Words }
+
+// A held plant can come back too. Its cuttings stay where they are.
+fn take_back(caller: SignedIn<Text>, request: Request, code: Str, sent: Return) -> Response {
+  database.write(request, caller, (state, tx) => {
+    (id, plant) = dug_bearer(state, code)
+    if plant.holder.map(key_of) != key_of(sent.from) {
+      fail error.conflict("that person doesn't have this plant", code: "wrong_holder")
+    }
+
+    hand_over(edit state, edit tx, id, plant, buyer: none)
+    http.json_of(200, views.plant_record(state, id))
+  })
+}
+
+// With no buyer, the plant goes to the yard.
+fn hand_over(edit state: State, edit tx: Tx, id: Text, plant: Plant, buyer: Text?) {
+  state.sales.insert((id, tx.new_id()), Sale { seller: plant.holder, buyer, stamp: stamp(tx) })
+  state.plants.put(id, Plant { ..plant, holder: buyer })
 }

@@ -3,7 +3,7 @@ import tasks
 import server/scenarios { anonymous }
 import ./scenes {
   cutting_of, dug, grant, march, saguaros, sightings, sold, status_of, tagged, with_owner,
-  withdrawn,
+  withdrawn, returned, reinstated, refusal, fields_at,
 }
 
 with scenarios
@@ -97,5 +97,62 @@ test "parcels, species and sellers match, whatever spaces are in them or around 
         expect sold(olga, tag, "Cy", seller: "{gap}Bo{gap}Li{gap}").status() == 201
       }
     }
+  })
+}
+
+test "a held plant comes back without its cuttings, and can be sold again once it's clear" {
+  with_owner(olga => {
+    a = grant(olga, march(saguaros(1)))
+    p = dug(olga, 50)
+    _ = sold(olga, p, "Ana Ruiz")
+    c = cutting_of(olga, p)
+    _ = withdrawn(olga, a)
+    expect refusal(returned(olga, p, "Bo")) == (409, "wrong_holder")
+
+    reply = returned(olga, p, " ana  RUIZ")
+    expect reply.status() == 200 and reply.body == olga.get("/tags/{p}/plant").body
+    expect reply.text_at("find.status") == "held" and reply.text_at("plant.tag") == p
+    expect fields_at(reply, "plant") == ["id", "tag"]
+    expect reply.int_at("sales.size") == 2 and reply.text_at("sales.1.seller") == "Ana Ruiz"
+    expect fields_at(reply, "sales.1") == ["seller", "stamp"]
+    expect olga.get("/tags/{c}/plant").text_at("plant.holder") == "Ana Ruiz"
+
+    expect refusal(returned(olga, p, "Ana Ruiz")) == (409, "wrong_holder")
+    expect refusal(sold(olga, p, "Bo")) == (409, "held")
+    _ = reinstated(olga, a)
+    expect sold(olga, p, "Bo").status() == 201
+  })
+}
+
+test "a return needs a name, and refuses a bad tag or an undug plant as a sale does" {
+  with_owner(olga => {
+    _ = grant(olga, march(saguaros(2)))
+    lost = dug(olga, 50)
+    _ = sold(olga, lost, "Ana")
+    p = olga.post("/tags/{lost}/replace", `{"reason":"lost"}`).text_at("plant.tag")
+
+    expect refusal(returned(olga, "0000-0000-0000", "Ana")) == (404, "not_found")
+    expect refusal(returned(olga, lost, "Ana")) == (409, "void_tag")
+    expect refusal(returned(olga, tagged(olga, 50), "Ana")) == (409, "not_dug")
+    for body in [`{}`, `{"from":null}`, `{"from":" "}`] {
+      expect olga.post("/tags/{p}/return", body).status() == 400
+    }
+
+    expect olga.get("/tags/{p}/plant").int_at("sales.size") == 1
+    expect returned(olga, p, "Ana").text_at("find.status") == "clear"
+  })
+}
+
+test "when two returns race a resale, only one of them succeeds" {
+  with_owner(olga => {
+    _ = grant(olga, march(saguaros(1)))
+    p = dug(olga, 50)
+    _ = sold(olga, p, "Ana")
+    replies = simulate(only: [], () => tasks.map_index(3, i => {
+      if i == 0 { sold(olga, p, "Bo", seller: "Ana") } else { returned(olga, p, "Ana") }
+    }))
+
+    [winner] = replies.filter(reply => reply.status() != 409) else panic("just one succeeds")
+    expect winner.int_at("sales.size") == 2 and winner.body == olga.get("/tags/{p}/plant").body
   })
 }
