@@ -14,7 +14,8 @@ pub fn add_routes(edit router: http.Router<Text>) {
 
 pub type Reason = withdrawn | not_covered | over_count
 
-// `plants` has the plant that was dug and all of its cuttings, including any that have been sold.
+// `plants` has the plant that was dug and all of its cuttings, including any that have been sold,
+// but none that has ended.
 pub data Hold is Json { reason: Reason, find: FindView, plants: List<PlantView> }
 
 fn reason_for(state: State, find: Find) -> Reason {
@@ -28,9 +29,14 @@ fn reason_for(state: State, find: Find) -> Reason {
 }
 
 fn hold(state: State, id: Str, find: Find) -> Hold {
-  claim views.has_whole_family(result.plants, state, id)
+  claim every key: Text {
+    if state.plants.row(key) is some(plant) and plant.origin == id and plant.ended is none {
+      views.shows(result.plants, key, plant)
+    }
+  }
 
-  family = views.family(state, id, find)
+  var family = views.family(state, id, find)
+  family.plants.retain(plant => plant.ended is none)
   Hold { reason: reason_for(state, find), find: family.find, plants: family.plants }
 }
 

@@ -11,6 +11,7 @@ import server/members
 import server/saved_state
 import ./accounts
 import ./admissions
+import ./endings
 import ./finds
 import ./holds
 import ./permissions
@@ -30,6 +31,7 @@ fn add_routes(edit router: http.Router<Text>) {
 
   tags.add_routes(edit router)
   yard.add_routes(edit router)
+  endings.add_routes(edit router)
   holds.add_routes(edit router)
   router.health("/healthz", () => true)
 }

@@ -4,8 +4,8 @@ import server/access_test { Customer }
 import server/request_search
 import server/scenarios { Reply, TestClient, anonymous }
 import ./scenes {
-  admitted, corrected, cutting_of, dug, grant, march, person, returned, saguaros, signed_in, sold,
-  status_of, tagged, with_owner, with_server, withdrawn,
+  admitted, corrected, cutting_of, dug, ended, grant, march, person, returned, saguaros, signed_in,
+  sold, status_of, tagged, with_owner, with_server, withdrawn,
 }
 
 // ## Every route
@@ -26,6 +26,7 @@ fn set_up_people(name: Str) -> Customer {
   _ = sold(crew, cutting_of(crew, tag), name)
   _ = sold(crew, tag, name)
   _ = returned(crew, tag, name)
+  _ = ended(crew, cutting_of(crew, tag), "died")
   _ = crew.post("/tags/{tag}/replace", `{"reason":"lost"}`)
   _ = crew.post("/tags/{tagged(crew, 40)}/release", "")
   _ = crew.post("/tags/{tagged(crew, 40)}/reschedule", `{"dig_on":"2027-03-02"}`)

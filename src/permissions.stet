@@ -21,8 +21,8 @@ pub fn add_routes(edit router: http.Router<Text>) {
   router.write("POST /permissions/:id/reinstate", reinstate)
 }
 
-// `backed` has the number of plants that each line backs, and `held` the number that were dug under
-// the permission and that it no longer backs.
+// `backed` has the number of plants that each line backs, and `held` the number of finds on the
+// permission's list of holds.
 data PermissionView is Json {
   id: Text,
   revision: Int,

@@ -39,10 +39,14 @@ pub State is saved_state.Stored {
     kept = tx.keeps_rule("only a plant in the ground is removed", keeps_plants(before, after))
     proved require kept
 
+    endings = tx.keeps_rule("an ending is for good", keeps_endings(before, after))
+    proved require endings
+
     sales = tx.keeps_rule("only a dug and backed plant is sold", sells_only_clear(before, after))
     proved require sales
 
     tx.guard_rule("a find and its plant come and go together", keeps_finds_planted(before, after))
+    tx.guard_rule("a find ends with its last plant", ends_with_plants(before, after))
 
     // What holds of all the rows together is proved to hold in a new store, and after each change.
     if not tx.skips_proof {
@@ -74,16 +78,16 @@ spec fn has_admission(before: State, after: State) -> Bool {
   any id: Text { is_admission(before.finds.row(id), after.finds.row(id)) }
 }
 
-// Each plant has a live tag, and no other live tag is for that plant.
+// Each plant that hasn't ended has a live tag, and there's no other live tag.
 pub spec fn State.tags_pair_with_plants(self) -> Bool {
   (every id: Text {
-    if @plants.row(id) is some(plant) {
+    if @plants.row(id) is some(plant) and plant.ended is none {
       @tags.row(plant.tag) is some(tag) and tag.voided is none and tag.plant == id
     }
   })
     and every code: Text {
       if @tags.row(code) is some(tag) and tag.voided is none {
-        @plants.row(tag.plant) is some(plant) and plant.tag == code
+        @plants.row(tag.plant) is some(plant) and plant.tag == code and plant.ended is none
       }
     }
 }
@@ -185,26 +189,30 @@ fn admits_none(before: State, after: State) -> Bool {
 // This looks at the changed plants and tags, and at what each was paired with before.
 fn keeps_one_live_tag(before: State, after: State) -> Bool {
   plants_agree = after.plants.all_changes(before.plants, (id, was, _) => {
-    after.has_live_tag(id)
+    after.has_its_tag(id)
       and if was is some(plant) { after.is_on_its_plant(plant.tag) } else { true }
   })
 
   plants_agree and after.tags.all_changes(before.tags, (code, was, _) => {
     after.is_on_its_plant(code)
-      and if was is some(tag) { after.has_live_tag(tag.plant) } else { true }
+      and if was is some(tag) { after.has_its_tag(tag.plant) } else { true }
   })
 }
 
-// If there's such a plant, the tag that it names is live and was issued for it.
-fn State.has_live_tag(self, id: Str) -> Bool {
+// If there's such a plant, the tag that it names was issued for it, and is live unless it has
+// ended.
+fn State.has_its_tag(self, id: Str) -> Bool {
   plant = @plants.get(id) else return true
-  @tags.get(plant.tag) is some(tag) and tag.voided is none and tag.plant == id
+  @tags.get(plant.tag) is some(tag)
+    and (tag.voided is none) == (plant.ended is none)
+    and tag.plant == id
 }
 
-// If there's such a live tag, it's the one that its plant names.
+// If there's such a live tag, it's the one that its plant names, and that plant hasn't ended.
 fn State.is_on_its_plant(self, code: Str) -> Bool {
   tag = @tags.get(code) else return true
-  tag.voided is not none or (@plants.get(tag.plant) is some(plant) and plant.tag == code)
+  tag.voided is not none
+    or (@plants.get(tag.plant) is some(plant) and plant.tag == code and plant.ended is none)
 }
 
 // A tag is never removed or given to another plant, and a voided one never changes at all.
@@ -215,7 +223,7 @@ fn uses_tags_once(before: State, after: State) -> Bool {
 }
 
 // A new plant is either a find or a cutting that shares its parent's find, and that never changes.
-// Only a dug plant is cut.
+// Only a dug plant that hasn't ended is cut.
 fn keeps_lineage(before: State, after: State) -> Bool {
   after.plants.all_changes(before.plants, (id, was, now) => {
     plant = now else return true
@@ -226,6 +234,7 @@ fn keeps_lineage(before: State, after: State) -> Bool {
     match plant.parent {
       none => plant.origin == id
       some(parent) => before.plants.get(parent)?.origin == plant.origin
+        and before.plants.get(parent)?.ended is none
         and before.finds.get(plant.origin)?.dig is not none
     }
   })
@@ -236,6 +245,31 @@ fn keeps_plants(before: State, after: State) -> Bool {
   after.plants.all_changes(before.plants, (_, was, now) => {
     plant = was else return true
     now is not none or before.finds.get(plant.origin)?.dig is none
+  })
+}
+
+// Only a plant that was already dug ends, and then its row never changes. Nor does a find's ending.
+fn keeps_endings(before: State, after: State) -> Bool {
+  plants_stay = after.plants.all_changes(before.plants, (_, was, now) => {
+    plant = was else return now?.ended is none
+    plant.ended is none and (now?.ended is none or before.finds.get(plant.origin)?.dig is not none)
+  })
+
+  plants_stay and after.finds.all_changes(before.finds, (_, was, now) => {
+    was?.ended is none or now?.ended == was?.ended
+  })
+}
+
+// A change to either a find or one of its plants could break this.
+fn ends_with_plants(before: State, after: State) -> Bool {
+  finds_agree = after.finds.all_changes(before.finds, (id, was, now) => {
+    now?.ended == was?.ended or now?.ended == after.family_ending(id)
+  })
+
+  finds_agree and after.plants.all_changes(before.plants, (_, _, now) => {
+    plant = now else return true
+    after.finds.get(plant.origin)?.ended
+      == if plant.ended is none { none } else { after.family_ending(plant.origin) }
   })
 }
 
@@ -279,10 +313,12 @@ fn is_returned(before: State, after: State, id: Str) -> Bool {
   plant = after.plants.get(id) else return false
   before.plants.get(id)?.holder is not none
     and plant.holder is none
+    and plant.ended is none
     and after.finds.get(plant.origin)?.dig is not none
 }
 
 fn State.may_sell(self, id: Str) -> Bool {
   plant = @plants.get(id) else return false
-  @finds.get(plant.origin) is some(find) and find.dig is not none and find.backing is not none
+  find = @finds.get(plant.origin) else return false
+  plant.ended is none and find.dig is not none and find.backing is not none
 }

@@ -122,3 +122,7 @@ pub fn refusal(reply: Reply) -> (Int, Text) { (reply.status(), reply.text_at("er
 pub fn fields_at(reply: Reply, path: Str) -> List<Text> {
   json.parse(reply.json_at(path)).root().entries().map(entry => entry.name)
 }
+
+pub fn ended(clerk: TestClient, tag: Str, reason: Str) -> Reply {
+  clerk.post("/tags/{tag}/end", json.object().put("reason", reason).finish())
+}

@@ -40,9 +40,17 @@ pub fn Dig.admitted(edit tx: Tx, permission: Str) -> Dig {
   Dig { ..Dig.new(edit tx, permission), is_admitted: true }
 }
 
+pub type Ending = died
+
 // A plant as it was found on the land, and its authority. A dug plant can lose its backing and get
 // it again, but only from the permission that it was dug under.
-pub data Find { specimen: Specimen, found: Stamp, backing: Backing? = none, dig: Dig? = none }
+pub data Find {
+  specimen: Specimen,
+  found: Stamp,
+  backing: Backing? = none,
+  dig: Dig? = none,
+  ended: Ending? = none,  // how the dug plant ended, once all of its cuttings have too
+} where ended is none or dig is not none
 
 pub type Status = to_dig | do_not_dig | clear | held
 
@@ -65,12 +73,13 @@ pub data Plant {
   tag: Text,
   parent: Text? = none,  // the id of the plant that it was cut from
   holder: Text? = none,  // who has it, if the yard doesn't
+  ended: Ending? = none,
 }
 
 // The yard's own sales have no seller, and a return to the yard has no buyer.
 pub data Sale { seller: Text?, buyer: Text?, stamp: Stamp }
 
-pub type VoidReason = lost | damaged | stolen | released
+pub type VoidReason = lost | damaged | stolen | released | died
 pub data Voiding { reason: VoidReason, stamp: Stamp }
 
 // A tag is live until it's voided, and its row is kept for good. A plant's first has the number 0.
@@ -95,12 +104,15 @@ pub FindIndexes is store.Indexes<Text, Find> {
     // The lists of holds page through this index.
     claim every id: Text {
       @held.has(id)
-        == ((old @held).has(id) or (find.status() == :held and find.dig?.permission == id))
+        == ((old @held).has(id)
+          or (find.status() == :held and find.ended is none and find.dig?.permission == id))
     }
 
     @parcel.add(find.specimen.parcel.key)
     if find.backing is some(backing) { @backing.add((backing.permission, backing.line)) }
-    if find.backing is none and find.dig is some(dig) { @held.add(dig.permission) }
+    if find.backing is none and find.ended is none and find.dig is some(dig) {
+      @held.add(dig.permission)
+    }
   }
 }
 
@@ -132,6 +144,16 @@ pub const database = saved_state.Database<State>.new()
 
 pub fn State.origin(self, plant: Plant) -> Find {
   @finds.get(plant.origin) else panic("every plant has a find")
+}
+
+// What a find's `ended` has to be, going by its plants.
+pub fn State.family_ending(self, origin: Str) -> Ending? {
+  ending = try @plants.get(origin)?.ended
+  for row in @plants.all_with_key(it => it.origin, origin) {
+    if row.value().ended is none { return none }
+  }
+
+  ending
 }
 
 // How many plants one line of a permission backs.

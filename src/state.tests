@@ -240,3 +240,54 @@ test "a held plant changes hands only by a return from whoever has it" {
     else => state.cut("new", parent: "dug", origin: "dug")
   }).contains("is sold")
 }
+
+// Ends a plant and voids its tag, but leaves its find as it is.
+fn State.end(edit self, id: Str, reason: Ending) {
+  @edit_plant(id, plant => plant.ended = reason)
+  @tags.put(id, Tag { plant: id, issued: long_ago, voided: voiding })
+}
+
+fn kill_cutting(edit state: State) { state.end("cutting", :died) }
+
+test "an ended plant has no live tag" {
+  expect broken_by(kill_cutting) == ""
+  expect broken_by(state => state.edit_plant("cutting", plant => plant.ended = :died))
+    .contains("one live tag")
+  expect broken_after(kill_cutting, state => {
+    state.tags.put("new", Tag { plant: "cutting", issued: long_ago })
+    if each(false, true) { state.edit_plant("cutting", plant => plant.tag = "new") }
+  }).contains("one live tag")
+}
+
+test "only a dug plant ends, and it's never revived, moved, cut or sold" {
+  expect broken_by(state => state.end("undug", :died)).contains("for good")
+  expect broken_after(kill_cutting, state => if each(false, true) {
+    state.tags.put("new", Tag { plant: "cutting", issued: long_ago })
+    state.plants.put("cutting", Plant { origin: "dug", tag: "new", parent: "dug" })
+  } else {
+    state.edit_plant("cutting", plant => plant.holder = "Ana")
+  }).contains("for good")
+
+  expect broken_after(kill_cutting, state => state.cut("new", parent: "cutting", origin: "dug"))
+    .contains("parent's")
+  sale = Sale { seller: none, buyer: "Ana", stamp: long_ago }
+  expect broken_after(kill_cutting, state => state.sales.put(("cutting", "1"), sale))
+    .contains("is sold")
+}
+
+fn kill_family(edit state: State) {
+  for id in ["dug", "cutting"] { state.end(id, :died) }
+  state.edit_find("dug", find => find.ended = :died)
+}
+
+test "a find ends with its last plant, and no sooner" {
+  expect broken_by(kill_family) == ""
+  expect broken_after(kill_cutting, state => state.end("dug", :died)).contains("last plant")
+  expect broken_by(state => {
+    for id in each<List<Text>>([], ["dug"], ["cutting"]) { state.end(id, :died) }
+    state.edit_find("dug", find => find.ended = :died)
+  }).contains("last plant")
+
+  expect broken_after(kill_family, state => state.edit_find("dug", find => find.ended = none))
+    .contains("for good")
+}

@@ -55,6 +55,7 @@ pub fn bearer(state: State, typed: Str) -> (Text, Plant) {
     (id, plant) = result
     plant.tag == code_from(typed)
       and state.plants.row(id) == plant
+      and plant.ended is none
       and state.tags.row(plant.tag) is some(tag)
       and tag.voided is none
       and tag.plant == id
@@ -68,6 +69,7 @@ pub fn bearer(state: State, typed: Str) -> (Text, Plant) {
 
   plant = state.plants.get(tag.plant) else panic("a live tag is on a plant")
   if plant.tag != code { panic("a plant has one live tag") }
+  if plant.ended is not none { panic("an ended plant has no live tag") }
   (tag.plant, plant)
 }
 
@@ -75,13 +77,19 @@ pub fn void(edit state: State, tx: Tx, code: Str, reason: VoidReason) {
   _ = state.tags.update(code, tag => { tag.voided = Voiding { reason, stamp: stamp(tx) } })
 }
 
-data Replacement is Json { reason: VoidReason }
-  where reason != :released, "reason must be lost, damaged or stolen"
+// The reasons for voiding a tag after which the plant gets another.
+table Mishap | voids_as: VoidReason {
+  lost       | :lost
+  damaged    | :damaged
+  stolen     | :stolen
+}
+
+data Replacement is Json { reason: Mishap }
 
 fn replace_tag(caller: SignedIn<Text>, request: Request, code: Str, sent: Replacement) -> Response {
   database.write(request, caller, (state, tx) => {
     (id, plant) = bearer(state, code)
-    void(edit state, tx, plant.tag, sent.reason)
+    void(edit state, tx, plant.tag, sent.reason.voids_as)
     tag = issue(edit state, tx, id)
     state.plants.put(id, Plant { ..plant, tag })
     Created(views.plant_record(state, id)).respond()

@@ -4,7 +4,7 @@ import json { Json }
 import time
 import server/http
 import server/store
-import ./state { Find, Plant, Stamp, State, Status, VoidReason }
+import ./state { Ending, Find, Plant, Stamp, State, Status, VoidReason }
 import ./terms { Name }
 
 pub type PageSize = Int where 1 <= it <= 200
@@ -49,10 +49,10 @@ pub fn find_view(id: Str, find: Find) -> FindView {
   }
 }
 
-pub data PlantView is Json { id: Text, tag: Text, parent: Text?, holder: Text? }
+pub data PlantView is Json { id: Text, tag: Text, parent: Text?, holder: Text?, ended: Ending? }
 
 pub fn plant_view(id: Str, plant: Plant) -> PlantView {
-  PlantView { id, tag: plant.tag, parent: plant.parent, holder: plant.holder }
+  PlantView { id, tag: plant.tag, parent: plant.parent, holder: plant.holder, ended: plant.ended }
 }
 
 // A find, and every plant that has its authority.
@@ -65,9 +65,12 @@ pub spec fn has_whole_family(shown: [PlantView], state: State, origin: Str) -> B
   }
 }
 
-spec fn shows(shown: [PlantView], id: Text, plant: Plant) -> Bool {
+pub spec fn shows(shown: [PlantView], id: Text, plant: Plant) -> Bool {
   any view in shown {
-    view.id == id and view.tag == plant.tag and view.holder == plant.holder
+    view.id == id
+      and view.tag == plant.tag
+      and view.holder == plant.holder
+      and view.ended == plant.ended
   }
 }
 
