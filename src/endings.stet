@@ -1,10 +1,12 @@
 // Plants and cuttings that are gone for good.
+import error
 import format
 import json { Json }
 import server/http { Request, Response, SignedIn }
 import server/saved_state { Tx }
 import server/verbs { Verbs }
-import ./state { database, Ending, Find, Plant, State, VoidReason }
+import ./parcels
+import ./state { database, Ending, Find, manager_role, Plant, State, VoidReason }
 import ./tags
 import ./views { PlantRecord }
 import ./yard
@@ -18,19 +20,50 @@ data Ended is Json { record: format.Flat<PlantRecord>, cleared: List<Text> }
 
 fn end(caller: SignedIn<Text>, request: Request, code: Str, sent: NewEnding) -> Response {
   database.write(request, caller, (state, tx) => {
+    is_given_back = sent.reason == :given_back
+    if is_given_back and tx.role < manager_role {
+      fail error.forbidden("only a manager can give a plant back")
+    }
+
     (id, plant) = yard.dug_bearer(state, code)
-    record_ending(edit state, tx, id, plant, sent.reason)
-    http.json_of(200, Ended { record: format.Flat(views.plant_record(state, id)), cleared: [] })
+    if is_given_back and plant.holder is not none {
+      fail error.conflict("the yard doesn't have this plant", code: "not_in_yard")
+    }
+
+    cleared = record_ending(edit state, tx, id, plant, sent.reason)
+    http.json_of(200, Ended { record: format.Flat(views.plant_record(state, id)), cleared })
   })
 }
 
-table void_reason(ending: Ending) -> VoidReason { :died => :died }
+table void_reason(ending: Ending) -> VoidReason {
+  :died       => :died
+  :given_back => :given_back
+}
 
-// The find ends with the last of its plants.
-fn record_ending(edit state: State, tx: Tx, id: Text, plant: Plant, reason: Ending) {
+// The find ends with the last of its plants. Returns the tags whose hold that lifts.
+fn record_ending(edit state: State, tx: Tx, id: Text, plant: Plant, reason: Ending) -> List<Text> {
   tags.void(edit state, tx, plant.tag, void_reason(reason))
   state.plants.put(id, Plant { ..plant, ended: reason })
 
-  ended = state.family_ending(plant.origin) else return
-  state.finds.put(plant.origin, Find { ..state.origin(plant), ended })
+  find = state.origin(plant)
+  match state.family_ending(plant.origin) {
+    none => {}
+    some(:died) => state.finds.put(plant.origin, Find { ..find, ended: :died })
+    some(:given_back) => return give_up_place(edit state, plant.origin, find)
+  }
+
+  []
+}
+
+// A dug plant only waits for its own permission's, so no other's holds can lift.
+fn give_up_place(edit state: State, id: Text, find: Find) -> List<Text> {
+  dig = find.dig else panic("only a dug plant ends")
+  were_held = state.finds.all_with_key(it => it.held, dig.permission).keys()
+  state.finds.put(id, Find { ..find, backing: none, ended: :given_back })
+  parcels.settle(edit state, find.specimen.parcel)
+
+  were_held.filter(held => state.finds.get(held)?.status() == :clear).flat_map(origin => {
+    family = state.plants.all_with_key(it => it.origin, origin).values()
+    family.filter(plant => plant.ended is none).map(plant => plant.tag)
+  })
 }

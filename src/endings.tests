@@ -1,8 +1,9 @@
 import json
-import server/scenarios { TestClient, anonymous }
+import server/scenarios { Reply, TestClient, anonymous }
 import ./scenes {
-  corrected, cutting_of, dug, ended, grant, march, person, refusal, reinstated, returned, saguaros,
-  signed_in, sold, status_of, tagged, try_find, with_owner, withdrawn,
+  corrected, cutting_of, dug, ended, fields_at, grant, march, permission_of, person, refusal,
+  reinstated, returned, saguaros, signed_in, sold, status_of, tagged, try_find, with_owner,
+  withdrawn,
 }
 
 with scenarios
@@ -16,6 +17,8 @@ fn crew_of(olga: TestClient) -> TestClient {
 fn find_status(olga: TestClient, tag: Str) -> Text {
   olga.get("/tags/{tag}/plant").text_at("find.status")
 }
+
+fn cleared(reply: Reply) -> List<Text> { json.decode<List<Text>>(reply.json_at("cleared")) }
 
 test "a dead plant's tag is void, its cuttings live on, and it still counts" {
   with_owner(olga => {
@@ -32,13 +35,18 @@ test "a dead plant's tag is void, its cuttings live on, and it still counts" {
       olga.post("/tags/{p}/replace", `{"reason":"lost"}`),
       returned(olga, p, "Ana"),
       ended(olga, p, "died"),
+      ended(olga, p, "given_back"),
     ] {
       expect refusal(reply) == (409, "void_tag")
     }
 
     expect status_of(c) == "clear"
+    expect ended(olga, c, "given_back").text_at("find.status") == "clear"
     expect olga.get("/permissions/{a}").json_at("backed") == "[1]" and try_find(olga, 50) is none
-    expect olga.get("/finds?parcel=lot+7").text_at("items.0.plants.0.ended") == "died"
+
+    listed = olga.get("/finds?parcel=lot+7")
+    expect listed.text_at("items.0.plants.0.ended") == "died"
+    expect listed.text_at("items.0.plants.1.ended") == "given_back"
   })
 }
 
@@ -93,11 +101,111 @@ test "an ending refuses a bad tag or an undug plant as a sale does, and a replac
 
     p = dug(olga, 50)
     for reason in ["lost", "released", ""] { expect ended(olga, p, reason).status() == 400 }
-    for reason in ["died", "released"] {
+    for reason in ["died", "given_back", "released"] {
       body = json.object().put("reason", reason).finish()
       expect olga.post("/tags/{p}/replace", body).status() == 400
     }
 
     expect status_of(p) == "clear"
+  })
+}
+
+test "giving back an unsold plant clears a sold one, and its find is never backed again" {
+  with_owner(olga => {
+    a = grant(olga, march(saguaros(3)))
+    (p, _, r) = (dug(olga, 50), dug(olga, 50), dug(olga, 50))
+    _ = sold(olga, r, "Ana")
+    _ = corrected(olga, a, march(saguaros(2)))
+    expect status_of(r) == "held"
+
+    reply = ended(olga, p, "given_back")
+    expect cleared(reply) == [r] and reply.text_at("tags.0.voided.reason") == "given_back"
+    expect reply.text_at("find.status") == "given_back" and reply.text_at("find.permission") == a
+    expect not fields_at(reply, "find").has("line")
+    listed = olga.get("/finds?parcel=lot+7&status=given_back")
+    expect listed.int_at("items.size") == 1
+    expect listed.json_at("items.0.find") == reply.json_at("find")
+
+    expect corrected(olga, a, march(saguaros(3))).json_at("permission.backed") == "[2]"
+    expect find_status(olga, p) == "given_back"
+    expect try_find(olga, 50) is not none and try_find(olga, 50) is none
+  })
+}
+
+test "a plant that's given back keeps its place until its last cutting has ended" {
+  with_owner(olga => {
+    a = grant(olga, march(saguaros(2)))
+    (p, q) = (dug(olga, 50), dug(olga, 50))
+    c = cutting_of(olga, p)
+    _ = sold(olga, c, "Bo")
+    _ = corrected(olga, a, march(saguaros(1)))
+    expect refusal(ended(olga, c, "given_back")) == (409, "not_in_yard")
+
+    reply = ended(olga, p, "given_back")
+    expect cleared(reply).is_empty() and reply.text_at("find.status") == "clear"
+    expect status_of(q) == "held"
+    expect sold(olga, c, "Ana", seller: "Bo").status() == 201
+
+    last = ended(crew_of(olga), c, "died")
+    expect last.text_at("find.status") == "given_back" and cleared(last) == [q]
+  })
+}
+
+test "only a manager gives back, whatever the tag, and a waiting plant gets the place" {
+  with_owner(olga => {
+    a = grant(olga, march(saguaros(2)))
+    (p, q) = (dug(olga, 50), tagged(olga, 50))
+    _ = corrected(olga, a, march(saguaros(1)))
+    expect status_of(q) == "do_not_dig"
+    for reply in [returned(olga, q, "Ana"), ended(olga, q, "died"), ended(olga, q, "given_back")] {
+      expect refusal(reply) == (409, "not_dug")
+    }
+
+    cal = crew_of(olga)
+    for tag in [p, q, "0000-0000-0000", "x"] {
+      expect ended(cal, tag, "given_back").status() == 403
+    }
+
+    _ = olga.post("/people", person("mia", is_manager: true))
+    expect cleared(ended(signed_in("mia"), p, "given_back")).is_empty()
+    expect status_of(q) == "to_dig" and ended(cal, p, "given_back").status() == 403
+  })
+}
+
+test "a freed place doesn't go to a plant that was dug under another permission" {
+  with_owner(olga => {
+    (a, b) = (grant(olga, march(saguaros(1))), grant(olga, march(saguaros(1))))
+    (p, q) = (dug(olga, 50), dug(olga, 50))
+    _ = corrected(olga, b, march(saguaros(0)))
+
+    expect cleared(ended(olga, p, "given_back")).is_empty()
+    expect status_of(q) == "held" and permission_of(olga, q) == b
+    expect permission_of(olga, tagged(olga, 50)) == a
+  })
+}
+
+test "freed places go by the order of the digs, dead or not, and only live tags are cleared" {
+  with_owner(olga => {
+    a = grant(olga, march(saguaros(5)))
+    (waiting, last) = (tagged(olga, 50), tagged(olga, 50))
+    (p, q, dead) = (dug(olga, 50), dug(olga, 50), dug(olga, 50))
+    _ = olga.post("/tags/{last}/dig", `{}`)
+    [c, d, e] = List.filled_by(3, _ => cutting_of(olga, last)) else panic("there are three")
+    _ = corrected(olga, a, march(saguaros(2)))
+    for tag in [dead, last, d] { _ = ended(olga, tag, "died") }
+
+    expect cleared(ended(olga, p, "given_back")).is_empty()
+    expect find_status(olga, dead) == "clear" and status_of(c) == "held"
+    expect cleared(ended(olga, q, "given_back")) == [c, e] and status_of(waiting) == "do_not_dig"
+  })
+}
+
+test "a freed place reaches a held plant of another height, if a third can change lines" {
+  with_owner(olga => {
+    short = saguaros(1, max_cm: 60)
+    a = grant(olga, march("{short},{saguaros(2, min_cm: 40)}"))
+    (p, either, tall) = (dug(olga, 30), dug(olga, 50), dug(olga, 70))
+    _ = corrected(olga, a, march("{short},{saguaros(1, min_cm: 40)}"))
+    expect cleared(ended(olga, p, "given_back")) == [tall] and status_of(either) == "clear"
   })
 }

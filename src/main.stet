@@ -27,11 +27,11 @@ fn add_routes(edit router: http.Router<Text>) {
     permissions.add_routes(edit group)
     finds.add_routes(edit group)
     admissions.add_routes(edit group)
+    endings.add_routes(edit group)
   })
 
   tags.add_routes(edit router)
   yard.add_routes(edit router)
-  endings.add_routes(edit router)
   holds.add_routes(edit router)
   router.health("/healthz", () => true)
 }

@@ -27,6 +27,7 @@ fn set_up_people(name: Str) -> Customer {
   _ = sold(crew, tag, name)
   _ = returned(crew, tag, name)
   _ = ended(crew, cutting_of(crew, tag), "died")
+  _ = ended(boss, dug(crew, 40), "given_back")
   _ = crew.post("/tags/{tag}/replace", `{"reason":"lost"}`)
   _ = crew.post("/tags/{tagged(crew, 40)}/release", "")
   _ = crew.post("/tags/{tagged(crew, 40)}/reschedule", `{"dig_on":"2027-03-02"}`)

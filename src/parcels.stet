@@ -227,20 +227,23 @@ fn save_backings(edit state: State, finds: [(Text, Find)], slots: [Slot], slot_o
 }
 
 fn finds_on(state: State, parcel: Name, change: Change) -> List<(Text, Find)> {
-  // It has each find on the parcel once, and nothing else.
+  // It has each find on the parcel once, apart from those that were given back, and nothing else.
   claim result.all_distinct(row => row.0)
   claim every row in result {
-    state.finds.row(row.0) == row.1 and row.1.specimen.parcel == parcel
+    state.finds.row(row.0) == row.1
+      and row.1.specimen.parcel == parcel
+      and not row.1.is_given_back()
   }
 
   claim every id: Text {
-    if state.finds.row(id)?.specimen.parcel == parcel { lists(result, id) }
+    if backings.finds_on(state, parcel).has(id) { lists(result, id) }
   }
 
   // Dug plants are in the order of their digs, and a new find is behind every plant that's secure.
   claim is_in_order(result, change)
 
   var finds = state.finds.all_with_key(it => it.parcel, parcel.key).to_list()
+  finds.retain(((_, find)) => not find.is_given_back())
   finds.sort_by(((id, find)) => priority(id, find, change))
   finds
 }

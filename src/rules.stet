@@ -14,6 +14,7 @@ pub State is saved_state.Stored {
       and revisions.all_changes(before.revisions, (_, _, _) => is_manager)
     tx.guard_rule("only a manager changes a permission", by_manager)
     tx.guard_rule("only a manager admits a plant", is_manager or admits_none(before, after))
+    tx.guard_rule("only a manager gives a plant back", is_manager or gives_none_back(before, after))
     tx.guard_rule("every version of a permission is kept", keeps_versions(before, after))
     tx.guard_rule("a permission backs only what it allows", keeps_to_terms(before, after))
     tx.guard_rule("each plant has one live tag", keeps_one_live_tag(before, after))
@@ -41,6 +42,12 @@ pub State is saved_state.Stored {
 
     endings = tx.keeps_rule("an ending is for good", keeps_endings(before, after))
     proved require endings
+
+    from_yard = tx.keeps_rule("a plant is given back from the yard", gives_from_yard(before, after))
+    proved require from_yard
+
+    unplaced = tx.keeps_rule("a given-back find has no place", frees_given_back(before, after))
+    proved require unplaced
 
     sales = tx.keeps_rule("only a dug and backed plant is sold", sells_only_clear(before, after))
     proved require sales
@@ -257,6 +264,22 @@ fn keeps_endings(before: State, after: State) -> Bool {
 
   plants_stay and after.finds.all_changes(before.finds, (_, was, now) => {
     was?.ended is none or now?.ended == was?.ended
+  })
+}
+
+fn gives_none_back(before: State, after: State) -> Bool {
+  after.plants.all_changes(before.plants, (_, _, now) => now?.ended != :given_back)
+}
+
+fn gives_from_yard(before: State, after: State) -> Bool {
+  after.plants.all_changes(before.plants, (_, was, now) => {
+    now?.ended != :given_back or (was?.holder is none and now?.holder is none)
+  })
+}
+
+fn frees_given_back(before: State, after: State) -> Bool {
+  after.finds.all_changes(before.finds, (_, _, now) => {
+    now?.ended != :given_back or now?.backing is none
   })
 }
 

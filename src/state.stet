@@ -40,7 +40,7 @@ pub fn Dig.admitted(edit tx: Tx, permission: Str) -> Dig {
   Dig { ..Dig.new(edit tx, permission), is_admitted: true }
 }
 
-pub type Ending = died
+pub type Ending = died | given_back
 
 // A plant as it was found on the land, and its authority. A dug plant can lose its backing and get
 // it again, but only from the permission that it was dug under.
@@ -52,18 +52,22 @@ pub data Find {
   ended: Ending? = none,  // how the dug plant ended, once all of its cuttings have too
 } where ended is none or dig is not none
 
-pub type Status = to_dig | do_not_dig | clear | held
+pub type Status = to_dig | do_not_dig | clear | held | given_back
+
+// Nothing of it is left with the yard or its buyers, so it needs no place.
+pub fn Find.is_given_back(self) -> Bool { @ended == :given_back }
 
 pub fn Find.status(self) -> Status {
   // Only a plant that has a backing is shown as fit to dig or to sell.
   claim (result is :to_dig | :clear) == (@backing is not none)
-  claim (result is :clear | :held) == (@dig is not none)
+  claim (result is :clear | :held | :given_back) == (@dig is not none)
+  claim (result is :given_back) == (@is_given_back() and @backing is none)
 
   match (@dig, @backing) {
     (none, some(_)) => :to_dig
     (none, none) => :do_not_dig
     (some(_), some(_)) => :clear
-    (some(_), none) => :held
+    (some(_), none) => if @is_given_back() { :given_back } else { :held }
   }
 }
 
@@ -79,7 +83,7 @@ pub data Plant {
 // The yard's own sales have no seller, and a return to the yard has no buyer.
 pub data Sale { seller: Text?, buyer: Text?, stamp: Stamp }
 
-pub type VoidReason = lost | damaged | stolen | released | died
+pub type VoidReason = lost | damaged | stolen | released | died | given_back
 pub data Voiding { reason: VoidReason, stamp: Stamp }
 
 // A tag is live until it's voided, and its row is kept for good. A plant's first has the number 0.

@@ -291,3 +291,43 @@ test "a find ends with its last plant, and no sooner" {
   expect broken_after(kill_family, state => state.edit_find("dug", find => find.ended = none))
     .contains("for good")
 }
+
+test "only a manager gives a plant back, and only from the yard" {
+  expect broken_by(state => state.end("dug", :given_back)) == ""
+  expect broken_by(state => state.end("dug", :given_back), role: 0).contains("manager gives")
+  expect broken_after(recall, state => state.end("dug", :died), role: 0) == ""
+  expect broken_after(recall, state => {
+    state.end("dug", :given_back)
+    if each(false, true) { state.edit_plant("dug", plant => plant.holder = none) }
+  }).contains("from the yard")
+}
+
+fn give_back_find(edit state: State) {
+  state.edit_find("dug", find => find = Find { ..find, backing: none, ended: :given_back })
+}
+
+fn give_back_family(edit state: State) {
+  state.end("dug", :given_back)
+  kill_cutting(edit state)
+  give_back_find(edit state)
+}
+
+test "a find is given back only with its dug plant and all of its cuttings, and then has no place" {
+  expect broken_by(give_back_family) == ""
+  expect broken_by(state => {
+    if each(false, true) {
+      state.end("dug", :given_back)
+    } else {
+      state.end("dug", :died)
+      state.end("cutting", :given_back)
+    }
+
+    give_back_find(edit state)
+  }).contains("last plant")
+
+  full = Backing { permission: "full", line: 0 }
+  expect broken_after(
+    give_back_family,
+    state => state.edit_find("dug", find => find.backing = full),
+  ).contains("has no place")
+}
