@@ -5,6 +5,7 @@ import json { Json }
 import server/http { Request, SignedIn }
 import server/verbs { Verbs }
 import ./state { database, Find, State }
+import ./terms { key_of, Words }
 import ./views { FindView, Listing, Paging, PlantView }
 
 pub fn add_routes(edit router: http.Router<Text>) {
@@ -28,21 +29,39 @@ fn reason_for(state: State, find: Find) -> Reason {
   if is_covered { :over_count } else { :not_covered }
 }
 
-fn hold(state: State, id: Str, find: Find) -> Hold {
+// A plant is listed only if it matches all that's given.
+pub data Filter is http.Query { holder: Words? = none, in_yard: Bool? = none }
+
+fn Filter.matches(self, holder: Text?) -> Bool {
+  (@in_yard is none or @in_yard == (holder is none))
+    and (@holder is none or @holder.map(key_of) == holder.map(key_of))
+}
+
+// Returns none if the find has no plant to list.
+fn hold(state: State, id: Str, find: Find, filter: Filter) -> Hold? {
   claim every key: Text {
-    if state.plants.row(key) is some(plant) and plant.origin == id and plant.ended is none {
-      views.shows(result.plants, key, plant)
+    if state.plants.row(key) is some(plant)
+        and plant.origin == id
+        and plant.ended is none
+        and filter.matches(plant.holder) {
+      result is some(listed) and views.shows(listed.plants, key, plant)
     }
   }
 
   var family = views.family(state, id, find)
-  family.plants.retain(plant => plant.ended is none)
+  family.plants.retain(plant => plant.ended is none and filter.matches(plant.holder))
+  if family.plants.is_empty() { return none }
   Hold { reason: reason_for(state, find), find: family.find, plants: family.plants }
 }
 
-pub fn under(state: State, permission: Str, paging: Paging = Paging {}) -> Listing<Hold> {
+pub fn under(
+  state: State,
+  permission: Str,
+  paging: Paging = Paging {},
+  filter: Filter = Filter {},
+) -> Listing<Hold> {
   held = state.finds.all_with_key(it => it.held, permission)
-  views.listing(held.page(paging.from, paging.limit, (id, find) => hold(state, id, find)))
+  views.listing(held.page(paging.from, paging.limit, (id, find) => hold(state, id, find, filter)))
 }
 
 fn list_for_permission(
@@ -50,16 +69,17 @@ fn list_for_permission(
   request: Request,
   id: Str,
   paging: Paging,
+  filter: Filter,
 ) -> Listing<Hold> {
   database.read(request, state => {
     if not state.permissions.has(id) { fail error.not_found() }
-    under(state, id, paging)
+    under(state, id, paging, filter)
   })
 }
 
-fn list_all(_: SignedIn<Text>, request: Request, paging: Paging) -> Listing<Hold> {
+fn list_all(_: SignedIn<Text>, request: Request, paging: Paging, filter: Filter) -> Listing<Hold> {
   database.read(request, state => {
     held = state.finds.all_by(it => it.held)
-    views.listing(held.page(paging.from, paging.limit, (id, find) => hold(state, id, find)))
+    views.listing(held.page(paging.from, paging.limit, (id, find) => hold(state, id, find, filter)))
   })
 }

@@ -1,8 +1,8 @@
 import tasks
-import server/scenarios { move_clock }
+import server/scenarios { Reply, move_clock }
 import ./scenes {
-  corrected, cutting_of, dug, grant, march, saguaros, sold, status_of, tagged, with_owner,
-  withdrawn,
+  corrected, cutting_of, dug, ended, grant, march, reinstated, returned, saguaros, sold, status_of,
+  tagged, with_owner, withdrawn,
 }
 
 with scenarios
@@ -72,5 +72,61 @@ test "the plant that was dug last is the one that's held, even if the clock was 
 
     _ = corrected(olga, id, march(saguaros(1)))
     expect status_of(first) == "clear" and status_of(last) == "held"
+  })
+}
+
+// The tags of each hold on a page.
+fn tags_in(page: Reply) -> List<List<Text>> {
+  holds = json.decode<Listing<Hold>>(page.body).items
+  holds.map(hold => hold.plants.map(plant => plant.tag))
+}
+
+test "a recall is followed by who has each plant, until its list is empty" {
+  with_owner(olga => {
+    a = grant(olga, march(saguaros(2)))
+    (p, q) = (dug(olga, 50), dug(olga, 50))
+    c = cutting_of(olga, p)
+    _ = (sold(olga, c, "Ana"), sold(olga, q, "Bo"))
+    _ = withdrawn(olga, a)
+
+    holds = "/permissions/{a}/holds"
+    for list in [holds, "/holds"] {
+      expect tags_in(olga.get("{list}?holder=ana")) == [[c]]
+      expect tags_in(olga.get("{list}?in_yard=true")) == [[p]]
+      expect tags_in(olga.get("{list}?in_yard=false")) == [[c], [q]]
+      expect tags_in(olga.get("{list}?holder=ana&in_yard=true")) == []
+      expect tags_in(olga.get("{list}?holder=+BO+&in_yard=false")) == [[q]]
+      expect tags_in(olga.get("{list}?holder=&in_yard=")) == [[p, c], [q]]
+      expect olga.get("{list}?in_yard=maybe").status() == 400
+    }
+
+    expect ended(olga, q, "died").text_at("find.status") == "held"
+    expect olga.get("/permissions/{a}").int_at("held") == 1
+    _ = ended(olga, p, "given_back")
+    expect tags_in(olga.get(holds)) == [[c]]
+
+    _ = returned(olga, c, "Ana")
+    _ = ended(olga, c, "given_back")
+    expect tags_in(olga.get(holds)) == [] and olga.get("/permissions/{a}").int_at("held") == 0
+
+    expect reinstated(olga, a).json_at("permission.backed") == "[1]"
+    expect olga.get("/tags/{p}/plant").text_at("find.status") == "given_back"
+    expect olga.get("/tags/{q}/plant").text_at("find.status") == "clear"
+  })
+}
+
+test "a filtered page is full, and the last one has no cursor" {
+  with_owner(olga => {
+    a = grant(olga, march(saguaros(7)))
+    tags = List.filled_by(7, _ => dug(olga, 50))
+    for at in [1, 3, 5] { _ = sold(olga, tags[at], "Ana") }
+    _ = withdrawn(olga, a)
+
+    for list in ["/permissions/{a}/holds", "/holds"] {
+      first = olga.get("{list}?holder=Ana&limit=2")
+      expect tags_in(first) == [[tags[1]], [tags[3]]]
+      last = olga.get("{list}?holder=Ana&limit=1&from={first.text_at("next")}")
+      expect tags_in(last) == [[tags[5]]] and not last.contains("next")
+    }
   })
 }
