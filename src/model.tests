@@ -6,7 +6,7 @@
 import json { Json }
 import random
 import server/scenarios { Reply, TestClient, anonymous, kill, move_clock, start }
-import ./scenes { admitted, corrected, grant, returned, sold, with_owner }
+import ./scenes { admitted, corrected, ended, grant, returned, sold, with_owner }
 
 // ## The model
 
@@ -17,12 +17,13 @@ data Offer { parcel: Text, first_day: Int, last_day: Int, lines: List<Line> }
 // `parcels` has that of each version.
 data Granted { id: Text, offer: Offer, parcels: List<Text>, is_withdrawn: Bool = false }
 
-// The plant that was found, or a cutting. Its tags are oldest first, and only the last is live.
+// The plant that was found, or a cutting. Its tags are oldest first, and only the last can be live.
 data Piece {
   tags: List<Text>,
   parent: Size? = none,  // a position in the family
   holder: Text? = none,
   sales: List<(Text?, Text?)> = [],
+  ended: Text? = none,
 }
 
 fn Piece.tag(self) -> Text { @tags[@tags.size - 1] }
@@ -100,7 +101,7 @@ fn Model.share_out(edit self) {
     plant = copy @plants[at]
     rivals = placed.filter(it => it.parcel == plant.parcel and it.species == plant.species)
     var taken = List<(Text, Int)>()
-    has_place = @all_fit(rivals + [plant], edit taken)
+    has_place = not plant.is_given_back() and @all_fit(rivals + [plant], edit taken)
     if has_place { placed.push(plant) }
     @plants[at] = Cactus { ..plant, has_place, is_disturbed: false }
   }
@@ -108,9 +109,17 @@ fn Model.share_out(edit self) {
 
 fn Model.load(self, place: (Text, Int)) -> Int { @plants.count(it => it.place == place) }
 
-fn Cactus.tag(self) -> Text { @family[0].tag() }
+// That of the plant that was found, or if that has ended, of a cutting that hasn't.
+fn Cactus.tag(self) -> Text { @living()[0].tag() }
+
+fn Cactus.living(self) -> List<Piece> { @family.filter(piece => piece.ended is none) }
+
+fn Cactus.is_given_back(self) -> Bool {
+  @family.first()?.ended == "given_back" and @living().is_empty()
+}
 
 fn Cactus.status(self) -> Text {
+  if @is_given_back() { return "given_back" }
   match (@dug_under is not none, @has_place) {
     (false, true) => "to_dig"
     (false, false) => "do_not_dig"
@@ -341,6 +350,35 @@ fn Cactus.take_back(edit self, olga: TestClient, member: Size, from: Text) {
   @family[member].holder = none
 }
 
+fn Model.end(edit self, olga: TestClient, at: Size, member: Size, reason: Text) {
+  piece = copy @plants[at].family[member]
+  outcome = if @plants[at].dug_under is none {
+    "not_dug"
+  } else if reason == "given_back" and piece.holder is not none {
+    "not_in_yard"
+  } else {
+    "ok"
+  }
+
+  reply = ended(olga, piece.tag(), reason)
+  expect outcome_of(reply) == outcome
+  if outcome != "ok" { return }
+
+  before = copy @plants
+  @plants[at].family[member].ended = reason
+  @void_tags.push(piece.tag())
+  @share_out()
+
+  var cleared = List<Text>()
+  for position, was in before {
+    now = @plants[position]
+    expect now.has_place or not was.has_place or now.is_given_back()  // No other loses its place.
+    if was.status() == "held" and now.has_place { cleared.append(now.living().map(it => it.tag())) }
+  }
+
+  expect reply.json_at("cleared") == json.encode(cleared)
+}
+
 fn try_void_tag(olga: TestClient, tag: Str, today: Int) {
   for (verb, body) in [
     ("reschedule", json.object().put("dig_on", date_of(today)).finish()),
@@ -350,6 +388,8 @@ fn try_void_tag(olga: TestClient, tag: Str, today: Int) {
     ("cuttings", `{}`),
     ("sell", `{"buyer":"Ana"}`),
     ("return", `{"from":"Ana"}`),
+    ("end", `{"reason":"died"}`),
+    ("end", `{"reason":"given_back"}`),
     ("replace", `{"reason":"lost"}`),
   ] {
     expect outcome_of(olga.post("/tags/{tag}/{verb}", body)) == "void_tag"
@@ -367,7 +407,14 @@ data ShownFind is Json {
   line: Int? = none,
 }
 
-data ShownPlant is Json { id: Text, tag: Text, parent: Text? = none, holder: Text? = none }
+data ShownPlant is Json {
+  id: Text,
+  tag: Text,
+  parent: Text? = none,
+  holder: Text? = none,
+  ended: Text? = none,
+}
+
 data Shown is Json { find: ShownFind, plants: List<ShownPlant>, reason: Text? = none }
 data ShownSale is Json { seller: Text? = none, buyer: Text? = none }
 data ShownVoiding is Json { reason: Text }
@@ -399,7 +446,9 @@ fn Model.review(edit self, olga: TestClient) {
     shown = listed(olga, "/finds?parcel={parcel}&limit=10")
     here = List.filled_by(@plants.size, at => at).filter(at => @plants[at].parcel == parcel)
     expect shown.size == here.size
-    for position, at in here { @plants[at].place = @judge(@plants[at], shown[position]) }
+    for position, at in here {
+      @plants[at].place = @judge(@plants[at], shown[position], @plants[at].family)
+    }
   }
 
   counts = olga.get("/permissions")
@@ -416,18 +465,42 @@ fn Model.review(edit self, olga: TestClient) {
   @judge_holds(listed(olga, "/holds?limit=2"), @permissions.map(permission => permission.id))
 }
 
-// The list has to have just the plants that are held under these permissions, with their cuttings.
-fn Model.judge_holds(self, shown: [Shown], ids: [Text]) {
+data Filter { holder: Text? = none, in_yard: Bool? = none }
+
+fn Filter.pick(self, plant: Cactus) -> List<Piece> {
+  var pieces = plant.living()
+  if @holder is some(name) { pieces.retain(piece => piece.holder == name) }
+  if @in_yard == true { pieces.retain(piece => piece.holder is none) }
+  if @in_yard == false { pieces.retain(piece => piece.holder is not none) }
+  pieces
+}
+
+fn Model.review_filtered(self, olga: TestClient, filter: Filter) {
+  var query = "limit=1"
+  if filter.holder is some(name) { query.add("&holder={name.upper_ascii().replace(" ", "++")}") }
+  if filter.in_yard is some(flag) { query.add("&in_yard={flag}") }
+
+  ids = @permissions.map(permission => permission.id)
+  @judge_holds(listed(olga, "/holds?{query}"), ids, filter)
+  for id in ids {
+    @judge_holds(listed(olga, "/permissions/{id}/holds?{query}"), [id], filter)
+  }
+}
+
+// The list has to have just the plants and cuttings that are held under these permissions, haven't
+// ended, and pass the filter.
+fn Model.judge_holds(self, shown: [Shown], ids: [Text], filter: Filter = Filter {}) {
   var held = List<(Cactus, Granted)>()
   for permission in @permissions.filter(it => ids.has(it.id)) {
     for plant in @plants {
-      if plant.dug_under == permission.id and not plant.has_place { held.push((plant, permission)) }
+      is_held = plant.dug_under == permission.id and not plant.has_place
+      if is_held and not filter.pick(plant).is_empty() { held.push((plant, permission)) }
     }
   }
 
   expect shown.size == held.size
   for at, (plant, Granted { offer, is_withdrawn, .. }) in held {
-    expect @judge(plant, shown[at]) is none
+    expect @judge(plant, shown[at], filter.pick(plant)) is none
     is_covered = offer.lines.any(line => covers(offer, line, plant))
     expect shown[at].reason
       == if is_withdrawn { "withdrawn" } else if is_covered { "over_count" } else { "not_covered" }
@@ -438,7 +511,7 @@ fn Model.judge_holds(self, shown: [Shown], ids: [Text]) {
 // that plant. One that was released has no status.
 fn Piece.review_record(self, olga: TestClient, take status: Text?) {
   var voidings = List<Text?>.filled(@tags.size - 1, "lost")
-  voidings.push(if status is none { "released" } else { none })
+  voidings.push(if status is none { "released" } else { @ended })
 
   for tag in @tags {
     reply = olga.get("/tags/{tag}/plant")
@@ -446,6 +519,7 @@ fn Piece.review_record(self, olga: TestClient, take status: Text?) {
 
     record = json.decode<Record>(reply.body)
     expect record.find?.status == status and record.plant?.tag == status.map(_ => @tag())
+    expect record.plant?.ended == @ended and record.plant?.holder == @holder
     expect record.sales.map(it => (it.seller, it.buyer)) == @sales
     expect record.tags.map(it => it.tag) == @tags
     expect record.tags.map(it => it.voided?.reason) == voidings
@@ -458,7 +532,7 @@ fn Cactus.review_piece(self, olga: TestClient, member: Size) {
 
   tags = @family[member].tags
   for at, tag in tags {
-    is_live = at == tags.size - 1
+    is_live = at == tags.size - 1 and @family[member].ended is none
     told = json.object().put("tag", tag).put("is_live", is_live)
     expect anonymous().get("/tags/{tag}").body
       == if is_live {
@@ -469,14 +543,20 @@ fn Cactus.review_piece(self, olga: TestClient, member: Size) {
   }
 }
 
-// Checks what's shown of one plant, and returns its place.
-fn Model.judge(self, plant: Cactus, shown: Shown) -> (Text, Int)? {
+// Checks what's shown of one plant, which has to be just these pieces, and returns its place.
+fn Model.judge(self, plant: Cactus, shown: Shown, pieces: [Piece]) -> (Text, Int)? {
   ShownFind { species, height_cm, dig_on, status, permission, line } = shown.find
   expect (species, height_cm, dig_on) == (plant.species, plant.height, date_of(plant.day))
-  expect shown.plants.map(it => (it.tag, it.holder))
-    == plant.family.map(it => (it.tag(), it.holder))
-  expect shown.plants.map(it => it.parent)
-    == plant.family.map(it => it.parent.map(at => shown.plants[at].id))
+  expect shown.plants.map(it => (it.tag, it.holder, it.ended))
+    == pieces.map(it => (it.tag(), it.holder, it.ended))
+  for at, piece in pieces {
+    expect (shown.plants[at].parent is none) == (piece.parent is none)
+    parent_tag = plant.family[piece.parent else continue].tag()
+    if shown.plants.first_where(it => it.tag == parent_tag) is some(parent) {
+      expect shown.plants[at].parent == parent.id
+    }
+  }
+
   expect status == plant.status()
   expect (line is not none) == plant.has_place
   expect plant.dug_under is none or permission == plant.dug_under
@@ -526,9 +606,11 @@ fn Model.any_correction(self, edit rng: random.Rng, at: Size) -> Offer {
   offer
 }
 
-// Usually one that's dug, or else usually one that isn't.
+// Usually one that's dug, or else usually one that isn't. It has a piece that hasn't ended.
 fn Model.any_plant(self, edit rng: random.Rng, is_dug: Bool) -> Size? {
-  all = List.filled_by(@plants.size, at => Size(at))
+  all = List
+    .filled_by(@plants.size, at => Size(at))
+    .filter(at => not @plants[at].living().is_empty())
   wanted = all.filter(at => (@plants[at].dug_under is not none) == is_dug)
   rng.choice(if rng.below(8) > 0 { wanted } else { all })
 }
@@ -543,10 +625,17 @@ fn Model.any_to_admit(self, edit rng: random.Rng) -> Size? {
   @any_plant(edit rng, is_dug: false)
 }
 
+fn any_filter(edit rng: random.Rng) -> Filter {
+  Filter {
+    holder: if rng.below(2) == 0 { none } else { "buyer {rng.below(3)}" },
+    in_yard: if rng.below(3) == 0 { none } else { rng.below(2) == 0 },
+  }
+}
+
 // Returns none if there was nothing to do it to.
 fn Model.act(edit self, olga: TestClient, edit rng: random.Rng) -> ()? {
   permission = rng.below(@permissions.size)
-  match rng.below(54) {
+  match rng.below(64) {
     0..=8 => {
       var seen = List<Sighting>()
       for _ in 0..1 + rng.below(3) {
@@ -580,6 +669,7 @@ fn Model.act(edit self, olga: TestClient, edit rng: random.Rng) -> ()? {
       at = try @any_to_admit(edit rng)
       @admit(olga, at, permission, @today + mostly(edit rng, 0, [-1, -1, 1]))
     }
+    39..=40 => @review_filtered(olga, any_filter(edit rng))
     else => @act_in_yard(olga, edit rng, try @any_plant(edit rng, is_dug: true))
   }
 
@@ -587,14 +677,18 @@ fn Model.act(edit self, olga: TestClient, edit rng: random.Rng) -> ()? {
 }
 
 fn Model.act_in_yard(edit self, olga: TestClient, edit rng: random.Rng, at: Size) {
-  member = rng.below(@plants[at].family.size)
-  match rng.below(8) {
+  family = copy @plants[at].family
+  living = List.filled_by(family.size, it => Size(it)).filter(it => family[it].ended is none)
+  member = living[rng.below(living.size)]
+  match rng.below(12) {
     0 => @replace_tag(olga, at, member)
     1..=2 => @plants[at].cut(olga, member, 1 + rng.below(2))
     3..=4 => {
       from = mostly<Text>(edit rng, @plants[at].family[member].holder else "buyer 0", ["buyer 1"])
       @plants[at].take_back(olga, member, from)
     }
+    5 => @end(olga, at, member, "died")
+    6..=8 => @end(olga, at, member, "given_back")
     else => {
       seller = mostly<Text?>(edit rng, @plants[at].family[member].holder, [none, "buyer 0"])
       @plants[at].sell(olga, member, seller, "buyer {rng.below(3)}")
@@ -609,7 +703,7 @@ test "the server agrees with a plain model" (seed: u64) with scenarios {
   with_owner(olga => {
     var rng = random.new(seed), model = Model {}
     for _ in 0..2 { model.add_permission(olga, model.any_offer(edit rng)) }
-    for _ in 0..97 {
+    for _ in 0..115 {
       if model.act(olga, edit rng) is not none { model.review(olga) }
     }
 
@@ -621,5 +715,37 @@ test "the server agrees with a plain model" (seed: u64) with scenarios {
     for tag in model.void_tags {
       expect anonymous().get("/tags/{tag}").json_at("is_live") == "false"
     }
+  })
+}
+
+// Work at random seldom holds several plants at once. This starts with many, on lines that overlap.
+test "the server agrees with the model all through a recall" (seed: u64) with scenarios {
+  set_time_limit(5m)
+  with_owner(olga => {
+    var rng = random.new(seed), model = Model {}
+    lines = List.filled_by(3, at => {
+      Line { species: "saguaro", min_cm: max(1, at), max_cm: min(3, at + 1), count: 3 }
+    })
+
+    var offer = Offer { parcel: parcels[0], first_day: 1, last_day: 1, lines }
+    model.add_permission(olga, offer)
+    model.add_permission(olga, Offer { ..offer, lines: [Line { ..lines[1], count: 1 }] })
+    seen = List.filled_by(9, _ => Sighting { species: "saguaro", height_cm: 1 + rng.below(3) })
+    model.report(olga, parcels[0], 1, seen)
+    for _ in 0..7 {
+      model.review(olga)
+      model.dig(olga, model.any_plant(edit rng, is_dug: false) else break, 1)
+    }
+
+    model.review(olga)
+    for edit line in offer.lines { line.count = 1 + rng.below(4) / 3 }
+    model.revise(olga, 0, offer)
+    for _ in 0..20 {
+      model.review(olga)
+      model.review_filtered(olga, any_filter(edit rng))
+      model.act_in_yard(olga, edit rng, model.any_plant(edit rng, is_dug: true) else break)
+    }
+
+    model.review(olga)
   })
 }
