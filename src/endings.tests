@@ -1,4 +1,5 @@
 import json
+import tasks
 import server/scenarios { Reply, TestClient, anonymous }
 import ./scenes {
   corrected, cutting_of, dug, ended, fields_at, grant, march, permission_of, person, refusal,
@@ -207,5 +208,58 @@ test "a freed place reaches a held plant of another height, if a third can chang
     (p, either, tall) = (dug(olga, 30), dug(olga, 50), dug(olga, 70))
     _ = corrected(olga, a, march("{short},{saguaros(1, min_cm: 40)}"))
     expect cleared(ended(olga, p, "given_back")) == [tall] and status_of(either) == "clear"
+  })
+}
+
+test "when giving a plant back races a sale, just one succeeds" {
+  with_owner(olga => {
+    _ = grant(olga, march(saguaros(1)))
+    p = dug(olga, 50)
+    [ending, sale] = simulate(only: [], () => tasks.map_index(2, i => {
+      if i == 0 { ended(olga, p, "given_back") } else { sold(olga, p, "Ana") }
+    })) else panic("there are two")
+
+    if sale.status() == 201 {
+      expect refusal(ending) == (409, "not_in_yard") and status_of(p) == "clear"
+    } else {
+      expect refusal(sale) == (409, "void_tag") and find_status(olga, p) == "given_back"
+    }
+  })
+}
+
+test "when a find's last two plants end as one is cut, its place is freed once or not at all" {
+  with_owner(olga => {
+    a = grant(olga, march(saguaros(2)))
+    (p, q) = (dug(olga, 50), dug(olga, 50))
+    c = cutting_of(olga, p)
+    _ = corrected(olga, a, march(saguaros(1)))
+    [one, other, cut] = simulate(only: [], () => tasks.map_index(3, i => match i {
+      0 => ended(olga, p, "given_back")
+      1 => ended(olga, c, "died")
+      else => olga.post("/tags/{c}/cuttings", `{}`)
+    })) else panic("there are three")
+
+    outcome = (cleared(one) + cleared(other), find_status(olga, p), status_of(q))
+    if cut.status() == 201 {
+      expect outcome == ([], "clear", "held")
+    } else {
+      expect refusal(cut) == (409, "void_tag") and outcome == ([q], "given_back", "clear")
+    }
+  })
+}
+
+test "whatever fails, giving back is saved whole or not at all, and a retry gets its reply" {
+  set_time_limit(5m)
+  with_owner(olga => {
+    a = grant(olga, march(saguaros(2)))
+    (p, q) = (dug(olga, 50), dug(olga, 50))
+    _ = corrected(olga, a, march(saguaros(1)))
+    client = olga.with_header("idempotency-key", "key")
+    reply = simulate(() => ended(client, p, "given_back"))
+
+    saved = (anonymous().get("/tags/{p}").json_at("is_live"), find_status(olga, p), status_of(q))
+    expect saved == ("false", "given_back", "clear")
+      or (saved == ("true", "clear", "held") and reply.end is not :status(200))
+    expect cleared(ended(client, p, "given_back")) == [q]
   })
 }

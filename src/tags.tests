@@ -3,8 +3,8 @@ import tasks
 import server/scenarios { anonymous, wait }
 import server/two_worlds
 import ./scenes {
-  corrected, cutting_of, dug, grant, march, person, saguaros, sightings, signed_in, sold, tagged,
-  with_owner, with_server,
+  corrected, cutting_of, dug, ended, grant, march, person, saguaros, sightings, signed_in, sold,
+  tagged, with_owner, with_server,
 }
 
 with scenarios
@@ -81,7 +81,7 @@ test "nothing that a stranger is sent depends on a landowner, parcel, height, bu
     id = grant(olga, terms)
     _ = grant(olga, terms.replace("Lot 7", "Lot 8"))
     tag = dug(olga, 40)
-    cutting = cutting_of(olga, tag)
+    (cutting, ending) = (cutting_of(olga, tag), cutting_of(olga, tag))
 
     _ = worlds.secretly_either(
       owner: olga,
@@ -90,12 +90,14 @@ test "nothing that a stranger is sent depends on a landowner, parcel, height, bu
         _ = olga.post("/finds", sightings([40]))
         _ = olga.post("/tags/{tag}/replace", lost)
         _ = corrected(olga, id, terms)
+        _ = ended(olga, ending, "died")
         sold(olga, cutting, "Ana")
       },
       () => {
         _ = olga.post("/finds", sightings([41]).replace("lot 7", "lot 8"))
         _ = olga.post("/tags/{tag}/replace", `{"reason":"stolen"}`)
         _ = corrected(olga, id, terms.replace("Ruiz", "Yazzie"))
+        _ = ended(olga, ending, "given_back")
         sold(olga, cutting, "Bo")
       },
     )
