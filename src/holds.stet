@@ -37,6 +37,21 @@ fn Filter.matches(self, holder: Text?) -> Bool {
     and (@holder is none or @holder.map(key_of) == holder.map(key_of))
 }
 
+// Comparing names is slow, and cuttings come in long runs that have the same holder.
+fn Filter.pick(self, take plants: List<PlantView>) -> List<PlantView> {
+  var picked = List<PlantView>(), holder: Text? = none, is_match = @matches(none)
+  for plant in take plants {
+    if plant.holder != holder {
+      holder = plant.holder
+      is_match = @matches(holder)
+    }
+
+    if is_match and plant.ended is none { picked.push(plant) }
+  }
+
+  picked
+}
+
 // Returns none if the find has no plant to list.
 fn hold(state: State, id: Str, find: Find, filter: Filter) -> Hold? {
   claim every key: Text {
@@ -48,10 +63,10 @@ fn hold(state: State, id: Str, find: Find, filter: Filter) -> Hold? {
     }
   }
 
-  var family = views.family(state, id, find)
-  family.plants.retain(plant => plant.ended is none and filter.matches(plant.holder))
-  if family.plants.is_empty() { return none }
-  Hold { reason: reason_for(state, find), find: family.find, plants: family.plants }
+  family = views.family(state, id, find)
+  plants = filter.pick(family.plants)
+  if plants.is_empty() { return none }
+  Hold { reason: reason_for(state, find), find: family.find, plants }
 }
 
 pub fn under(

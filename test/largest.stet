@@ -29,12 +29,10 @@ fn check(what: Literal, holds: Bool) {
   if not holds { fail error.other("it isn't true that {what}") }
 }
 
-fn post(api: web.Client, path: Url, body: Str) -> json.Doc {
-  request = web.Request {
-    method: "POST",
-    body: :bytes("application/json", body.bytes),
-    max_body: 32 << 20,
-  }
+fn post(api: web.Client, path: Url, body: Str) -> json.Doc { send(api, "POST", path, body) }
+
+fn send(api: web.Client, method: Literal, path: Url, body: Str) -> json.Doc {
+  request = web.Request { method, body: :bytes("application/json", body.bytes), max_body: 32 << 20 }
 
   json.parse(api.request(path, request).body)
 }
@@ -100,6 +98,10 @@ fn main() {
     too_tall.all(it => it.at("outcome").as_text() == "refused"),
   )
 
+  // This one is dug first, and is given back at the end.
+  unsold = tags[9_960]
+  _ = post(api, "/tags/{unsold}/dig", no_body)
+
   // The tallest plant is sold to the longest name, and has as many cuttings as it can.
   tag = tags[9_999]
   cuttings: Url = "/tags/{tag}/cuttings"
@@ -110,9 +112,14 @@ fn main() {
   check("a 10,000th cutting is refused", refusal(api, cuttings, no_body) == "too_many_cuttings")
 
   withdrawal = post(api, "/permissions/{id}/withdraw", `{"reason":"the land was sold"}`)
-  check("the undug plants are listed", withdrawal.at("do_not_dig").items().count() == 3_999)
-  held = withdrawal.at("holds").at("items").item(0).at("plants")
+  check("the undug plants are listed", withdrawal.at("do_not_dig").items().count() == 3_998)
+  held = withdrawal.at("holds").at("items").item(1).at("plants")
   check("every cutting is held", held.items().count() == 10_000)
+
+  in_yard = json.parse(api.get("/holds?in_yard=true").body).at("items")
+  check("the yard has one held find", in_yard.items().count() == 1)
+  others = json.parse(api.get("/holds?holder={"🌵".repeat(499)}").body).at("items")
+  check("nobody else has a held plant", others.items().count() == 0)
 
   _ = exec.stop(server, :kill, 0s)
   server = start()
@@ -133,5 +140,15 @@ fn main() {
   check("the admitted plant is clear", admission.at("find").at("status").text() == "clear")
   put_out = admission.at("do_not_dig").items().map(it => it.text())
   check("the newest undug plant makes way", put_out == [tags[9_998]])
+
+  // With room for one of the tallest, the plant that was dug first has it until it's given back.
+  correction = `{"revision":3,"reason":"a recount","terms":`
+    + terms(0, 100).replace(`3000,"count":40`, `3000,"count":1`)
+    + "}"
+  _ = send(api, "PUT", "/permissions/{id}", correction)
+  _ = post(api, "/tags/{tag}/return", json.object().put("from", "🌵".repeat(500)).finish())
+  _ = post(api, "/tags/{tag}/end", `{"reason":"died"}`)
+  cleared = post(api, "/tags/{unsold}/end", `{"reason":"given_back"}`).at("cleared")
+  check("every cutting is cleared", cleared.items().count() == 9_999)
   check("the server stops cleanly", exec.stop(server, :term, 10s) is :exited(0))
 }
