@@ -2,7 +2,7 @@
 // none of the code that assigns or checks them.
 // rules.stet has every route prove `are_all_settled`, and `parcels_add_up` shows that the whole
 // store is then lawful.
-part proofs/backings
+part proofs/backings, proofs/exchange
 
 import ./state { Backing, Dig, Find, Permission, State }
 import ./terms { Name, Specimen }
@@ -89,8 +89,10 @@ pub spec fn permissions_on(state: State, parcel: Name) -> Permissions {
   state.permissions.contents().filter((_, permission) => permission.terms.parcel == parcel)
 }
 
+// A find that has been given back waits for no place.
 pub spec fn finds_on(state: State, parcel: Name) -> Finds {
-  state.finds.contents().filter((_, find) => find.specimen.parcel == parcel)
+  state.finds.contents()
+    .filter((_, find) => { find.specimen.parcel == parcel and find.ended != :given_back })
 }
 
 pub spec fn is_dug_before(id: Text, find: Find, later_id: Text, later: Dig) -> Bool {
@@ -126,14 +128,16 @@ pub spec fn is_settled_on(state: State, parcel: Name) -> Bool {
 }
 
 pub spec fn are_all_settled(state: State) -> Bool {
-  every parcel: Name { is_settled_on(state, parcel) }
+  (every parcel: Name { is_settled_on(state, parcel) }) and every id: Text {
+    if state.finds.row(id) is some(find) and find.ended == :given_back { find.backing is none }
+  }
 }
 
-// Each plant that had a place has one still, unless it's gone.
+// Each plant that had a place has one still, unless it's gone or has been given back.
 pub spec fn takes_no_place(was: State, now: State) -> Bool {
   every id: Text {
     if was.finds.row(id)?.backing is not none and now.finds.row(id) is some(find) {
-      find.backing is not none
+      find.backing is not none or find.ended == :given_back
     }
   }
 }

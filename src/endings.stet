@@ -5,6 +5,7 @@ import json { Json }
 import server/http { Request, Response, SignedIn }
 import server/saved_state { Tx }
 import server/verbs { Verbs }
+import ./backings
 import ./parcels
 import ./state { database, Ending, Find, manager_role, Plant, State, VoidReason }
 import ./tags
@@ -42,24 +43,48 @@ table void_reason(ending: Ending) -> VoidReason {
 
 // The find ends with the last of its plants. Returns the tags whose hold that lifts.
 fn record_ending(edit state: State, tx: Tx, id: Text, plant: Plant, reason: Ending) -> List<Text> {
+  proved require state.plants.row(id) == plant and plant.ended is none
+  claim if backings.are_all_settled(old state) {
+    backings.are_all_settled(state) and backings.takes_no_place(old state, state)
+  }
+
   tags.void(edit state, tx, plant.tag, void_reason(reason))
   state.plants.put(id, Plant { ..plant, ended: reason })
 
   find = state.origin(plant)
+  if find.ended is not none { panic("a find ends with its last plant") }
+  if find.backing is some(backing) and backing.permission != find.dig?.permission {
+    panic("only its own permission backs a dug plant")
+  }
+
+  spec earlier = state
+  proof backings.stays_settled(old state, state)
   match state.family_ending(plant.origin) {
     none => {}
     some(:died) => state.finds.put(plant.origin, Find { ..find, ended: :died })
     some(:given_back) => return give_up_place(edit state, plant.origin, find)
   }
 
+  proof backings.stays_settled(earlier, state)
   []
 }
 
 // A dug plant only waits for its own permission's, so no other's holds can lift.
 fn give_up_place(edit state: State, id: Text, find: Find) -> List<Text> {
+  proved require state.finds.row(id) == find
+  claim if backings.are_all_settled(old state) {
+    backings.are_all_settled(state) and backings.takes_no_place(old state, state)
+  }
+
   dig = find.dig else panic("only a dug plant ends")
   were_held = state.finds.all_with_key(it => it.held, dig.permission).keys()
   state.finds.put(id, Find { ..find, backing: none, ended: :given_back })
+  proof backings.stays_settled(old state, state)
+  spec earlier = backings.finds_on(old state, find.specimen.parcel)
+  prove if backings.are_all_settled(old state) {
+    parcels.is_left_from(state, find.specimen.parcel, earlier)
+  }
+
   parcels.settle(edit state, find.specimen.parcel)
 
   were_held.filter(held => state.finds.get(held)?.status() == :clear).flat_map(origin => {

@@ -33,14 +33,23 @@ fn reason_for(state: State, find: Find) -> Reason {
 pub data Filter is http.Query { holder: Words? = none, in_yard: Bool? = none }
 
 fn Filter.matches(self, holder: Text?) -> Bool {
+  claim if @holder is none and @in_yard is none { result }
+
   (@in_yard is none or @in_yard == (holder is none))
     and (@holder is none or @holder.map(key_of) == holder.map(key_of))
 }
 
 // Comparing names is slow, and cuttings come in long runs that have the same holder.
 fn Filter.pick(self, take plants: List<PlantView>) -> List<PlantView> {
+  claim every plant in result { plant.ended is none and @matches(plant.holder) }
+  claim every plant in old plants {
+    if plant.ended is none and @matches(plant.holder) { result.has(plant) }
+  }
+
   var picked = List<PlantView>(), holder: Text? = none, is_match = @matches(none)
   for plant in take plants {
+    invariant is_match == @matches(holder)
+
     if plant.holder != holder {
       holder = plant.holder
       is_match = @matches(holder)
@@ -54,6 +63,11 @@ fn Filter.pick(self, take plants: List<PlantView>) -> List<PlantView> {
 
 // Returns none if the find has no plant to list.
 fn hold(state: State, id: Str, find: Find, filter: Filter) -> Hold? {
+  claim if result is some(listed) {
+    not listed.plants.is_empty()
+      and every plant in listed.plants { plant.ended is none and filter.matches(plant.holder) }
+  }
+
   claim every key: Text {
     if state.plants.row(key) is some(plant)
         and plant.origin == id

@@ -89,6 +89,13 @@ pub spec fn adds_last_dig(
     }
 }
 
+// `earlier` was settled, and all that has changed is that some of its finds have gone.
+pub spec fn is_left_from(state: State, parcel: Name, earlier: Finds) -> Bool {
+  backings.is_settled(backings.permissions_on(state, parcel), earlier) and every id: Text {
+    if backings.finds_on(state, parcel).get(id) is some(find) { earlier.get(id) == find }
+  }
+}
+
 // Works out again which permission backs each find on the parcel. Call it after any change to the
 // room that there is or the plants that need it.
 pub fn settle(edit state: State, parcel: Name, change: Change = :added_or_removed) {
@@ -124,6 +131,19 @@ pub fn settle(edit state: State, parcel: Name, change: Change = :added_or_remove
               and is_secure(id, find, change) {
             state.finds.row(id)?.backing is not none
           }
+        }
+      }
+    }
+  }
+
+  // Nor does a held plant that gets the place of one that has gone.
+  claim every earlier: Finds {
+    if is_left_from(old state, parcel, earlier) {
+      every id: Text {
+        if (old state).finds.row(id) is some(find)
+            and find.backing is not none
+            and is_secure(id, find, change) {
+          state.finds.row(id)?.backing is not none
         }
       }
     }
@@ -173,15 +193,27 @@ pub fn settle(edit state: State, parcel: Name, change: Change = :added_or_remove
     }
   }
 
+  prove every earlier: Finds {
+    if is_left_from(old state, parcel, earlier) { takes_no_secure_place(finds, slot_of, change) }
+  } by {
+    if is_left_from(old state, parcel, earlier) {
+      fewer_plants_spare_the_secure(
+        permissions, earlier, settled, finds, slots, plants, slot_of, change,
+      )
+    }
+  }
+
   proof backings.stays_settled(old state, state)
 }
 
-// Nothing but the backing has changed, and a dug plant hasn't gone to another permission.
+// Nothing but the backing has changed, a dug plant hasn't gone to another permission, and a find
+// that was given back is as it was.
 pub spec fn is_reassigned(was: Find?, now: Find?) -> Bool {
   before = was else return now is none
   now is some(after)
     and after == Find { ..before, backing: after.backing }
-    and (after.backing == before.backing or may_have(before, after.backing))
+    and (after.backing == before.backing
+      or (before.ended != :given_back and may_have(before, after.backing)))
 }
 
 spec fn may_have(find: Find, backing: Backing?) -> Bool {
@@ -244,6 +276,10 @@ fn finds_on(state: State, parcel: Name, change: Change) -> List<(Text, Find)> {
 
   var finds = state.finds.all_with_key(it => it.parcel, parcel.key).to_list()
   finds.retain(((_, find)) => not find.is_given_back())
+  prove every id: Text {
+    if backings.finds_on(state, parcel).get(id) is some(find) { finds.has((id, find)) }
+  }
+
   finds.sort_by(((id, find)) => priority(id, find, change))
   finds
 }

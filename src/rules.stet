@@ -59,10 +59,14 @@ pub State is saved_state.Stored {
     if not tx.skips_proof {
       proved require if before.tags_pair_with_plants() { after.tags_pair_with_plants() }
       proved require if before.has_whole_families() { after.has_whole_families() }
+      proved require if before.has_whole_families() and before.finds_end_with_plants() {
+        after.finds_end_with_plants()
+      }
+
       proved require if backings.are_all_settled(before) { backings.are_all_settled(after) }
 
       // Only a permission's revision or an admission takes a plant's place away, and those are
-      // refused above from anyone but a manager.
+      // refused above from anyone but a manager. A find that's given back gives up its own.
       proved require if backings.are_all_settled(before)
           and identical(before.revisions, after.revisions)
           and not has_admission(before, after) {
@@ -115,9 +119,26 @@ pub spec fn State.has_whole_families(self) -> Bool {
     }
 }
 
+spec fn State.has_living_plant(self, origin: Str) -> Bool {
+  any id: Text {
+    @plants.row(id) is some(plant) and plant.origin == origin and plant.ended is none
+  }
+}
+
+// A find has ended just if all of its plants have, and then for the dug plant's reason. So while a
+// plant lives, its find is neither given back nor left out of the index of holds.
+pub spec fn State.finds_end_with_plants(self) -> Bool {
+  every id: Text {
+    if @finds.row(id) is some(find) {
+      find.ended == if @has_living_plant(id) { none } else { @plants.row(id)?.ended }
+    }
+  }
+}
+
 pub proof fn a_new_store_is_valid() {
   claim State {}.tags_pair_with_plants()
   claim State {}.has_whole_families()
+  claim State {}.finds_end_with_plants()
   claim backings.are_all_settled(State {})
 }
 

@@ -152,6 +152,8 @@ pub fn State.origin(self, plant: Plant) -> Find {
 
 // What a find's `ended` has to be, going by its plants.
 pub fn State.family_ending(self, origin: Str) -> Ending? {
+  claim result == if @has_living_plant(origin) { none } else { @plants.row(origin)?.ended }
+
   ending = try @plants.get(origin)?.ended
   for row in @plants.all_with_key(it => it.origin, origin) {
     if row.value().ended is none { return none }

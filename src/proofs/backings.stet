@@ -9,7 +9,12 @@ pub proof fn a_part_is_no_larger(part: Finds, whole: Finds) {
   claim part.size() <= whole.size()
 }
 
-proof fn fewer_are_lawful(permissions: Permissions, finds: Finds, same: Permissions, fewer: Finds) {
+pub proof fn fewer_are_lawful(
+  permissions: Permissions,
+  finds: Finds,
+  same: Permissions,
+  fewer: Finds,
+) {
   require is_lawful(permissions, finds)
   require every id: Text { same.get(id) == permissions.get(id) }
   require every id: Text {
@@ -131,7 +136,7 @@ pub spec fn is_left_alone(was: State, now: State, parcel: Name) -> Bool {
     }
 }
 
-// A find with no backing can be dropped, and one that has a backing can be dug.
+// A find with no backing can be dropped, one that has a backing can be dug, and a dug one can die.
 spec fn is_harmless(was: Find?, now: Find?) -> Bool {
   before = was else return now is none
   after = now else return before.backing is none
@@ -140,6 +145,9 @@ spec fn is_harmless(was: Find?, now: Find?) -> Bool {
       and before.backing is some(backing)
       and may_take(after.dig, backing)
       and after == Find { ..before, dig: after.dig })
+    or (before.dig is not none
+      and before.ended is none
+      and after == Find { ..before, ended: :died })
 }
 
 // A plant that has a place has room, since the others could stay where they are.

@@ -385,7 +385,7 @@ proof fn secure_places_are_kept(
     if is_secure(id, find, change) and find.backing is not none and slot_of[p] is none {
       left_out_has_no_room(permissions, earlier.without(id), finds, slots, plants, slot_of, p)
       backings.own_place_is_room(permissions, earlier, id, find)
-    } else if find.status() == :held and slot_of[p] is not none {
+    } else if find.dig is not none and find.backing is none and slot_of[p] is not none {
       ahead = backings.ahead_of(earlier, id, find.dig)
       backings.more_leave_no_room(
         permissions,
@@ -457,6 +457,39 @@ proof fn last_dig_spares_the_secure(
         left_out_has_no_room(permissions, mixed.without(row.0), finds, slots, plants, slot_of, p)
         backings.own_place_is_room(permissions, mixed, row.0, row.1)
       }
+    }
+  }
+}
+
+// A secure plant that was left out would have no room beside those ahead of it, but it has.
+proof fn fewer_plants_spare_the_secure(
+  permissions: Permissions,
+  earlier: Finds,
+  settled: Finds,
+  finds: [(Text, Find)],
+  slots: [Slot],
+  plants: [Candidate],
+  slot_of: [Size?],
+  change: Change,
+) {
+  require is_allocated(permissions, settled, finds, slots, plants, slot_of),
+    is_in_order(finds, change)
+  require backings.is_settled(permissions, earlier), backings.is_settled(permissions, settled)
+  require every row in finds { earlier.get(row.0) == row.1 }
+  claim takes_no_secure_place(finds, slot_of, change)
+
+  prove every p, row in finds {
+    if row.1.backing is not none and is_secure(row.0, row.1, change) { slot_of[p] is not none }
+  } by {
+    if row.1.backing is not none and is_secure(row.0, row.1, change) and slot_of[p] is none {
+      ahead = settled.filter((id, _) => {
+        id != row.0 and earlier.get(id) is some(was) and may_precede((id, was), row, change)
+      })
+
+      prove places_earlier(ahead, finds, slot_of, p)
+      left_out_has_no_room(permissions, ahead, finds, slots, plants, slot_of, p)
+      backings.fewer_are_lawful(permissions, settled, permissions, ahead)
+      backings.still_has_room(permissions, earlier, ahead, row.0, row.1)
     }
   }
 }
