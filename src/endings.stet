@@ -57,15 +57,13 @@ fn record_ending(edit state: State, tx: Tx, id: Text, plant: Plant, reason: Endi
     panic("only its own permission backs a dug plant")
   }
 
-  spec earlier = state
-  proof backings.stays_settled(old state, state)
   match state.family_ending(plant.origin) {
     none => {}
     some(:died) => state.finds.put(plant.origin, Find { ..find, ended: :died })
     some(:given_back) => return give_up_place(edit state, plant.origin, find)
   }
 
-  proof backings.stays_settled(earlier, state)
+  proof backings.stays_settled(old state, state)
   []
 }
 

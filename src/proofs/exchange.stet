@@ -92,7 +92,6 @@ proof fn rivals_can_make_way(
       if rivals.get(id)?.backing == line { plan.get(id)?.backing == line }
     } by {
       if rivals.get(id) is some(rival) and rival.backing == line and plan.get(id)?.backing != line {
-        prove leaves_room(permissions, plan, line, rival.specimen, rival.dig)
         prove not has_no_room(permissions, placed, rival.specimen, rival.dig)
         if plan.get(id)?.backing is some(there) {
           next = moved_to(plan, id, line)
@@ -102,6 +101,8 @@ proof fn rivals_can_make_way(
           prove every other: Finds { not makes_way(permissions, other, rivals, next, there) } by {
             if makes_way(permissions, other, rivals, next, there) {
               a_move_frees_a_place(permissions, other, id, line, there)
+
+              // The plant goes to the place that the rivals have freed, and so frees this one.
               prove makes_way(permissions, moved_to(other, id, there), rivals, plan, line)
             }
           }
@@ -110,6 +111,8 @@ proof fn rivals_can_make_way(
     }
 
     a_part_is_no_larger(backed_by(rivals, line), backed_by(plan, line))
+
+    // The plan has all of this line's rivals here, so they leave a place free as they are.
     prove makes_way(permissions, rivals, rivals, plan, line)
   }
 }
@@ -149,24 +152,11 @@ pub proof fn still_has_room(
         and was.backing is none {
       has_no_room(permissions, others, was.specimen, was.dig)
     }
-  } by {
-    if rivals.get(held)?.backing is not none
-        and others.get(held) is some(was)
-        and was.backing is none {
-      ahead = ahead_of(earlier, held, was.dig)
-      more_leave_no_room(permissions, ahead, permissions, others, was.specimen, was.dig)
-    }
   }
 
   if find.backing is some(own) {
     fewer_are_lawful(permissions, earlier, permissions, others)
     a_part_is_no_larger(backed_by(others, own), backed_by(earlier, own).without(id))
     rivals_can_make_way(permissions, others, rivals, others, own)
-    prove every other: Finds {
-      if makes_way(permissions, other, rivals, others, own) {
-        keeps_places(other, rivals)
-          and leaves_room(permissions, other, own, find.specimen, find.dig)
-      }
-    }
   }
 }

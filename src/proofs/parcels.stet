@@ -486,7 +486,6 @@ proof fn fewer_plants_spare_the_secure(
         id != row.0 and earlier.get(id) is some(was) and may_precede((id, was), row, change)
       })
 
-      prove places_earlier(ahead, finds, slot_of, p)
       left_out_has_no_room(permissions, ahead, finds, slots, plants, slot_of, p)
       backings.fewer_are_lawful(permissions, settled, permissions, ahead)
       backings.still_has_room(permissions, earlier, ahead, row.0, row.1)
