@@ -29,13 +29,16 @@ fn reason_for(state: State, find: Find) -> Reason {
   if is_covered { :over_count } else { :not_covered }
 }
 
+// A Bool in a query would also take such words as "on" and "1".
+pub type Flag = Text where it is "true" | "false", "must be true or false"
+
 // A plant is listed only if it matches all that's given.
-pub data Filter is http.Query { holder: Words? = none, in_yard: Bool? = none }
+pub data Filter is http.Query { holder: Words? = none, in_yard: Flag? = none }
 
 fn Filter.matches(self, holder: Text?) -> Bool {
   claim if @holder is none and @in_yard is none { result }
 
-  (@in_yard is none or @in_yard == (holder is none))
+  (@in_yard is none or (@in_yard == "true") == (holder is none))
     and (@holder is none or @holder.map(key_of) == holder.map(key_of))
 }
 

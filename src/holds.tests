@@ -97,7 +97,7 @@ test "a recall is followed by who has each plant, until its list is empty" {
       expect tags_in(olga.get("{list}?holder=ana&in_yard=true")) == []
       expect tags_in(olga.get("{list}?holder=+BO+&in_yard=false")) == [[q]]
       expect tags_in(olga.get("{list}?holder=&in_yard=")) == [[p, c], [q]]
-      expect olga.get("{list}?in_yard=maybe").status() == 400
+      for word in ["maybe", "on", "1"] { expect olga.get("{list}?in_yard={word}").status() == 400 }
     }
 
     expect ended(olga, q, "died").text_at("find.status") == "held"
