@@ -1,5 +1,12 @@
 # Notes
 
+## Open question
+Should a correction be able to put a plant on hold? The ticket doesn't say which corrections can't be
+made, and rules 9 and 14 forbid one that takes a place away, so that's refused, even from a manager.
+A plant whose true description has no room therefore keeps its wrong one, and can still be dug or sold.
+To get past that, release an undug plant. For a dug one, a manager can correct its permission to make
+room, or else withdraw it, correct the plant and reinstate it, which holds whatever no longer fits.
+
 ## Rules that must always hold
 1. No permission backs more plants than it allows, or a plant that it doesn't cover.
 2. A dug plant never moves to another permission.
@@ -12,7 +19,7 @@
 8. A dug plant or a cutting is never removed. A held one that hasn't ended is on its permission's
    list of holds, whoever has had it.
 9. Only a change to a permission, or an admission, takes a plant's place away. Neither an ending nor
-   a return takes one from another find.
+   a return takes one from another find, and a plant's correction takes none at all.
 10. The public check of a tag reveals no landowner, parcel, buyer or replacement tag.
 11. A plant is dug only while it has a place, unless a manager admits it.
 12. An admitted plant is either backed by the permission that was named, within what that allows, or
@@ -23,6 +30,9 @@
 15. An ending frees a place only once the dug plant is given back and all of its cuttings have ended.
     That find is then `given_back` for good, and is never held or backed again.
 16. Only a manager gives a plant back, and only one that the yard has.
+17. A plant's correction changes no tag, holder or sale, nor its parcel or day.
+18. Every earlier description of a plant that hasn't been released is kept, with who corrected it and
+    why.
 
 ## Other rules
 - There's one yard, whose people all see everything. They also record buyers' resales.
@@ -34,8 +44,19 @@
   in spelling makes another parcel or species. Any Unicode space counts as a space, and the name of
   a seller or a holder is compared in the same way.
 - A report's plants are taken in order, and nothing is kept of one that's refused.
-- A find can't be corrected. If a parcel or species was mistyped on both a permission and its finds,
+- A find's parcel can't be corrected. If it was mistyped on both a permission and its finds,
   correcting the permission holds the dug plants for as long as it stays correct.
+- A plant's correction gives 400 for a bad body, whatever the tag. Next it refuses a bad tag as a sale
+  does, and then a cutting's with 409 `is_cutting`. So once the plant that was found has ended, its
+  cuttings' description is fixed. Sending what's already saved gets 200, and saves nothing.
+- A corrected plant is fitted in again in its usual turn: a dug one by the order of its dig, and an
+  undug one that has a place ahead of those that are waiting. A place that it leaves goes to held
+  finds in the order of their digs, and then to waiting ones.
+- If that would leave any find without the place that it has, the correction gets 409 `no_room`, and
+  saves nothing. That may be the plant itself, one that it comes before, or one that's crowded out by
+  a held find whose hold would lift.
+- A `held` or `do_not_dig` plant can be corrected though there's still no room for it. If there is
+  room, it gets the place, so the crew's correction can lift a hold.
 - A plant counts as dug once that's recorded, by a dig or an admission.
 - A plant goes to the oldest permission that has room. Until it's dug, that can change under its tag.
 - `dig_on` is today by default, and can't be in the past. `dug_on` is today by default, and can be
@@ -51,10 +72,10 @@
   tag, and frees any place that it had for another day. It's `clear` if the permission can back it
   beside the plants dug before it, and otherwise `held` until the permission can.
 - An admitted plant comes before undug ones, like any dug plant. So one of that permission's may lose
-  its place, chosen as a correction chooses.
+  its place, chosen as when the permission is corrected.
 - A dug plant can move between the lines of its own permission. It stays `clear` after that
   permission's last day.
-- A correction or a withdrawal takes places only from that permission's plants: first the undug ones
+- Correcting or withdrawing a permission takes places only from its own plants: first the undug ones
   that fit nowhere else, newest first, and then the dug ones, from the last that was recorded, even if
   those have been sold and others haven't.
 - A withdrawal holds the plants that were already dug, with their cuttings. It can be undone.
@@ -80,7 +101,8 @@
   `held`. A permission's `held` counts the finds on its list.
 - With `holder` or `in_yard`, a list of holds shows only the plants that match all that's given, and
   only the finds that have one. An empty value filters nothing.
-- A released plant's record is removed, apart from its voided tags, any of which still shows them all.
+- A released plant's record is removed with its corrections. Only its voided tags are kept, any of
+  which still shows them all.
 - Digs, sales, returns and endings can't be undone.
 - A withdrawn permission can be corrected, and stays withdrawn.
 - A tag can be typed in any case and without dashes. O is read as 0, and I and L as 1.
