@@ -2,17 +2,12 @@ import json
 import tasks
 import server/scenarios { Reply, TestClient, anonymous }
 import ./scenes {
-  corrected, cutting_of, dug, ended, fields_at, grant, march, permission_of, person, refusal,
-  reinstated, returned, saguaros, signed_in, sold, status_of, tagged, try_find, with_owner,
+  corrected, crew_of, cutting_of, dug, ended, fields_at, grant, march, permission_of, person,
+  refusal, reinstated, returned, saguaros, signed_in, sold, status_of, tagged, try_find, with_owner,
   withdrawn,
 }
 
 with scenarios
-
-fn crew_of(olga: TestClient) -> TestClient {
-  _ = olga.post("/people", person("cal"))
-  signed_in("cal")
-}
 
 // This works for a plant that has ended, too.
 fn find_status(olga: TestClient, tag: Str) -> Text {

@@ -30,7 +30,7 @@ pub fn check_line_quota(state: State, parcel: Name) {
 }
 
 // What has changed on a parcel.
-pub type Change = added_or_removed | day_of(Text) | permission(Text)
+pub type Change = added_or_removed | specimen_of(Text) | permission(Text)
 
 // Where there isn't room for all, dug plants come first, in the order of their digs. An undug plant
 // that has a place keeps it, unless the change was to that plant or its permission. Among equals,
@@ -40,7 +40,7 @@ fn priority(id: Str, find: Find, change: Change) -> (Int, Str, Str) {
 
   is_disturbed = match change {
     :added_or_removed => false
-    :day_of(changed) => id == changed
+    :specimen_of(changed) => id == changed
     :permission(changed) => find.backing?.permission == changed
   }
 
@@ -51,7 +51,7 @@ fn priority(id: Str, find: Find, change: Change) -> (Int, Str, Str) {
 pub spec fn is_secure(id: Text, find: Find, change: Change) -> Bool {
   find.dig is not none
     or (find.backing is some(backing)
-      and change != :day_of(id)
+      and change != :specimen_of(id)
       and change != :permission(backing.permission))
 }
 

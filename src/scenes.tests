@@ -24,6 +24,11 @@ pub fn person(name: Str, is_manager: Bool = false) -> Text {
     .finish()
 }
 
+pub fn crew_of(olga: TestClient) -> TestClient {
+  _ = olga.post("/people", person("cal"))
+  signed_in("cal")
+}
+
 // The terms of a permission for March on the parcel "Lot 7".
 pub fn march(allowances: Str) -> Text {
   `{"landowner":"Ruiz","parcel":"Lot 7","first_day":"2027-03-01","last_day":"2027-03-31",`
