@@ -330,6 +330,7 @@ fn release(caller: SignedIn<Text>, request: Request, code: Str) -> Response {
     (id, plant) = tags.bearer(state, code)
     tags.void(edit state, tx, plant.tag, :released)
     state.plants.remove(id)
+    _ = state.corrections.remove_range(:under(find_id))
     spec kept = state
     state.finds.remove(find_id)
     proof backings.stays_settled(kept, state)

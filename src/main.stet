@@ -11,6 +11,7 @@ import server/members
 import server/saved_state
 import ./accounts
 import ./admissions
+import ./corrections
 import ./endings
 import ./finds
 import ./holds
@@ -28,6 +29,7 @@ fn add_routes(edit router: http.Router<Text>) {
     finds.add_routes(edit group)
     admissions.add_routes(edit group)
     endings.add_routes(edit group)
+    corrections.add_routes(edit group)
   })
 
   tags.add_routes(edit router)

@@ -4,8 +4,8 @@ import server/access_test { Customer }
 import server/request_search
 import server/scenarios { Reply, TestClient, anonymous }
 import ./scenes {
-  admitted, corrected, cutting_of, dug, ended, grant, march, person, returned, saguaros, signed_in,
-  sold, status_of, tagged, with_owner, with_server, withdrawn,
+  admitted, corrected, cutting_of, dug, ended, grant, march, person, redescribed, returned,
+  saguaros, signed_in, sold, status_of, tagged, with_owner, with_server, withdrawn,
 }
 
 // ## Every route
@@ -25,6 +25,7 @@ fn set_up_people(name: Str) -> Customer {
   tag = dug(crew, 40)
   _ = sold(crew, cutting_of(crew, tag), name)
   _ = sold(crew, tag, name)
+  _ = redescribed(crew, tag, height_cm: 45)
   _ = returned(crew, tag, name)
   _ = ended(crew, cutting_of(crew, tag), "died")
   _ = ended(boss, dug(crew, 40), "given_back")

@@ -7,7 +7,7 @@ pub State is saved_state.Stored {
 
   fn rules(before: State, after: State, edit tx: Tx) {
     // A new table won't compile until it's listed here, so that its rules aren't forgotten.
-    State { permissions, revisions, finds: _, plants: _, tags: _, sales: _ } = after
+    State { permissions, revisions, finds: _, plants: _, tags: _, sales: _, corrections: _ } = after
 
     is_manager = tx.role >= manager_role
     by_manager = permissions.all_changes(before.permissions, (_, _, _) => is_manager)
@@ -20,7 +20,7 @@ pub State is saved_state.Stored {
     tx.guard_rule("each plant has one live tag", keeps_one_live_tag(before, after))
 
     // No route can break these, which are proved as well as checked.
-    digs = tx.keeps_rule("a dug plant's record never changes", keeps_digs(before, after))
+    digs = tx.keeps_rule("a dig's record never changes", keeps_digs(before, after))
     proved require digs
 
     backers =
@@ -187,10 +187,14 @@ fn State.is_within_terms(self, find: Find) -> Bool {
   }) == true
 }
 
-// A dug find is never removed, and keeps its description and the permission that it was dug under.
+// A dug find is never removed, and keeps its parcel, its day and the permission that it was dug
+// under.
 fn keeps_digs(before: State, after: State) -> Bool {
   after.finds.all_changes(before.finds, (_, was, now) => {
-    was?.dig is none or (now?.dig == was?.dig and now?.specimen == was?.specimen)
+    was?.dig is none
+      or (now?.dig == was?.dig
+        and now?.specimen.parcel == was?.specimen.parcel
+        and now?.specimen.day == was?.specimen.day)
   })
 }
 

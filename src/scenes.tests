@@ -46,6 +46,10 @@ pub fn saguaros(count: Int, min_cm: Int = 1, max_cm: Int = 3000) -> Text {
     .finish()
 }
 
+pub fn barrels(count: Int, min_cm: Int = 1, max_cm: Int = 3000) -> Text {
+  saguaros(count, min_cm, max_cm).replace("Saguaro", "Barrel")
+}
+
 // Records a permission, and returns its id.
 pub fn grant(manager: TestClient, terms: Str) -> Text {
   manager.post("/permissions", terms).text_at("id")
@@ -130,4 +134,16 @@ pub fn fields_at(reply: Reply, path: Str) -> List<Text> {
 
 pub fn ended(clerk: TestClient, tag: Str, reason: Str) -> Reply {
   clerk.post("/tags/{tag}/end", json.object().put("reason", reason).finish())
+}
+
+// Corrects a plant, where `corrected` corrects a permission.
+pub fn redescribed(
+  crew: TestClient,
+  tag: Str,
+  take species: Text? = none,
+  height_cm: Int? = none,
+  reason: Str = "typo",
+) -> Reply {
+  body = json.object().put("species", species).put("height_cm", height_cm).put("reason", reason)
+  crew.post("/tags/{tag}/correct", body.finish())
 }

@@ -4,7 +4,7 @@ part rules
 import server/saved_state { Tx }
 import server/store
 import ./backings
-import ./terms { Specimen, Terms }
+import ./terms { Height, Name, Specimen, Terms }
 
 pub const manager_role = 1
 
@@ -70,6 +70,9 @@ pub fn Find.status(self) -> Status {
     (some(_), none) => if @is_given_back() { :given_back } else { :held }
   }
 }
+
+// How a find was described until someone corrected it, and why they did.
+pub data Correction { species: Name, height_cm: Height, reason: Text, stamp: Stamp }
 
 // What a tag is tied to: the plant that was found, or a cutting.
 pub data Plant {
@@ -140,6 +143,7 @@ pub type State {
   pub plants: store.Table<Text, Plant, store.InMemory, PlantIndexes> = store.Table(),
   pub tags: store.Table<Text, Tag, store.InMemory, TagIndexes> = store.Table(),  // by code
   pub sales: store.Table<(Text, Text), Sale> = store.Table(),                    // by plant and id
+  pub corrections: store.Table<(Text, Int), Correction> = store.Table(),         // by find, from 1
 }
 
 pub State is store.Tables

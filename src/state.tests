@@ -102,9 +102,13 @@ test "a dug plant never moves" {
   expect broken_by(state => state.edit_find("dug", find => find.backing = none)) == ""
   expect broken_by(state => state.edit_find("dug", find => find.backing = spare))
     .contains("its own")
-  expect broken_by(state => match each(0..3) {
+  expect broken_by(state => match each(0..4) {
     0 => state.edit_find("dug", find => find.dig = none)
-    1 => state.edit_find("dug", find => find.specimen.height_cm = 41)
+    1 => state.edit_find("dug", find => find.specimen.day = two_saguaros().terms.last_day)
+    2 => state.edit_find("dug", find => {
+      find.backing = none
+      find.specimen.parcel = json.decode<Name>(`"b"`)
+    })
     else => state.finds.remove("dug")
   }).contains("never changes")
 }

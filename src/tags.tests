@@ -43,7 +43,8 @@ test "a released plant can be traced by any tag that it had" {
 
     record = olga.get("/tags/{first}/plant")
     expect record.status() == 200 and olga.get("/tags/{second}/plant").body == record.body
-    expect json.parse(record.body).root().entries().map(entry => entry.name) == ["tags", "sales"]
+    expect json.parse(record.body).root().entries().map(entry => entry.name)
+      == ["tags", "sales", "corrections"]
     expect record.json_at("sales") == "[]" and record.int_at("tags.size") == 2
     expect record.json_at("tags.0") == replaced.json_at("tags.0")
     expect record.text_at("tags.0.voided.reason") == "lost"

@@ -101,14 +101,16 @@ pub fn tags_not_to_dig(state: State, ids: [Text]) -> List<Text> {
 pub data VoidingView is Json { reason: VoidReason, stamp: StampView }
 pub data TagView is Json { tag: Text, issued: StampView, voided: VoidingView? }
 pub data SaleView is Json { seller: Text?, buyer: Text?, stamp: StampView }
+pub data CorrectionView is Json { species: Name, height_cm: Int, reason: Text, stamp: StampView }
 
-// All that's known about one plant, with every tag and sale that it has had, oldest first. A
-// released plant has only its tags.
+// All that's known about one plant, with every tag and sale that it has had and every correction of
+// its find, oldest first. A released plant has only its tags.
 pub data PlantRecord is Json {
   plant: PlantView?,
   find: FindView?,
   tags: List<TagView>,
   sales: List<SaleView>,
+  corrections: List<CorrectionView>,
 }
 
 pub fn plant_record(state: State, id: Str) -> PlantRecord {
@@ -129,5 +131,15 @@ pub fn plant_record(state: State, id: Str) -> PlantRecord {
     find: plant.map(it => find_view(it.origin, state.origin(it))),
     tags,
     sales,
+    corrections: plant.map(it => corrections_of(state, it.origin)) else [],
   }
+}
+
+fn corrections_of(state: State, origin: Str) -> List<CorrectionView> {
+  state.corrections.all().under(origin).values().map(correction => CorrectionView {
+    species: correction.species,
+    height_cm: correction.height_cm,
+    reason: correction.reason,
+    stamp: stamp_view(correction.stamp),
+  })
 }

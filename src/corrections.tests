@@ -1,0 +1,154 @@
+import server/scenarios { Reply, TestClient, anonymous, kill, start }
+import ./scenes {
+  barrels, corrected, crew_of, cutting_of, dug, ended, fields_at, grant, march, person, redescribed,
+  refusal, saguaros, signed_in, sold, status_of, tagged, with_owner,
+}
+
+with scenarios
+
+fn record_of(olga: TestClient, tag: Str) -> Reply { olga.get("/tags/{tag}/plant") }
+
+fn backed(olga: TestClient, id: Str) -> Text { olga.get("/permissions/{id}").json_at("backed") }
+
+fn shown(record: Reply) -> (Text, Text, Int) {
+  (record.text_at("find.status"), record.text_at("find.species"), record.int_at("find.height_cm"))
+}
+
+// The species and height in each of a record's corrections.
+fn history(record: Reply) -> List<(Text, Int)> {
+  List.filled_by(record.int_at("corrections.size"), at => {
+    (record.text_at("corrections.{at}.species"), record.int_at("corrections.{at}.height_cm"))
+  })
+}
+
+// ## The ticket's cases
+
+test "the crew corrects a height, and the record says what it was, who changed it and why" {
+  with_owner(olga => {
+    a = grant(olga, march(saguaros(2, 10, 100)))
+    cal_id = olga.post("/people", person("cal")).text_at("id")
+    p = tagged(olga, 54)
+    expect record_of(olga, p).json_at("corrections") == "[]"
+
+    reply = redescribed(signed_in("cal"), p, height_cm: 45)
+    expect reply.status() == 200 and reply.body == record_of(olga, p).body
+    expect reply.text_at("plant.tag") == p and shown(reply) == ("to_dig", "saguaro", 45)
+    expect backed(olga, a) == "[1]" and history(reply) == [("saguaro", 54)]
+    expect fields_at(reply, "corrections.0") == ["species", "height_cm", "reason", "stamp"]
+    expect reply.text_at("corrections.0.reason") == "typo"
+    expect reply.text_at("corrections.0.stamp.by") == cal_id
+  })
+}
+
+test "an undug plant of another species moves to another permission, and frees its place" {
+  with_owner(olga => {
+    (a, b) = (grant(olga, march(saguaros(1, 10, 100))), grant(olga, march(barrels(1, 10, 100))))
+    reply = redescribed(olga, tagged(olga, 54), species: " Barrel ")
+    expect shown(reply) == ("to_dig", "barrel", 54) and reply.text_at("find.permission") == b
+
+    report = scenes.sightings([54])
+    expect olga.post("/finds", report).text_at("plants.0.permission") == a
+    expect olga.post("/finds", report.replace("saguaro", "barrel")).text_at("plants.0.outcome")
+      == "refused"
+  })
+}
+
+test "a sold plant changes lines and keeps its holder, and its cuttings show the correction" {
+  with_owner(olga => {
+    a = grant(olga, march("{saguaros(1, 10, 100)},{barrels(1, 10, 100)}"))
+    p = dug(olga, 54)
+    c = cutting_of(olga, p)
+    before = sold(olga, p, "Ana")
+
+    reply = redescribed(olga, p, species: "barrel", height_cm: 45)
+    expect shown(reply) == ("clear", "barrel", 45) and reply.int_at("find.line") == 1
+    expect reply.text_at("plant.holder") == "Ana" and backed(olga, a) == "[0,1]"
+    for path in ["plant", "tags", "sales", "find.parcel", "find.dig_on", "find.found", "find.dug"] {
+      expect reply.json_at(path) == before.json_at(path)
+    }
+
+    expect anonymous().get("/tags/{c}").text_at("species") == "barrel"
+    expect history(reply) == [("saguaro", 54)]
+    expect record_of(olga, c).json_at("corrections") == reply.json_at("corrections")
+  })
+}
+
+test "the place that a corrected plant leaves lifts a hold" {
+  with_owner(olga => {
+    a = grant(olga, march("{saguaros(2, 10, 100)},{barrels(1, 10, 100)}"))
+    (p, q) = (dug(olga, 54), dug(olga, 54))
+    _ = corrected(olga, a, march("{saguaros(1, 10, 100)},{barrels(1, 10, 100)}"))
+    expect status_of(q) == "held"
+
+    expect redescribed(olga, p, species: "barrel").status() == 200
+    expect status_of(p) == "clear" and status_of(q) == "clear" and backed(olga, a) == "[1,1]"
+    expect olga.get("/permissions/{a}/holds").json_at("items") == "[]"
+  })
+}
+
+test "corrections outlast a new tag and a restart, and sending what's saved adds none" {
+  with_owner(olga => {
+    _ = grant(olga, march(saguaros(1, 10, 100)))
+    p = dug(olga, 54)
+    _ = redescribed(olga, p, height_cm: 45)
+    second = redescribed(olga, p, height_cm: 47)
+    again = redescribed(olga, p, species: "SAGUARO", height_cm: 47)
+    expect again.status() == 200 and again.body == second.body
+
+    tag = olga.post("/tags/{p}/replace", `{"reason":"lost"}`).text_at("plant.tag")
+    kill()
+    start([])
+    record = record_of(olga, tag)
+    expect shown(record) == ("clear", "saguaro", 47)
+    expect history(record) == [("saguaro", 54), ("saguaro", 45)]
+  })
+}
+
+test "a correction refuses a bad body, a stranger, a bad tag and a cutting" {
+  with_owner(olga => {
+    _ = grant(olga, march(saguaros(1, 10, 100)))
+    p = dug(olga, 54)
+    c = cutting_of(olga, p)
+    for body in [
+      `{"reason":"typo"}`,
+      `{"reason":"typo","species":null,"height_cm":null}`,
+      `{"height_cm":45}`,
+      `{"reason":" ","height_cm":45}`,
+      `{"reason":"typo","height_cm":0}`,
+      `{"reason":"typo","height_cm":3001}`,
+      `{"reason":"typo","height_cm":45,"species":" "}`,
+      `{"reason":"typo","height_cm":45,"parcel":"lot 8"}`,
+      `{"reason":"typo","species":"` + "x".repeat(101) + `"}`,
+      `{"height_cm":45,"reason":"` + "x".repeat(501) + `"}`,
+    ] {
+      for tag in [p, c, "x"] {
+        expect olga.post("/tags/{tag}/correct", body).status() == 400
+      }
+    }
+
+    expect redescribed(anonymous(), p, height_cm: 45).status() == 401
+    expect refusal(redescribed(olga, "0000-0000-0000", height_cm: 45)) == (404, "not_found")
+    for height_cm in [45, 54] {
+      expect refusal(redescribed(olga, c, height_cm: height_cm)) == (409, "is_cutting")
+    }
+
+    for tag in [p, c] {
+      _ = ended(olga, tag, "died")
+      expect refusal(redescribed(olga, tag, height_cm: 45)) == (409, "void_tag")
+    }
+
+    expect shown(record_of(olga, p)) == ("clear", "saguaro", 54)
+    expect history(record_of(olga, p)).is_empty()
+  })
+}
+
+test "a released plant has no corrections, and takes no other's with it" {
+  with_owner(olga => {
+    _ = grant(olga, march(saguaros(2)))
+    (p, q) = (tagged(olga, 54), tagged(olga, 55))
+    for tag in [p, q] { _ = redescribed(olga, tag, height_cm: 45) }
+    expect crew_of(olga).post("/tags/{p}/release", "").status() == 204
+    expect history(record_of(olga, p)).is_empty()
+    expect history(record_of(olga, q)) == [("saguaro", 55)]
+  })
+}
