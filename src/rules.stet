@@ -52,6 +52,12 @@ pub State is saved_state.Stored {
     sales = tx.keeps_rule("only a dug and backed plant is sold", sells_only_clear(before, after))
     proved require sales
 
+    history = tx.keeps_rule("every earlier description is kept", keeps_history(before, after, tx))
+    proved require history
+
+    narrow = tx.keeps_rule("a correction changes nothing else", corrects_only(before, after))
+    proved require narrow
+
     tx.guard_rule("a find and its plant come and go together", keeps_finds_planted(before, after))
     tx.guard_rule("a find ends with its last plant", ends_with_plants(before, after))
 
@@ -216,6 +222,43 @@ fn is_admission(was: Find?, now: Find?) -> Bool {
 
 fn admits_none(before: State, after: State) -> Bool {
   after.finds.all_changes(before.finds, (_, was, now) => not is_admission(was, now))
+}
+
+fn is_correction(was: Find?, now: Find?) -> Bool {
+  was is some(earlier)
+    and now is some(later)
+    and (later.specimen.species != earlier.specimen.species
+      or later.specimen.height_cm != earlier.specimen.height_cm)
+}
+
+// A new description adds an entry with the one before, and nothing else does. An entry never
+// changes, and goes only with its find.
+fn keeps_history(before: State, after: State, tx: Tx) -> Bool {
+  are_recorded = after.finds.all_changes(before.finds, (id, was, now) => {
+    if not is_correction(was, now) { return true }
+    after.corrections.get((id, before.corrections.count_under(id) + 1)) is some(entry)
+      and entry.species == was?.specimen.species
+      and entry.height_cm == was?.specimen.height_cm
+      and entry.stamp == stamp(tx)
+  })
+
+  are_recorded and after.corrections.all_changes(before.corrections, ((id, number), was, now) => {
+    if was is not none { return now is none and not after.finds.has(id) }
+    is_correction(before.finds.get(id), after.finds.get(id))
+      and number == before.corrections.count_under(id) + 1
+  })
+}
+
+// A correction changes no tag, holder or sale, and its find keeps its parcel and day.
+fn corrects_only(before: State, after: State) -> Bool {
+  after.finds.all_changes(before.finds, (_, was, now) => {
+    if not is_correction(was, now) { return true }
+    now?.specimen.parcel == was?.specimen.parcel
+      and now?.specimen.day == was?.specimen.day
+      and after.plants.all_changes(before.plants, (_, _, _) => false)
+      and after.tags.all_changes(before.tags, (_, _, _) => false)
+      and after.sales.all_changes(before.sales, (_, _, _) => false)
+  })
 }
 
 // This looks at the changed plants and tags, and at what each was paired with before.

@@ -335,3 +335,81 @@ test "a find is given back only with its dug plant and all of its cuttings, and 
     state => state.edit_find("dug", find => find.backing = full),
   ).contains("has no place")
 }
+
+// Makes a plant 1 cm taller, and records what it was.
+fn State.correct(edit self, id: Str) {
+  was = @finds.get(id)?.specimen else panic("there's such a find")
+  entry = Correction {
+    species: was.species,
+    height_cm: was.height_cm,
+    reason: "x",
+    stamp: long_ago,
+  }
+
+  @corrections.put((id, @corrections.count_under(id) + 1), entry)
+  @edit_find(id, find => find.specimen.height_cm += 1)
+}
+
+fn correct_both(edit state: State) {
+  for id in ["dug", "undug"] { state.correct(id) }
+}
+
+fn State.edit_entry(edit self, id: Str, number: Int, change: fn(edit Correction)) {
+  _ = @corrections.update((id, number), change)
+}
+
+test "a new description is saved only with a true entry for the one before" {
+  id = each("dug", "undug")
+  barrel = json.decode<Name>(`"barrel"`)
+  expect broken_after(correct_both, state => state.correct(id), role: 0) == ""
+  expect broken_after(correct_both, state => {
+    state.correct(id)
+    match each(0..7) {
+      0 => state.corrections.remove((id, 2))
+      1 => state.edit_entry(id, 2, entry => entry.height_cm = 42)
+      2 => state.edit_entry(id, 2, entry => entry.species = barrel)
+      3 => state.edit_entry(id, 2, entry => entry.stamp.by = "cal")
+      4 => state.correct(id)
+      5 => state.edit_find(id, find => find.specimen.height_cm = 41)
+      else => {
+        state.corrections.remove((id, 2))
+        state.edit_find(id, find => find = Find {
+          ..find,
+          specimen: Specimen { ..find.specimen, species: barrel, height_cm: 41 },
+          backing: none,
+        })
+      }
+    }
+  }).contains("earlier description")
+}
+
+test "a correction's entry never changes, and goes only with its find" {
+  expect broken_after(correct_both, state => {
+    state.remove_plant("undug")
+    state.finds.remove("undug")
+    state.corrections.remove(("undug", 1))
+  }) == ""
+
+  id = each("dug", "undug")
+  expect broken_after(correct_both, state => if each(false, true) {
+    state.corrections.remove((id, 1))
+  } else {
+    state.edit_entry(id, 1, entry => entry.reason = "y")
+  }).contains("earlier description")
+}
+
+test "a correction changes no tag, holder, sale, parcel or day" {
+  expect broken_by(state => {
+    state.correct("undug")
+    match each(0..5) {
+      0 => state.tags.put("new", Tag { plant: "undug", issued: long_ago, voided: voiding })
+      1 => state.edit_plant("dug", plant => plant.holder = "Ana")
+      2 => state.sales.put(("dug", "1"), Sale { seller: none, buyer: "Ana", stamp: long_ago })
+      3 => state.edit_find("undug", find => find.specimen.day = two_saguaros().terms.last_day)
+      else => state.edit_find("undug", find => {
+        find.backing = none
+        find.specimen.parcel = json.decode<Name>(`"b"`)
+      })
+    }
+  }).contains("nothing else")
+}
