@@ -1,7 +1,8 @@
 import server/scenarios { Reply, TestClient, anonymous, kill, start }
 import ./scenes {
-  barrels, corrected, crew_of, cutting_of, dug, ended, fields_at, grant, march, person, redescribed,
-  refusal, saguaros, signed_in, sold, status_of, tagged, with_owner,
+  barrels, corrected, crew_of, cutting_of, dug, ended, fields_at, grant, march, permission_of,
+  person, redescribed, reinstated, refusal, saguaros, signed_in, sold, status_of, tagged,
+  with_owner, withdrawn,
 }
 
 with scenarios
@@ -150,5 +151,126 @@ test "a released plant has no corrections, and takes no other's with it" {
     expect crew_of(olga).post("/tags/{p}/release", "").status() == 204
     expect history(record_of(olga, p)).is_empty()
     expect history(record_of(olga, q)) == [("saguaro", 55)]
+  })
+}
+
+// ## Places
+
+// Checks that this correction gets `no_room`, and that nothing of it is saved.
+fn expect_no_room(olga: TestClient, tag: Str, take species: Text? = none, height_cm: Int? = none) {
+  paths: List<Text> = ["/finds?parcel=lot+7", "/permissions", "/holds", "/tags/{tag}/plant"]
+  before = paths.map(path => olga.get(path).body)
+  expect refusal(redescribed(olga, tag, species, height_cm)) == (409, "no_room")
+  expect paths.map(path => olga.get(path).body) == before
+}
+
+test "not even the owner's correction costs a plant its own place" {
+  with_owner(olga => {
+    _ = grant(olga, march(saguaros(2, 10, 100)))
+    for tag in [dug(olga, 54), tagged(olga, 54)] {
+      expect_no_room(olga, tag, species: "barrel")
+      for height_cm in [9, 101] { expect_no_room(olga, tag, height_cm: height_cm) }
+      for height_cm in [10, 100] {
+        expect redescribed(olga, tag, height_cm: height_cm).status() == 200
+      }
+    }
+  })
+}
+
+test "a dug plant isn't corrected into another permission" {
+  with_owner(olga => {
+    _ = grant(olga, march(saguaros(1)))
+    _ = grant(olga, march(barrels(1)))
+    expect_no_room(olga, dug(olga, 54), species: "barrel")
+  })
+}
+
+test "a correction takes no place from a later plant, whether or not either is dug" {
+  (is_dug, is_other_dug) = (each(false, true), each(false, true))
+  with_owner(olga => {
+    _ = grant(olga, march("{saguaros(1, max_cm: 50)},{saguaros(1, min_cm: 51)}"))
+    p = if is_dug { dug(olga, 54) } else { tagged(olga, 54) }
+    _ = if is_other_dug { dug(olga, 45) } else { tagged(olga, 45) }
+    expect_no_room(olga, p, height_cm: 45)
+  })
+}
+
+test "an undug plant moves to another permission to make room for a corrected one" {
+  with_owner(olga => {
+    a = grant(olga, march("{saguaros(1, max_cm: 50)},{saguaros(1, min_cm: 51)}"))
+    b = grant(olga, march(saguaros(1, max_cm: 50)))
+    (p, q) = (dug(olga, 54), tagged(olga, 45))
+    expect permission_of(olga, q) == a
+
+    expect shown(redescribed(olga, p, height_cm: 45)) == ("clear", "saguaro", 45)
+    expect status_of(q) == "to_dig" and permission_of(olga, q) == b
+  })
+}
+
+test "a plant that has no place can be corrected, and gets one if there's then room" {
+  is_dug = each(false, true)
+  with_owner(olga => {
+    a = grant(olga, march(saguaros(1)))
+    p = if is_dug { dug(olga, 54) } else { tagged(olga, 54) }
+    _ = corrected(olga, a, march(barrels(1)))
+
+    (without, placed) = if is_dug { ("held", "clear") } else { ("do_not_dig", "to_dig") }
+    cal = crew_of(olga)
+    expect shown(redescribed(cal, p, height_cm: 45)) == (without, "saguaro", 45)
+    expect shown(redescribed(cal, p, species: "barrel")) == (placed, "barrel", 45)
+    expect backed(olga, a) == "[1]"
+  })
+}
+
+test "a held plant isn't corrected into a place that a later plant has" {
+  is_other_dug = each(false, true)
+  with_owner(olga => {
+    a = grant(olga, march(saguaros(2)))
+    p = dug(olga, 54)
+    _ = if is_other_dug { dug(olga, 45) } else { tagged(olga, 45) }
+    _ = corrected(olga, a, march(saguaros(1, max_cm: 50)))
+    expect status_of(p) == "held"
+    expect_no_room(olga, p, height_cm: 45)
+  })
+}
+
+test "a corrected undug plant stays ahead of a waiting one, which gets only what it leaves" {
+  with_owner(olga => {
+    a = grant(olga, march(saguaros(2)))
+    (waiting, p) = (tagged(olga, 45), tagged(olga, 54))
+    _ = corrected(olga, a, march(saguaros(1, min_cm: 50)))
+    _ = corrected(olga, a, march("{saguaros(1)},{barrels(1)}"))
+    for tag in [waiting, p] { expect redescribed(olga, tag, height_cm: 46).status() == 200 }
+    expect status_of(waiting) == "do_not_dig" and status_of(p) == "to_dig"
+
+    _ = redescribed(olga, p, species: "barrel")
+    expect status_of(waiting) == "to_dig" and status_of(p) == "to_dig"
+  })
+}
+
+// At 45 cm, the first plant could go on either line. The held one would then have the short line,
+// and so leave no room for the last.
+test "a correction is refused if the hold that it lifts would put a later plant on hold" {
+  with_owner(olga => {
+    tall = saguaros(1, min_cm: 40)
+    a = grant(olga, march("{saguaros(2, max_cm: 50)},{tall}"))
+    (p, q, r) = (dug(olga, 30), dug(olga, 30), dug(olga, 70))
+    _ = corrected(olga, a, march("{saguaros(1, max_cm: 50)},{tall}"))
+    expect [p, q, r].map(tag => status_of(tag)) == ["clear", "held", "clear"]
+    expect_no_room(olga, p, height_cm: 45)
+  })
+}
+
+test "a manager can have a plant held under its true description, by way of a withdrawal" {
+  with_owner(olga => {
+    a = grant(olga, march(saguaros(2)))
+    (p, q) = (dug(olga, 54), dug(olga, 54))
+    _ = withdrawn(olga, a)
+    expect shown(redescribed(olga, p, species: "barrel")) == ("held", "barrel", 54)
+
+    holds = reinstated(olga, a)
+    expect holds.text_at("holds.items.0.reason") == "not_covered"
+    expect holds.text_at("holds.items.0.find.species") == "barrel"
+    expect status_of(p) == "held" and status_of(q) == "clear"
   })
 }
