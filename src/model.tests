@@ -6,7 +6,7 @@
 import json { Json }
 import random
 import server/scenarios { Reply, TestClient, anonymous, kill, move_clock, start }
-import ./scenes { admitted, corrected, ended, grant, returned, sold, with_owner }
+import ./scenes { admitted, corrected, ended, grant, redescribed, returned, sold, with_owner }
 
 // ## The model
 
@@ -28,6 +28,8 @@ data Piece {
 
 fn Piece.tag(self) -> Text { @tags[@tags.size - 1] }
 
+data Earlier is Json { species: Text, height_cm: Int, reason: Text }
+
 data Cactus {
   parcel: Text,
   species: Text,
@@ -35,11 +37,12 @@ data Cactus {
   found_on: Int,
   day: Int,
   family: List<Piece> = [],
+  corrections: List<Earlier> = [],
   dug_under: Text? = none,
   dig_number: Int = 0,
   has_place: Bool = false,
   place: (Text, Int)? = none,  // the permission and line that the server last showed
-  is_disturbed: Bool = false,  // its day or its permission has just changed
+  is_disturbed: Bool = false,  // its day, description or permission has just changed
 }
 
 // Permissions and plants are in the order that they were recorded.
@@ -379,6 +382,34 @@ fn Model.end(edit self, olga: TestClient, at: Size, member: Size, reason: Text) 
   expect reply.json_at("cleared") == json.encode(cleared)
 }
 
+// A correction can't be made if it would leave any plant without the place that it has.
+fn Model.correct(edit self, olga: TestClient, at: Size, member: Size, species: Text?, cm: Int?) {
+  was = copy @plants[at]
+  reason = "typo {was.corrections.size}"
+  now = Cactus { ..was, species: species else was.species, height: cm else was.height }
+
+  var trial = copy self
+  if now != was {
+    trial.plants[at] = Cactus { ..now, is_disturbed: true }
+    trial.plants[at].corrections.push(Earlier {
+      species: was.species,
+      height_cm: was.height,
+      reason,
+    })
+
+    trial.share_out()
+  }
+
+  takes_a_place = any it in 0..@plants.size {
+    @plants[it].has_place and not trial.plants[it].has_place
+  }
+
+  outcome = if member > 0 { "is_cutting" } else if takes_a_place { "no_room" } else { "ok" }
+  typed = species.map(name => " {name.upper_ascii()}")
+  expect outcome_of(redescribed(olga, was.family[member].tag(), typed, cm, reason)) == outcome
+  if outcome == "ok" { self = trial }
+}
+
 fn try_void_tag(olga: TestClient, tag: Str, today: Int) {
   for (verb, body) in [
     ("reschedule", json.object().put("dig_on", date_of(today)).finish()),
@@ -391,6 +422,7 @@ fn try_void_tag(olga: TestClient, tag: Str, today: Int) {
     ("end", `{"reason":"died"}`),
     ("end", `{"reason":"given_back"}`),
     ("replace", `{"reason":"lost"}`),
+    ("correct", `{"height_cm":1,"reason":"typo"}`),
   ] {
     expect outcome_of(olga.post("/tags/{tag}/{verb}", body)) == "void_tag"
   }
@@ -425,6 +457,7 @@ data Record is Json {
   find: ShownFind? = none,
   tags: List<ShownTag>,
   sales: List<ShownSale>,
+  corrections: List<Earlier>,
 }
 
 data Listing is Json { items: List<Shown>, next: Text? = none }
@@ -508,8 +541,8 @@ fn Model.judge_holds(self, shown: [Shown], ids: [Text], filter: Filter = Filter 
 }
 
 // Every tag that was ever issued leads to all of its plant's tags and sales, whatever became of
-// that plant. One that was released has no status.
-fn Piece.review_record(self, olga: TestClient, take status: Text?) {
+// that plant. One that was released has no status and no corrections.
+fn Piece.review_record(self, olga: TestClient, take status: Text?, corrections: [Earlier]) {
   var voidings = List<Text?>.filled(@tags.size - 1, "lost")
   voidings.push(if status is none { "released" } else { @ended })
 
@@ -521,6 +554,7 @@ fn Piece.review_record(self, olga: TestClient, take status: Text?) {
     expect record.find?.status == status and record.plant?.tag == status.map(_ => @tag())
     expect record.plant?.ended == @ended and record.plant?.holder == @holder
     expect record.sales.map(it => (it.seller, it.buyer)) == @sales
+    expect record.corrections == corrections
     expect record.tags.map(it => it.tag) == @tags
     expect record.tags.map(it => it.voided?.reason) == voidings
   }
@@ -528,7 +562,7 @@ fn Piece.review_record(self, olga: TestClient, take status: Text?) {
 
 // Checks a plant's own record, and what a stranger is told of each tag that it has had.
 fn Cactus.review_piece(self, olga: TestClient, member: Size) {
-  @family[member].review_record(olga, @status())
+  @family[member].review_record(olga, @status(), @corrections)
 
   tags = @family[member].tags
   for at, tag in tags {
@@ -635,7 +669,7 @@ fn any_filter(edit rng: random.Rng) -> Filter {
 // Returns none if there was nothing to do it to.
 fn Model.act(edit self, olga: TestClient, edit rng: random.Rng) -> ()? {
   permission = rng.below(@permissions.size)
-  match rng.below(64) {
+  match rng.below(72) {
     0..=8 => {
       var seen = List<Sighting>()
       for _ in 0..1 + rng.below(3) {
@@ -670,16 +704,32 @@ fn Model.act(edit self, olga: TestClient, edit rng: random.Rng) -> ()? {
       @admit(olga, at, permission, @today + mostly(edit rng, 0, [-1, -1, 1]))
     }
     39..=40 => @review_filtered(olga, any_filter(edit rng))
+    41..=48 => @correct_any(olga, edit rng, try @any_plant(edit rng, is_dug: rng.below(2) == 0))
     else => @act_in_yard(olga, edit rng, try @any_plant(edit rng, is_dug: true))
   }
 
   ()
 }
 
+// One that hasn't ended.
+fn Cactus.any_member(self, edit rng: random.Rng) -> Size {
+  living = List.filled_by(@family.size, it => Size(it)).filter(it => @family[it].ended is none)
+  living[rng.below(living.size)]
+}
+
+fn Model.correct_any(edit self, olga: TestClient, edit rng: random.Rng, at: Size) {
+  member = @plants[at].any_member(edit rng)
+  match rng.below(4) {
+    0 => @correct(olga, at, member, any_species(edit rng), none)
+    1 => @correct(olga, at, member, any_species(edit rng), 1 + rng.below(3))
+    else => @correct(olga, at, member, none, 1 + rng.below(3))
+  }
+
+  @plants[at].review_piece(olga, member)
+}
+
 fn Model.act_in_yard(edit self, olga: TestClient, edit rng: random.Rng, at: Size) {
-  family = copy @plants[at].family
-  living = List.filled_by(family.size, it => Size(it)).filter(it => family[it].ended is none)
-  member = living[rng.below(living.size)]
+  member = @plants[at].any_member(edit rng)
   match rng.below(12) {
     0 => @replace_tag(olga, at, member)
     1..=2 => @plants[at].cut(olga, member, 1 + rng.below(2))
@@ -703,7 +753,7 @@ test "the server agrees with a plain model" (seed: u64) with scenarios {
   with_owner(olga => {
     var rng = random.new(seed), model = Model {}
     for _ in 0..2 { model.add_permission(olga, model.any_offer(edit rng)) }
-    for _ in 0..115 {
+    for _ in 0..130 {
       if model.act(olga, edit rng) is not none { model.review(olga) }
     }
 
@@ -711,7 +761,7 @@ test "the server agrees with a plain model" (seed: u64) with scenarios {
       for member in 0..plant.family.size { plant.review_piece(olga, member) }
     }
 
-    for piece in model.released { piece.review_record(olga, status: none) }
+    for piece in model.released { piece.review_record(olga, status: none, corrections: []) }
     for tag in model.void_tags {
       expect anonymous().get("/tags/{tag}").json_at("is_live") == "false"
     }
@@ -740,6 +790,12 @@ test "the server agrees with the model all through a recall" (seed: u64) with sc
     model.review(olga)
     for edit line in offer.lines { line.count = 1 + rng.below(4) / 3 }
     model.revise(olga, 0, offer)
+    for _ in 0..8 {
+      model.review(olga)
+      at = model.any_plant(edit rng, is_dug: rng.below(4) > 0) else continue
+      model.correct_any(olga, edit rng, at)
+    }
+
     for _ in 0..20 {
       model.review(olga)
       model.review_filtered(olga, any_filter(edit rng))
