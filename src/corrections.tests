@@ -1,3 +1,4 @@
+import tasks
 import server/scenarios { Reply, TestClient, anonymous, kill, start }
 import ./scenes {
   barrels, corrected, crew_of, cutting_of, dug, ended, fields_at, grant, march, permission_of,
@@ -272,5 +273,64 @@ test "a manager can have a plant held under its true description, by way of a wi
     expect holds.text_at("holds.items.0.reason") == "not_covered"
     expect holds.text_at("holds.items.0.find.species") == "barrel"
     expect status_of(p) == "held" and status_of(q) == "clear"
+  })
+}
+
+// ## Races and faults
+
+test "when two corrections and a report race for one place, just one has it" {
+  with_owner(olga => {
+    a = grant(olga, march("{saguaros(2)},{barrels(1)}"))
+    tags = [dug(olga, 54), tagged(olga, 54)]
+    replies = simulate(only: [], () => tasks.map_index(3, i => if i < 2 {
+      redescribed(olga, tags[i], species: "barrel")
+    } else {
+      olga.post("/finds", scenes.sightings([54]).replace("saguaro", "barrel"))
+    }))
+
+    is_reported = replies[2].text_at("plants.0.outcome") == "tagged"
+    expect replies[..2].count(reply => reply.status() == 200) == if is_reported { 0 } else { 1 }
+    expect backed(olga, a) == if is_reported { "[2,1]" } else { "[1,1]" }
+    for i, tag in tags {
+      if replies[i].status() != 200 { expect refusal(replies[i]) == (409, "no_room") }
+      expect history(record_of(olga, tag)).size == if replies[i].status() == 200 { 1 } else { 0 }
+    }
+  })
+}
+
+test "when a plant's species and height are corrected as it's sold, all three are kept" {
+  with_owner(olga => {
+    _ = grant(olga, march("{saguaros(1)},{barrels(1)}"))
+    p = dug(olga, 54)
+    _ = simulate(only: [], () => tasks.map_index(3, i => match i {
+      0 => redescribed(olga, p, species: "barrel")
+      1 => redescribed(olga, p, height_cm: 45)
+      else => sold(olga, p, "Ana")
+    }))
+
+    record = record_of(olga, p)
+    expect shown(record) == ("clear", "barrel", 45) and record.text_at("plant.holder") == "Ana"
+    expect history(record) is [("saguaro", 54), ("barrel", 54) | ("saguaro", 45)]
+  })
+}
+
+test "whatever fails, a correction is saved whole or not at all, and a late retry undoes nothing" {
+  set_time_limit(5m)
+  with_owner(olga => {
+    a = grant(olga, march(saguaros(2)))
+    (p, q) = (dug(olga, 54), dug(olga, 54))
+    _ = corrected(olga, a, march("{saguaros(1)},{barrels(1)}"))
+    client = olga.with_header("idempotency-key", "key")
+    reply = simulate(() => redescribed(client, p, species: "barrel", height_cm: 45))
+
+    record = record_of(olga, p)
+    saved = (record.text_at("find.species"), history(record).size, status_of(q))
+    expect saved == ("barrel", 1, "clear")
+      or (saved == ("saguaro", 0, "held") and reply.end is not :status(200))
+
+    retry = redescribed(client, p, species: "barrel", height_cm: 45)
+    _ = redescribed(olga, p, height_cm: 47)
+    expect redescribed(client, p, species: "barrel", height_cm: 45).body == retry.body
+    expect history(record_of(olga, p)) == [("saguaro", 54), ("barrel", 45)]
   })
 }

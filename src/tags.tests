@@ -3,8 +3,8 @@ import tasks
 import server/scenarios { anonymous, wait }
 import server/two_worlds
 import ./scenes {
-  corrected, cutting_of, dug, ended, grant, march, person, saguaros, sightings, signed_in, sold,
-  tagged, with_owner, with_server,
+  corrected, cutting_of, dug, ended, grant, march, person, redescribed, saguaros, sightings,
+  signed_in, sold, tagged, with_owner, with_server,
 }
 
 with scenarios
@@ -89,6 +89,7 @@ test "nothing that a stranger is sent depends on a landowner, parcel, height, bu
       outsiders: [anonymous()],
       () => {
         _ = olga.post("/finds", sightings([40]))
+        _ = redescribed(olga, tag, height_cm: 40)
         _ = olga.post("/tags/{tag}/replace", lost)
         _ = corrected(olga, id, terms)
         _ = ended(olga, ending, "died")
@@ -96,6 +97,7 @@ test "nothing that a stranger is sent depends on a landowner, parcel, height, bu
       },
       () => {
         _ = olga.post("/finds", sightings([41]).replace("lot 7", "lot 8"))
+        _ = redescribed(olga, tag, height_cm: 45, reason: "the glare")
         _ = olga.post("/tags/{tag}/replace", `{"reason":"stolen"}`)
         _ = corrected(olga, id, terms.replace("Ruiz", "Yazzie"))
         _ = ended(olga, ending, "given_back")

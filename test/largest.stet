@@ -72,6 +72,10 @@ fn report(heights: [Int]) -> Text {
   `{"parcel":"a","plants":[` + plants.join(",") + "]}"
 }
 
+fn new_height(cm: Int) -> Text {
+  json.object().put("height_cm", cm).put("reason", "🌵".repeat(500)).finish()
+}
+
 fn main() {
   url = settings.url("URL") else panic("URL isn't set")
   var api = web.Client { site: web.site(url) }, server = start()
@@ -110,6 +114,26 @@ fn main() {
   for _ in 0..9 { _ = post(api, cuttings, `{"count":1000}`) }
   _ = post(api, cuttings, `{"count":999}`)
   check("a 10,000th cutting is refused", refusal(api, cuttings, no_body) == "too_many_cuttings")
+
+  // The one free place is on the shortest line, so a plant can become one of the tallest only while
+  // another has stopped being one. That may move plants all along the lines.
+  shortest: Url = "/tags/{tags[0]}/correct"
+  tall: Url = "/tags/{tags[9_998]}/correct"
+  check("a correction needs room", refusal(api, shortest, new_height(3_000)) == "no_room")
+  _ = post(api, tall, new_height(1))
+  _ = post(api, shortest, new_height(3_000))
+  _ = post(api, shortest, new_height(heights[0]))
+  _ = post(api, tall, new_height(3_000))
+
+  // A dug plant stays under its permission, and comes before the undug ones, but may displace none.
+  was_dug: Url = "/tags/{tag}/correct"
+  next: Url = "/tags/{tags[9_959]}/correct"
+  _ = post(api, was_dug, new_height(1))
+  _ = post(api, next, new_height(3_000))
+  check("a correction takes no place", refusal(api, was_dug, new_height(3_000)) == "no_room")
+  _ = post(api, next, new_height(heights[9_959]))
+  corrections = post(api, was_dug, new_height(3_000)).at("corrections").items()
+  check("both heights are kept", corrections.map(it => it.at("height_cm").int()) == [3_000, 1])
 
   withdrawal = post(api, "/permissions/{id}/withdraw", `{"reason":"the land was sold"}`)
   check("the undug plants are listed", withdrawal.at("do_not_dig").items().count() == 3_998)
