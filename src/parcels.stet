@@ -104,6 +104,12 @@ pub fn settle(edit state: State, parcel: Name, change: Change = :added_or_remove
     is_reassigned((old state).finds.row(key), state.finds.row(key))
   }
 
+  claim every key: Text {
+    if (old state).finds.row(key)?.specimen.parcel != parcel {
+      state.finds.row(key) == (old state).finds.row(key)
+    }
+  }
+
   claim backings.is_settled_on(state, parcel)
   claim every other: Name {
     if backings.is_settled_on(old state, other) { backings.is_settled_on(state, other) }
