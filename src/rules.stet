@@ -232,9 +232,10 @@ fn is_correction(was: Find?, now: Find?) -> Bool {
 }
 
 // A new description adds an entry with the one before, and nothing else does. An entry never
-// changes, and goes only with its find.
+// changes, and is removed just when its find is.
 fn keeps_history(before: State, after: State, tx: Tx) -> Bool {
   are_recorded = after.finds.all_changes(before.finds, (id, was, now) => {
+    if now is none { return after.corrections.count_under(id) == 0 }
     if not is_correction(was, now) { return true }
     after.corrections.get((id, before.corrections.count_under(id) + 1)) is some(entry)
       and entry.species == was?.specimen.species

@@ -383,12 +383,18 @@ test "a new description is saved only with a true entry for the one before" {
   }).contains("earlier description")
 }
 
-test "a correction's entry never changes, and goes only with its find" {
+fn release(edit state: State) {
+  state.remove_plant("undug")
+  state.finds.remove("undug")
+}
+
+test "a correction's entry never changes, and goes just when its find does" {
   expect broken_after(correct_both, state => {
-    state.remove_plant("undug")
-    state.finds.remove("undug")
+    release(edit state)
     state.corrections.remove(("undug", 1))
   }) == ""
+
+  expect broken_after(correct_both, release).contains("earlier description")
 
   id = each("dug", "undug")
   expect broken_after(correct_both, state => if each(false, true) {
