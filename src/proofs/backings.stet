@@ -213,7 +213,6 @@ pub proof fn parcels_add_up(state: State) {
     } by {
       if permissions.get(backing.permission) is some(permission) {
         parcel = permission.terms.parcel
-        prove is_lawful(permissions_on(state, parcel), finds_on(state, parcel))
         a_part_is_no_larger(backed_by(finds, backing), backed_by(finds_on(state, parcel), backing))
       }
     }
