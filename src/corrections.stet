@@ -39,7 +39,7 @@ fn redescribe(edit state: State, tx: Tx, id: Text, find: Find, sent: NewDescript
   // It's refused just if fitting the plant in again has left some find without its place.
   claim fails == not backings.takes_no_place(old state, state)
 
-  // The find has what was sent, and keeps the rest.
+  // The find has what was sent, and keeps what wasn't.
   claim state.finds.row(id) is some(now)
     and now.specimen.species == (sent.species else find.specimen.species)
     and now.specimen.height_cm == (sent.height_cm else find.specimen.height_cm)
