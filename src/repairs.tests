@@ -1,0 +1,62 @@
+// Starts the server on data that earlier releases wrote. Each folder in test/older/ has a store's
+// files, less their padding. `~` stands for a no-break space.
+import server/scenarios { Reply, TestClient, kill, start, write_file }
+import ./main
+import ./scenes { refusal, sightings, signed_in, sold, status_of }
+
+with scenarios
+
+// By a0bf598. On "lot 1" and again on "lot 2", a permission has lines for 1 "golden barrel" and 2
+// saguaros. A golden barrel Q was dug, its line was corrected to "golden~barrel", and a
+// "golden~barrel" U was tagged. A saguaro W was tagged on "lot 7", whose permission for 1 was then
+// corrected to "lot~7".
+const no_break = embed "../test/older/no-break/"
+
+// The same, after 7c4e247 has dug and sold the U on "lot 2".
+const no_break_reopened = embed "../test/older/no-break-reopened/"
+
+fn with_older_data(folder: [(Str, [u8])], scene: fn(TestClient)) {
+  settings: List<Str> = ["OWNER_NAME=olga", "OWNER_PASSWORD=olga password"]
+  scenarios.run(main.main, autostart: false, settings: settings, () => {
+    for (name, contents) in folder { write_file("data/{name}", contents) }
+    start([])
+    scene(signed_in("olga"))
+  })
+}
+
+// The tags of a parcel's finds, oldest first.
+fn tags_on(olga: TestClient, parcel: Str) -> List<Text> {
+  finds = olga.get("/finds?parcel={parcel}")
+  List.filled_by(finds.int_at("items.size"), at => finds.text_at("items.{at}.plants.0.tag"))
+}
+
+fn permission_on(olga: TestClient, parcel: Str) -> Reply {
+  olga.get("/permissions?parcel={parcel}")
+}
+
+test "where two spellings have become one, each plant has its turn from the first reply" {
+  with_older_data(if each(false, true) { no_break_reopened } else { no_break }, olga => {
+    [q, u] = tags_on(olga, "lot+1") else panic("it has two finds")
+    [w] = tags_on(olga, "lot+7") else panic("it has one find")
+    expect [q, u, w].map(tag => status_of(tag)) == ["clear", "do_not_dig", "to_dig"]
+    expect permission_on(olga, "lot+1").json_at("items.0.backed") == "[1,0]"
+
+    expect refusal(olga.post("/tags/{u}/dig", `{}`)) == (409, "no_room")
+    expect olga.post("/tags/{w}/dig", `{}`).status() == 200
+  })
+}
+
+test "a plant that was dug out of its turn is held at the start, and not by a later report" {
+  with_older_data(no_break_reopened, olga => {
+    [q, u] = tags_on(olga, "lot+2") else panic("it has two finds")
+    expect status_of(q) == "clear" and status_of(u) == "held"
+    holds = olga.get("/holds")
+    expect holds.int_at("items.size") == 1 and holds.text_at("items.0.plants.0.holder") == "Ana"
+
+    report = olga.post("/finds", sightings([54]).replace("lot 7", "lot 2"))
+    expect report.text_at("plants.0.outcome") == "tagged"
+    kill()
+    start([])
+    expect olga.get("/holds").body == holds.body and sold(olga, q, "Bo").status() == 201
+  })
+}

@@ -1,0 +1,2 @@
+
+743007991 10845 20 2 4419
