@@ -6,7 +6,9 @@
 import json { Json }
 import random
 import server/scenarios { Reply, TestClient, anonymous, kill, move_clock, start }
-import ./scenes { admitted, corrected, ended, grant, redescribed, returned, sold, with_owner }
+import ./scenes {
+  Placing, admitted, corrected, ended, grant, redescribed, restart_with, returned, sold, with_owner,
+}
 
 // ## The model
 
@@ -666,10 +668,44 @@ fn any_filter(edit rng: random.Rng) -> Filter {
   }
 }
 
+// An earlier release's data may give any of the plants any places that the permissions allow. After
+// a start, each has its turn.
+fn Model.start_on_older_data(edit self, edit rng: random.Rng) {
+  var order = List.filled_by(@plants.size, at => at), placings = List<Placing>()
+  rng.shuffle(edit order)
+  for edit plant in @plants { plant.place = none }
+  for at in order {
+    open = @options(@plants[at]).filter(((place, count)) => @load(place) < count)
+    place = if @plants[at].is_given_back() or rng.below(4) == 0 {
+      none
+    } else {
+      rng.choice(open)?.0
+    }
+
+    @plants[at].place = place
+    @plants[at].has_place = place is not none
+    placings.push(Placing {
+      tag: @plants[at].family[0].tag(),
+      place: place.map(((id, line)) => (id, Size(line))),
+    })
+  }
+
+  restart_with(placings)
+  @share_out()
+}
+
+// A start on data that's in order changes nothing, not even which line backs a plant.
+fn restart(olga: TestClient) {
+  before = parcels.map(parcel => listed(olga, "/finds?parcel={parcel}"))
+  kill()
+  start([])
+  expect parcels.map(parcel => listed(olga, "/finds?parcel={parcel}")) == before
+}
+
 // Returns none if there was nothing to do it to.
 fn Model.act(edit self, olga: TestClient, edit rng: random.Rng) -> ()? {
   permission = rng.below(@permissions.size)
-  match rng.below(72) {
+  match rng.below(74) {
     0..=8 => {
       var seen = List<Sighting>()
       for _ in 0..1 + rng.below(3) {
@@ -694,10 +730,7 @@ fn Model.act(edit self, olga: TestClient, edit rng: random.Rng) -> ()? {
       move_clock(24h)
       @today += 1
     }
-    31 => {
-      kill()
-      start([])
-    }
+    31 => restart(olga)
     32 => try_void_tag(olga, try rng.choice(@void_tags), @today)
     33..=38 => {
       at = try @any_to_admit(edit rng)
@@ -705,6 +738,7 @@ fn Model.act(edit self, olga: TestClient, edit rng: random.Rng) -> ()? {
     }
     39..=40 => @review_filtered(olga, any_filter(edit rng))
     41..=48 => @correct_any(olga, edit rng, try @any_plant(edit rng, is_dug: rng.below(2) == 0))
+    49..=50 => @start_on_older_data(edit rng)
     else => @act_in_yard(olga, edit rng, try @any_plant(edit rng, is_dug: true))
   }
 
@@ -790,6 +824,8 @@ test "the server agrees with the model all through a recall" (seed: u64) with sc
     model.review(olga)
     for edit line in offer.lines { line.count = 1 + rng.below(4) / 3 }
     model.revise(olga, 0, offer)
+    model.review(olga)
+    model.start_on_older_data(edit rng)
     for _ in 0..8 {
       model.review(olga)
       at = model.any_plant(edit rng, is_dug: rng.below(4) > 0) else continue

@@ -1,11 +1,46 @@
 // Helpers for the tests that run the real server on a simulated network, disk and clock. That clock
 // starts on 2027-03-01 at 02:00 in Tucson.
-import json
-import server/scenarios { Reply, TestClient, anonymous, as_user }
+import json { Json }
+import system
+import server/rules
+import server/saved_state
+import server/scenarios { Reply, TestClient, anonymous, as_user, kill, run_command, start }
 import ./main
+import ./state { Backing, database }
 
 pub fn with_server(scene: fn()) {
-  scenarios.run(main.main, settings: ["OWNER_NAME=olga", "OWNER_PASSWORD=olga password"], scene)
+  scenarios.run(
+    main.main,
+    settings: ["OWNER_NAME=olga", "OWNER_PASSWORD=olga password"],
+    other_programs: _ => save_places() catch _ { 1 },
+    scene,
+  )
+}
+
+// A tag, and the permission and line that back its find.
+pub data Placing is Json { tag: Text, place: (Text, Size)? = none }
+
+// Restarts the server on data that has these places, as if an earlier release had left them.
+pub fn restart_with(placings: [Placing]) {
+  kill()
+  expect run_command("'{json.encode(placings)}'", program: "save-places").exit_code == 0
+  start([])
+}
+
+fn save_places() -> u8 {
+  placings = json.decode<List<Placing>>(Env.args()[0])
+  with saved_state.Store = database.open() {
+    database.change(rules.no_caller(), (state, _) => {
+      for Placing { tag, place } in placings {
+        plant = state.tags.get(tag)?.plant else panic("that tag was issued")
+        origin = state.plants.get(plant)?.origin else panic("that plant wasn't released")
+        backing = place.map(((permission, line)) => Backing { permission, line })
+        _ = state.finds.update(origin, find => { find.backing = backing })
+      }
+    })
+  }
+
+  0
 }
 
 // Runs a scene as the yard's owner.
