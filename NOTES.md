@@ -18,8 +18,9 @@ room, or else withdraw it, correct the plant and reinstate it, which holds whate
    held one changes hands only by a return to the yard.
 8. A dug plant or a cutting is never removed. A held one that hasn't ended is on its permission's
    list of holds, whoever has had it.
-9. Only a change to a permission, or an admission, takes a plant's place away. Neither an ending nor
-   a return takes one from another find, and a plant's correction takes none at all.
+9. Only a change to a permission, an admission, or a start that puts older data right, takes a plant's
+   place away. Neither an ending nor a return takes one from another find, and a plant's correction
+   takes none at all.
 10. The public check of a tag reveals no landowner, parcel, buyer or replacement tag.
 11. A plant is dug only while it has a place, unless a manager admits it.
 12. An admitted plant is either backed by the permission that was named, within what that allows, or
@@ -33,6 +34,8 @@ room, or else withdraw it, correct the plant and reinstate it, which holds whate
 17. A plant's correction changes no tag, holder or sale, nor its parcel or day.
 18. Every earlier description of a plant that hasn't been released is kept, with who corrected it and
     why.
+19. From the first reply after any start, no plant is held or `do_not_dig` while there's room for it in
+    its turn.
 
 ## Other rules
 - There's one yard, whose people all see everything. They also record buyers' resales.
@@ -43,6 +46,10 @@ room, or else withdraw it, correct the plant and reinstate it, which holds whate
 - Parcels and species are compared and shown in lower case, with single spaces. Any other difference
   in spelling makes another parcel or species. Any Unicode space counts as a space, and the name of
   a seller or a holder is compared in the same way.
+- Where an upgrade has made two spellings one, a start fits those plants in again: the dug ones in the
+  order of their digs, then the undug ones that have a place, and then those that are waiting. That can
+  hold a plant that has been sold, so look at `GET /holds` afterwards. A server that can't save this
+  doesn't start.
 - A report's plants are taken in order, and nothing is kept of one that's refused.
 - A find's parcel can't be corrected. If it was mistyped on both a permission and its finds,
   correcting the permission holds the dug plants for as long as it stays correct.

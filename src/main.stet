@@ -16,6 +16,7 @@ import ./endings
 import ./finds
 import ./holds
 import ./permissions
+import ./repairs
 import ./state { database, manager_role }
 import ./tags
 import ./yard
@@ -51,6 +52,7 @@ fn main() {
   // Check the settings first, since opening the data may upgrade it, and that can't be undone.
   http_config.validate(host)
   with saved_state.Store = database.open() {
+    repairs.settle_parcels()
     role = accounts.role_for_new_owner()
     members.add_admin_from_env("OWNER_NAME", "OWNER_PASSWORD", database, role)
     cores.each(config.core_count(port), _ => {

@@ -1,8 +1,13 @@
 // Starts the server on data that earlier releases wrote. Each folder in test/older/ has a store's
 // files, less their padding. `~` stands for a no-break space.
-import server/scenarios { Reply, TestClient, kill, start, write_file }
+import server/scenarios {
+  Reply, TestClient, anonymous, becomes_true, kill, set_disk_fault, start, write_file,
+}
 import ./main
-import ./scenes { refusal, sightings, signed_in, sold, status_of }
+import ./scenes {
+  dug, grant, march, refusal, saguaros, sightings, signed_in, sold, status_of, with_owner,
+  withdrawn,
+}
 
 with scenarios
 
@@ -15,10 +20,17 @@ const no_break = embed "../test/older/no-break/"
 // The same, after 7c4e247 has dug and sold the U on "lot 2".
 const no_break_reopened = embed "../test/older/no-break-reopened/"
 
-fn with_older_data(folder: [(Str, [u8])], scene: fn(TestClient)) {
+// The server hasn't started yet.
+fn with_files(folder: [(Str, [u8])], scene: fn()) {
   settings: List<Str> = ["OWNER_NAME=olga", "OWNER_PASSWORD=olga password"]
   scenarios.run(main.main, autostart: false, settings: settings, () => {
     for (name, contents) in folder { write_file("data/{name}", contents) }
+    scene()
+  })
+}
+
+fn with_older_data(folder: [(Str, [u8])], scene: fn(TestClient)) {
+  with_files(folder, () => {
     start([])
     scene(signed_in("olga"))
   })
@@ -58,5 +70,32 @@ test "a plant that was dug out of its turn is held at the start, and not by a la
     kill()
     start([])
     expect olga.get("/holds").body == holds.body and sold(olga, q, "Bo").status() == 201
+  })
+}
+
+test "whatever fails during the first start, the data is put right" {
+  set_time_limit(5m)
+  with_files(no_break_reopened, () => {
+    simulate(() => start([]))
+
+    // A simulation runs the server's tasks late, so it may not be listening yet.
+    expect becomes_true(1m, () => anonymous().get("/healthz").end is :status(200))
+
+    // A full disk can keep the new owner's account from being added, so this asks as a stranger.
+    expect [
+      "9DQ6-DH5F-E6TS", "N4JF-8FKP-MZHJ", "QJJ3-TT1N-VS0C", "S3F4-KG5M-58JG", "HT8P-BFXS-TRXW",
+    ].map(tag => status_of(tag)) == ["clear", "do_not_dig", "clear", "held", "to_dig"]
+  })
+}
+
+test "a server whose data is in order starts on a full disk" {
+  with_owner(olga => {
+    a = grant(olga, march(saguaros(1)))
+    p = dug(olga, 54)
+    _ = withdrawn(olga, a)
+    kill()
+    set_disk_fault(:full, optional: true)
+    start([])
+    expect status_of(p) == "held"
   })
 }

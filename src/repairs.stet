@@ -1,0 +1,35 @@
+// Putting right the data that an earlier release left. An upgrade can make two spellings one, and
+// so make room for a plant that has no place, or show that another has taken its turn.
+import server/rules
+import ./parcels
+import ./state { database, State }
+import ./terms { Name }
+
+// Call this before serving. It can't tell if an upgrade is new, so it runs at every start, and
+// saves nothing for a parcel that's in order. Each parcel has its own change, to keep those small.
+pub fn settle_parcels() {
+  for parcel in parcels_in_doubt(database.state()) {
+    database.change(rules.no_caller(), (state, tx) => {
+      tx.allow_when_full()
+      proof parcels.starts_from(state, state, parcel, :added_or_removed)
+      parcels.settle(edit state, parcel)
+    })
+  }
+}
+
+// Names that matched still do, so a parcel is in order if each of its plants has a place.
+fn parcels_in_doubt(state: State) -> Set<Name> {
+  claim every id: Text {
+    if state.finds.row(id) is some(find) and find.status() is :held | :do_not_dig {
+      result.has(find.specimen.parcel)
+    }
+  }
+
+  var in_doubt = Set<Name>()
+  for row in state.finds.all() {
+    find = row.value()
+    if find.status() is :held | :do_not_dig { in_doubt.add(find.specimen.parcel) }
+  }
+
+  in_doubt
+}
