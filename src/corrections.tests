@@ -1,3 +1,4 @@
+import json
 import tasks
 import server/scenarios { Reply, TestClient, anonymous, kill, start }
 import ./scenes {
@@ -273,6 +274,87 @@ test "a manager can have a plant held under its true description, by way of a wi
     expect holds.text_at("holds.items.0.reason") == "not_covered"
     expect holds.text_at("holds.items.0.find.species") == "barrel"
     expect status_of(p) == "held" and status_of(q) == "clear"
+  })
+}
+
+// ## A manager's corrections
+
+// The tags that a correction's reply lists as `held`, and as `do_not_dig`.
+fn put_out(reply: Reply) -> (List<Text>, List<Text>) {
+  expect reply.status() == 200
+  (
+    json.decode<List<Text>>(reply.json_at("held")),
+    json.decode<List<Text>>(reply.json_at("do_not_dig")),
+  )
+}
+
+test "a manager's correction holds a mislabeled plant and its cuttings" {
+  with_owner(olga => {
+    (a, b) = (grant(olga, march(saguaros(1, 10, 100))), grant(olga, march(barrels(1, 10, 100))))
+    _ = olga.post("/people", person("max", is_manager: true))
+    cal = crew_of(olga)
+    p = dug(olga, 54)
+    c = cutting_of(olga, p)
+    expect_no_room(cal, p, species: "barrel")
+
+    reply = redescribed(signed_in("max"), p, species: "barrel")
+    expect put_out(reply) == ([p, c], []) and shown(reply) == ("held", "barrel", 54)
+    holds = olga.get("/permissions/{a}/holds")
+    expect holds.text_at("items.0.plants.0.tag") == p
+    expect holds.text_at("items.0.find.species") == "barrel"
+    expect backed(olga, a) == "[0]" and backed(olga, b) == "[0]"
+    expect refusal(sold(olga, p, "Ana")) == (409, "held")
+
+    back = redescribed(cal, p, species: "saguaro")
+    expect put_out(back) == ([], []) and shown(back) == ("clear", "saguaro", 54)
+  })
+}
+
+test "a manager's correction takes a place only from the plant's own permission, or its own" {
+  with_owner(olga => {
+    a = grant(olga, march("{saguaros(1, 10, 100)},{barrels(1, 10, 100)}"))
+    b = grant(olga, march(barrels(1, 10, 100)))
+    p = dug(olga, 54)
+    barrel = scenes.sightings([54]).replace("saguaro", "barrel")
+    u = olga.post("/finds", barrel).text_at("plants.0.tag")
+    v = olga.post("/finds", barrel).text_at("plants.0.tag")
+    expect permission_of(olga, u) == a and permission_of(olga, v) == b
+
+    expect put_out(redescribed(olga, p, species: "barrel")) == ([], [u])
+    expect status_of(p) == "clear" and status_of(v) == "to_dig" and permission_of(olga, v) == b
+
+    expect put_out(redescribed(olga, v, height_cm: 130)) == ([], [v])
+    expect status_of(u) == "to_dig" and permission_of(olga, u) == b
+  })
+}
+
+test "a manager's correction can lift one hold and make another" {
+  with_owner(olga => {
+    a = grant(olga, march(saguaros(3, 10, 100)))
+    (p, h, q) = (dug(olga, 20), dug(olga, 20), dug(olga, 45))
+    _ = corrected(olga, a, march("{saguaros(1, 10, 50)},{saguaros(1, 40, 100)}"))
+    expect status_of(h) == "held"
+    expect_no_room(crew_of(olga), p, height_cm: 70)
+
+    expect put_out(redescribed(olga, p, height_cm: 70)) == ([q], [])
+    expect [p, h, q].map(tag => status_of(tag)) == ["clear", "clear", "held"]
+  })
+}
+
+test "a manager can reverse a correction that wrongly lifted a hold" {
+  with_owner(olga => {
+    a = grant(olga, march(saguaros(2)))
+    (p, q) = (dug(olga, 54), dug(olga, 54))
+    _ = corrected(olga, a, march("{saguaros(1)},{barrels(1)}"))
+    expect shown(redescribed(crew_of(olga), q, species: "barrel")) == ("clear", "barrel", 54)
+
+    expect put_out(redescribed(olga, q, species: "saguaro")) == ([q], [])
+    expect status_of(p) == "clear" and status_of(q) == "held"
+
+    // It's already held, so it isn't listed again.
+    for height_cm in [54, 45] {
+      expect put_out(redescribed(olga, q, height_cm: height_cm)) == ([], [])
+    }
   })
 }
 
