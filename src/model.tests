@@ -7,7 +7,8 @@ import json { Json }
 import random
 import server/scenarios { Reply, TestClient, anonymous, kill, move_clock, start }
 import ./scenes {
-  Placing, admitted, corrected, ended, grant, redescribed, restart_with, returned, sold, with_owner,
+  Placing, admitted, corrected, crew_of, ended, grant, redescribed, restart_with, returned, sold,
+  with_owner,
 }
 
 // ## The model
@@ -384,11 +385,21 @@ fn Model.end(edit self, olga: TestClient, at: Size, member: Size, reason: Text) 
   expect reply.json_at("cleared") == json.encode(cleared)
 }
 
-// A correction can't be made if it would leave any plant without the place that it has.
-fn Model.correct(edit self, olga: TestClient, at: Size, member: Size, species: Text?, cm: Int?) {
+data Description { species: Text? = none, cm: Int? = none }
+
+// The crew's correction can't be made if it would leave any plant without the place that it has. A
+// manager's always can, and a dug plant's permission then makes way as if it had been corrected.
+fn Model.correct(
+  edit self,
+  client: TestClient,
+  is_manager: Bool,
+  at: Size,
+  member: Size,
+  sent: Description,
+) {
   was = copy @plants[at]
   reason = "typo {was.corrections.size}"
-  now = Cactus { ..was, species: species else was.species, height: cm else was.height }
+  now = Cactus { ..was, species: sent.species else was.species, height: sent.cm else was.height }
 
   var trial = copy self
   if now != was {
@@ -399,17 +410,40 @@ fn Model.correct(edit self, olga: TestClient, at: Size, member: Size, species: T
       reason,
     })
 
+    if was.dug_under is some(id) {
+      for edit plant in trial.plants { plant.is_disturbed = plant.place?.0 == id }
+    }
+
     trial.share_out()
   }
 
-  takes_a_place = any it in 0..@plants.size {
-    @plants[it].has_place and not trial.plants[it].has_place
+  var held = List<Text>(), do_not_dig = List<Text>(), takes_a_place = false
+  for position, other in @plants {
+    if not other.has_place or trial.plants[position].has_place { continue }
+
+    // It's the plant itself, or one of the permission that it was dug under.
+    expect position == at or other.place?.0 == was.dug_under
+    takes_a_place = true
+    edit tags = if other.dug_under is none { do_not_dig } else { held }
+    tags.append(other.living().map(piece => piece.tag()))
   }
 
-  outcome = if member > 0 { "is_cutting" } else if takes_a_place { "no_room" } else { "ok" }
-  typed = species.map(name => " {name.upper_ascii()}")
-  expect outcome_of(redescribed(olga, was.family[member].tag(), typed, cm, reason)) == outcome
-  if outcome == "ok" { self = trial }
+  outcome = if member > 0 {
+    "is_cutting"
+  } else if takes_a_place and not is_manager {
+    "no_room"
+  } else {
+    "ok"
+  }
+
+  typed = sent.species.map(name => " {name.upper_ascii()}")
+  reply = redescribed(client, was.family[member].tag(), typed, sent.cm, reason)
+  expect outcome_of(reply) == outcome
+  if outcome != "ok" { return }
+
+  expect reply.json_at("held") == json.encode(held)
+  expect reply.json_at("do_not_dig") == json.encode(do_not_dig)
+  self = trial
 }
 
 fn try_void_tag(olga: TestClient, tag: Str, today: Int) {
@@ -703,9 +737,9 @@ fn restart(olga: TestClient) {
 }
 
 // Returns none if there was nothing to do it to.
-fn Model.act(edit self, olga: TestClient, edit rng: random.Rng) -> ()? {
+fn Model.act(edit self, olga: TestClient, cal: TestClient, edit rng: random.Rng) -> ()? {
   permission = rng.below(@permissions.size)
-  match rng.below(74) {
+  match rng.below(78) {
     0..=8 => {
       var seen = List<Sighting>()
       for _ in 0..1 + rng.below(3) {
@@ -737,8 +771,9 @@ fn Model.act(edit self, olga: TestClient, edit rng: random.Rng) -> ()? {
       @admit(olga, at, permission, @today + mostly(edit rng, 0, [-1, -1, 1]))
     }
     39..=40 => @review_filtered(olga, any_filter(edit rng))
-    41..=48 => @correct_any(olga, edit rng, try @any_plant(edit rng, is_dug: rng.below(2) == 0))
-    49..=50 => @start_on_older_data(edit rng)
+    41..=52 =>
+      @correct_any(olga, cal, edit rng, try @any_plant(edit rng, is_dug: rng.below(2) == 0))
+    53..=54 => @start_on_older_data(edit rng)
     else => @act_in_yard(olga, edit rng, try @any_plant(edit rng, is_dug: true))
   }
 
@@ -751,14 +786,17 @@ fn Cactus.any_member(self, edit rng: random.Rng) -> Size {
   living[rng.below(living.size)]
 }
 
-fn Model.correct_any(edit self, olga: TestClient, edit rng: random.Rng, at: Size) {
+// Olga is a manager, and Cal isn't.
+fn Model.correct_any(edit self, olga: TestClient, cal: TestClient, edit rng: random.Rng, at: Size) {
   member = @plants[at].any_member(edit rng)
-  match rng.below(4) {
-    0 => @correct(olga, at, member, any_species(edit rng), none)
-    1 => @correct(olga, at, member, any_species(edit rng), 1 + rng.below(3))
-    else => @correct(olga, at, member, none, 1 + rng.below(3))
+  sent = match rng.below(4) {
+    0 => Description { species: any_species(edit rng) }
+    1 => Description { species: any_species(edit rng), cm: 1 + rng.below(3) }
+    else => Description { cm: 1 + rng.below(3) }
   }
 
+  is_manager = rng.below(2) == 0
+  @correct(if is_manager { olga } else { cal }, is_manager, at, member, sent)
   @plants[at].review_piece(olga, member)
 }
 
@@ -785,10 +823,11 @@ fn Model.act_in_yard(edit self, olga: TestClient, edit rng: random.Rng, at: Size
 test "the server agrees with a plain model" (seed: u64) with scenarios {
   set_time_limit(5m)
   with_owner(olga => {
+    cal = crew_of(olga)
     var rng = random.new(seed), model = Model {}
     for _ in 0..2 { model.add_permission(olga, model.any_offer(edit rng)) }
-    for _ in 0..130 {
-      if model.act(olga, edit rng) is not none { model.review(olga) }
+    for _ in 0..140 {
+      if model.act(olga, cal, edit rng) is not none { model.review(olga) }
     }
 
     for plant in model.plants {
@@ -806,6 +845,7 @@ test "the server agrees with a plain model" (seed: u64) with scenarios {
 test "the server agrees with the model all through a recall" (seed: u64) with scenarios {
   set_time_limit(5m)
   with_owner(olga => {
+    cal = crew_of(olga)
     var rng = random.new(seed), model = Model {}
     lines = List.filled_by(3, at => {
       Line { species: "saguaro", min_cm: max(1, at), max_cm: min(3, at + 1), count: 3 }
@@ -826,10 +866,10 @@ test "the server agrees with the model all through a recall" (seed: u64) with sc
     model.revise(olga, 0, offer)
     model.review(olga)
     model.start_on_older_data(edit rng)
-    for _ in 0..8 {
+    for _ in 0..12 {
       model.review(olga)
       at = model.any_plant(edit rng, is_dug: rng.below(4) > 0) else continue
-      model.correct_any(olga, edit rng, at)
+      model.correct_any(olga, cal, edit rng, at)
     }
 
     for _ in 0..20 {
