@@ -1,12 +1,5 @@
 # Notes
 
-## Open question
-Should a correction be able to put a plant on hold? The ticket doesn't say which corrections can't be
-made, and rules 9 and 14 forbid one that takes a place away, so that's refused, even from a manager.
-A plant whose true description has no room therefore keeps its wrong one, and can still be dug or sold.
-To get past that, release an undug plant. For a dug one, a manager can correct its permission to make
-room, or else withdraw it, correct the plant and reinstate it, which holds whatever no longer fits.
-
 ## Rules that must always hold
 1. No permission backs more plants than it allows, or a plant that it doesn't cover.
 2. A dug plant never moves to another permission.
@@ -18,9 +11,9 @@ room, or else withdraw it, correct the plant and reinstate it, which holds whate
    held one changes hands only by a return to the yard.
 8. A dug plant or a cutting is never removed. A held one that hasn't ended is on its permission's
    list of holds, whoever has had it.
-9. Only a change to a permission, an admission, or a start that puts older data right, takes a plant's
-   place away. Neither an ending nor a return takes one from another find, and a plant's correction
-   takes none at all.
+9. Only a change to a permission, an admission, a manager's correction of a plant, or a start that puts
+   older data right, takes a plant's place away. Neither an ending nor a return takes one from another
+   find, and the crew's correction takes none at all.
 10. The public check of a tag reveals no landowner, parcel, buyer or replacement tag.
 11. A plant is dug only while it has a place, unless a manager admits it.
 12. An admitted plant is either backed by the permission that was named, within what that allows, or
@@ -36,6 +29,8 @@ room, or else withdraw it, correct the plant and reinstate it, which holds whate
     why.
 19. From the first reply after any start, no plant is held or `do_not_dig` while there's room for it in
     its turn.
+20. A plant's correction never leaves another permission's plant without a place, and an undug plant's
+    can cost only its own.
 
 ## Other rules
 - There's one yard, whose people all see everything. They also record buyers' resales.
@@ -59,9 +54,12 @@ room, or else withdraw it, correct the plant and reinstate it, which holds whate
 - A corrected plant is fitted in again in its usual turn: a dug one by the order of its dig, and an
   undug one that has a place ahead of those that are waiting. A place that it leaves goes to held
   finds in the order of their digs, and then to waiting ones.
-- If that would leave any find without the place that it has, the correction gets 409 `no_room`, and
-  saves nothing. That may be the plant itself, one that it comes before, or one that's crowded out by
-  a held find whose hold would lift.
+- If that would leave any find without the place that it has, the crew's correction gets 409
+  `no_room`, and saves nothing. That may be the plant itself, one that it comes before, or one that's
+  crowded out by a held find whose hold would lift.
+- A manager's correction is never refused for room. If the plant is dug, its permission's finds lose
+  their places as when that permission is corrected. So can the plant itself, and it's then held though
+  another permission may have room.
 - A `held` or `do_not_dig` plant can be corrected though there's still no room for it. If there is
   room, it gets the place, so the crew's correction can lift a hold.
 - A plant counts as dug once that's recorded, by a dig or an admission.

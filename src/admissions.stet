@@ -36,7 +36,7 @@ fn admit(caller: Staff<Text>, request: Request, code: Str, sent: Admission) -> R
     record_dig(edit state, id, find, day, Dig.admitted(edit tx, sent.permission))
     http.json_of(200, Admitted {
       record: format.Flat(views.plant_record(state, id)),
-      do_not_dig: views.tags_not_to_dig(state, were_backed),
+      do_not_dig: views.live_tags(state, were_backed, :do_not_dig),
     })
   })
 }

@@ -1,15 +1,16 @@
 // Putting right a species or a height that was mistyped.
 import error
+import format
 import json { Json }
 import server/http { Request, Response, SignedIn }
 import server/saved_state { Tx }
 import server/verbs { Verbs }
 import ./backings
 import ./parcels
-import ./state { Correction, database, Find, stamp, State }
+import ./state { Correction, database, Find, manager_role, stamp, State }
 import ./tags
 import ./terms { Height, Name, Specimen, Words }
-import ./views
+import ./views { PlantRecord }
 
 pub fn add_routes(edit router: http.Router<Text>) {
   router.write("POST /tags/:code/correct", correct)
@@ -18,6 +19,13 @@ pub fn add_routes(edit router: http.Router<Text>) {
 data NewDescription is Json { species: Name? = none, height_cm: Height? = none, reason: Words }
   where species is not none or height_cm is not none, "must have species or height_cm"
 
+// `held` and `do_not_dig` have the live tags that have just become so.
+data Corrected is Json {
+  record: format.Flat<PlantRecord>,
+  held: List<Text>,
+  do_not_dig: List<Text>,
+}
+
 fn correct(caller: SignedIn<Text>, request: Request, code: Str, sent: NewDescription) -> Response {
   database.write(request, caller, (state, tx) => {
     (id, plant) = tags.bearer(state, code)
@@ -25,19 +33,23 @@ fn correct(caller: SignedIn<Text>, request: Request, code: Str, sent: NewDescrip
       fail error.conflict("only the plant that was found can be corrected", code: "is_cutting")
     }
 
-    redescribe(edit state, tx, plant.origin, state.origin(plant), sent)
-    http.json_of(200, views.plant_record(state, id))
+    put_out = redescribe(edit state, tx, plant.origin, state.origin(plant), sent)
+    http.json_of(200, Corrected {
+      record: format.Flat(views.plant_record(state, id)),
+      held: views.live_tags(state, put_out, :held),
+      do_not_dig: views.live_tags(state, put_out, :do_not_dig),
+    })
   })
 }
 
-// The crew can't take a place away, even this plant's own. If one would be lost, this fails, so the
-// change is dropped.
-fn redescribe(edit state: State, tx: Tx, id: Text, find: Find, sent: NewDescription) {
+// Returns the ids of the finds that have lost their places. The crew can't take one away, even this
+// plant's own, so for them this fails instead, and the change is dropped.
+fn redescribe(edit state: State, tx: Tx, id: Text, find: Find, sent: NewDescription) -> List<Text> {
   proved require state.finds.row(id) == find
   claim if backings.are_all_settled(old state) { backings.are_all_settled(state) }
 
-  // It's refused just if fitting the plant in again has left some find without its place.
-  claim fails == not backings.takes_no_place(old state, state)
+  // It's refused just if it's the crew's, and has left some find without its place.
+  claim fails == (tx.role < manager_role and not backings.takes_no_place(old state, state))
 
   // The find has what was sent, and keeps what wasn't.
   claim state.finds.row(id) is some(now)
@@ -62,13 +74,22 @@ fn redescribe(edit state: State, tx: Tx, id: Text, find: Find, sent: NewDescript
     height_cm: sent.height_cm else was.height_cm,
   }
 
-  if specimen == was { return }
+  if specimen == was { return [] }
+
+  // For a manager, a dug plant's permission makes way as it would if it had been corrected.
+  is_manager = tx.role >= manager_role
+  change: parcels.Change = if is_manager and find.dig is some(dig) {
+    :permission(dig.permission)
+  } else {
+    :specimen_of(id)
+  }
 
   were_placed = placed_on(state, was.parcel)
   state.finds.put(id, Find { ..find, specimen })
   proof backings.stays_settled(old state, state)
-  parcels.settle(edit state, was.parcel, :specimen_of(id))
-  if were_placed.any(placed => state.finds.get(placed)?.backing is none) {
+  parcels.settle(edit state, was.parcel, change)
+  put_out = were_placed.filter(placed => state.finds.get(placed)?.backing is none)
+  if not is_manager and not put_out.is_empty() {
     fail error.conflict("that would leave this plant or another without its place", code: "no_room")
   }
 
@@ -78,6 +99,8 @@ fn redescribe(edit state: State, tx: Tx, id: Text, find: Find, sent: NewDescript
     reason: sent.reason,
     stamp: stamp(tx),
   })
+
+  put_out
 }
 
 // The ids of the parcel's finds that have a place.

@@ -17,6 +17,11 @@ fn shown(record: Reply) -> (Text, Text, Int) {
   (record.text_at("find.status"), record.text_at("find.species"), record.int_at("find.height_cm"))
 }
 
+// Whether a correction's reply is this record, and says that no place was lost.
+fn is_record(reply: Reply, record: Reply) -> Bool {
+  reply.body == record.body.trim_suffix("}") + `,"held":[],"do_not_dig":[]}`
+}
+
 // The species and height in each of a record's corrections.
 fn history(record: Reply) -> List<(Text, Int)> {
   List.filled_by(record.int_at("corrections.size"), at => {
@@ -34,7 +39,7 @@ test "the crew corrects a height, and the record says what it was, who changed i
     expect record_of(olga, p).json_at("corrections") == "[]"
 
     reply = redescribed(signed_in("cal"), p, height_cm: 45)
-    expect reply.status() == 200 and reply.body == record_of(olga, p).body
+    expect reply.status() == 200 and is_record(reply, record_of(olga, p))
     expect reply.text_at("plant.tag") == p and shown(reply) == ("to_dig", "saguaro", 45)
     expect backed(olga, a) == "[1]" and history(reply) == [("saguaro", 54)]
     expect fields_at(reply, "corrections.0") == ["species", "height_cm", "reason", "stamp"]
@@ -159,21 +164,22 @@ test "a released plant has no corrections, and takes no other's with it" {
 // ## Places
 
 // Checks that this correction gets `no_room`, and that nothing of it is saved.
-fn expect_no_room(olga: TestClient, tag: Str, take species: Text? = none, height_cm: Int? = none) {
+fn expect_no_room(cal: TestClient, tag: Str, take species: Text? = none, height_cm: Int? = none) {
   paths: List<Text> = ["/finds?parcel=lot+7", "/permissions", "/holds", "/tags/{tag}/plant"]
-  before = paths.map(path => olga.get(path).body)
-  expect refusal(redescribed(olga, tag, species, height_cm)) == (409, "no_room")
-  expect paths.map(path => olga.get(path).body) == before
+  before = paths.map(path => cal.get(path).body)
+  expect refusal(redescribed(cal, tag, species, height_cm)) == (409, "no_room")
+  expect paths.map(path => cal.get(path).body) == before
 }
 
-test "not even the owner's correction costs a plant its own place" {
+test "the crew's correction doesn't cost a plant its own place" {
   with_owner(olga => {
     _ = grant(olga, march(saguaros(2, 10, 100)))
+    cal = crew_of(olga)
     for tag in [dug(olga, 54), tagged(olga, 54)] {
-      expect_no_room(olga, tag, species: "barrel")
-      for height_cm in [9, 101] { expect_no_room(olga, tag, height_cm: height_cm) }
+      expect_no_room(cal, tag, species: "barrel")
+      for height_cm in [9, 101] { expect_no_room(cal, tag, height_cm: height_cm) }
       for height_cm in [10, 100] {
-        expect redescribed(olga, tag, height_cm: height_cm).status() == 200
+        expect redescribed(cal, tag, height_cm: height_cm).status() == 200
       }
     }
   })
@@ -183,17 +189,17 @@ test "a dug plant isn't corrected into another permission" {
   with_owner(olga => {
     _ = grant(olga, march(saguaros(1)))
     _ = grant(olga, march(barrels(1)))
-    expect_no_room(olga, dug(olga, 54), species: "barrel")
+    expect_no_room(crew_of(olga), dug(olga, 54), species: "barrel")
   })
 }
 
-test "a correction takes no place from a later plant, whether or not either is dug" {
+test "the crew's correction takes no place from a later plant, whether or not either is dug" {
   (is_dug, is_other_dug) = (each(false, true), each(false, true))
   with_owner(olga => {
     _ = grant(olga, march("{saguaros(1, max_cm: 50)},{saguaros(1, min_cm: 51)}"))
     p = if is_dug { dug(olga, 54) } else { tagged(olga, 54) }
     _ = if is_other_dug { dug(olga, 45) } else { tagged(olga, 45) }
-    expect_no_room(olga, p, height_cm: 45)
+    expect_no_room(crew_of(olga), p, height_cm: 45)
   })
 }
 
@@ -224,7 +230,7 @@ test "a plant that has no place can be corrected, and gets one if there's then r
   })
 }
 
-test "a held plant isn't corrected into a place that a later plant has" {
+test "the crew can't correct a held plant into a place that a later plant has" {
   is_other_dug = each(false, true)
   with_owner(olga => {
     a = grant(olga, march(saguaros(2)))
@@ -232,7 +238,7 @@ test "a held plant isn't corrected into a place that a later plant has" {
     _ = if is_other_dug { dug(olga, 45) } else { tagged(olga, 45) }
     _ = corrected(olga, a, march(saguaros(1, max_cm: 50)))
     expect status_of(p) == "held"
-    expect_no_room(olga, p, height_cm: 45)
+    expect_no_room(crew_of(olga), p, height_cm: 45)
   })
 }
 
@@ -252,14 +258,14 @@ test "a corrected undug plant stays ahead of a waiting one, which gets only what
 
 // At 45 cm, the first plant could go on either line. The held one would then have the short line,
 // and so leave no room for the last.
-test "a correction is refused if the hold that it lifts would put a later plant on hold" {
+test "the crew's correction is refused if the hold that it lifts would put a later plant on hold" {
   with_owner(olga => {
     tall = saguaros(1, min_cm: 40)
     a = grant(olga, march("{saguaros(2, max_cm: 50)},{tall}"))
     (p, q, r) = (dug(olga, 30), dug(olga, 30), dug(olga, 70))
     _ = corrected(olga, a, march("{saguaros(1, max_cm: 50)},{tall}"))
     expect [p, q, r].map(tag => status_of(tag)) == ["clear", "held", "clear"]
-    expect_no_room(olga, p, height_cm: 45)
+    expect_no_room(crew_of(olga), p, height_cm: 45)
   })
 }
 
@@ -358,14 +364,45 @@ test "a manager can reverse a correction that wrongly lifted a hold" {
   })
 }
 
+test "a correction lists only live tags, of every generation" {
+  with_owner(olga => {
+    _ = grant(olga, march("{saguaros(1, max_cm: 50)},{saguaros(1, min_cm: 51)}"))
+    (p, q) = (dug(olga, 54), dug(olga, 45))
+    (lost, dead) = (cutting_of(olga, q), cutting_of(olga, q))
+    grandchild = cutting_of(olga, dead)
+    for tag in [q, dead] { _ = ended(olga, tag, "died") }
+    replacement = olga.post("/tags/{lost}/replace", `{"reason":"lost"}`).text_at("plant.tag")
+
+    expect put_out(redescribed(olga, p, height_cm: 45)) == ([replacement, grandchild], [])
+  })
+}
+
 // ## Races and faults
+
+test "when a manager's correction races a sale and a cutting, all is held and no sale comes after" {
+  with_owner(olga => {
+    _ = grant(olga, march(saguaros(1)))
+    (p, cal) = (dug(olga, 54), crew_of(olga))
+    [correction, sale, cut] = simulate(only: [], () => tasks.map_index(3, i => match i {
+      0 => redescribed(olga, p, species: "barrel")
+      1 => sold(cal, p, "Ana")
+      else => cal.post("/tags/{p}/cuttings", `{}`)
+    })) else panic("there are three")
+
+    c = cut.text_at("plants.0.tag")
+    expect put_out(correction) == ([p], []) or put_out(correction) == ([p, c], [])
+    expect status_of(p) == "held" and status_of(c) == "held"
+    expect sale.status() == if correction.int_at("sales.size") == 1 { 201 } else { 409 }
+  })
+}
 
 test "when two corrections and a report race for one place, just one has it" {
   with_owner(olga => {
     a = grant(olga, march("{saguaros(2)},{barrels(1)}"))
     tags = [dug(olga, 54), tagged(olga, 54)]
+    cal = crew_of(olga)
     replies = simulate(only: [], () => tasks.map_index(3, i => if i < 2 {
-      redescribed(olga, tags[i], species: "barrel")
+      redescribed(cal, tags[i], species: "barrel")
     } else {
       olga.post("/finds", scenes.sightings([54]).replace("saguaro", "barrel"))
     }))

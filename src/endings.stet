@@ -84,9 +84,5 @@ fn give_up_place(edit state: State, id: Text, find: Find) -> List<Text> {
   }
 
   parcels.settle(edit state, find.specimen.parcel)
-
-  were_held.filter(held => state.finds.get(held)?.status() == :clear).flat_map(origin => {
-    family = state.plants.all_with_key(it => it.origin, origin).values()
-    family.filter(plant => plant.ended is none).map(plant => plant.tag)
-  })
+  views.live_tags(state, were_held, :clear)
 }

@@ -132,7 +132,7 @@ fn revise(edit state: State, tx: Tx, id: Str, permission: Permission, reason: St
   http.json_of(200, Revised {
     permission: view(state, id),
     holds: holds.under(state, id),
-    do_not_dig: views.tags_not_to_dig(state, were_backed),
+    do_not_dig: views.live_tags(state, were_backed, :do_not_dig),
   })
 }
 

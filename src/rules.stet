@@ -71,11 +71,13 @@ pub State is saved_state.Stored {
 
       proved require if backings.are_all_settled(before) { backings.are_all_settled(after) }
 
-      // Only a permission's revision or an admission takes a plant's place away, and those are
-      // refused above from anyone but a manager. A find that's given back gives up its own.
+      // Only a permission's revision, an admission or a manager's correction takes a plant's place
+      // away. The first two are refused above from anyone but a manager. A find that's given back
+      // gives up its own.
       proved require if backings.are_all_settled(before)
           and identical(before.revisions, after.revisions)
-          and not has_admission(before, after) {
+          and not has_admission(before, after)
+          and not (is_manager and has_correction(before, after)) {
         backings.takes_no_place(before, after)
       }
 
@@ -93,6 +95,10 @@ pub State is saved_state.Stored {
 
 spec fn has_admission(before: State, after: State) -> Bool {
   any id: Text { is_admission(before.finds.row(id), after.finds.row(id)) }
+}
+
+spec fn has_correction(before: State, after: State) -> Bool {
+  any id: Text { is_correction(before.finds.row(id), after.finds.row(id)) }
 }
 
 // Each plant that hasn't ended has a live tag, and there's no other live tag.

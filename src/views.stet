@@ -91,11 +91,12 @@ pub fn family(state: State, id: Str, find: Find) -> Family {
   Family { find: find_view(id, find), plants }
 }
 
-// The tags of those of these finds that are undug and have no place.
-pub fn tags_not_to_dig(state: State, ids: [Text]) -> List<Text> {
-  ids
-    .filter(id => state.finds.get(id)?.status() == :do_not_dig)
-    .map(id => state.plants.get(id)?.tag else panic("a find's first plant has its id"))
+// The live tags of those of these finds that have this status, with those of their cuttings.
+pub fn live_tags(state: State, ids: [Text], status: Status) -> List<Text> {
+  ids.filter(id => state.finds.get(id)?.status() == status).flat_map(origin => {
+    plants = state.plants.all_with_key(it => it.origin, origin).values()
+    plants.filter(plant => plant.ended is none).map(plant => plant.tag)
+  })
 }
 
 pub data VoidingView is Json { reason: VoidReason, stamp: StampView }

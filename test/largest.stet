@@ -76,11 +76,18 @@ fn new_height(cm: Int) -> Text {
   json.object().put("height_cm", cm).put("reason", "🌵".repeat(500)).finish()
 }
 
+fn person(name: Str) -> Text {
+  json.object().put("name", name).put("password", password).finish()
+}
+
 fn main() {
   url = settings.url("URL") else panic("URL isn't set")
   var api = web.Client { site: web.site(url) }, server = start()
-  login = json.object().put("name", "olga").put("password", password).finish()
-  api.auth = web.bearer_from_secret(post(api, "/login", login).at("token").text(), url)
+  api.auth = web.bearer_from_secret(post(api, "/login", person("olga")).at("token").text(), url)
+
+  var crew = web.Client { site: web.site(url) }
+  _ = post(api, "/people", person("cal"))
+  crew.auth = web.bearer_from_secret(post(crew, "/login", person("cal")).at("token").text(), url)
 
   id = post(api, "/permissions", terms(0, 100)).at("id").text()
   middle = post(api, "/permissions", terms(100, 100)).at("id").text()
@@ -119,21 +126,30 @@ fn main() {
   // another has stopped being one. That may move plants all along the lines.
   shortest: Url = "/tags/{tags[0]}/correct"
   tall: Url = "/tags/{tags[9_998]}/correct"
-  check("a correction needs room", refusal(api, shortest, new_height(3_000)) == "no_room")
-  _ = post(api, tall, new_height(1))
-  _ = post(api, shortest, new_height(3_000))
-  _ = post(api, shortest, new_height(heights[0]))
-  _ = post(api, tall, new_height(3_000))
+  check("a correction needs room", refusal(crew, shortest, new_height(3_000)) == "no_room")
+  _ = post(crew, tall, new_height(1))
+  _ = post(crew, shortest, new_height(3_000))
+  _ = post(crew, shortest, new_height(heights[0]))
+  _ = post(crew, tall, new_height(3_000))
 
-  // A dug plant stays under its permission, and comes before the undug ones, but may displace none.
+  // A dug plant stays under its permission, and comes before the undug ones, but the crew may not
+  // have it displace one.
   was_dug: Url = "/tags/{tag}/correct"
   next: Url = "/tags/{tags[9_959]}/correct"
-  _ = post(api, was_dug, new_height(1))
-  _ = post(api, next, new_height(3_000))
-  check("a correction takes no place", refusal(api, was_dug, new_height(3_000)) == "no_room")
-  _ = post(api, next, new_height(heights[9_959]))
-  corrections = post(api, was_dug, new_height(3_000)).at("corrections").items()
+  _ = post(crew, was_dug, new_height(1))
+  _ = post(crew, next, new_height(3_000))
+  check("a correction takes no place", refusal(crew, was_dug, new_height(3_000)) == "no_room")
+  _ = post(crew, next, new_height(heights[9_959]))
+  corrections = post(crew, was_dug, new_height(3_000)).at("corrections").items()
   check("both heights are kept", corrections.map(it => it.at("height_cm").int()) == [3_000, 1])
+
+  // A manager can hold it with all of its cuttings, and have it displace the newest undug plant.
+  mislabeled = post(api, was_dug, `{"species":"barrel","reason":"a typo"}`)
+  check("a correction lists every cutting", mislabeled.at("held").items().count() == 10_000)
+  _ = post(crew, next, new_height(3_000))
+  put_back = post(api, was_dug, `{"species":"saguaro","reason":"a typo"}`).at("do_not_dig")
+  check("one plant makes way", put_back.items().map(it => it.text()) == [tags[9_998]])
+  _ = post(crew, next, new_height(heights[9_959]))
 
   withdrawal = post(api, "/permissions/{id}/withdraw", `{"reason":"the land was sold"}`)
   check("the undug plants are listed", withdrawal.at("do_not_dig").items().count() == 3_998)
