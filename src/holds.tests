@@ -130,3 +130,21 @@ test "a filtered page is full, and the last one has no cursor" {
     }
   })
 }
+
+test "an invisible character hides no buyer's plant from a recall" {
+  unseen = each("\u{200b}", "\u{feff}", "\u{2060}", "\u{ad}", "\u{200e}")
+  buyer = each("Ana Ruiz{unseen}", "Ana Ru{unseen}iz")
+  with_owner(olga => {
+    a = grant(olga, march(saguaros(1, 10, 100)))
+    p = dug(olga, 54)
+    expect sold(olga, p, buyer).text_at("plant.holder") == buyer
+
+    revised = corrected(olga, a, march(saguaros(1, 10, 100)).replace("Lot 7", "Lot 7{unseen}"))
+    expect status_of(p) == "clear" and revised.text_at("permission.terms.parcel") == "lot 7"
+
+    _ = withdrawn(olga, a)
+    expect olga.get("/holds?holder=Ana+Ruiz").text_at("items.0.plants.0.tag") == p
+    expect returned(olga, p, "Ana Ruiz").status() == 200
+    expect olga.post("/finds", scenes.sightings([54]).replace("saguaro", unseen)).status() == 400
+  })
+}

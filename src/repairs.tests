@@ -1,12 +1,12 @@
 // Starts the server on data that earlier releases wrote. Each folder in test/older/ has a store's
-// files, less their padding. `~` stands for a no-break space.
+// files, less their padding. `~` stands for a no-break space, and `^` for a zero-width one.
 import server/scenarios {
   Reply, TestClient, anonymous, becomes_true, kill, set_disk_fault, start, write_file,
 }
 import ./main
 import ./scenes {
-  dug, grant, march, refusal, saguaros, sightings, signed_in, sold, status_of, with_owner,
-  withdrawn,
+  dug, grant, march, refusal, reinstated, returned, saguaros, sightings, signed_in, sold, status_of,
+  with_owner, withdrawn,
 }
 
 with scenarios
@@ -19,6 +19,14 @@ const no_break = embed "../test/older/no-break/"
 
 // The same, after 7c4e247 has dug and sold the U on "lot 2".
 const no_break_reopened = embed "../test/older/no-break-reopened/"
+
+// By 7c4e247. Each of these has a permission for 1 saguaro, and one that was dug.
+// - On "lot 1", the line was then corrected to "saguaro^".
+// - On "lot 2", the parcel was corrected to "lot ^ 2", where another saguaro was tagged.
+// - On "lot 3", the line and the plant were a "saguaro^". The plant was corrected to a barrel,
+//   which had a line too, and sold to "Ana Ruiz^". The permission was then withdrawn.
+// - The last has "^" for both its parcel and its species.
+const zero_width = embed "../test/older/zero-width/"
 
 // The server hasn't started yet.
 fn with_files(folder: [(Str, [u8])], scene: fn()) {
@@ -70,6 +78,34 @@ test "a plant that was dug out of its turn is held at the start, and not by a la
     kill()
     start([])
     expect olga.get("/holds").body == holds.body and sold(olga, q, "Bo").status() == 201
+  })
+}
+
+test "saved names are read without their invisible characters, and each plant has its turn" {
+  with_older_data(zero_width, olga => {
+    a = permission_on(olga, "lot+1")
+    expect a.text_at("items.0.terms.allowances.0.species") == "saguaro"
+    expect a.json_at("items.0.backed") == "[1]"
+    expect tags_on(olga, "lot+1").map(tag => status_of(tag)) == ["clear"]
+    expect tags_on(olga, "lot+2").map(tag => status_of(tag)) == ["clear", "do_not_dig"]
+
+    p = olga.get("/holds?holder=Ana+Ruiz").text_at("items.0.plants.0.tag")
+    record = olga.get("/tags/{p}/plant")
+    expect record.text_at("plant.holder") == "Ana Ruiz\u{200b}"
+    expect record.text_at("corrections.0.species") == "saguaro"
+    expect returned(olga, p, "Ana Ruiz").status() == 200
+  })
+}
+
+test "a saved name that had only invisible characters is empty, and still matches itself" {
+  with_older_data(zero_width, olga => {
+    id = olga.get("/permissions").text_at("items.3.id")
+    expect olga.get("/permissions/{id}").text_at("terms.parcel") == ""
+    p = withdrawn(olga, id).text_at("holds.items.0.plants.0.tag")
+    kill()
+    start([])
+    expect reinstated(olga, id).json_at("permission.backed") == "[1]"
+    expect status_of(p) == "clear" and anonymous().get("/tags/{p}").text_at("species") == ""
   })
 }
 
