@@ -6,6 +6,26 @@ test "names that differ only in case or spacing are the same" {
   expect Name.read("  ") is none and Name.read("a".repeat(101)) is none
 }
 
+// Default_Ignorable_Code_Point, from Unicode's DerivedCoreProperties.txt.
+fn is_ignorable(code: Int) -> Bool {
+  code is 0xad | 0x34f | 0x61c | 0x115f..=0x1160 | 0x17b4..=0x17b5 | 0x180b..=0x180f
+    or code is 0x200b..=0x200f | 0x202a..=0x202e | 0x2060..=0x206f | 0x3164 | 0xfe00..=0xfe0f
+    or code is 0xfeff | 0xffa0 | 0xfff0..=0xfff8 | 0x1bca0..=0x1bca3 | 0x1d173..=0x1d17a
+    or code is 0xe0000..=0xe0fff
+}
+
+test "a name ignores just the default ignorable characters, even between spaces or before an accent" {
+  set_time_limit(2m)
+  for code in 0..=0x10ffff {
+    c = Char.of(u32(code)) else continue
+    expect (key_of("a{c}b") == "ab") == is_ignorable(code)
+    if not is_ignorable(code) { continue }
+
+    expect key_of("{c} Jose{c}\u{301} {c} Ruiz {c}") == "josé ruiz"
+    expect Name.read("{c}") is none and Name.read("{c} {c}") is none
+  }
+}
+
 // A name is accepted unless it's blank, or too long as it's typed or shown. What's shown of it can
 // be sent back, and is then the same name.
 fn expect_to_come_back(typed: Str) {
@@ -28,7 +48,7 @@ test "a name can be sent back as it's shown, with any character at the limit of 
 // Characters that grow, shrink, join or change with their neighbors.
 const odd_characters: List<Char> = [
   'İ', 'J', 'Σ', 'ẞ', 'e', ' ', '\u{a0}', '\u{301}', '\u{307}', '\u{30c}', '\u{323}', '\u{344}',
-  '\u{958}', '\u{1100}', '\u{1161}', '\u{2000}', '\u{fb2c}',
+  '\u{958}', '\u{1100}', '\u{1161}', '\u{2000}', '\u{200b}', '\u{34f}', '\u{fb2c}',
 ]
 
 test "a name can be sent back as it's shown, whatever its characters do to each other" {

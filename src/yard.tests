@@ -1,9 +1,10 @@
 import json
 import tasks
+import unicode
 import server/scenarios { anonymous }
 import ./scenes {
-  cutting_of, dug, grant, march, saguaros, sightings, sold, status_of, tagged, with_owner,
-  withdrawn, returned, reinstated, refusal, fields_at,
+  cutting_of, dug, grant, march, redescribed, saguaros, sightings, sold, status_of, tagged,
+  with_owner, withdrawn, returned, reinstated, refusal, fields_at,
 }
 
 with scenarios
@@ -154,5 +155,41 @@ test "when two returns race a resale, only one of them succeeds" {
 
     [winner] = replies.filter(reply => reply.status() != 409) else panic("just one succeeds")
     expect winner.int_at("sales.size") == 2 and winner.body == olga.get("/tags/{p}/plant").body
+  })
+}
+
+test "every name that's compared matches, whatever invisible characters either side has" {
+  set_time_limit(2m)
+  ignorable = List
+    .filled_by(0x110000, at => u32(at))
+    .filter_map(code => Char.of(code))
+    .filter(c => unicode.is_default_ignorable(c))
+  with_owner(olga => {
+    for chunk in ignorable.chunks(80) {
+      // The two sides have different ones, in different places.
+      unseen = chunk.map(c => "{c}")
+      (one, other) = (unseen[..unseen.size / 2].join(""), unseen[unseen.size / 2..].join(""))
+      parcel = "lot {Int(chunk[0])}"
+      a = grant(olga, march(saguaros(1)).replace("Lot 7", one + parcel).replace("Sag", "S{one}ag"))
+      report = sightings([40]).replace("lot 7", parcel + other).replace("saguaro", "sagu{other}aro")
+      found = olga.post("/finds", report)
+      expect found.text_at("plants.0.outcome") == "tagged"
+      for list in ["finds", "permissions"] {
+        query = "{one}{parcel}".percent_encode()
+        expect olga.get("/{list}?parcel={query}").int_at("items.size") == 1
+      }
+
+      tag = found.text_at("plants.0.tag")
+      record = olga.post("/tags/{tag}/dig", `{}`)
+      expect record.text_at("find.parcel") == parcel and record.text_at("find.species") == "saguaro"
+      expect redescribed(olga, tag, species: "saguaro{one}").json_at("corrections") == "[]"
+
+      _ = sold(olga, tag, "Ana{one}")
+      expect sold(olga, tag, "B{one}o", seller: "{other}Ana").text_at("plant.holder") == "B{one}o"
+      _ = withdrawn(olga, a)
+      holder = "Bo{other}".percent_encode()
+      expect olga.get("/holds?holder={holder}").text_at("items.0.plants.0.tag") == tag
+      expect returned(olga, tag, "Bo{other}").status() == 200
+    }
   })
 }
