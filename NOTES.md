@@ -41,6 +41,10 @@
 - Parcels and species are compared and shown in lower case, with single spaces. Any other difference
   in spelling makes another parcel or species. Any Unicode space counts as a space, and the name of
   a seller or a holder is compared in the same way.
+- Those comparisons ignore every character that Unicode calls default ignorable. Parcels and species are
+  shown without them, and one that has nothing else gets 400. People's names are shown as typed.
+- Saved names are read in the same way. A saved parcel or species that had only such characters is
+  shown as "", and no request can name it. Its tags and permissions still work.
 - Where an upgrade has made two spellings one, a start fits those plants in again: the dug ones in the
   order of their digs, then the undug ones that have a place, and then those that are waiting. That can
   hold a plant that has been sold, so look at `GET /holds` afterwards. A server that can't save this

@@ -74,6 +74,22 @@ pub fn Find.status(self) -> Status {
 // How a find was described until someone corrected it, and why they did.
 pub data Correction { species: Name, height_cm: Height, reason: Text, stamp: Stamp }
 
+// Its species can have invisible characters.
+data CorrectionV1 { species: Name, height_cm: Height, reason: Text, stamp: Stamp }
+pub CorrectionV1 is store.Row
+
+pub Correction is store.Row {
+  version = 2
+  fn upgrade(take old: CorrectionV1) -> Correction {
+    Correction {
+      species: old.species.rekeyed(),
+      height_cm: old.height_cm,
+      reason: old.reason,
+      stamp: old.stamp,
+    }
+  }
+}
+
 // What a tag is tied to: the plant that was found, or a cutting.
 pub data Plant {
   origin: Text,  // the id of the find that it comes from

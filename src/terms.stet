@@ -4,13 +4,19 @@ import time
 import unicode
 import server/store
 
-// Names are compared by this, which drops their case and spacing.
-pub fn key_of(name: Str) -> Text { single_spaced(unicode.name_key(name)) }
+// Names are compared by this, which drops their case, spacing and invisible characters. Those go
+// first, since one can keep a letter apart from its accent.
+pub fn key_of(name: Str) -> Text { single_spaced(unicode.name_key(visible(name))) }
+
+fn visible(text: Str) -> Text {
+  if text.is_ascii() { return text }
+  unicode.split_where(text, unicode.is_default_ignorable).join("")
+}
 
 fn single_spaced(text: Str) -> Text { unicode.words(text).join(" ") }
 
-// The name of a parcel or a species. Case and spacing are dropped as it's read, so that "Saguaro"
-// on a permission and "saguaro " from a crew are the same.
+// The name of a parcel or a species. Only its key is kept, so that "Saguaro" on a permission and
+// "saguaro " from a crew are the same.
 pub type Name { pub readonly key: Text }
 
 pub Name is Shown {
@@ -28,7 +34,7 @@ pub Name is FromText {
     if 1 <= key.char_count() <= 100 { Name { key } } else { none }
   }
 
-  // A saved key can be over the limit.
+  // A saved key can be over the limit, or empty.
   fn read_saved(text: Str) -> Name? { Name { key: text } }
 }
 
@@ -88,6 +94,47 @@ pub fn Terms.covers(self, line: Size, specimen: Specimen) -> Bool {
     and @parcel == specimen.parcel
 }
 
+// ## Rows from before version 3
+//
+// Their names can have invisible characters. One that has nothing else becomes empty.
+
+pub fn Name.rekeyed(self) -> Name { Name { key: key_of(@key) } }
+
+data TermsV2 {
+  landowner: Words,
+  parcel: Name,
+  first_day: time.Date,
+  last_day: time.Date,
+  allowances: Allowances,
+} where first_day <= last_day, "first_day can't be after last_day"
+
+pub Terms is store.Row {
+  version = 3
+  fn upgrade(take old: TermsV2) -> Terms {
+    Terms {
+      landowner: old.landowner,
+      parcel: old.parcel.rekeyed(),
+      first_day: old.first_day,
+      last_day: old.last_day,
+      allowances: old.allowances.map(line => Allowance { ..line, species: line.species.rekeyed() }),
+    }
+  }
+}
+
+data SpecimenV2 { parcel: Name, species: Name, height_cm: Height, day: time.Date }
+
+pub Specimen is store.Row {
+  version = 3
+  fn upgrade(take old: SpecimenV2) -> Specimen {
+    Specimen {
+      parcel: old.parcel.rekeyed(),
+      species: old.species.rekeyed(),
+      height_cm: old.height_cm,
+      day: old.day,
+    }
+  }
+}
+
 // ## Rows from before version 2
 //
 // Their names can have spaces other than ASCII's, which no name that's read now would match.
@@ -104,10 +151,10 @@ data TermsV1 {
 
 pub TermsV1 is store.Row
 
-pub Terms is store.Row {
+pub TermsV2 is store.Row {
   version = 2
-  fn upgrade(take old: TermsV1) -> Terms {
-    Terms {
+  fn upgrade(take old: TermsV1) -> TermsV2 {
+    TermsV2 {
       landowner: old.landowner,
       parcel: old.parcel.respaced(),
       first_day: old.first_day,
@@ -123,10 +170,10 @@ pub Terms is store.Row {
 data SpecimenV1 { parcel: Name, species: Name, height_cm: Height, day: time.Date }
 pub SpecimenV1 is store.Row
 
-pub Specimen is store.Row {
+pub SpecimenV2 is store.Row {
   version = 2
-  fn upgrade(take old: SpecimenV1) -> Specimen {
-    Specimen {
+  fn upgrade(take old: SpecimenV1) -> SpecimenV2 {
+    SpecimenV2 {
       parcel: old.parcel.respaced(),
       species: old.species.respaced(),
       height_cm: old.height_cm,
