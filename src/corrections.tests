@@ -150,6 +150,23 @@ test "a correction refuses a bad body, a stranger, a bad tag and a cutting" {
   })
 }
 
+test "once the plant that was found has ended, a cutting's tag corrects the find" {
+  with_owner(olga => {
+    a = grant(olga, march("{saguaros(1, 10, 100)},{barrels(1, 10, 100)}"))
+    (p, cal) = (dug(olga, 54), crew_of(olga))
+    (c, d) = (cutting_of(olga, p), cutting_of(olga, p))
+    expect refusal(redescribed(cal, c, species: "barrel")) == (409, "is_cutting")
+
+    _ = ended(cal, p, "died")
+    reply = redescribed(cal, c, species: "barrel")
+    expect reply.status() == 200 and is_record(reply, record_of(olga, c))
+    expect reply.text_at("plant.tag") == c and history(reply) == [("saguaro", 54)]
+    expect anonymous().get("/tags/{d}").text_at("species") == "barrel"
+    expect backed(olga, a) == "[0,1]"
+    expect refusal(redescribed(cal, p, species: "saguaro")) == (409, "void_tag")
+  })
+}
+
 test "a released plant has no corrections, and takes no other's with it" {
   with_owner(olga => {
     _ = grant(olga, march(saguaros(2)))
