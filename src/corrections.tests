@@ -167,6 +167,32 @@ test "once the plant that was found has ended, a cutting's tag corrects the find
   })
 }
 
+test "whichever of a family have ended, and however, those that live can be corrected" {
+  endings = List.filled_by(3, _ => each<Text?>(none, "died", "given_back"))
+  with_owner(olga => {
+    _ = grant(olga, march(saguaros(1)))
+    (p, cal) = (dug(olga, 54), crew_of(olga))
+    c = cutting_of(olga, p)
+    family = [p, c, cutting_of(olga, c)]
+    var living = List<Text>()
+    for at, tag in family {
+      if endings[at] is some(reason) { _ = ended(olga, tag, reason) } else { living.push(tag) }
+    }
+
+    for tag in family {
+      if not living.has(tag) {
+        expect refusal(redescribed(olga, tag, species: "barrel")) == (409, "void_tag")
+      } else if tag != p and living.has(p) {
+        expect refusal(redescribed(olga, tag, species: "barrel")) == (409, "is_cutting")
+      } else {
+        expect refusal(redescribed(cal, tag, species: "barrel")) == (409, "no_room")
+        expect put_out(redescribed(olga, tag, species: "barrel")) == (living, [])
+        expect shown(redescribed(cal, tag, species: "saguaro")) == ("clear", "saguaro", 54)
+      }
+    }
+  })
+}
+
 test "a released plant has no corrections, and takes no other's with it" {
   with_owner(olga => {
     _ = grant(olga, march(saguaros(2)))

@@ -428,7 +428,7 @@ fn Model.correct(
     tags.append(other.living().map(piece => piece.tag()))
   }
 
-  outcome = if member > 0 {
+  outcome = if member > 0 and was.family[0].ended is none {
     "is_cutting"
   } else if takes_a_place and not is_manager {
     "no_room"
@@ -441,6 +441,7 @@ fn Model.correct(
   expect outcome_of(reply) == outcome
   if outcome != "ok" { return }
 
+  expect reply.text_at("plant.tag") == was.family[member].tag()
   expect reply.json_at("held") == json.encode(held)
   expect reply.json_at("do_not_dig") == json.encode(do_not_dig)
   self = trial
@@ -866,6 +867,13 @@ test "the server agrees with the model all through a recall" (seed: u64) with sc
     model.revise(olga, 0, offer)
     model.review(olga)
     model.start_on_older_data(edit rng)
+
+    // One lives on only in its cuttings.
+    if model.any_plant(edit rng, is_dug: true) is some(at) {
+      model.plants[at].cut(olga, 0, 2)
+      model.end(olga, at, 0, "died")
+    }
+
     for _ in 0..12 {
       model.review(olga)
       at = model.any_plant(edit rng, is_dug: rng.below(4) > 0) else continue
