@@ -53,8 +53,9 @@
 - A find's parcel can't be corrected. If it was mistyped on both a permission and its finds,
   correcting the permission holds the dug plants for as long as it stays correct.
 - A plant's correction gives 400 for a bad body, whatever the tag. Next it refuses a bad tag as a sale
-  does, and then a cutting's with 409 `is_cutting`. So once the plant that was found has ended, its
-  cuttings' description is fixed. Sending what's already saved gets 200, and saves nothing.
+  does, and then a cutting's with 409 `is_cutting`, unless the plant that was found has ended. Any
+  live cutting's tag then corrects the find, and gets that cutting's record. Sending what's already
+  saved gets 200, and saves nothing.
 - A corrected plant is fitted in again in its usual turn: a dug one by the order of its dig, and an
   undug one that has a place ahead of those that are waiting. A place that it leaves goes to held
   finds in the order of their digs, and then to waiting ones.

@@ -29,7 +29,7 @@ data Corrected is Json {
 fn correct(caller: SignedIn<Text>, request: Request, code: Str, sent: NewDescription) -> Response {
   database.write(request, caller, (state, tx) => {
     (id, plant) = tags.bearer(state, code)
-    if plant.parent is not none {
+    if plant.parent is not none and state.plants.get(plant.origin)?.ended is none {
       fail error.conflict("only the plant that was found can be corrected", code: "is_cutting")
     }
 
