@@ -2,9 +2,9 @@
 import tasks
 import server/access_test { Customer }
 import server/request_search
-import server/scenarios { Reply, TestClient, anonymous }
+import server/scenarios { Reply, TestClient, anonymous, day, start, wait }
 import ./scenes {
-  admitted, corrected, cutting_of, dug, ended, grant, march, person, redescribed, returned,
+  admitted, corrected, crew_of, cutting_of, dug, ended, grant, march, person, redescribed, returned,
   saguaros, signed_in, sold, status_of, tagged, with_owner, with_server, withdrawn,
 }
 
@@ -110,5 +110,21 @@ test "whatever fails, what was acknowledged is kept, and a retry issues no secon
     expect status_of(retries[0].text_at("plant.tag")) == "held"
     expect olga.get("/tags/{tag}/plant").int_at("tags.size") == 2
     expect olga.get("/finds?parcel=lot+7").int_at("items.size") == 2
+  })
+}
+
+// ## Late retries
+
+test "a report that's sent again after six days gets the same tag" with scenarios {
+  with_owner(olga => {
+    a = grant(olga, march(saguaros(2, 10, 100)))
+    report = `{"parcel":"lot 7","plants":[{"species":"saguaro","height_cm":54}]}`
+    first = crew_of(olga).with_header("idempotency-key", "key").post("/finds", report)
+
+    wait(day * 6)
+    start([])
+    retry = signed_in("cal").with_header("idempotency-key", "key").post("/finds", report)
+    expect retry.status() == 200 and retry.body == first.body
+    expect olga.get("/permissions/{a}").json_at("backed") == "[1]"
   })
 }
