@@ -128,3 +128,52 @@ test "a report that's sent again after six days gets the same tag" with scenario
     expect olga.get("/permissions/{a}").json_at("backed") == "[1]"
   })
 }
+
+test "for seven days, a retry of any of the yard's writes gets the first reply" with scenarios {
+  delay = each(25h, day * 3, day * 7 - 5m)
+  with_owner(olga => {
+    a = grant(olga, march(saguaros(2_000)))
+    empty = grant(olga, march(saguaros(0)))
+    (p, q, r) = (tagged(olga, 54), tagged(olga, 54), tagged(olga, 54))
+    lost = dug(olga, 54)
+    writes: List<(Str, Text, Text)> = [
+      ("POST", "/permissions", march(saguaros(0))),
+      (
+        "PUT",
+        "/permissions/{empty}",
+        "\{\"revision\":1,\"reason\":\"x\",\"terms\":{march(saguaros(0))}}",
+      ),
+      ("POST", "/finds", scenes.sightings(List.filled(1_000, 54))),
+      ("POST", "/tags/{q}/reschedule", `{"dig_on":"2027-03-02"}`),
+      ("POST", "/tags/{q}/release", ""),
+      ("POST", "/tags/{p}/dig", `{}`),
+      ("POST", "/tags/{p}/cuttings", `{"count":1000}`),
+      ("POST", "/tags/{p}/correct", `{"height_cm":45,"reason":"typo"}`),
+      ("POST", "/tags/{p}/sell", `{"buyer":"Ana"}`),
+      ("POST", "/tags/{p}/return", `{"from":"Ana"}`),
+      ("POST", "/tags/{p}/end", `{"reason":"died"}`),
+      ("POST", "/tags/{lost}/replace", `{"reason":"lost"}`),
+      ("POST", "/permissions/{a}/withdraw", `{"reason":"x"}`),
+      ("POST", "/tags/{r}/admit", "\{\"permission\":\"{a}\"}"),
+      ("POST", "/permissions/{a}/reinstate", `{"reason":"x"}`),
+    ]
+
+    first = send_each(olga, writes)
+    expect first.all(((status, _)) => status < 300)
+    counts = olga.get("/permissions").body
+
+    wait(delay)
+    start([])
+    expect send_each(signed_in("olga"), writes) == first
+    expect olga.get("/permissions").body == counts
+  })
+}
+
+// Sends each write under its own key, and returns the status and the body of each reply.
+fn send_each(client: TestClient, writes: [(Str, Text, Text)]) -> List<(Int, Text)> {
+  List.filled_by(writes.size, at => {
+    (method, path, body) = writes[at]
+    reply = client.with_header("idempotency-key", "key-{at}").call(method, path, body)
+    (reply.status(), copy reply.body)
+  })
+}
