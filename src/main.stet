@@ -43,6 +43,12 @@ fn sign_in(request: http.SignInRequest) -> auth.SignIn<Text> {
   members.identify_caller(request, database.members())
 }
 
+// A crew can be out of signal over a weekend. A person may still use 100,000 keys on each day.
+const store_options = saved_state.Options {
+  idempotency_key_ttl: 24h * 7,
+  max_idempotency_keys_per_caller: 700_000,
+}
+
 fn main() {
   system.private_file_modes()  // so that this machine's other users can't read what it saves
   host = settings.host("HOST") else "127.0.0.1"
@@ -51,7 +57,7 @@ fn main() {
 
   // Check the settings first, since opening the data may upgrade it, and that can't be undone.
   http_config.validate(host)
-  with saved_state.Store = database.open() {
+  with saved_state.Store = database.open(store_options) {
     repairs.settle_parcels()
     role = accounts.role_for_new_owner()
     members.add_admin_from_env("OWNER_NAME", "OWNER_PASSWORD", database, role)
