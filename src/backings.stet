@@ -154,3 +154,15 @@ pub spec fn spares_others(was: State, now: State, admitted: Text) -> Bool {
     }
   }
 }
+
+// Any other plant that has lost its place had it from the permission that this one was dug under.
+// So if this one is undug, none has.
+pub spec fn spares_other_permissions(was: State, now: State, corrected: Text) -> Bool {
+  every id: Text {
+    if id != corrected
+        and was.finds.row(id)?.backing is some(backing)
+        and now.finds.row(id)?.backing is none {
+      was.finds.row(corrected)?.dig?.permission == backing.permission
+    }
+  }
+}

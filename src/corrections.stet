@@ -47,6 +47,17 @@ fn correct(caller: SignedIn<Text>, request: Request, code: Str, sent: NewDescrip
 fn redescribe(edit state: State, tx: Tx, id: Text, find: Find, sent: NewDescription) -> List<Text> {
   proved require state.finds.row(id) == find
   claim if backings.are_all_settled(old state) { backings.are_all_settled(state) }
+  claim if succeeds and backings.are_all_settled(old state) {
+    backings.spares_other_permissions(old state, state, id)
+  }
+
+  claim if succeeds {
+    every key: Text {
+      result.has(key)
+        == ((old state).finds.row(key)?.backing is not none
+          and state.finds.row(key)?.backing is none)
+    }
+  }
 
   // It's refused just if it's the crew's, and has left some find without its place.
   claim fails == (tx.role < manager_role and not backings.takes_no_place(old state, state))
@@ -87,6 +98,15 @@ fn redescribe(edit state: State, tx: Tx, id: Text, find: Find, sent: NewDescript
   were_placed = placed_on(state, was.parcel)
   state.finds.put(id, Find { ..find, specimen })
   proof backings.stays_settled(old state, state)
+  spec earlier = backings.finds_on(old state, was.parcel)
+  prove if backings.are_all_settled(old state) {
+    if change is :permission(_) {
+      parcels.corrects_a_dig(state, was.parcel, earlier, id, change)
+    } else {
+      find.dig is not none or parcels.is_based_on(state, was.parcel, earlier, change)
+    }
+  }
+
   parcels.settle(edit state, was.parcel, change)
   put_out = were_placed.filter(placed => state.finds.get(placed)?.backing is none)
   if not is_manager and not put_out.is_empty() {

@@ -89,6 +89,29 @@ pub spec fn adds_last_dig(
     }
 }
 
+// `earlier` was settled, and all that has changed is the description of a dug plant. The change
+// disturbs the permission that it was dug under.
+pub spec fn corrects_a_dig(
+  state: State,
+  parcel: Name,
+  earlier: Finds,
+  corrected: Text,
+  change: Change,
+) -> Bool {
+  finds = backings.finds_on(state, parcel)
+  backings.is_settled(backings.permissions_on(state, parcel), earlier)
+    and earlier.get(corrected)?.dig is some(dig)
+    and finds.get(corrected)?.dig == dig
+    and change == :permission(dig.permission)
+    and every id: Text { id == corrected or finds.get(id) == earlier.get(id) }
+}
+
+// This plant is secure, and wasn't dug under a permission that's disturbed.
+pub spec fn is_bystander(id: Text, find: Find, change: Change) -> Bool {
+  is_secure(id, find, change)
+    and not (find.dig is some(dig) and change == :permission(dig.permission))
+}
+
 // `earlier` was settled, and all that has changed is that some of its finds have gone.
 pub spec fn is_left_from(state: State, parcel: Name, earlier: Finds) -> Bool {
   backings.is_settled(backings.permissions_on(state, parcel), earlier) and every id: Text {
@@ -155,6 +178,21 @@ pub fn settle(edit state: State, parcel: Name, change: Change = :added_or_remove
     }
   }
 
+  // A dug plant's new description takes none from another permission's plants.
+  claim every earlier: Finds {
+    every corrected: Text {
+      if corrects_a_dig(old state, parcel, earlier, corrected, change) {
+        every id: Text {
+          if (old state).finds.row(id) is some(find)
+              and find.backing is not none
+              and is_bystander(id, find, change) {
+            state.finds.row(id)?.backing is not none
+          }
+        }
+      }
+    }
+  }
+
   slots = slots_on(state, parcel)
   finds = finds_on(state, parcel, change)
   plants = candidates(slots, finds)
@@ -205,6 +243,21 @@ pub fn settle(edit state: State, parcel: Name, change: Change = :added_or_remove
     if is_left_from(old state, parcel, earlier) {
       fewer_plants_spare_the_secure(
         permissions, earlier, settled, finds, slots, plants, slot_of, change,
+      )
+    }
+  }
+
+  prove every earlier: Finds {
+    every corrected: Text {
+      if corrects_a_dig(old state, parcel, earlier, corrected, change) {
+        keeps_bystanders_places(finds, slot_of, change, finds.size)
+      }
+    }
+  } by {
+    if corrects_a_dig(old state, parcel, earlier, corrected, change)
+        and change is :permission(named) {
+      bystanders_are_spared(
+        permissions, earlier, corrected, settled, finds, slots, plants, slot_of, named, finds.size,
       )
     }
   }

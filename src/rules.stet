@@ -89,6 +89,15 @@ pub State is saved_state.Stored {
           }
         }
       }
+
+      // Nor does a correction take one from another permission's, even if it's a manager's.
+      proved require if backings.are_all_settled(before) {
+        every id: Text {
+          if is_correction(before.finds.row(id), after.finds.row(id)) {
+            backings.spares_other_permissions(before, after, id)
+          }
+        }
+      }
     }
   }
 }

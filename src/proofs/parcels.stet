@@ -461,6 +461,81 @@ proof fn last_dig_spares_the_secure(
   }
 }
 
+spec fn keeps_bystanders_places(
+  finds: [(Text, Find)],
+  slot_of: [Size?],
+  change: Change,
+  end: Int,
+) -> Bool {
+  end <= finds.size == slot_of.size and every p in 0..end {
+    if is_bystander(finds[p].0, finds[p].1, change) {
+      (slot_of[p] is none) == (finds[p].1.backing is none)
+    }
+  }
+}
+
+// The named permission's dug plants use only its own lines, so either way of placing them goes with
+// either way of placing the others. Each of those therefore has room just if it had earlier.
+proof fn bystanders_are_spared(
+  permissions: Permissions,
+  earlier: Finds,
+  corrected: Text,
+  settled: Finds,
+  finds: [(Text, Find)],
+  slots: [Slot],
+  plants: [Candidate],
+  slot_of: [Size?],
+  named: Text,
+  end: Int,
+) {
+  require is_allocated(permissions, settled, finds, slots, plants, slot_of),
+    is_in_order(finds, :permission(named))
+  require backings.is_settled(permissions, earlier), backings.is_settled(permissions, settled)
+  require 0 <= end <= finds.size
+  require earlier.get(corrected)?.dig?.permission == named
+  require settled.get(corrected)?.dig?.permission == named
+  require every row in finds { row.0 == corrected or earlier.get(row.0) == row.1 }
+  require every id: Text {
+    if id != corrected and earlier.get(id) is some(find) { finds.has((id, find)) }
+  }
+
+  claim keeps_bystanders_places(finds, slot_of, :permission(named), end)
+  decreases end
+
+  if end > 0 {
+    p = end - 1
+    bystanders_are_spared(
+      permissions, earlier, corrected, settled, finds, slots, plants, slot_of, named, p,
+    )
+    (id, find) = finds[p]
+    if is_bystander(id, find, :permission(named)) {
+      if find.backing is not none and slot_of[p] is none {
+        mixed = backings.mix(settled, named, earlier.without(corrected))
+        backings.mix_is_settled(permissions, settled, named, earlier, corrected)
+        prove mixed.get(id) == find
+        prove places_earlier(mixed.without(id), finds, slot_of, p)
+        left_out_has_no_room(permissions, mixed.without(id), finds, slots, plants, slot_of, p)
+        backings.own_place_is_room(permissions, mixed, id, find)
+      } else if find.backing is none and slot_of[p] is not none {
+        mixed = backings.mix(earlier, named, settled.without(corrected))
+        backings.mix_is_settled(permissions, earlier, named, settled, corrected)
+        ahead = backings.ahead_of(earlier, id, find.dig)
+        prove mixed.get(id) == in_slot(find, slots, slot_of[p])
+        prove backings.places_all(mixed.without(id), ahead)
+        backings.more_leave_no_room(
+          permissions,
+          ahead,
+          permissions,
+          mixed.without(id),
+          find.specimen,
+          find.dig,
+        )
+        backings.own_place_is_room(permissions, mixed, id, in_slot(find, slots, slot_of[p]))
+      }
+    }
+  }
+}
+
 // A secure plant that was left out would have no room beside those ahead of it, but it has.
 proof fn fewer_plants_spare_the_secure(
   permissions: Permissions,
