@@ -38,12 +38,11 @@
 - A permission has to cover the day of digging. A find names the day that it's to be dug, and is
   fitted in again if it's dug on another.
 - Heights are whole centimeters, from 1 to 3,000. A line without heights covers all of those.
-- Parcels and species are compared and shown in lower case, with single spaces. Any other difference
-  in spelling makes another parcel or species. Any Unicode space counts as a space, and the name of
-  a seller or a holder is compared in the same way.
-- Those comparisons ignore every character that Unicode calls default ignorable. Parcels and species are
-  shown without them, and one that has nothing else gets 400. People's names are shown as typed.
-- Saved names are read in the same way. A saved parcel or species that had only such characters is
+- Parcels and species are compared and shown in lower case, with single spaces. Any Unicode space
+  counts as a space, and every character that Unicode calls default ignorable is dropped. One that has
+  nothing else gets 400. Any other difference in spelling makes another parcel or species.
+- The name of a seller or a holder is compared in the same way, but is shown as it was typed.
+- Saved names are read in the same way. A saved parcel or species that had only ignorable characters is
   shown as "", and no request can name it. Its tags and permissions still work.
 - Where an upgrade has made two spellings one, a start fits those plants in again: the dug ones in the
   order of their digs, then the undug ones that have a place, and then those that are waiting. That can
@@ -115,6 +114,7 @@
   which still shows them all.
 - Digs, sales, returns and endings can't be undone.
 - A withdrawn permission can be corrected, and stays withdrawn.
+- A person can have up to 700,000 idempotency keys from the last seven days. One more gets 429.
 - A tag can be typed in any case and without dashes. O is read as 0, and I and L as 1.
 - There's no password reset. Dismiss the person and add them under a new name. For the owner, restart
   with a new `OWNER_NAME`, and then dismiss the old owner, whose account works until you do. An owner
@@ -127,3 +127,6 @@
   10,000 plants. A request that would pass one of those gets 409 `too_many_…`, and saves nothing.
   A refused plant doesn't count. Dug plants and permissions that have ended count for good, so a find
   that has room can be turned away.
+- Two parcels that an upgrade has joined keep all that they had, even past those limits. While there
+  are too many finds, every report there gets that 409. While there are too many lines, so does any
+  new, corrected or reinstated permission that's in force and leaves them over.
