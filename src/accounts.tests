@@ -1,5 +1,5 @@
 import server/scenarios { TestClient, start }
-import ./scenes { signed_in, march, person, saguaros, with_owner }
+import ./scenes { march, person, saguaros, signed_in, with_owner }
 
 with scenarios
 

@@ -2,8 +2,8 @@ import json
 import tasks
 import server/scenarios { Reply, TestClient, wait }
 import ./scenes {
-  admitted, corrected, cutting_of, dug, grant, march, permission_of, person, saguaros, signed_in,
-  sold, status_of, tagged, with_owner, withdrawn,
+  admitted, corrected, cutting_of, dated, dug, grant, march, permission_of, person, saguaros,
+  signed_in, sold, status_of, tagged, with_owner, withdrawn,
 }
 
 with scenarios
@@ -56,7 +56,7 @@ test "an admitted plant comes before undug ones, and after those that were dug b
 
 test "an admission frees the place that the plant had for another day" {
   with_owner(olga => {
-    a = grant(olga, march(saguaros(1)).replace("03-01", "03-02").replace("03-31", "03-02"))
+    a = grant(olga, dated(saguaros(1), "2027-03-02", "2027-03-02"))
     reply = admitted(olga, tagged(olga, 50, dig_on: "2027-03-02"), a)
     expect outcome(reply) == (200, "held", "[]") and hold_reason(olga) == "not_covered"
     expect reply.text_at("find.dig_on") == "2027-03-01"
@@ -67,7 +67,7 @@ test "an admission frees the place that the plant had for another day" {
 test "an admission is refused if there's room, to the crew, and under the wrong permission" {
   with_owner(olga => {
     a = grant(olga, march(saguaros(1)))
-    elsewhere = grant(olga, march(saguaros(1)).replace("Lot 7", "Lot 8"))
+    elsewhere = grant(olga, march(saguaros(1), parcel: "Lot 8"))
     p = tagged(olga, 50)
     expect admitted(olga, p, a).text_at("error") == "has_room"
     expect status_of(p) == "to_dig"
@@ -86,7 +86,7 @@ test "a plant can be admitted under a permission that has moved to another parce
     terms = march(saguaros(1))
     a = grant(olga, terms)
     p = tagged(olga, 50)
-    _ = corrected(olga, a, terms.replace("Lot 7", "Lot 8"))
+    _ = corrected(olga, a, march(saguaros(1), parcel: "Lot 8"))
     expect outcome(admitted(olga, p, a)) == (200, "held", "[]")
     expect hold_reason(olga) == "not_covered"
     expect admitted(olga, p, a).text_at("error") == "already_dug"
@@ -99,7 +99,7 @@ test "a plant can be admitted under a permission that has moved to another parce
 test "an admission's refusals come in order, and save nothing" {
   with_owner(olga => {
     a = grant(olga, march(saguaros(2)))
-    elsewhere = grant(olga, march(saguaros(1)).replace("Lot 7", "Lot 8"))
+    elsewhere = grant(olga, march(saguaros(1), parcel: "Lot 8"))
     (was_dug, lost) = (dug(olga, 50), tagged(olga, 50))
     p = olga.post("/tags/{lost}/replace", `{"reason":"lost"}`).text_at("plant.tag")
     wait(24h)

@@ -3,7 +3,7 @@ import tasks
 import server/scenarios { Reply, TestClient, anonymous, kill, start }
 import ./scenes {
   barrels, corrected, crew_of, cutting_of, dug, ended, fields_at, grant, march, permission_of,
-  person, redescribed, reinstated, refusal, saguaros, signed_in, sold, status_of, tagged,
+  person, redescribed, refusal, reinstated, saguaros, sightings, signed_in, sold, status_of, tagged,
   with_owner, withdrawn,
 }
 
@@ -54,9 +54,8 @@ test "an undug plant of another species moves to another permission, and frees i
     reply = redescribed(olga, tagged(olga, 54), species: " Barrel ")
     expect shown(reply) == ("to_dig", "barrel", 54) and reply.text_at("find.permission") == b
 
-    report = scenes.sightings([54])
-    expect olga.post("/finds", report).text_at("plants.0.permission") == a
-    expect olga.post("/finds", report.replace("saguaro", "barrel")).text_at("plants.0.outcome")
+    expect olga.post("/finds", sightings([54])).text_at("plants.0.permission") == a
+    expect olga.post("/finds", sightings([54], species: "barrel")).text_at("plants.0.outcome")
       == "refused"
   })
 }
@@ -364,7 +363,7 @@ test "a manager's correction takes a place only from the plant's own permission,
     a = grant(olga, march("{saguaros(1, 10, 100)},{barrels(1, 10, 100)}"))
     b = grant(olga, march(barrels(1, 10, 100)))
     p = dug(olga, 54)
-    barrel = scenes.sightings([54]).replace("saguaro", "barrel")
+    barrel = sightings([54], species: "barrel")
     u = olga.post("/finds", barrel).text_at("plants.0.tag")
     v = olga.post("/finds", barrel).text_at("plants.0.tag")
     expect permission_of(olga, u) == a and permission_of(olga, v) == b
@@ -447,7 +446,7 @@ test "when two corrections and a report race for one place, just one has it" {
     replies = simulate(only: [], () => tasks.map_index(3, i => if i < 2 {
       redescribed(cal, tags[i], species: "barrel")
     } else {
-      olga.post("/finds", scenes.sightings([54]).replace("saguaro", "barrel"))
+      olga.post("/finds", sightings([54], species: "barrel"))
     }))
 
     is_reported = replies[2].text_at("plants.0.outcome") == "tagged"

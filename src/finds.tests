@@ -1,7 +1,8 @@
 import tasks
 import server/scenarios { wait }
 import ./scenes {
-  dug, grant, march, permission_of, saguaros, sightings, status_of, tagged, try_find, with_owner,
+  dated, dug, grant, march, permission_of, saguaros, sightings, status_of, tagged, try_find,
+  with_owner,
 }
 
 with scenarios
@@ -44,8 +45,8 @@ test "plants that are refused don't count toward a parcel's 10,000 finds" {
 
 test "a permission lasts until midnight in Tucson" {
   with_owner(olga => {
-    _ = grant(olga, march(saguaros(5)).replace("03-31", "03-01"))
-    for_today = sightings([40]).replace(`"dig_on":"2027-03-01",`, "")
+    _ = grant(olga, dated(saguaros(5), "2027-03-01", "2027-03-01"))
+    for_today = sightings([40], dig_on: none)
     expect try_find(olga, 40, dig_on: "2027-03-02") is none
 
     wait(21h + 55m)
@@ -106,7 +107,7 @@ test "a dug plant can move to another line of its own permission" {
 
 test "a plant that's dug late needs a permission for that day" {
   with_owner(olga => {
-    first_day_only = grant(olga, march(saguaros(2)).replace("03-31", "03-01"))
+    first_day_only = grant(olga, dated(saguaros(2), "2027-03-01", "2027-03-01"))
     (one, two) = (tagged(olga, 40), tagged(olga, 40))
     all_month = grant(olga, march(saguaros(1)))
     wait(24h)
@@ -127,7 +128,7 @@ test "a plant that's dug late needs a permission for that day" {
 test "a new day never takes another plant's place" {
   with_owner(olga => {
     _ = grant(olga, march(saguaros(1)))
-    april = grant(olga, march(saguaros(1)).replace("03-31", "04-30").replace("03-01", "04-01"))
+    april = grant(olga, dated(saguaros(1), "2027-04-01", "2027-04-30"))
     (older, newer) = (tagged(olga, 40), tagged(olga, 40, dig_on: "2027-04-01"))
     in_april = `{"dig_on":"2027-04-02"}`
     expect olga.post("/tags/{older}/reschedule", in_april).text_at("error") == "no_room"

@@ -1,8 +1,8 @@
 import tasks
 import server/scenarios { Reply, move_clock }
 import ./scenes {
-  corrected, cutting_of, dug, ended, grant, march, reinstated, returned, saguaros, sold, status_of,
-  tagged, with_owner, withdrawn,
+  corrected, cutting_of, dug, ended, grant, march, reinstated, returned, saguaros, sightings, sold,
+  status_of, tagged, with_owner, withdrawn,
 }
 
 with scenarios
@@ -139,12 +139,12 @@ test "an invisible character hides no buyer's plant from a recall" {
     p = dug(olga, 54)
     expect sold(olga, p, buyer).text_at("plant.holder") == buyer
 
-    revised = corrected(olga, a, march(saguaros(1, 10, 100)).replace("Lot 7", "Lot 7{unseen}"))
+    revised = corrected(olga, a, march(saguaros(1, 10, 100), parcel: "Lot 7{unseen}"))
     expect status_of(p) == "clear" and revised.text_at("permission.terms.parcel") == "lot 7"
 
     _ = withdrawn(olga, a)
     expect olga.get("/holds?holder=Ana+Ruiz").text_at("items.0.plants.0.tag") == p
     expect returned(olga, p, "Ana Ruiz").status() == 200
-    expect olga.post("/finds", scenes.sightings([54]).replace("saguaro", unseen)).status() == 400
+    expect olga.post("/finds", sightings([54], species: unseen)).status() == 400
   })
 }

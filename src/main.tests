@@ -5,7 +5,7 @@ import server/request_search
 import server/scenarios { Reply, TestClient, anonymous, day, start, wait }
 import ./scenes {
   admitted, corrected, crew_of, cutting_of, dug, ended, grant, march, person, redescribed, returned,
-  saguaros, signed_in, sold, status_of, tagged, with_owner, with_server, withdrawn,
+  saguaros, sightings, signed_in, sold, status_of, tagged, with_owner, with_server, withdrawn,
 }
 
 // ## Every route
@@ -20,7 +20,7 @@ fn set_up_people(name: Str) -> Customer {
     (signed_in("{name}-boss"), signed_in("{name}-crew"), signed_in("{name}-leaver"))
   expect boss.delete("/people/{leaver_id}").status() == 204
 
-  terms = march(saguaros(4, max_cm: 100)).replace("Ruiz", name)
+  terms = march(saguaros(4, max_cm: 100), landowner: name)
   id = grant(boss, terms)
   tag = dug(crew, 40)
   _ = sold(crew, cutting_of(crew, tag), name)
@@ -81,7 +81,7 @@ fn send_once(olga: TestClient, number: Int, tag: Str, permission: Str) -> Reply 
   client = olga.with_header("idempotency-key", "key-{number}")
   match number {
     0 => client.post("/tags/{tag}/replace", `{"reason":"lost"}`)
-    1 => client.post("/finds", scenes.sightings([200]))
+    1 => client.post("/finds", sightings([200]))
     else => withdrawn(client, permission)
   }
 }
@@ -118,7 +118,7 @@ test "whatever fails, what was acknowledged is kept, and a retry issues no secon
 test "a report that's sent again after six days gets the same tag" with scenarios {
   with_owner(olga => {
     a = grant(olga, march(saguaros(2, 10, 100)))
-    report = `{"parcel":"lot 7","plants":[{"species":"saguaro","height_cm":54}]}`
+    report = sightings([54], dig_on: none)
     first = crew_of(olga).with_header("idempotency-key", "key").post("/finds", report)
 
     wait(day * 6)
@@ -143,7 +143,7 @@ test "for seven days, a retry of any of the yard's writes gets the first reply" 
         "/permissions/{empty}",
         "\{\"revision\":1,\"reason\":\"x\",\"terms\":{march(saguaros(0))}}",
       ),
-      ("POST", "/finds", scenes.sightings(List.filled(1_000, 54))),
+      ("POST", "/finds", sightings(List.filled(1_000, 54))),
       ("POST", "/tags/{q}/reschedule", `{"dig_on":"2027-03-02"}`),
       ("POST", "/tags/{q}/release", ""),
       ("POST", "/tags/{p}/dig", `{}`),

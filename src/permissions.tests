@@ -1,8 +1,8 @@
 import tasks
 import server/scenarios { anonymous }
 import ./scenes {
-  corrected, dug, grant, march, permission_of, saguaros, sightings, status_of, tagged, try_find,
-  with_owner, withdrawn,
+  allowance, corrected, dated, dug, grant, march, permission_of, saguaros, sightings, status_of,
+  tagged, try_find, with_owner, withdrawn,
 }
 
 with scenarios
@@ -17,8 +17,8 @@ test "a permission is recorded only if its terms make sense" {
       march(""),
       march(saguaros(-1)),
       march(saguaros(1, 50, 49)),
-      good.replace("2027-03-31", "2027-02-28"),
-      good.replace("Lot 7", " "),
+      dated(saguaros(2), "2027-03-01", "2027-02-28"),
+      march(saguaros(2), parcel: " "),
     ]
     for terms in bad { expect olga.post("/permissions", terms).status() == 400 }
   })
@@ -27,7 +27,7 @@ test "a permission is recorded only if its terms make sense" {
 test "a permission shows how many plants each line backs" {
   with_owner(olga => {
     id = grant(olga, march(saguaros(2, max_cm: 50) + "," + saguaros(2, min_cm: 51)))
-    _ = grant(olga, march(saguaros(2)).replace("Lot 7", "Lot 8"))
+    _ = grant(olga, march(saguaros(2), parcel: "Lot 8"))
     _ = tagged(olga, 51)
     expect olga.get("/permissions/{id}").json_at("backed") == "[0,1]"
     expect olga.get("/permissions/nothing").status() == 404
@@ -79,16 +79,17 @@ test "a lower count drops undug plants first, and then those that were dug last"
 
 test "a dug plant is held if the corrected parcel, species, heights or days leave it out" {
   with_owner(olga => {
-    terms = march(saguaros(1, max_cm: 50))
+    line = saguaros(1, max_cm: 50)
+    terms = march(line)
     id = grant(olga, terms)
     tag = dug(olga, 40)
-    for (right, wrong) in [
-      ("Lot 7", "Lot 8"),
-      ("Saguaro", "Cholla"),
-      (":50", ":39"),
-      ("03-01", "03-02"),
+    for wrong in [
+      march(line, parcel: "Lot 8"),
+      march(allowance("Cholla", 1, max_cm: 50)),
+      march(saguaros(1, max_cm: 39)),
+      dated(line, "2027-03-02", "2027-03-31"),
     ] {
-      _ = corrected(olga, id, terms.replace(right, wrong))
+      _ = corrected(olga, id, wrong)
       expect status_of(tag) == "held"
       _ = corrected(olga, id, terms)
       expect status_of(tag) == "clear"
@@ -104,28 +105,35 @@ test "a parcel that's pasted with a no-break space is the same parcel" {
   with_owner(olga => {
     id = grant(olga, march(saguaros(2)))
     tag = dug(olga, 40)
-    _ = corrected(olga, id, march(saguaros(2)).replace("Lot 7", "Lot\u{a0}7"))
+    _ = corrected(olga, id, march(saguaros(2), parcel: "Lot\u{a0}7"))
     expect status_of(tag) == "clear"
     expect try_find(olga, 40) is not none
   })
+}
+
+// One has it as its parcel, and the other as its species.
+fn terms_that_name(name: Str) -> List<Text> {
+  [march(saguaros(1), parcel: name), march(allowance(name, 1))]
 }
 
 test "a parcel or species that would be shown with over 100 characters is refused" {
   // In lower case, İ is two characters.
   (too_long, longest) = ("İ" + "x".repeat(99), "İ" + "x".repeat(98))
   with_owner(olga => {
-    terms = march(saguaros(1))
-    for name in ["Lot 7", "Saguaro"] {
-      expect olga.post("/permissions", terms.replace(name, too_long)).status() == 400
-      created = olga.post("/permissions", terms.replace(name, longest))
+    for terms in terms_that_name(too_long) {
+      expect olga.post("/permissions", terms).status() == 400
+    }
+
+    for terms in terms_that_name(longest) {
+      created = olga.post("/permissions", terms)
       expect created.status() == 201
 
       shown = created.json_at("terms")
       expect corrected(olga, created.text_at("id"), shown).json_at("permission.terms") == shown
     }
 
-    for name in ["lot 7", "saguaro"] {
-      expect olga.post("/finds", sightings([40]).replace(name, too_long)).status() == 400
+    for report in [sightings([40], parcel: too_long), sightings([40], species: too_long)] {
+      expect olga.post("/finds", report).status() == 400
     }
   })
 }
@@ -146,13 +154,15 @@ test "of two corrections to the same revision one is saved, and the earlier term
   })
 }
 
-fn lines(count: Size) -> Text { march(List.filled(count, saguaros(1)).join(",")) }
+fn lines(count: Size, parcel: Str = "Lot 7") -> Text {
+  march(List.filled(count, saguaros(1)).join(","), parcel)
+}
 
 test "no change takes a parcel past 250 lines, and withdrawn ones don't count" {
   with_owner(olga => {
     for _ in 0..2 { _ = grant(olga, lines(100)) }
     last = grant(olga, lines(50))
-    elsewhere = grant(olga, lines(1).replace("Lot 7", "Lot 8"))
+    elsewhere = grant(olga, lines(1, parcel: "Lot 8"))
     expect corrected(olga, last, lines(51)).text_at("error") == "too_many_lines"
     expect corrected(olga, elsewhere, lines(1)).text_at("error") == "too_many_lines"
 

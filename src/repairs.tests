@@ -73,7 +73,7 @@ test "a plant that was dug out of its turn is held at the start, and not by a la
     holds = olga.get("/holds")
     expect holds.int_at("items.size") == 1 and holds.text_at("items.0.plants.0.holder") == "Ana"
 
-    report = olga.post("/finds", sightings([54]).replace("lot 7", "lot 2"))
+    report = olga.post("/finds", sightings([54], parcel: "lot 2"))
     expect report.text_at("plants.0.outcome") == "tagged"
     kill()
     start([])

@@ -64,25 +64,43 @@ pub fn crew_of(olga: TestClient) -> TestClient {
   signed_in("cal")
 }
 
-// The terms of a permission for March on the parcel "Lot 7".
-pub fn march(allowances: Str) -> Text {
-  `{"landowner":"Ruiz","parcel":"Lot 7","first_day":"2027-03-01","last_day":"2027-03-31",`
-    + `"allowances":[`
-    + allowances
-    + "]}"
+// The terms of a permission. `allowances` has its lines, with commas between them.
+pub fn dated(
+  allowances: Str,
+  first_day: Str,
+  last_day: Str,
+  parcel: Str = "Lot 7",
+  landowner: Str = "Ruiz",
+) -> Text {
+  lines = json.try_decode<json.RawJson>("[{allowances}]") else panic("each line is JSON")
+  json.object()
+    .put("landowner", landowner)
+    .put("parcel", parcel)
+    .put("first_day", first_day)
+    .put("last_day", last_day)
+    .put("allowances", lines)
+    .finish()
 }
 
-pub fn saguaros(count: Int, min_cm: Int = 1, max_cm: Int = 3000) -> Text {
+pub fn march(allowances: Str, parcel: Str = "Lot 7", landowner: Str = "Ruiz") -> Text {
+  dated(allowances, "2027-03-01", "2027-03-31", parcel, landowner)
+}
+
+pub fn allowance(species: Str, count: Int, min_cm: Int = 1, max_cm: Int = 3000) -> Text {
   json.object()
-    .put("species", "Saguaro")
+    .put("species", species)
     .put("min_cm", min_cm)
     .put("max_cm", max_cm)
     .put("count", count)
     .finish()
 }
 
+pub fn saguaros(count: Int, min_cm: Int = 1, max_cm: Int = 3000) -> Text {
+  allowance("Saguaro", count, min_cm, max_cm)
+}
+
 pub fn barrels(count: Int, min_cm: Int = 1, max_cm: Int = 3000) -> Text {
-  saguaros(count, min_cm, max_cm).replace("Saguaro", "Barrel")
+  allowance("Barrel", count, min_cm, max_cm)
 }
 
 // Records a permission, and returns its id.
@@ -90,10 +108,18 @@ pub fn grant(manager: TestClient, terms: Str) -> Text {
   manager.post("/permissions", terms).text_at("id")
 }
 
-// A report of saguaros on "Lot 7".
-pub fn sightings(heights: [Int], dig_on: Str = "2027-03-01") -> Text {
-  plants = heights.map(cm => json.object().put("species", "saguaro").put("height_cm", cm).finish())
-  "\{\"parcel\":\"lot 7\",\"dig_on\":\"{dig_on}\",\"plants\":[{plants.join(",")}]}"
+data Sighting is Json { species: Text, height_cm: Int }
+data Report is Json { parcel: Text, dig_on: Text?, plants: List<Sighting> }
+
+// A report of plants of one species. With no `dig_on`, it leaves that field out.
+pub fn sightings(
+  heights: [Int],
+  take dig_on: Text? = "2027-03-01",
+  species: Str = "saguaro",
+  parcel: Str = "lot 7",
+) -> Text {
+  plants = heights.map(height_cm => Sighting { species, height_cm })
+  json.encode(Report { parcel, dig_on, plants })
 }
 
 // Reports one saguaro, and returns its tag, or none if it's refused.

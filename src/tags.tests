@@ -80,7 +80,7 @@ test "nothing that a stranger is sent depends on a landowner, parcel, height, bu
     olga = signed_in("olga")
     terms = march(saguaros(5))
     id = grant(olga, terms)
-    _ = grant(olga, terms.replace("Lot 7", "Lot 8"))
+    _ = grant(olga, march(saguaros(5), parcel: "Lot 8"))
     tag = dug(olga, 40)
     (cutting, ending) = (cutting_of(olga, tag), cutting_of(olga, tag))
 
@@ -96,10 +96,10 @@ test "nothing that a stranger is sent depends on a landowner, parcel, height, bu
         sold(olga, cutting, "Ana")
       },
       () => {
-        _ = olga.post("/finds", sightings([41]).replace("lot 7", "lot 8"))
+        _ = olga.post("/finds", sightings([41], parcel: "lot 8"))
         _ = redescribed(olga, tag, height_cm: 45, reason: "the glare")
         _ = olga.post("/tags/{tag}/replace", `{"reason":"stolen"}`)
-        _ = corrected(olga, id, terms.replace("Ruiz", "Yazzie"))
+        _ = corrected(olga, id, march(saguaros(5), landowner: "Yazzie"))
         _ = ended(olga, ending, "given_back")
         sold(olga, cutting, "Bo")
       },

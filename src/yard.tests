@@ -1,10 +1,9 @@
-import json
 import tasks
 import unicode
 import server/scenarios { anonymous }
 import ./scenes {
-  cutting_of, dug, grant, march, redescribed, saguaros, sightings, sold, status_of, tagged,
-  with_owner, withdrawn, returned, reinstated, refusal, fields_at,
+  allowance, cutting_of, dug, fields_at, grant, march, redescribed, refusal, reinstated, returned,
+  saguaros, sightings, sold, status_of, tagged, with_owner, withdrawn,
 }
 
 with scenarios
@@ -82,13 +81,11 @@ test "parcels, species and sellers match, whatever spaces are in them or around 
     .filter_map(code => Char.of(code))
     .filter(c => c.is_space())
   with_owner(olga => {
-    _ = grant(olga, march(saguaros(100)).replace("Saguaro", "Carnegiea gigantea"))
+    _ = grant(olga, march(allowance("Carnegiea gigantea", 100)))
     for space in spaces {
       for gap in ["{space}", "{space} {space}"] {
-        report = sightings([40])
-          .replace(`"lot 7"`, json.quote("{gap}Lot{gap}7{gap}"))
-          .replace(`"saguaro"`, json.quote("{gap}Carnegiea{gap}gigantea{gap}"))
-        found = olga.post("/finds", report)
+        (parcel, species) = ("{gap}Lot{gap}7{gap}", "{gap}Carnegiea{gap}gigantea{gap}")
+        found = olga.post("/finds", sightings([40], species: species, parcel: parcel))
         expect found.text_at("plants.0.outcome") == "tagged"
 
         tag = found.text_at("plants.0.tag")
@@ -170,8 +167,8 @@ test "every name that's compared matches, whatever invisible characters either s
       unseen = chunk.map(c => "{c}")
       (one, other) = (unseen[..unseen.size / 2].join(""), unseen[unseen.size / 2..].join(""))
       parcel = "lot {Int(chunk[0])}"
-      a = grant(olga, march(saguaros(1)).replace("Lot 7", one + parcel).replace("Sag", "S{one}ag"))
-      report = sightings([40]).replace("lot 7", parcel + other).replace("saguaro", "sagu{other}aro")
+      a = grant(olga, march(allowance("S{one}aguaro", 1), parcel: one + parcel))
+      report = sightings([40], species: "sagu{other}aro", parcel: parcel + other)
       found = olga.post("/finds", report)
       expect found.text_at("plants.0.outcome") == "tagged"
       for list in ["finds", "permissions"] {
