@@ -2,8 +2,9 @@ import json
 import tasks
 import server/scenarios { Reply, TestClient, wait }
 import ./scenes {
-  admitted, corrected, cutting_of, dated, dug, grant, march, permission_of, person, saguaros,
-  signed_in, sold, status_of, tagged, with_owner, withdrawn,
+  admitted, corrected, cutting_of, dated, dug, dug_up, grant, is_record, march, new_tag_for,
+  permission_of, person, record_of, refusal, reinstated, saguaros, signed_in, sold, status_of,
+  tagged, tags_at, with_key, with_owner, withdrawn,
 }
 
 with scenarios
@@ -21,19 +22,19 @@ test "a plant that's admitted after a withdrawal is held with its cuttings, unti
     a = grant(olga, march(saguaros(3)))
     p = tagged(olga, 50)
     _ = withdrawn(olga, a)
-    expect olga.post("/tags/{p}/dig", `{}`).text_at("error") == "no_room"
+    expect refusal(dug_up(olga, p)) == (409, "no_room")
 
     reply = admitted(olga, p, a)
     expect outcome(reply) == (200, "held", "[]")
-    expect reply.body == olga.get("/tags/{p}/plant").body.trim_suffix("}") + `,"do_not_dig":[]}`
+    expect is_record(reply, record_of(olga, p), ["do_not_dig"])
 
     family = [p, cutting_of(olga, p), cutting_of(olga, p)]
     holds = olga.get("/permissions/{a}/holds")
     expect holds.text_at("items.0.reason") == "withdrawn"
     for at, tag in family { expect holds.text_at("items.0.plants.{at}.tag") == tag }
-    expect sold(olga, p, "Ana").text_at("error") == "held"
+    expect refusal(sold(olga, p, "Ana")) == (409, "held")
 
-    _ = olga.post("/permissions/{a}/reinstate", `{"reason":"a mistake"}`)
+    _ = reinstated(olga, a)
     for tag in family { expect status_of(tag) == "clear" }
   })
 }
@@ -69,14 +70,14 @@ test "an admission is refused if there's room, to the crew, and under the wrong 
     a = grant(olga, march(saguaros(1)))
     elsewhere = grant(olga, march(saguaros(1), parcel: "Lot 8"))
     p = tagged(olga, 50)
-    expect admitted(olga, p, a).text_at("error") == "has_room"
+    expect refusal(admitted(olga, p, a)) == (409, "has_room")
     expect status_of(p) == "to_dig"
 
     _ = withdrawn(olga, a)
     _ = olga.post("/people", person("cal"))
     expect admitted(signed_in("cal"), p, a).status() == 403
     expect admitted(olga, p, "unknown").status() == 404
-    expect admitted(olga, p, elsewhere).text_at("error") == "wrong_parcel"
+    expect refusal(admitted(olga, p, elsewhere)) == (409, "wrong_parcel")
     expect status_of(p) == "do_not_dig"
   })
 }
@@ -89,7 +90,7 @@ test "a plant can be admitted under a permission that has moved to another parce
     _ = corrected(olga, a, march(saguaros(1), parcel: "Lot 8"))
     expect outcome(admitted(olga, p, a)) == (200, "held", "[]")
     expect hold_reason(olga) == "not_covered"
-    expect admitted(olga, p, a).text_at("error") == "already_dug"
+    expect refusal(admitted(olga, p, a)) == (409, "already_dug")
 
     _ = corrected(olga, a, terms)
     expect status_of(p) == "clear"
@@ -101,7 +102,7 @@ test "an admission's refusals come in order, and save nothing" {
     a = grant(olga, march(saguaros(2)))
     elsewhere = grant(olga, march(saguaros(1), parcel: "Lot 8"))
     (was_dug, lost) = (dug(olga, 50), tagged(olga, 50))
-    p = olga.post("/tags/{lost}/replace", `{"reason":"lost"}`).text_at("plant.tag")
+    p = new_tag_for(olga, lost)
     wait(24h)
 
     before = lot_7(olga)
@@ -117,8 +118,7 @@ test "an admission's refusals come in order, and save nothing" {
       (p, a, "2027-03-02", 409, "has_room"),
     ]
     for (tag, permission, day, status, code) in cases {
-      reply = admitted(olga, tag, permission, dug_on: day)
-      expect (reply.status(), reply.text_at("error")) == (status, code)
+      expect refusal(admitted(olga, tag, permission, dug_on: day)) == (status, code)
       expect lot_7(olga) == before
     }
   })
@@ -143,11 +143,11 @@ test "when two admissions and a dig race for one place, whichever is first has i
     tags = [tagged(olga, 50), tagged(olga, 50), tagged(olga, 50)]
     _ = corrected(olga, a, march(saguaros(1)))
     replies = simulate(only: [], () => tasks.map_index(3, i => {
-      if i == 0 { olga.post("/tags/{tags[0]}/dig", `{}`) } else { admitted(olga, tags[i], a) }
+      if i == 0 { dug_up(olga, tags[0]) } else { admitted(olga, tags[i], a) }
     }))
 
     statuses = tags.map(tag => status_of(tag))
-    put_out = replies[1..].flat_map(reply => json.decode<List<Text>>(reply.json_at("do_not_dig")))
+    put_out = replies[1..].flat_map(reply => tags_at(reply, "do_not_dig"))
     for i in 1..3 { expect replies[i].text_at("find.status") == statuses[i] }
     if replies[0].status() == 200 {
       expect statuses == ["clear", "held", "held"] and put_out.is_empty()
@@ -163,7 +163,7 @@ test "whatever fails, an admission is saved whole or not at all, and a retry get
     a = grant(olga, march(saguaros(2)))
     (p, q) = (tagged(olga, 50), tagged(olga, 50))
     _ = corrected(olga, a, march(saguaros(1)))
-    client = olga.with_header("idempotency-key", "key")
+    client = with_key(olga)
     reply = simulate(() => admitted(client, q, a))
 
     statuses = (status_of(p), status_of(q))

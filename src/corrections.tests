@@ -1,25 +1,15 @@
-import json
 import tasks
 import server/scenarios { Reply, TestClient, anonymous, kill, start }
 import ./scenes {
-  barrels, corrected, crew_of, cutting_of, dug, ended, fields_at, grant, march, permission_of,
-  person, redescribed, refusal, reinstated, saguaros, sightings, signed_in, sold, status_of, tagged,
-  with_owner, withdrawn,
+  backed, barrels, corrected, crew_of, cut, cutting_of, dug, ended, fields_at, grant, is_record,
+  march, new_tag_for, permission_of, person, record_of, redescribed, refusal, reinstated, released,
+  saguaros, sightings, signed_in, sold, status_of, tagged, tags_at, with_key, with_owner, withdrawn,
 }
 
 with scenarios
 
-fn record_of(olga: TestClient, tag: Str) -> Reply { olga.get("/tags/{tag}/plant") }
-
-fn backed(olga: TestClient, id: Str) -> Text { olga.get("/permissions/{id}").json_at("backed") }
-
 fn shown(record: Reply) -> (Text, Text, Int) {
   (record.text_at("find.status"), record.text_at("find.species"), record.int_at("find.height_cm"))
-}
-
-// Whether a correction's reply is this record, and says that no place was lost.
-fn is_record(reply: Reply, record: Reply) -> Bool {
-  reply.body == record.body.trim_suffix("}") + `,"held":[],"do_not_dig":[]}`
 }
 
 // The species and height in each of a record's corrections.
@@ -39,7 +29,7 @@ test "the crew corrects a height, and the record says what it was, who changed i
     expect record_of(olga, p).json_at("corrections") == "[]"
 
     reply = redescribed(signed_in("cal"), p, height_cm: 45)
-    expect reply.status() == 200 and is_record(reply, record_of(olga, p))
+    expect reply.status() == 200 and is_record(reply, record_of(olga, p), ["held", "do_not_dig"])
     expect reply.text_at("plant.tag") == p and shown(reply) == ("to_dig", "saguaro", 45)
     expect backed(olga, a) == "[1]" and history(reply) == [("saguaro", 54)]
     expect fields_at(reply, "corrections.0") == ["species", "height_cm", "reason", "stamp"]
@@ -102,7 +92,7 @@ test "corrections outlast a new tag and a restart, and sending what's saved adds
     again = redescribed(olga, p, species: "SAGUARO", height_cm: 47)
     expect again.status() == 200 and again.body == second.body
 
-    tag = olga.post("/tags/{p}/replace", `{"reason":"lost"}`).text_at("plant.tag")
+    tag = new_tag_for(olga, p)
     kill()
     start([])
     record = record_of(olga, tag)
@@ -158,7 +148,7 @@ test "once the plant that was found has ended, a cutting's tag corrects the find
 
     _ = ended(cal, p, "died")
     reply = redescribed(cal, c, species: "barrel")
-    expect reply.status() == 200 and is_record(reply, record_of(olga, c))
+    expect reply.status() == 200 and is_record(reply, record_of(olga, c), ["held", "do_not_dig"])
     expect reply.text_at("plant.tag") == c and history(reply) == [("saguaro", 54)]
     expect anonymous().get("/tags/{d}").text_at("species") == "barrel"
     expect backed(olga, a) == "[0,1]"
@@ -197,7 +187,7 @@ test "a released plant has no corrections, and takes no other's with it" {
     _ = grant(olga, march(saguaros(2)))
     (p, q) = (tagged(olga, 54), tagged(olga, 55))
     for tag in [p, q] { _ = redescribed(olga, tag, height_cm: 45) }
-    expect crew_of(olga).post("/tags/{p}/release", "").status() == 204
+    expect released(crew_of(olga), p).status() == 204
     expect history(record_of(olga, p)).is_empty()
     expect history(record_of(olga, q)) == [("saguaro", 55)]
   })
@@ -330,10 +320,7 @@ test "a manager can have a plant held under its true description, by way of a wi
 // The tags that a correction's reply lists as `held`, and as `do_not_dig`.
 fn put_out(reply: Reply) -> (List<Text>, List<Text>) {
   expect reply.status() == 200
-  (
-    json.decode<List<Text>>(reply.json_at("held")),
-    json.decode<List<Text>>(reply.json_at("do_not_dig")),
-  )
+  (tags_at(reply, "held"), tags_at(reply, "do_not_dig"))
 }
 
 test "a manager's correction holds a mislabeled plant and its cuttings" {
@@ -413,7 +400,7 @@ test "a correction lists only live tags, of every generation" {
     (lost, dead) = (cutting_of(olga, q), cutting_of(olga, q))
     grandchild = cutting_of(olga, dead)
     for tag in [q, dead] { _ = ended(olga, tag, "died") }
-    replacement = olga.post("/tags/{lost}/replace", `{"reason":"lost"}`).text_at("plant.tag")
+    replacement = new_tag_for(olga, lost)
 
     expect put_out(redescribed(olga, p, height_cm: 45)) == ([replacement, grandchild], [])
   })
@@ -425,13 +412,13 @@ test "when a manager's correction races a sale and a cutting, all is held and no
   with_owner(olga => {
     _ = grant(olga, march(saguaros(1)))
     (p, cal) = (dug(olga, 54), crew_of(olga))
-    [correction, sale, cut] = simulate(only: [], () => tasks.map_index(3, i => match i {
+    [correction, sale, cuttings] = simulate(only: [], () => tasks.map_index(3, i => match i {
       0 => redescribed(olga, p, species: "barrel")
       1 => sold(cal, p, "Ana")
-      else => cal.post("/tags/{p}/cuttings", `{}`)
+      else => cut(cal, p)
     })) else panic("there are three")
 
-    c = cut.text_at("plants.0.tag")
+    c = cuttings.text_at("plants.0.tag")
     expect put_out(correction) == ([p], []) or put_out(correction) == ([p, c], [])
     expect status_of(p) == "held" and status_of(c) == "held"
     expect sale.status() == if correction.int_at("sales.size") == 1 { 201 } else { 409 }
@@ -481,7 +468,7 @@ test "whatever fails, a correction is saved whole or not at all, and a late retr
     a = grant(olga, march(saguaros(2)))
     (p, q) = (dug(olga, 54), dug(olga, 54))
     _ = corrected(olga, a, march("{saguaros(1)},{barrels(1)}"))
-    client = olga.with_header("idempotency-key", "key")
+    client = with_key(olga)
     reply = simulate(() => redescribed(client, p, species: "barrel", height_cm: 45))
 
     record = record_of(olga, p)

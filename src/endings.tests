@@ -2,19 +2,14 @@ import json
 import tasks
 import server/scenarios { Reply, TestClient, anonymous }
 import ./scenes {
-  corrected, crew_of, cutting_of, dug, ended, fields_at, grant, march, permission_of, person,
-  refusal, reinstated, returned, saguaros, signed_in, sold, status_of, tagged, try_find, with_owner,
-  withdrawn,
+  backed, corrected, crew_of, cut, cutting_of, dug, dug_up, ended, fields_at, find_status, grant,
+  is_record, march, permission_of, person, record_of, refusal, reinstated, replaced, returned,
+  saguaros, signed_in, sold, status_of, tagged, tags_at, try_find, with_key, with_owner, withdrawn,
 }
 
 with scenarios
 
-// This works for a plant that has ended, too.
-fn find_status(olga: TestClient, tag: Str) -> Text {
-  olga.get("/tags/{tag}/plant").text_at("find.status")
-}
-
-fn cleared(reply: Reply) -> List<Text> { json.decode<List<Text>>(reply.json_at("cleared")) }
+fn cleared(reply: Reply) -> List<Text> { tags_at(reply, "cleared") }
 
 test "a dead plant's tag is void, its cuttings live on, and it still counts" {
   with_owner(olga => {
@@ -27,8 +22,8 @@ test "a dead plant's tag is void, its cuttings live on, and it still counts" {
 
     for reply in [
       sold(olga, p, "Ana"),
-      olga.post("/tags/{p}/cuttings", `{}`),
-      olga.post("/tags/{p}/replace", `{"reason":"lost"}`),
+      cut(olga, p),
+      replaced(olga, p),
       returned(olga, p, "Ana"),
       ended(olga, p, "died"),
       ended(olga, p, "given_back"),
@@ -38,7 +33,7 @@ test "a dead plant's tag is void, its cuttings live on, and it still counts" {
 
     expect status_of(c) == "clear"
     expect ended(olga, c, "given_back").text_at("find.status") == "clear"
-    expect olga.get("/permissions/{a}").json_at("backed") == "[1]" and try_find(olga, 50) is none
+    expect backed(olga, a) == "[1]" and try_find(olga, 50) is none
 
     listed = olga.get("/finds?parcel=lot+7")
     expect listed.text_at("items.0.plants.0.ended") == "died"
@@ -53,7 +48,7 @@ test "the crew can record a death at a buyer's, and the record keeps its last ta
     _ = sold(olga, p, "Ana")
 
     reply = ended(crew_of(olga), p, "died")
-    expect reply.body == olga.get("/tags/{p}/plant").body.trim_suffix("}") + `,"cleared":[]}`
+    expect is_record(reply, record_of(olga, p), ["cleared"])
     expect reply.text_at("plant.tag") == p and reply.text_at("plant.holder") == "Ana"
     expect reply.text_at("plant.ended") == "died" and reply.text_at("find.status") == "clear"
     expect reply.int_at("tags.size") == 1 and reply.text_at("tags.0.voided.reason") == "died"
@@ -98,8 +93,7 @@ test "an ending refuses a bad tag or an undug plant as a sale does, and a replac
     p = dug(olga, 50)
     for reason in ["lost", "released", ""] { expect ended(olga, p, reason).status() == 400 }
     for reason in ["died", "given_back", "released"] {
-      body = json.object().put("reason", reason).finish()
-      expect olga.post("/tags/{p}/replace", body).status() == 400
+      expect replaced(olga, p, reason).status() == 400
     }
 
     expect status_of(p) == "clear"
@@ -185,7 +179,7 @@ test "freed places go by the order of the digs, dead or not, and only live tags 
     a = grant(olga, march(saguaros(5)))
     (waiting, last) = (tagged(olga, 50), tagged(olga, 50))
     (p, q, dead) = (dug(olga, 50), dug(olga, 50), dug(olga, 50))
-    _ = olga.post("/tags/{last}/dig", `{}`)
+    _ = dug_up(olga, last)
     [c, d, e] = List.filled_by(3, _ => cutting_of(olga, last)) else panic("there are three")
     _ = corrected(olga, a, march(saguaros(2)))
     for tag in [dead, last, d] { _ = ended(olga, tag, "died") }
@@ -228,17 +222,17 @@ test "when a find's last two plants end as one is cut, its place is freed once o
     (p, q) = (dug(olga, 50), dug(olga, 50))
     c = cutting_of(olga, p)
     _ = corrected(olga, a, march(saguaros(1)))
-    [one, other, cut] = simulate(only: [], () => tasks.map_index(3, i => match i {
+    [one, other, cuttings] = simulate(only: [], () => tasks.map_index(3, i => match i {
       0 => ended(olga, p, "given_back")
       1 => ended(olga, c, "died")
-      else => olga.post("/tags/{c}/cuttings", `{}`)
+      else => cut(olga, c)
     })) else panic("there are three")
 
     outcome = (cleared(one) + cleared(other), find_status(olga, p), status_of(q))
-    if cut.status() == 201 {
+    if cuttings.status() == 201 {
       expect outcome == ([], "clear", "held")
     } else {
-      expect refusal(cut) == (409, "void_tag") and outcome == ([q], "given_back", "clear")
+      expect refusal(cuttings) == (409, "void_tag") and outcome == ([q], "given_back", "clear")
     }
   })
 }
@@ -249,7 +243,7 @@ test "whatever fails, giving back is saved whole or not at all, and a retry gets
     a = grant(olga, march(saguaros(2)))
     (p, q) = (dug(olga, 50), dug(olga, 50))
     _ = corrected(olga, a, march(saguaros(1)))
-    client = olga.with_header("idempotency-key", "key")
+    client = with_key(olga)
     reply = simulate(() => ended(client, p, "given_back"))
 
     saved = (anonymous().get("/tags/{p}").json_at("is_live"), find_status(olga, p), status_of(q))

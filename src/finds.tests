@@ -1,8 +1,8 @@
 import tasks
 import server/scenarios { wait }
 import ./scenes {
-  dated, dug, grant, march, permission_of, saguaros, sightings, status_of, tagged, try_find,
-  with_owner,
+  backed, dated, dug, dug_up, grant, march, permission_of, record_of, refusal, released,
+  rescheduled, saguaros, sightings, status_of, tagged, try_find, with_owner,
 }
 
 with scenarios
@@ -39,7 +39,7 @@ test "plants that are refused don't count toward a parcel's 10,000 finds" {
     expect reply.status() == 200
     expect reply.text_at("plants.0.outcome") == "tagged"
     expect reply.text_at("plants.1.outcome") == "refused"
-    expect olga.get("/permissions/{id}").json_at("backed") == "[9002]"
+    expect backed(olga, id) == "[9002]"
   })
 }
 
@@ -53,7 +53,7 @@ test "a permission lasts until midnight in Tucson" {
     expect olga.post("/finds", for_today).text_at("plants.0.outcome") == "tagged"
     wait(10m)
     expect olga.post("/finds", for_today).text_at("plants.0.outcome") == "refused"
-    expect olga.post("/finds", sightings([40])).text_at("error") == "bad_day"
+    expect refusal(olga.post("/finds", sightings([40]))) == (400, "bad_day")
   })
 }
 
@@ -89,10 +89,9 @@ test "a dug plant stays with its permission, even if moving it would make room" 
     expect try_find(olga, 200) is none
     expect status_of(tag) == "clear" and permission_of(olga, tag) == any_height
 
-    expect olga.post("/tags/{tag}/dig", `{}`).text_at("error") == "already_dug"
-    expect olga.post("/tags/{tag}/release", "").text_at("error") == "already_dug"
-    expect olga.post("/tags/{tag}/reschedule", `{"dig_on":"2027-03-02"}`).text_at("error")
-      == "already_dug"
+    expect refusal(dug_up(olga, tag)) == (409, "already_dug")
+    expect refusal(released(olga, tag)) == (409, "already_dug")
+    expect refusal(rescheduled(olga, tag, "2027-03-02")) == (409, "already_dug")
   })
 }
 
@@ -101,7 +100,7 @@ test "a dug plant can move to another line of its own permission" {
     _ = grant(olga, march(saguaros(1) + "," + saguaros(1, max_cm: 50)))
     tag = dug(olga, 40)
     expect try_find(olga, 200) is not none
-    expect olga.get("/tags/{tag}/plant").int_at("find.line") == 1
+    expect record_of(olga, tag).int_at("find.line") == 1
   })
 }
 
@@ -112,15 +111,15 @@ test "a plant that's dug late needs a permission for that day" {
     all_month = grant(olga, march(saguaros(1)))
     wait(24h)
 
-    expect olga.post("/tags/{two}/dig", `{}`).text_at("find.permission") == all_month
-    expect olga.post("/tags/{one}/dig", `{}`).text_at("error") == "no_room"
+    expect dug_up(olga, two).text_at("find.permission") == all_month
+    expect refusal(dug_up(olga, one)) == (409, "no_room")
     expect status_of(one) == "to_dig"
 
-    for body in [`{"dug_on":"2027-02-28"}`, `{"dug_on":"2027-03-03"}`] {
-      expect olga.post("/tags/{one}/dig", body).text_at("error") == "bad_day"
+    for day in ["2027-02-28", "2027-03-03"] {
+      expect refusal(dug_up(olga, one, dug_on: day)) == (400, "bad_day")
     }
 
-    recorded_late = olga.post("/tags/{one}/dig", `{"dug_on":"2027-03-01"}`)
+    recorded_late = dug_up(olga, one, dug_on: "2027-03-01")
     expect recorded_late.text_at("find.permission") == first_day_only
   })
 }
@@ -130,12 +129,12 @@ test "a new day never takes another plant's place" {
     _ = grant(olga, march(saguaros(1)))
     april = grant(olga, dated(saguaros(1), "2027-04-01", "2027-04-30"))
     (older, newer) = (tagged(olga, 40), tagged(olga, 40, dig_on: "2027-04-01"))
-    in_april = `{"dig_on":"2027-04-02"}`
-    expect olga.post("/tags/{older}/reschedule", in_april).text_at("error") == "no_room"
+    in_april = "2027-04-02"
+    expect refusal(rescheduled(olga, older, in_april)) == (409, "no_room")
 
-    expect olga.post("/tags/{newer}/release", "").status() == 204
-    expect olga.post("/tags/{older}/reschedule", in_april).text_at("find.permission") == april
-    expect olga.post("/tags/{newer}/dig", `{}`).text_at("error") == "void_tag"
+    expect released(olga, newer).status() == 204
+    expect rescheduled(olga, older, in_april).text_at("find.permission") == april
+    expect refusal(dug_up(olga, newer)) == (409, "void_tag")
     expect try_find(olga, 40) is not none
   })
 }
@@ -146,11 +145,7 @@ test "when a dig races a find that needs that plant to move, the plant isn't mov
     short = grant(olga, march(saguaros(1, max_cm: 50)))
     tag = tagged(olga, 40)
     replies = simulate(only: [], () => tasks.map_index(2, i => {
-      if i == 0 {
-        olga.post("/tags/{tag}/dig", `{}`)
-      } else {
-        olga.post("/finds", sightings([200]))
-      }
+      if i == 0 { dug_up(olga, tag) } else { olga.post("/finds", sightings([200])) }
     }))
 
     dug_under = if replies[1].text_at("plants.0.outcome") == "tagged" { short } else { any_height }

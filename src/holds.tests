@@ -1,8 +1,8 @@
 import tasks
 import server/scenarios { Reply, move_clock }
 import ./scenes {
-  corrected, cutting_of, dug, ended, grant, march, reinstated, returned, saguaros, sightings, sold,
-  status_of, tagged, with_owner, withdrawn,
+  corrected, cut, cutting_of, dug, dug_up, ended, find_status, grant, march, reinstated, returned,
+  saguaros, sightings, sold, status_of, tagged, with_owner, withdrawn,
 }
 
 with scenarios
@@ -50,14 +50,14 @@ test "a sale that races a withdrawal is listed or refused, and a cutting is held
   with_owner(olga => {
     id = grant(olga, march(saguaros(1)))
     tag = dug(olga, 40)
-    [sale, cut, withdrawal] = simulate(only: [], () => tasks.map_index(3, i => match i {
+    [sale, cuttings, withdrawal] = simulate(only: [], () => tasks.map_index(3, i => match i {
       0 => sold(olga, tag, "Ana")
-      1 => olga.post("/tags/{tag}/cuttings", `{}`)
+      1 => cut(olga, tag)
       else => withdrawn(olga, id)
     })) else panic("there are three")
 
     expect sale.status() == if withdrawal.contains("Ana") { 201 } else { 409 }
-    cutting = cut.text_at("plants.0.tag")
+    cutting = cuttings.text_at("plants.0.tag")
     expect olga.get("/holds").text_at("items.0.plants.1.tag") == cutting
     expect status_of(cutting) == "held"
   })
@@ -68,7 +68,7 @@ test "the plant that was dug last is the one that's held, even if the clock was 
     id = grant(olga, march(saguaros(2)))
     (last, first) = (tagged(olga, 40), dug(olga, 40))
     move_clock(-1h)
-    expect olga.post("/tags/{last}/dig", `{}`).status() == 200
+    expect dug_up(olga, last).status() == 200
 
     _ = corrected(olga, id, march(saguaros(1)))
     expect status_of(first) == "clear" and status_of(last) == "held"
@@ -110,8 +110,8 @@ test "a recall is followed by who has each plant, until its list is empty" {
     expect tags_in(olga.get(holds)) == [] and olga.get("/permissions/{a}").int_at("held") == 0
 
     expect reinstated(olga, a).json_at("permission.backed") == "[1]"
-    expect olga.get("/tags/{p}/plant").text_at("find.status") == "given_back"
-    expect olga.get("/tags/{q}/plant").text_at("find.status") == "clear"
+    expect find_status(olga, p) == "given_back"
+    expect find_status(olga, q) == "clear"
   })
 }
 

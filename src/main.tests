@@ -4,8 +4,9 @@ import server/access_test { Customer }
 import server/request_search
 import server/scenarios { Reply, TestClient, anonymous, day, start, wait }
 import ./scenes {
-  admitted, corrected, crew_of, cutting_of, dug, ended, grant, march, person, redescribed, returned,
-  saguaros, sightings, signed_in, sold, status_of, tagged, with_owner, with_server, withdrawn,
+  admitted, backed, corrected, crew_of, cutting_of, dug, ended, grant, march, person, record_of,
+  redescribed, reinstated, released, replaced, rescheduled, returned, saguaros, sightings,
+  signed_in, sold, status_of, tagged, with_key, with_owner, with_server, withdrawn,
 }
 
 // ## Every route
@@ -29,9 +30,9 @@ fn set_up_people(name: Str) -> Customer {
   _ = returned(crew, tag, name)
   _ = ended(crew, cutting_of(crew, tag), "died")
   _ = ended(boss, dug(crew, 40), "given_back")
-  _ = crew.post("/tags/{tag}/replace", `{"reason":"lost"}`)
-  _ = crew.post("/tags/{tagged(crew, 40)}/release", "")
-  _ = crew.post("/tags/{tagged(crew, 40)}/reschedule", `{"dig_on":"2027-03-02"}`)
+  _ = replaced(crew, tag)
+  _ = released(crew, tagged(crew, 40))
+  _ = rescheduled(crew, tagged(crew, 40), "2027-03-02")
   _ = corrected(boss, id, terms)
 
   // This leaves holds to list, a plant to admit, and a permission to reinstate.
@@ -64,7 +65,7 @@ fn set_up_for_search(name: Str) -> Customer {
   boss = customer.people[0]
   id = grant(boss, march(saguaros(1)))
   _ = withdrawn(boss, id)
-  _ = boss.post("/permissions/{id}/reinstate", `{"reason":"a mistake"}`)
+  _ = reinstated(boss, id)
   customer
 }
 
@@ -78,9 +79,9 @@ test "no sequence of requests breaks a rule" (seed: request_search.Seed) with sc
 // The first two requests replace a tag and report a find, and the third withdraws another
 // permission.
 fn send_once(olga: TestClient, number: Int, tag: Str, permission: Str) -> Reply {
-  client = olga.with_header("idempotency-key", "key-{number}")
+  client = with_key(olga, "key-{number}")
   match number {
-    0 => client.post("/tags/{tag}/replace", `{"reason":"lost"}`)
+    0 => replaced(client, tag)
     1 => client.post("/finds", sightings([200]))
     else => withdrawn(client, permission)
   }
@@ -108,7 +109,7 @@ test "whatever fails, what was acknowledged is kept, and a retry issues no secon
     retries = tasks.map_index(3, i => send_once(olga, i, tag, short))
     expect retries.map(reply => reply.status()) == [201, 200, 200]
     expect status_of(retries[0].text_at("plant.tag")) == "held"
-    expect olga.get("/tags/{tag}/plant").int_at("tags.size") == 2
+    expect record_of(olga, tag).int_at("tags.size") == 2
     expect olga.get("/finds?parcel=lot+7").int_at("items.size") == 2
   })
 }
@@ -119,13 +120,13 @@ test "a report that's sent again after six days gets the same tag" with scenario
   with_owner(olga => {
     a = grant(olga, march(saguaros(2, 10, 100)))
     report = sightings([54], dig_on: none)
-    first = crew_of(olga).with_header("idempotency-key", "key").post("/finds", report)
+    first = with_key(crew_of(olga)).post("/finds", report)
 
     wait(day * 6)
     start([])
-    retry = signed_in("cal").with_header("idempotency-key", "key").post("/finds", report)
+    retry = with_key(signed_in("cal")).post("/finds", report)
     expect retry.status() == 200 and retry.body == first.body
-    expect olga.get("/permissions/{a}").json_at("backed") == "[1]"
+    expect backed(olga, a) == "[1]"
   })
 }
 
@@ -173,7 +174,7 @@ test "for seven days, a retry of any of the yard's writes gets the first reply" 
 fn send_each(client: TestClient, writes: [(Str, Text, Text)]) -> List<(Int, Text)> {
   List.filled_by(writes.size, at => {
     (method, path, body) = writes[at]
-    reply = client.with_header("idempotency-key", "key-{at}").call(method, path, body)
+    reply = with_key(client, "key-{at}").call(method, path, body)
     (reply.status(), copy reply.body)
   })
 }

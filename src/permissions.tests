@@ -1,8 +1,8 @@
 import tasks
 import server/scenarios { anonymous }
 import ./scenes {
-  allowance, corrected, dated, dug, grant, march, permission_of, saguaros, sightings, status_of,
-  tagged, try_find, with_owner, withdrawn,
+  allowance, backed, corrected, dated, dug, dug_up, grant, march, permission_of, refusal,
+  reinstated, saguaros, sightings, status_of, tagged, try_find, with_owner, withdrawn,
 }
 
 with scenarios
@@ -29,7 +29,7 @@ test "a permission shows how many plants each line backs" {
     id = grant(olga, march(saguaros(2, max_cm: 50) + "," + saguaros(2, min_cm: 51)))
     _ = grant(olga, march(saguaros(2), parcel: "Lot 8"))
     _ = tagged(olga, 51)
-    expect olga.get("/permissions/{id}").json_at("backed") == "[0,1]"
+    expect backed(olga, id) == "[0,1]"
     expect olga.get("/permissions/nothing").status() == 404
     expect olga.get("/permissions").int_at("items.size") == 2
     expect olga.get("/permissions?parcel=lot+7").int_at("items.size") == 1
@@ -46,14 +46,14 @@ test "a withdrawal holds dug plants, and moves the undug ones that fit elsewhere
     expect withdrawn(olga, first).json_at("do_not_dig") == json.encode([newer])
     expect status_of(was_dug) == "held" and permission_of(olga, was_dug) == first
     expect permission_of(olga, older) == second and permission_of(olga, bystander) == second
-    expect olga.post("/tags/{newer}/dig", `{}`).text_at("error") == "no_room"
+    expect refusal(dug_up(olga, newer)) == (409, "no_room")
     expect olga.get("/finds?parcel=lot+7&status=do_not_dig").int_at("items.size") == 1
     expect withdrawn(olga, first).status() == 409
 
     // New room goes to the undug plant. The dug one needs its own permission back.
     _ = grant(olga, march(saguaros(5)))
     expect status_of(newer) == "to_dig" and status_of(was_dug) == "held"
-    expect olga.post("/permissions/{first}/reinstate", `{"reason":"a mistake"}`).status() == 200
+    expect reinstated(olga, first).status() == 200
     expect status_of(was_dug) == "clear"
   })
 }
@@ -62,7 +62,7 @@ test "a lower count drops undug plants first, and then those that were dug last"
   with_owner(olga => {
     id = grant(olga, march(saguaros(3)))
     (undug, dug_last, dug_first) = (tagged(olga, 40), tagged(olga, 40), dug(olga, 40))
-    _ = olga.post("/tags/{dug_last}/dig", `{}`)
+    _ = dug_up(olga, dug_last)
 
     for (count, statuses) in [
       (2, "clear clear do_not_dig"),
@@ -163,12 +163,11 @@ test "no change takes a parcel past 250 lines, and withdrawn ones don't count" {
     for _ in 0..2 { _ = grant(olga, lines(100)) }
     last = grant(olga, lines(50))
     elsewhere = grant(olga, lines(1, parcel: "Lot 8"))
-    expect corrected(olga, last, lines(51)).text_at("error") == "too_many_lines"
-    expect corrected(olga, elsewhere, lines(1)).text_at("error") == "too_many_lines"
+    expect refusal(corrected(olga, last, lines(51))) == (409, "too_many_lines")
+    expect refusal(corrected(olga, elsewhere, lines(1))) == (409, "too_many_lines")
 
     expect withdrawn(olga, last).status() == 200
     expect corrected(olga, last, lines(51)).status() == 200
-    expect olga.post("/permissions/{last}/reinstate", `{"reason":"a mistake"}`).text_at("error")
-      == "too_many_lines"
+    expect refusal(reinstated(olga, last)) == (409, "too_many_lines")
   })
 }

@@ -5,8 +5,8 @@ import server/scenarios {
 }
 import ./main
 import ./scenes {
-  dug, grant, march, refusal, reinstated, returned, saguaros, sightings, signed_in, sold, status_of,
-  with_owner, withdrawn,
+  dug, dug_up, grant, march, record_of, refusal, reinstated, returned, saguaros, sightings,
+  signed_in, sold, status_of, with_owner, withdrawn,
 }
 
 with scenarios
@@ -61,8 +61,8 @@ test "where two spellings have become one, each plant has its turn from the firs
     expect [q, u, w].map(tag => status_of(tag)) == ["clear", "do_not_dig", "to_dig"]
     expect permission_on(olga, "lot+1").json_at("items.0.backed") == "[1,0]"
 
-    expect refusal(olga.post("/tags/{u}/dig", `{}`)) == (409, "no_room")
-    expect olga.post("/tags/{w}/dig", `{}`).status() == 200
+    expect refusal(dug_up(olga, u)) == (409, "no_room")
+    expect dug_up(olga, w).status() == 200
   })
 }
 
@@ -90,7 +90,7 @@ test "saved names are read without their invisible characters, and each plant ha
     expect tags_on(olga, "lot+2").map(tag => status_of(tag)) == ["clear", "do_not_dig"]
 
     p = olga.get("/holds?holder=Ana+Ruiz").text_at("items.0.plants.0.tag")
-    record = olga.get("/tags/{p}/plant")
+    record = record_of(olga, p)
     expect record.text_at("plant.holder") == "Ana Ruiz\u{200b}"
     expect record.text_at("corrections.0.species") == "saguaro"
     expect returned(olga, p, "Ana Ruiz").status() == 200

@@ -8,6 +8,8 @@ import server/scenarios { Reply, TestClient, anonymous, as_user, kill, run_comma
 import ./main
 import ./state { Backing, database }
 
+// ## The server and its people
+
 pub fn with_server(scene: fn()) {
   scenarios.run(
     main.main,
@@ -16,6 +18,9 @@ pub fn with_server(scene: fn()) {
     scene,
   )
 }
+
+// Runs a scene as the yard's owner.
+pub fn with_owner(scene: fn(TestClient)) { with_server(() => scene(signed_in("olga"))) }
 
 // A tag, and the permission and line that back its find.
 pub data Placing is Json { tag: Text, place: (Text, Size)? = none }
@@ -43,9 +48,6 @@ fn save_places() -> u8 {
   0
 }
 
-// Runs a scene as the yard's owner.
-pub fn with_owner(scene: fn(TestClient)) { with_server(() => scene(signed_in("olga"))) }
-
 pub fn signed_in(name: Str) -> TestClient {
   as_user(name)
     .with_login(anonymous().post("/login", "name={name}&password={name}+password", :form))
@@ -63,6 +65,12 @@ pub fn crew_of(olga: TestClient) -> TestClient {
   _ = olga.post("/people", person("cal"))
   signed_in("cal")
 }
+
+pub fn with_key(client: TestClient, key: Str = "key") -> TestClient {
+  client.with_header("idempotency-key", key)
+}
+
+// ## Bodies
 
 // The terms of a permission. `allowances` has its lines, with commas between them.
 pub fn dated(
@@ -103,11 +111,6 @@ pub fn barrels(count: Int, min_cm: Int = 1, max_cm: Int = 3000) -> Text {
   allowance("Barrel", count, min_cm, max_cm)
 }
 
-// Records a permission, and returns its id.
-pub fn grant(manager: TestClient, terms: Str) -> Text {
-  manager.post("/permissions", terms).text_at("id")
-}
-
 data Sighting is Json { species: Text, height_cm: Int }
 data Report is Json { parcel: Text, dig_on: Text?, plants: List<Sighting> }
 
@@ -120,6 +123,87 @@ pub fn sightings(
 ) -> Text {
   plants = heights.map(height_cm => Sighting { species, height_cm })
   json.encode(Report { parcel, dig_on, plants })
+}
+
+// ## Requests, each of which returns its reply
+
+pub fn corrected(manager: TestClient, id: Str, terms: Str) -> Reply {
+  revision = manager.get("/permissions/{id}").int_at("revision")
+  manager.put(
+    "/permissions/{id}",
+    "\{\"revision\":{revision},\"reason\":\"a typo\",\"terms\":{terms}}",
+  )
+}
+
+pub fn withdrawn(manager: TestClient, id: Str) -> Reply {
+  manager.post("/permissions/{id}/withdraw", `{"reason":"the land was sold"}`)
+}
+
+pub fn reinstated(manager: TestClient, id: Str) -> Reply {
+  manager.post("/permissions/{id}/reinstate", `{"reason":"a mistake"}`)
+}
+
+pub fn rescheduled(crew: TestClient, tag: Str, dig_on: Str) -> Reply {
+  crew.post("/tags/{tag}/reschedule", json.object().put("dig_on", dig_on).finish())
+}
+
+pub fn released(crew: TestClient, tag: Str) -> Reply { crew.post("/tags/{tag}/release", "") }
+
+data Digging is Json { dug_on: Text? }
+
+pub fn dug_up(crew: TestClient, tag: Str, take dug_on: Text? = none) -> Reply {
+  crew.post("/tags/{tag}/dig", json.encode(Digging { dug_on }))
+}
+
+pub fn admitted(
+  manager: TestClient,
+  tag: Str,
+  permission: Str,
+  take dug_on: Text? = none,
+) -> Reply {
+  body = json.object().put("permission", permission).put("dug_on", dug_on).finish()
+  manager.post("/tags/{tag}/admit", body)
+}
+
+// Corrects a plant, where `corrected` corrects a permission.
+pub fn redescribed(
+  crew: TestClient,
+  tag: Str,
+  take species: Text? = none,
+  height_cm: Int? = none,
+  reason: Str = "typo",
+) -> Reply {
+  body = json.object().put("species", species).put("height_cm", height_cm).put("reason", reason)
+  crew.post("/tags/{tag}/correct", body.finish())
+}
+
+data Cutting is Json { count: Int? }
+
+pub fn cut(crew: TestClient, tag: Str, count: Int? = none) -> Reply {
+  crew.post("/tags/{tag}/cuttings", json.encode(Cutting { count }))
+}
+
+pub fn sold(clerk: TestClient, tag: Str, buyer: Str, take seller: Text? = none) -> Reply {
+  clerk.post("/tags/{tag}/sell", json.object().put("seller", seller).put("buyer", buyer).finish())
+}
+
+pub fn returned(clerk: TestClient, tag: Str, from: Str) -> Reply {
+  clerk.post("/tags/{tag}/return", json.object().put("from", from).finish())
+}
+
+pub fn ended(clerk: TestClient, tag: Str, reason: Str) -> Reply {
+  clerk.post("/tags/{tag}/end", json.object().put("reason", reason).finish())
+}
+
+pub fn replaced(crew: TestClient, tag: Str, reason: Str = "lost") -> Reply {
+  crew.post("/tags/{tag}/replace", json.object().put("reason", reason).finish())
+}
+
+// ## Steps that set a scene, and return an id or a tag
+
+// Records a permission, and returns its id.
+pub fn grant(manager: TestClient, terms: Str) -> Text {
+  manager.post("/permissions", terms).text_at("id")
 }
 
 // Reports one saguaro, and returns its tag, or none if it's refused.
@@ -135,55 +219,36 @@ pub fn tagged(crew: TestClient, height_cm: Int, dig_on: Str = "2027-03-01") -> T
 // Reports a saguaro and digs it today, and returns its tag.
 pub fn dug(crew: TestClient, height_cm: Int) -> Text {
   tag = tagged(crew, height_cm)
-  expect crew.post("/tags/{tag}/dig", `{}`).status() == 200
+  expect dug_up(crew, tag).status() == 200
   tag
 }
+
+// Takes one cutting, and returns its tag.
+pub fn cutting_of(crew: TestClient, tag: Str) -> Text { cut(crew, tag).text_at("plants.0.tag") }
+
+// Replaces a lost tag, and returns the new one.
+pub fn new_tag_for(crew: TestClient, tag: Str) -> Text { replaced(crew, tag).text_at("plant.tag") }
+
+// ## Looking things up
 
 // What a stranger is told about a live tag.
 pub fn status_of(tag: Str) -> Text { anonymous().get("/tags/{tag}").text_at("status") }
 
+pub fn record_of(crew: TestClient, tag: Str) -> Reply { crew.get("/tags/{tag}/plant") }
+
+// Unlike `status_of`, this works for a plant that has ended.
+pub fn find_status(crew: TestClient, tag: Str) -> Text {
+  record_of(crew, tag).text_at("find.status")
+}
+
 pub fn permission_of(crew: TestClient, tag: Str) -> Text {
-  crew.get("/tags/{tag}/plant").text_at("find.permission")
+  record_of(crew, tag).text_at("find.permission")
 }
 
-pub fn corrected(manager: TestClient, id: Str, terms: Str) -> Reply {
-  revision = manager.get("/permissions/{id}").int_at("revision")
-  manager.put(
-    "/permissions/{id}",
-    "\{\"revision\":{revision},\"reason\":\"a typo\",\"terms\":{terms}}",
-  )
-}
+// How many plants each of a permission's lines backs, as JSON.
+pub fn backed(crew: TestClient, id: Str) -> Text { crew.get("/permissions/{id}").json_at("backed") }
 
-pub fn withdrawn(manager: TestClient, id: Str) -> Reply {
-  manager.post("/permissions/{id}/withdraw", `{"reason":"the land was sold"}`)
-}
-
-pub fn admitted(
-  manager: TestClient,
-  tag: Str,
-  permission: Str,
-  take dug_on: Text? = none,
-) -> Reply {
-  body = json.object().put("permission", permission).put("dug_on", dug_on).finish()
-  manager.post("/tags/{tag}/admit", body)
-}
-
-// Takes one cutting, and returns its tag.
-pub fn cutting_of(crew: TestClient, tag: Str) -> Text {
-  crew.post("/tags/{tag}/cuttings", `{}`).text_at("plants.0.tag")
-}
-
-pub fn sold(clerk: TestClient, tag: Str, buyer: Str, take seller: Text? = none) -> Reply {
-  clerk.post("/tags/{tag}/sell", json.object().put("seller", seller).put("buyer", buyer).finish())
-}
-
-pub fn returned(clerk: TestClient, tag: Str, from: Str) -> Reply {
-  clerk.post("/tags/{tag}/return", json.object().put("from", from).finish())
-}
-
-pub fn reinstated(manager: TestClient, id: Str) -> Reply {
-  manager.post("/permissions/{id}/reinstate", `{"reason":"a mistake"}`)
-}
+// ## Reading replies
 
 // The status and the code of an error.
 pub fn refusal(reply: Reply) -> (Int, Text) { (reply.status(), reply.text_at("error")) }
@@ -193,18 +258,13 @@ pub fn fields_at(reply: Reply, path: Str) -> List<Text> {
   json.parse(reply.json_at(path)).root().entries().map(entry => entry.name)
 }
 
-pub fn ended(clerk: TestClient, tag: Str, reason: Str) -> Reply {
-  clerk.post("/tags/{tag}/end", json.object().put("reason", reason).finish())
+// The tags in one of a reply's lists.
+pub fn tags_at(reply: Reply, path: Str) -> List<Text> {
+  json.decode<List<Text>>(reply.json_at(path))
 }
 
-// Corrects a plant, where `corrected` corrects a permission.
-pub fn redescribed(
-  crew: TestClient,
-  tag: Str,
-  take species: Text? = none,
-  height_cm: Int? = none,
-  reason: Str = "typo",
-) -> Reply {
-  body = json.object().put("species", species).put("height_cm", height_cm).put("reason", reason)
-  crew.post("/tags/{tag}/correct", body.finish())
+// Whether the reply is just this record, followed by an empty list under each of these names.
+pub fn is_record(reply: Reply, record: Reply, empty_lists: [Str]) -> Bool {
+  lists = empty_lists.map(name => ",\"{name}\":[]").join("")
+  reply.body == record.body.trim_suffix("}") + lists + "}"
 }

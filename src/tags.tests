@@ -3,13 +3,12 @@ import tasks
 import server/scenarios { anonymous, wait }
 import server/two_worlds
 import ./scenes {
-  corrected, cutting_of, dug, ended, grant, march, person, redescribed, saguaros, sightings,
-  signed_in, sold, tagged, with_owner, with_server,
+  corrected, cutting_of, dug, ended, grant, march, new_tag_for, person, record_of, redescribed,
+  refusal, released, replaced, saguaros, sightings, signed_in, sold, tagged, with_owner,
+  with_server,
 }
 
 with scenarios
-
-const lost = `{"reason":"lost"}`
 
 test "a code can be typed in any case, without dashes, and with look-alike letters" {
   expect code_from("7k3m9qxdoil2") == "7K3M-9QXD-0112"
@@ -20,12 +19,12 @@ test "a lost tag is voided and replaced, and can still be traced" {
   with_owner(olga => {
     _ = grant(olga, march(saguaros(1)))
     first = tagged(olga, 40)
-    second = olga.post("/tags/{first}/replace", lost).text_at("plant.tag")
-    expect olga.post("/tags/{first}/replace", lost).text_at("error") == "void_tag"
+    second = new_tag_for(olga, first)
+    expect refusal(replaced(olga, first)) == (409, "void_tag")
 
     expect anonymous().get("/tags/{first}").json_at("is_live") == "false"
     expect anonymous().get("/tags/{second}").json_at("is_live") == "true"
-    record = olga.get("/tags/{first}/plant")
+    record = record_of(olga, first)
     expect record.text_at("plant.tag") == second and record.int_at("tags.size") == 2
     expect record.text_at("tags.0.voided.reason") == "lost"
   })
@@ -36,24 +35,24 @@ test "a released plant can be traced by any tag that it had" {
     _ = grant(olga, march(saguaros(1)))
     cal_id = olga.post("/people", person("cal")).text_at("id")
     first = tagged(olga, 40)
-    replaced = olga.post("/tags/{first}/replace", lost)
-    second = replaced.text_at("plant.tag")
+    replacement = replaced(olga, first)
+    second = replacement.text_at("plant.tag")
     wait(24h)
-    expect signed_in("cal").post("/tags/{second}/release", "").status() == 204
+    expect released(signed_in("cal"), second).status() == 204
 
-    record = olga.get("/tags/{first}/plant")
-    expect record.status() == 200 and olga.get("/tags/{second}/plant").body == record.body
+    record = record_of(olga, first)
+    expect record.status() == 200 and record_of(olga, second).body == record.body
     expect json.parse(record.body).root().entries().map(entry => entry.name)
       == ["tags", "sales", "corrections"]
     expect record.json_at("sales") == "[]" and record.int_at("tags.size") == 2
-    expect record.json_at("tags.0") == replaced.json_at("tags.0")
+    expect record.json_at("tags.0") == replacement.json_at("tags.0")
     expect record.text_at("tags.0.voided.reason") == "lost"
     expect record.text_at("tags.1.tag") == second
     expect record.text_at("tags.1.voided.reason") == "released"
     expect record.text_at("tags.1.voided.stamp.by") == cal_id
     expect record.text_at("tags.1.voided.stamp.at").starts_with("2027-03-02T09:")
 
-    expect anonymous().get("/tags/{second}/plant").status() == 401
+    expect record_of(anonymous(), second).status() == 401
     expect olga.get("/tags/0000-0000-0000/plant").status() == 404
   })
 }
@@ -62,14 +61,14 @@ test "a stranger learns neither the parcel nor the replacement" {
   with_owner(olga => {
     _ = grant(olga, march(saguaros(1)))
     first = tagged(olga, 40)
-    second = olga.post("/tags/{first}/replace", lost).text_at("plant.tag")
+    second = new_tag_for(olga, first)
     expect not anonymous().get("/tags/{first}").contains(second)
     expect anonymous().get("/tags/{first}").body
       == json.object().put("tag", first).put("is_live", false).finish()
     expect anonymous().get("/tags/{second}").text_at("species") == "saguaro"
     expect anonymous().get("/tags/{second}").text_at("dig_on") == "2027-03-01"
     expect not anonymous().get("/tags/{second}").contains("lot 7")
-    expect anonymous().get("/tags/{second}/plant").status() == 401
+    expect record_of(anonymous(), second).status() == 401
     expect anonymous().get("/tags/0000-0000-0000").status() == 404
   })
 }
@@ -90,7 +89,7 @@ test "nothing that a stranger is sent depends on a landowner, parcel, height, bu
       () => {
         _ = olga.post("/finds", sightings([40]))
         _ = redescribed(olga, tag, height_cm: 40)
-        _ = olga.post("/tags/{tag}/replace", lost)
+        _ = replaced(olga, tag)
         _ = corrected(olga, id, terms)
         _ = ended(olga, ending, "died")
         sold(olga, cutting, "Ana")
@@ -98,7 +97,7 @@ test "nothing that a stranger is sent depends on a landowner, parcel, height, bu
       () => {
         _ = olga.post("/finds", sightings([41], parcel: "lot 8"))
         _ = redescribed(olga, tag, height_cm: 45, reason: "the glare")
-        _ = olga.post("/tags/{tag}/replace", `{"reason":"stolen"}`)
+        _ = replaced(olga, tag, "stolen")
         _ = corrected(olga, id, march(saguaros(5), landowner: "Yazzie"))
         _ = ended(olga, ending, "given_back")
         sold(olga, cutting, "Bo")
@@ -111,12 +110,10 @@ test "when two people replace the same tag at once, only one new tag is issued" 
   with_owner(olga => {
     _ = grant(olga, march(saguaros(1)))
     tag = tagged(olga, 40)
-    statuses = simulate(only: [], () => {
-      tasks.map_index(2, _ => olga.post("/tags/{tag}/replace", lost).status())
-    })
+    statuses = simulate(only: [], () => { tasks.map_index(2, _ => replaced(olga, tag).status()) })
 
     expect statuses.sorted() == [201, 409]
-    expect olga.get("/tags/{tag}/plant").int_at("tags.size") == 2
+    expect record_of(olga, tag).int_at("tags.size") == 2
   })
 }
 
@@ -124,11 +121,9 @@ test "a plant's tags are listed in the order that they were issued, however quic
   with_owner(olga => {
     _ = grant(olga, march(saguaros(1)))
     var codes: List<Text> = [tagged(olga, 40)]
-    for at in 0..5 {
-      codes.push(olga.post("/tags/{codes[at]}/replace", lost).text_at("plant.tag"))
-    }
+    for at in 0..5 { codes.push(new_tag_for(olga, codes[at])) }
 
-    record = olga.get("/tags/{codes[0]}/plant")
+    record = record_of(olga, codes[0])
     for at, code in codes { expect record.text_at("tags.{at}.tag") == code }
   })
 }

@@ -2,8 +2,9 @@ import tasks
 import unicode
 import server/scenarios { anonymous }
 import ./scenes {
-  allowance, cutting_of, dug, fields_at, grant, march, redescribed, refusal, reinstated, returned,
-  saguaros, sightings, sold, status_of, tagged, with_owner, withdrawn,
+  allowance, backed, cut, cutting_of, dug, dug_up, fields_at, grant, march, new_tag_for, record_of,
+  redescribed, refusal, reinstated, released, returned, saguaros, sightings, sold, status_of,
+  tagged, with_owner, withdrawn,
 }
 
 with scenarios
@@ -13,27 +14,27 @@ test "a cutting has its parent's record and a tag of its own, and takes no room"
     id = grant(olga, march(saguaros(2)))
     parent = dug(olga, 40)
     child = cutting_of(olga, parent)
-    grandchild = olga.get("/tags/{cutting_of(olga, child)}/plant")
+    grandchild = record_of(olga, cutting_of(olga, child))
 
-    expect grandchild.json_at("find") == olga.get("/tags/{parent}/plant").json_at("find")
-    expect grandchild.text_at("plant.parent") == olga.get("/tags/{child}/plant").text_at("plant.id")
-    expect olga.get("/permissions/{id}").json_at("backed") == "[1]"
-    expect olga.post("/tags/{child}/release", "").text_at("error") == "already_dug"
-    expect olga.post("/tags/{tagged(olga, 40)}/cuttings", `{}`).text_at("error") == "not_dug"
+    expect grandchild.json_at("find") == record_of(olga, parent).json_at("find")
+    expect grandchild.text_at("plant.parent") == record_of(olga, child).text_at("plant.id")
+    expect backed(olga, id) == "[1]"
+    expect refusal(released(olga, child)) == (409, "already_dug")
+    expect refusal(cut(olga, tagged(olga, 40))) == (409, "not_dug")
   })
 }
 
 test "a plant is sold by whoever has it, once it's dug" {
   with_owner(olga => {
     _ = grant(olga, march(saguaros(2)))
-    expect sold(olga, tagged(olga, 40), "Ana").text_at("error") == "not_dug"
+    expect refusal(sold(olga, tagged(olga, 40), "Ana")) == (409, "not_dug")
 
     tag = dug(olga, 40)
-    expect sold(olga, tag, "Bo", seller: "Ana").text_at("error") == "wrong_seller"
+    expect refusal(sold(olga, tag, "Bo", seller: "Ana")) == (409, "wrong_seller")
     expect sold(olga, tag, "Ana Soto").status() == 201
     record = sold(olga, tag, "Bo", seller: "ana soto")
     expect record.text_at("plant.holder") == "Bo" and record.text_at("sales.1.seller") == "Ana Soto"
-    expect olga.get("/tags/{cutting_of(olga, tag)}/plant").text_at("plant.holder") == "Bo"
+    expect record_of(olga, cutting_of(olga, tag)).text_at("plant.holder") == "Bo"
     expect not anonymous().get("/tags/{tag}").contains("Ana Soto")
   })
 }
@@ -43,7 +44,7 @@ test "a stray space in a buyer's name doesn't stop them from reselling" {
     _ = grant(olga, march(saguaros(1)))
     tag = dug(olga, 40)
     _ = sold(olga, tag, "Ana  Soto")
-    expect sold(olga, tag, "Bo", seller: "AnaSoto").text_at("error") == "wrong_seller"
+    expect refusal(sold(olga, tag, "Bo", seller: "AnaSoto")) == (409, "wrong_seller")
     expect sold(olga, tag, "Bo", seller: "Ana Soto").status() == 201
   })
 }
@@ -56,11 +57,11 @@ test "a hold stops sales and resales, and no new tag or cutting gets round it" {
     _ = sold(olga, gone, "Ana")
     _ = withdrawn(olga, id)
 
-    retagged = olga.post("/tags/{parent}/replace", `{"reason":"lost"}`).text_at("plant.tag")
-    expect sold(olga, parent, "Bo").text_at("error") == "void_tag"
-    expect sold(olga, gone, "Bo", seller: "Ana").text_at("error") == "held"
+    retagged = new_tag_for(olga, parent)
+    expect refusal(sold(olga, parent, "Bo")) == (409, "void_tag")
+    expect refusal(sold(olga, gone, "Bo", seller: "Ana")) == (409, "held")
     for tag in [retagged, kept, cutting_of(olga, kept)] {
-      expect status_of(tag) == "held" and sold(olga, tag, "Bo").text_at("error") == "held"
+      expect status_of(tag) == "held" and refusal(sold(olga, tag, "Bo")) == (409, "held")
     }
   })
 }
@@ -89,7 +90,7 @@ test "parcels, species and sellers match, whatever spaces are in them or around 
         expect found.text_at("plants.0.outcome") == "tagged"
 
         tag = found.text_at("plants.0.tag")
-        expect olga.post("/tags/{tag}/dig", `{}`).text_at("find.parcel") == "lot 7"
+        expect dug_up(olga, tag).text_at("find.parcel") == "lot 7"
         _ = sold(olga, tag, "{gap}Ana{gap}Soto{gap}")
         expect sold(olga, tag, "Bo Li", seller: "Ana Soto").status() == 201
         expect sold(olga, tag, "Cy", seller: "{gap}Bo{gap}Li{gap}").status() == 201
@@ -108,12 +109,12 @@ test "a held plant comes back without its cuttings, and can be sold again once i
     expect refusal(returned(olga, p, "Bo")) == (409, "wrong_holder")
 
     reply = returned(olga, p, " ana  RUIZ")
-    expect reply.status() == 200 and reply.body == olga.get("/tags/{p}/plant").body
+    expect reply.status() == 200 and reply.body == record_of(olga, p).body
     expect reply.text_at("find.status") == "held" and reply.text_at("plant.tag") == p
     expect fields_at(reply, "plant") == ["id", "tag"]
     expect reply.int_at("sales.size") == 2 and reply.text_at("sales.1.seller") == "Ana Ruiz"
     expect fields_at(reply, "sales.1") == ["seller", "stamp"]
-    expect olga.get("/tags/{c}/plant").text_at("plant.holder") == "Ana Ruiz"
+    expect record_of(olga, c).text_at("plant.holder") == "Ana Ruiz"
 
     expect refusal(returned(olga, p, "Ana Ruiz")) == (409, "wrong_holder")
     expect refusal(sold(olga, p, "Bo")) == (409, "held")
@@ -127,7 +128,7 @@ test "a return needs a name, and refuses a bad tag or an undug plant as a sale d
     _ = grant(olga, march(saguaros(2)))
     lost = dug(olga, 50)
     _ = sold(olga, lost, "Ana")
-    p = olga.post("/tags/{lost}/replace", `{"reason":"lost"}`).text_at("plant.tag")
+    p = new_tag_for(olga, lost)
 
     expect refusal(returned(olga, "0000-0000-0000", "Ana")) == (404, "not_found")
     expect refusal(returned(olga, lost, "Ana")) == (409, "void_tag")
@@ -136,7 +137,7 @@ test "a return needs a name, and refuses a bad tag or an undug plant as a sale d
       expect olga.post("/tags/{p}/return", body).status() == 400
     }
 
-    expect olga.get("/tags/{p}/plant").int_at("sales.size") == 1
+    expect record_of(olga, p).int_at("sales.size") == 1
     expect returned(olga, p, "Ana").text_at("find.status") == "clear"
   })
 }
@@ -151,7 +152,7 @@ test "when two returns race a resale, only one of them succeeds" {
     }))
 
     [winner] = replies.filter(reply => reply.status() != 409) else panic("just one succeeds")
-    expect winner.int_at("sales.size") == 2 and winner.body == olga.get("/tags/{p}/plant").body
+    expect winner.int_at("sales.size") == 2 and winner.body == record_of(olga, p).body
   })
 }
 
@@ -177,7 +178,7 @@ test "every name that's compared matches, whatever invisible characters either s
       }
 
       tag = found.text_at("plants.0.tag")
-      record = olga.post("/tags/{tag}/dig", `{}`)
+      record = dug_up(olga, tag)
       expect record.text_at("find.parcel") == parcel and record.text_at("find.species") == "saguaro"
       expect redescribed(olga, tag, species: "saguaro{one}").json_at("corrections") == "[]"
 
