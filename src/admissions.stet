@@ -49,7 +49,7 @@ fn was_ever_for(state: State, permission: Str, parcel: Name) -> Bool {
   false
 }
 
-// The permission's undug plants make way as they would if it had been corrected.
+// The permission's undug plants make way as they would if it had been amended.
 fn record_dig(edit state: State, id: Text, find: Find, day: time.Date, dig: Dig) {
   proved require state.finds.row(id) == find and find.dig is none
   claim if backings.are_all_settled(old state) {

@@ -2,7 +2,7 @@ import json
 import tasks
 import server/scenarios { Reply, TestClient, wait }
 import ./scenes {
-  admitted, corrected, cutting_of, dated, dug, dug_up, grant, is_record, march, new_tag_for,
+  admitted, amended, cutting_of, dated, dug, dug_up, grant, is_record, march, new_tag_for,
   permission_of, person, record_of, refusal, reinstated, saguaros, signed_in, sold, status_of,
   tagged, tags_at, with_key, with_owner, withdrawn,
 }
@@ -43,7 +43,7 @@ test "an admitted plant comes before undug ones, and after those that were dug b
   with_owner(olga => {
     a = grant(olga, march(saguaros(2)))
     (p, q) = (tagged(olga, 50), tagged(olga, 50))
-    _ = corrected(olga, a, march(saguaros(1)))
+    _ = amended(olga, a, march(saguaros(1)))
     expect status_of(q) == "do_not_dig"
 
     expect outcome(admitted(olga, q, a)) == (200, "clear", json.encode([p]))
@@ -87,12 +87,12 @@ test "a plant can be admitted under a permission that has moved to another parce
     terms = march(saguaros(1))
     a = grant(olga, terms)
     p = tagged(olga, 50)
-    _ = corrected(olga, a, march(saguaros(1), parcel: "Lot 8"))
+    _ = amended(olga, a, march(saguaros(1), parcel: "Lot 8"))
     expect outcome(admitted(olga, p, a)) == (200, "held", "[]")
     expect hold_reason(olga) == "not_covered"
     expect refusal(admitted(olga, p, a)) == (409, "already_dug")
 
-    _ = corrected(olga, a, terms)
+    _ = amended(olga, a, terms)
     expect status_of(p) == "clear"
   })
 }
@@ -130,7 +130,7 @@ test "only the named permission's newest plant makes way, even if another's is n
     (older, newer, p) = (tagged(olga, 50), tagged(olga, 50), tagged(olga, 50))
     _ = grant(olga, march(saguaros(1)))
     newest = tagged(olga, 50)
-    _ = corrected(olga, a, march(saguaros(2, max_cm: 60)))
+    _ = amended(olga, a, march(saguaros(2, max_cm: 60)))
 
     expect outcome(admitted(olga, p, a)) == (200, "clear", json.encode([newer]))
     expect [older, newer, newest].map(tag => status_of(tag)) == ["to_dig", "do_not_dig", "to_dig"]
@@ -141,7 +141,7 @@ test "when two admissions and a dig race for one place, whichever is first has i
   with_owner(olga => {
     a = grant(olga, march(saguaros(3)))
     tags = [tagged(olga, 50), tagged(olga, 50), tagged(olga, 50)]
-    _ = corrected(olga, a, march(saguaros(1)))
+    _ = amended(olga, a, march(saguaros(1)))
     replies = simulate(only: [], () => tasks.map_index(3, i => {
       if i == 0 { dug_up(olga, tags[0]) } else { admitted(olga, tags[i], a) }
     }))
@@ -162,7 +162,7 @@ test "whatever fails, an admission is saved whole or not at all, and a retry get
   with_owner(olga => {
     a = grant(olga, march(saguaros(2)))
     (p, q) = (tagged(olga, 50), tagged(olga, 50))
-    _ = corrected(olga, a, march(saguaros(1)))
+    _ = amended(olga, a, march(saguaros(1)))
     client = with_key(olga)
     reply = simulate(() => admitted(client, q, a))
 

@@ -33,7 +33,7 @@ fn correct(caller: SignedIn<Text>, request: Request, code: Str, sent: NewDescrip
       fail error.conflict("only the plant that was found can be corrected", code: "is_cutting")
     }
 
-    put_out = redescribe(edit state, tx, plant.origin, state.origin(plant), sent)
+    put_out = record_correction(edit state, tx, plant.origin, state.origin(plant), sent)
     http.json_of(200, Corrected {
       record: format.Flat(views.plant_record(state, id)),
       held: views.live_tags(state, put_out, :held),
@@ -44,7 +44,13 @@ fn correct(caller: SignedIn<Text>, request: Request, code: Str, sent: NewDescrip
 
 // Returns the ids of the finds that have lost their places. The crew can't take one away, even this
 // plant's own, so for them this fails instead, and the change is dropped.
-fn redescribe(edit state: State, tx: Tx, id: Text, find: Find, sent: NewDescription) -> List<Text> {
+fn record_correction(
+  edit state: State,
+  tx: Tx,
+  id: Text,
+  find: Find,
+  sent: NewDescription,
+) -> List<Text> {
   proved require state.finds.row(id) == find
   claim if backings.are_all_settled(old state) { backings.are_all_settled(state) }
   claim if succeeds and backings.are_all_settled(old state) {
@@ -87,7 +93,7 @@ fn redescribe(edit state: State, tx: Tx, id: Text, find: Find, sent: NewDescript
 
   if specimen == was { return [] }
 
-  // For a manager, a dug plant's permission makes way as it would if it had been corrected.
+  // For a manager, a dug plant's permission makes way as it would if it had been amended.
   is_manager = tx.role >= manager_role
   change: parcels.Change = if is_manager and find.dig is some(dig) {
     :permission(dig.permission)

@@ -1,8 +1,8 @@
 import tasks
 import server/scenarios { Reply, TestClient, anonymous, kill, start }
 import ./scenes {
-  backed, barrels, corrected, crew_of, cut, cutting_of, dug, ended, fields_at, grant, is_record,
-  march, new_tag_for, permission_of, person, record_of, redescribed, refusal, reinstated, released,
+  amended, backed, barrels, corrected, crew_of, cut, cutting_of, dug, ended, fields_at, grant,
+  is_record, march, new_tag_for, permission_of, person, record_of, refusal, reinstated, released,
   saguaros, sightings, signed_in, sold, status_of, tagged, tags_at, with_key, with_owner, withdrawn,
 }
 
@@ -19,7 +19,7 @@ fn history(record: Reply) -> List<(Text, Int)> {
   })
 }
 
-// ## The ticket's cases
+// ## What a correction changes and records, and which tag makes it
 
 test "the crew corrects a height, and the record says what it was, who changed it and why" {
   with_owner(olga => {
@@ -28,7 +28,7 @@ test "the crew corrects a height, and the record says what it was, who changed i
     p = tagged(olga, 54)
     expect record_of(olga, p).json_at("corrections") == "[]"
 
-    reply = redescribed(signed_in("cal"), p, height_cm: 45)
+    reply = corrected(signed_in("cal"), p, height_cm: 45)
     expect reply.status() == 200 and is_record(reply, record_of(olga, p), ["held", "do_not_dig"])
     expect reply.text_at("plant.tag") == p and shown(reply) == ("to_dig", "saguaro", 45)
     expect backed(olga, a) == "[1]" and history(reply) == [("saguaro", 54)]
@@ -41,7 +41,7 @@ test "the crew corrects a height, and the record says what it was, who changed i
 test "an undug plant of another species moves to another permission, and frees its place" {
   with_owner(olga => {
     (a, b) = (grant(olga, march(saguaros(1, 10, 100))), grant(olga, march(barrels(1, 10, 100))))
-    reply = redescribed(olga, tagged(olga, 54), species: " Barrel ")
+    reply = corrected(olga, tagged(olga, 54), species: " Barrel ")
     expect shown(reply) == ("to_dig", "barrel", 54) and reply.text_at("find.permission") == b
 
     expect olga.post("/finds", sightings([54])).text_at("plants.0.permission") == a
@@ -57,7 +57,7 @@ test "a sold plant changes lines and keeps its holder, and its cuttings show the
     c = cutting_of(olga, p)
     before = sold(olga, p, "Ana")
 
-    reply = redescribed(olga, p, species: "barrel", height_cm: 45)
+    reply = corrected(olga, p, species: "barrel", height_cm: 45)
     expect shown(reply) == ("clear", "barrel", 45) and reply.int_at("find.line") == 1
     expect reply.text_at("plant.holder") == "Ana" and backed(olga, a) == "[0,1]"
     for path in ["plant", "tags", "sales", "find.parcel", "find.dig_on", "find.found", "find.dug"] {
@@ -74,10 +74,10 @@ test "the place that a corrected plant leaves lifts a hold" {
   with_owner(olga => {
     a = grant(olga, march("{saguaros(2, 10, 100)},{barrels(1, 10, 100)}"))
     (p, q) = (dug(olga, 54), dug(olga, 54))
-    _ = corrected(olga, a, march("{saguaros(1, 10, 100)},{barrels(1, 10, 100)}"))
+    _ = amended(olga, a, march("{saguaros(1, 10, 100)},{barrels(1, 10, 100)}"))
     expect status_of(q) == "held"
 
-    expect redescribed(olga, p, species: "barrel").status() == 200
+    expect corrected(olga, p, species: "barrel").status() == 200
     expect status_of(p) == "clear" and status_of(q) == "clear" and backed(olga, a) == "[1,1]"
     expect olga.get("/permissions/{a}/holds").json_at("items") == "[]"
   })
@@ -87,9 +87,9 @@ test "corrections outlast a new tag and a restart, and sending what's saved adds
   with_owner(olga => {
     _ = grant(olga, march(saguaros(1, 10, 100)))
     p = dug(olga, 54)
-    _ = redescribed(olga, p, height_cm: 45)
-    second = redescribed(olga, p, height_cm: 47)
-    again = redescribed(olga, p, species: "SAGUARO", height_cm: 47)
+    _ = corrected(olga, p, height_cm: 45)
+    second = corrected(olga, p, height_cm: 47)
+    again = corrected(olga, p, species: "SAGUARO", height_cm: 47)
     expect again.status() == 200 and again.body == second.body
 
     tag = new_tag_for(olga, p)
@@ -123,15 +123,15 @@ test "a correction refuses a bad body, a stranger, a bad tag and a cutting" {
       }
     }
 
-    expect redescribed(anonymous(), p, height_cm: 45).status() == 401
-    expect refusal(redescribed(olga, "0000-0000-0000", height_cm: 45)) == (404, "not_found")
+    expect corrected(anonymous(), p, height_cm: 45).status() == 401
+    expect refusal(corrected(olga, "0000-0000-0000", height_cm: 45)) == (404, "not_found")
     for height_cm in [45, 54] {
-      expect refusal(redescribed(olga, c, height_cm: height_cm)) == (409, "is_cutting")
+      expect refusal(corrected(olga, c, height_cm: height_cm)) == (409, "is_cutting")
     }
 
     for tag in [p, c] {
       _ = ended(olga, tag, "died")
-      expect refusal(redescribed(olga, tag, height_cm: 45)) == (409, "void_tag")
+      expect refusal(corrected(olga, tag, height_cm: 45)) == (409, "void_tag")
     }
 
     expect shown(record_of(olga, p)) == ("clear", "saguaro", 54)
@@ -144,15 +144,15 @@ test "once the plant that was found has ended, a cutting's tag corrects the find
     a = grant(olga, march("{saguaros(1, 10, 100)},{barrels(1, 10, 100)}"))
     (p, cal) = (dug(olga, 54), crew_of(olga))
     (c, d) = (cutting_of(olga, p), cutting_of(olga, p))
-    expect refusal(redescribed(cal, c, species: "barrel")) == (409, "is_cutting")
+    expect refusal(corrected(cal, c, species: "barrel")) == (409, "is_cutting")
 
     _ = ended(cal, p, "died")
-    reply = redescribed(cal, c, species: "barrel")
+    reply = corrected(cal, c, species: "barrel")
     expect reply.status() == 200 and is_record(reply, record_of(olga, c), ["held", "do_not_dig"])
     expect reply.text_at("plant.tag") == c and history(reply) == [("saguaro", 54)]
     expect anonymous().get("/tags/{d}").text_at("species") == "barrel"
     expect backed(olga, a) == "[0,1]"
-    expect refusal(redescribed(cal, p, species: "saguaro")) == (409, "void_tag")
+    expect refusal(corrected(cal, p, species: "saguaro")) == (409, "void_tag")
   })
 }
 
@@ -170,13 +170,13 @@ test "whichever of a family have ended, and however, those that live can be corr
 
     for tag in family {
       if not living.has(tag) {
-        expect refusal(redescribed(olga, tag, species: "barrel")) == (409, "void_tag")
+        expect refusal(corrected(olga, tag, species: "barrel")) == (409, "void_tag")
       } else if tag != p and living.has(p) {
-        expect refusal(redescribed(olga, tag, species: "barrel")) == (409, "is_cutting")
+        expect refusal(corrected(olga, tag, species: "barrel")) == (409, "is_cutting")
       } else {
-        expect refusal(redescribed(cal, tag, species: "barrel")) == (409, "no_room")
-        expect put_out(redescribed(olga, tag, species: "barrel")) == (living, [])
-        expect shown(redescribed(cal, tag, species: "saguaro")) == ("clear", "saguaro", 54)
+        expect refusal(corrected(cal, tag, species: "barrel")) == (409, "no_room")
+        expect put_out(corrected(olga, tag, species: "barrel")) == (living, [])
+        expect shown(corrected(cal, tag, species: "saguaro")) == ("clear", "saguaro", 54)
       }
     }
   })
@@ -186,20 +186,20 @@ test "a released plant has no corrections, and takes no other's with it" {
   with_owner(olga => {
     _ = grant(olga, march(saguaros(2)))
     (p, q) = (tagged(olga, 54), tagged(olga, 55))
-    for tag in [p, q] { _ = redescribed(olga, tag, height_cm: 45) }
+    for tag in [p, q] { _ = corrected(olga, tag, height_cm: 45) }
     expect released(crew_of(olga), p).status() == 204
     expect history(record_of(olga, p)).is_empty()
     expect history(record_of(olga, q)) == [("saguaro", 55)]
   })
 }
 
-// ## Places
+// ## Places, of which the crew's correction takes none
 
 // Checks that this correction gets `no_room`, and that nothing of it is saved.
 fn expect_no_room(cal: TestClient, tag: Str, take species: Text? = none, height_cm: Int? = none) {
   paths: List<Text> = ["/finds?parcel=lot+7", "/permissions", "/holds", "/tags/{tag}/plant"]
   before = paths.map(path => cal.get(path).body)
-  expect refusal(redescribed(cal, tag, species, height_cm)) == (409, "no_room")
+  expect refusal(corrected(cal, tag, species, height_cm)) == (409, "no_room")
   expect paths.map(path => cal.get(path).body) == before
 }
 
@@ -211,7 +211,7 @@ test "the crew's correction doesn't cost a plant its own place" {
       expect_no_room(cal, tag, species: "barrel")
       for height_cm in [9, 101] { expect_no_room(cal, tag, height_cm: height_cm) }
       for height_cm in [10, 100] {
-        expect redescribed(cal, tag, height_cm: height_cm).status() == 200
+        expect corrected(cal, tag, height_cm: height_cm).status() == 200
       }
     }
   })
@@ -242,7 +242,7 @@ test "an undug plant moves to another permission to make room for a corrected on
     (p, q) = (dug(olga, 54), tagged(olga, 45))
     expect permission_of(olga, q) == a
 
-    expect shown(redescribed(olga, p, height_cm: 45)) == ("clear", "saguaro", 45)
+    expect shown(corrected(olga, p, height_cm: 45)) == ("clear", "saguaro", 45)
     expect status_of(q) == "to_dig" and permission_of(olga, q) == b
   })
 }
@@ -252,12 +252,12 @@ test "a plant that has no place can be corrected, and gets one if there's then r
   with_owner(olga => {
     a = grant(olga, march(saguaros(1)))
     p = if is_dug { dug(olga, 54) } else { tagged(olga, 54) }
-    _ = corrected(olga, a, march(barrels(1)))
+    _ = amended(olga, a, march(barrels(1)))
 
     (without, placed) = if is_dug { ("held", "clear") } else { ("do_not_dig", "to_dig") }
     cal = crew_of(olga)
-    expect shown(redescribed(cal, p, height_cm: 45)) == (without, "saguaro", 45)
-    expect shown(redescribed(cal, p, species: "barrel")) == (placed, "barrel", 45)
+    expect shown(corrected(cal, p, height_cm: 45)) == (without, "saguaro", 45)
+    expect shown(corrected(cal, p, species: "barrel")) == (placed, "barrel", 45)
     expect backed(olga, a) == "[1]"
   })
 }
@@ -268,7 +268,7 @@ test "the crew can't correct a held plant into a place that a later plant has" {
     a = grant(olga, march(saguaros(2)))
     p = dug(olga, 54)
     _ = if is_other_dug { dug(olga, 45) } else { tagged(olga, 45) }
-    _ = corrected(olga, a, march(saguaros(1, max_cm: 50)))
+    _ = amended(olga, a, march(saguaros(1, max_cm: 50)))
     expect status_of(p) == "held"
     expect_no_room(crew_of(olga), p, height_cm: 45)
   })
@@ -278,12 +278,12 @@ test "a corrected undug plant stays ahead of a waiting one, which gets only what
   with_owner(olga => {
     a = grant(olga, march(saguaros(2)))
     (waiting, p) = (tagged(olga, 45), tagged(olga, 54))
-    _ = corrected(olga, a, march(saguaros(1, min_cm: 50)))
-    _ = corrected(olga, a, march("{saguaros(1)},{barrels(1)}"))
-    for tag in [waiting, p] { expect redescribed(olga, tag, height_cm: 46).status() == 200 }
+    _ = amended(olga, a, march(saguaros(1, min_cm: 50)))
+    _ = amended(olga, a, march("{saguaros(1)},{barrels(1)}"))
+    for tag in [waiting, p] { expect corrected(olga, tag, height_cm: 46).status() == 200 }
     expect status_of(waiting) == "do_not_dig" and status_of(p) == "to_dig"
 
-    _ = redescribed(olga, p, species: "barrel")
+    _ = corrected(olga, p, species: "barrel")
     expect status_of(waiting) == "to_dig" and status_of(p) == "to_dig"
   })
 }
@@ -295,18 +295,18 @@ test "the crew's correction is refused if the hold that it lifts would put a lat
     tall = saguaros(1, min_cm: 40)
     a = grant(olga, march("{saguaros(2, max_cm: 50)},{tall}"))
     (p, q, r) = (dug(olga, 30), dug(olga, 30), dug(olga, 70))
-    _ = corrected(olga, a, march("{saguaros(1, max_cm: 50)},{tall}"))
+    _ = amended(olga, a, march("{saguaros(1, max_cm: 50)},{tall}"))
     expect [p, q, r].map(tag => status_of(tag)) == ["clear", "held", "clear"]
     expect_no_room(crew_of(olga), p, height_cm: 45)
   })
 }
 
-test "a manager can have a plant held under its true description, by way of a withdrawal" {
+test "a plant that's corrected while its permission is withdrawn stays held if it's then not covered" {
   with_owner(olga => {
     a = grant(olga, march(saguaros(2)))
     (p, q) = (dug(olga, 54), dug(olga, 54))
     _ = withdrawn(olga, a)
-    expect shown(redescribed(olga, p, species: "barrel")) == ("held", "barrel", 54)
+    expect shown(corrected(olga, p, species: "barrel")) == ("held", "barrel", 54)
 
     holds = reinstated(olga, a)
     expect holds.text_at("holds.items.0.reason") == "not_covered"
@@ -332,7 +332,7 @@ test "a manager's correction holds a mislabeled plant and its cuttings" {
     c = cutting_of(olga, p)
     expect_no_room(cal, p, species: "barrel")
 
-    reply = redescribed(signed_in("max"), p, species: "barrel")
+    reply = corrected(signed_in("max"), p, species: "barrel")
     expect put_out(reply) == ([p, c], []) and shown(reply) == ("held", "barrel", 54)
     holds = olga.get("/permissions/{a}/holds")
     expect holds.text_at("items.0.plants.0.tag") == p
@@ -340,7 +340,7 @@ test "a manager's correction holds a mislabeled plant and its cuttings" {
     expect backed(olga, a) == "[0]" and backed(olga, b) == "[0]"
     expect refusal(sold(olga, p, "Ana")) == (409, "held")
 
-    back = redescribed(cal, p, species: "saguaro")
+    back = corrected(cal, p, species: "saguaro")
     expect put_out(back) == ([], []) and shown(back) == ("clear", "saguaro", 54)
   })
 }
@@ -355,10 +355,10 @@ test "a manager's correction takes a place only from the plant's own permission,
     v = olga.post("/finds", barrel).text_at("plants.0.tag")
     expect permission_of(olga, u) == a and permission_of(olga, v) == b
 
-    expect put_out(redescribed(olga, p, species: "barrel")) == ([], [u])
+    expect put_out(corrected(olga, p, species: "barrel")) == ([], [u])
     expect status_of(p) == "clear" and status_of(v) == "to_dig" and permission_of(olga, v) == b
 
-    expect put_out(redescribed(olga, v, height_cm: 130)) == ([], [v])
+    expect put_out(corrected(olga, v, height_cm: 130)) == ([], [v])
     expect status_of(u) == "to_dig" and permission_of(olga, u) == b
   })
 }
@@ -367,11 +367,11 @@ test "a manager's correction can lift one hold and make another" {
   with_owner(olga => {
     a = grant(olga, march(saguaros(3, 10, 100)))
     (p, h, q) = (dug(olga, 20), dug(olga, 20), dug(olga, 45))
-    _ = corrected(olga, a, march("{saguaros(1, 10, 50)},{saguaros(1, 40, 100)}"))
+    _ = amended(olga, a, march("{saguaros(1, 10, 50)},{saguaros(1, 40, 100)}"))
     expect status_of(h) == "held"
     expect_no_room(crew_of(olga), p, height_cm: 70)
 
-    expect put_out(redescribed(olga, p, height_cm: 70)) == ([q], [])
+    expect put_out(corrected(olga, p, height_cm: 70)) == ([q], [])
     expect [p, h, q].map(tag => status_of(tag)) == ["clear", "clear", "held"]
   })
 }
@@ -380,15 +380,15 @@ test "a manager can reverse a correction that wrongly lifted a hold" {
   with_owner(olga => {
     a = grant(olga, march(saguaros(2)))
     (p, q) = (dug(olga, 54), dug(olga, 54))
-    _ = corrected(olga, a, march("{saguaros(1)},{barrels(1)}"))
-    expect shown(redescribed(crew_of(olga), q, species: "barrel")) == ("clear", "barrel", 54)
+    _ = amended(olga, a, march("{saguaros(1)},{barrels(1)}"))
+    expect shown(corrected(crew_of(olga), q, species: "barrel")) == ("clear", "barrel", 54)
 
-    expect put_out(redescribed(olga, q, species: "saguaro")) == ([q], [])
+    expect put_out(corrected(olga, q, species: "saguaro")) == ([q], [])
     expect status_of(p) == "clear" and status_of(q) == "held"
 
     // It's already held, so it isn't listed again.
     for height_cm in [54, 45] {
-      expect put_out(redescribed(olga, q, height_cm: height_cm)) == ([], [])
+      expect put_out(corrected(olga, q, height_cm: height_cm)) == ([], [])
     }
   })
 }
@@ -402,7 +402,7 @@ test "a correction lists only live tags, of every generation" {
     for tag in [q, dead] { _ = ended(olga, tag, "died") }
     replacement = new_tag_for(olga, lost)
 
-    expect put_out(redescribed(olga, p, height_cm: 45)) == ([replacement, grandchild], [])
+    expect put_out(corrected(olga, p, height_cm: 45)) == ([replacement, grandchild], [])
   })
 }
 
@@ -413,7 +413,7 @@ test "when a manager's correction races a sale and a cutting, all is held and no
     _ = grant(olga, march(saguaros(1)))
     (p, cal) = (dug(olga, 54), crew_of(olga))
     [correction, sale, cuttings] = simulate(only: [], () => tasks.map_index(3, i => match i {
-      0 => redescribed(olga, p, species: "barrel")
+      0 => corrected(olga, p, species: "barrel")
       1 => sold(cal, p, "Ana")
       else => cut(cal, p)
     })) else panic("there are three")
@@ -431,7 +431,7 @@ test "when two corrections and a report race for one place, just one has it" {
     tags = [dug(olga, 54), tagged(olga, 54)]
     cal = crew_of(olga)
     replies = simulate(only: [], () => tasks.map_index(3, i => if i < 2 {
-      redescribed(cal, tags[i], species: "barrel")
+      corrected(cal, tags[i], species: "barrel")
     } else {
       olga.post("/finds", sightings([54], species: "barrel"))
     }))
@@ -451,8 +451,8 @@ test "when a plant's species and height are corrected as it's sold, all three ar
     _ = grant(olga, march("{saguaros(1)},{barrels(1)}"))
     p = dug(olga, 54)
     _ = simulate(only: [], () => tasks.map_index(3, i => match i {
-      0 => redescribed(olga, p, species: "barrel")
-      1 => redescribed(olga, p, height_cm: 45)
+      0 => corrected(olga, p, species: "barrel")
+      1 => corrected(olga, p, height_cm: 45)
       else => sold(olga, p, "Ana")
     }))
 
@@ -467,18 +467,18 @@ test "whatever fails, a correction is saved whole or not at all, and a late retr
   with_owner(olga => {
     a = grant(olga, march(saguaros(2)))
     (p, q) = (dug(olga, 54), dug(olga, 54))
-    _ = corrected(olga, a, march("{saguaros(1)},{barrels(1)}"))
+    _ = amended(olga, a, march("{saguaros(1)},{barrels(1)}"))
     client = with_key(olga)
-    reply = simulate(() => redescribed(client, p, species: "barrel", height_cm: 45))
+    reply = simulate(() => corrected(client, p, species: "barrel", height_cm: 45))
 
     record = record_of(olga, p)
     saved = (record.text_at("find.species"), history(record).size, status_of(q))
     expect saved == ("barrel", 1, "clear")
       or (saved == ("saguaro", 0, "held") and reply.end is not :status(200))
 
-    retry = redescribed(client, p, species: "barrel", height_cm: 45)
-    _ = redescribed(olga, p, height_cm: 47)
-    expect redescribed(client, p, species: "barrel", height_cm: 45).body == retry.body
+    retry = corrected(client, p, species: "barrel", height_cm: 45)
+    _ = corrected(olga, p, height_cm: 47)
+    expect corrected(client, p, species: "barrel", height_cm: 45).body == retry.body
     expect history(record_of(olga, p)) == [("saguaro", 54), ("barrel", 45)]
   })
 }

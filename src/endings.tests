@@ -2,7 +2,7 @@ import json
 import tasks
 import server/scenarios { Reply, TestClient, anonymous }
 import ./scenes {
-  backed, corrected, crew_of, cut, cutting_of, dug, dug_up, ended, fields_at, find_status, grant,
+  amended, backed, crew_of, cut, cutting_of, dug, dug_up, ended, fields_at, find_status, grant,
   is_record, march, permission_of, person, record_of, refusal, reinstated, replaced, returned,
   saguaros, signed_in, sold, status_of, tagged, tags_at, try_find, with_key, with_owner, withdrawn,
 }
@@ -79,7 +79,7 @@ test "a dead plant keeps its turn among the digs" {
     a = grant(olga, march(saguaros(2)))
     (p, q) = (dug(olga, 50), dug(olga, 50))
     _ = ended(olga, p, "died")
-    _ = corrected(olga, a, march(saguaros(1)))
+    _ = amended(olga, a, march(saguaros(1)))
     expect find_status(olga, p) == "clear" and status_of(q) == "held"
   })
 }
@@ -105,7 +105,7 @@ test "giving back an unsold plant clears a sold one, and its find is never backe
     a = grant(olga, march(saguaros(3)))
     (p, _, r) = (dug(olga, 50), dug(olga, 50), dug(olga, 50))
     _ = sold(olga, r, "Ana")
-    _ = corrected(olga, a, march(saguaros(2)))
+    _ = amended(olga, a, march(saguaros(2)))
     expect status_of(r) == "held"
 
     reply = ended(olga, p, "given_back")
@@ -116,7 +116,7 @@ test "giving back an unsold plant clears a sold one, and its find is never backe
     expect listed.int_at("items.size") == 1
     expect listed.json_at("items.0.find") == reply.json_at("find")
 
-    expect corrected(olga, a, march(saguaros(3))).json_at("permission.backed") == "[2]"
+    expect amended(olga, a, march(saguaros(3))).json_at("permission.backed") == "[2]"
     expect find_status(olga, p) == "given_back"
     expect try_find(olga, 50) is not none and try_find(olga, 50) is none
   })
@@ -128,7 +128,7 @@ test "a plant that's given back keeps its place until its last cutting has ended
     (p, q) = (dug(olga, 50), dug(olga, 50))
     c = cutting_of(olga, p)
     _ = sold(olga, c, "Bo")
-    _ = corrected(olga, a, march(saguaros(1)))
+    _ = amended(olga, a, march(saguaros(1)))
     expect refusal(ended(olga, c, "given_back")) == (409, "not_in_yard")
 
     reply = ended(olga, p, "given_back")
@@ -145,7 +145,7 @@ test "only a manager gives back, whatever the tag, and a waiting plant gets the 
   with_owner(olga => {
     a = grant(olga, march(saguaros(2)))
     (p, q) = (dug(olga, 50), tagged(olga, 50))
-    _ = corrected(olga, a, march(saguaros(1)))
+    _ = amended(olga, a, march(saguaros(1)))
     expect status_of(q) == "do_not_dig"
     for reply in [returned(olga, q, "Ana"), ended(olga, q, "died"), ended(olga, q, "given_back")] {
       expect refusal(reply) == (409, "not_dug")
@@ -166,7 +166,7 @@ test "a freed place doesn't go to a plant that was dug under another permission"
   with_owner(olga => {
     (a, b) = (grant(olga, march(saguaros(1))), grant(olga, march(saguaros(1))))
     (p, q) = (dug(olga, 50), dug(olga, 50))
-    _ = corrected(olga, b, march(saguaros(0)))
+    _ = amended(olga, b, march(saguaros(0)))
 
     expect cleared(ended(olga, p, "given_back")).is_empty()
     expect status_of(q) == "held" and permission_of(olga, q) == b
@@ -181,7 +181,7 @@ test "freed places go by the order of the digs, dead or not, and only live tags 
     (p, q, dead) = (dug(olga, 50), dug(olga, 50), dug(olga, 50))
     _ = dug_up(olga, last)
     [c, d, e] = List.filled_by(3, _ => cutting_of(olga, last)) else panic("there are three")
-    _ = corrected(olga, a, march(saguaros(2)))
+    _ = amended(olga, a, march(saguaros(2)))
     for tag in [dead, last, d] { _ = ended(olga, tag, "died") }
 
     expect cleared(ended(olga, p, "given_back")).is_empty()
@@ -195,7 +195,7 @@ test "a freed place reaches a held plant of another height, if a third can chang
     short = saguaros(1, max_cm: 60)
     a = grant(olga, march("{short},{saguaros(2, min_cm: 40)}"))
     (p, either, tall) = (dug(olga, 30), dug(olga, 50), dug(olga, 70))
-    _ = corrected(olga, a, march("{short},{saguaros(1, min_cm: 40)}"))
+    _ = amended(olga, a, march("{short},{saguaros(1, min_cm: 40)}"))
     expect cleared(ended(olga, p, "given_back")) == [tall] and status_of(either) == "clear"
   })
 }
@@ -221,7 +221,7 @@ test "when a find's last two plants end as one is cut, its place is freed once o
     a = grant(olga, march(saguaros(2)))
     (p, q) = (dug(olga, 50), dug(olga, 50))
     c = cutting_of(olga, p)
-    _ = corrected(olga, a, march(saguaros(1)))
+    _ = amended(olga, a, march(saguaros(1)))
     [one, other, cuttings] = simulate(only: [], () => tasks.map_index(3, i => match i {
       0 => ended(olga, p, "given_back")
       1 => ended(olga, c, "died")
@@ -242,7 +242,7 @@ test "whatever fails, giving back is saved whole or not at all, and a retry gets
   with_owner(olga => {
     a = grant(olga, march(saguaros(2)))
     (p, q) = (dug(olga, 50), dug(olga, 50))
-    _ = corrected(olga, a, march(saguaros(1)))
+    _ = amended(olga, a, march(saguaros(1)))
     client = with_key(olga)
     reply = simulate(() => ended(client, p, "given_back"))
 

@@ -1,7 +1,7 @@
 import tasks
 import server/scenarios { Reply, move_clock }
 import ./scenes {
-  corrected, cut, cutting_of, dug, dug_up, ended, find_status, grant, march, reinstated, returned,
+  amended, cut, cutting_of, dug, dug_up, ended, find_status, grant, march, reinstated, returned,
   saguaros, sightings, sold, status_of, tagged, with_owner, withdrawn,
 }
 
@@ -28,11 +28,11 @@ test "a withdrawal lists its dug plants and their cuttings, and who has those th
   })
 }
 
-test "a correction says why each plant is held, and another lifts the holds" {
+test "an amendment says why each plant is held, and another lifts the holds" {
   with_owner(olga => {
     id = grant(olga, march(saguaros(3)))
     (tall, _, extra) = (dug(olga, 200), dug(olga, 40), dug(olga, 40))
-    _ = corrected(olga, id, march(saguaros(1, max_cm: 100)))
+    _ = amended(olga, id, march(saguaros(1, max_cm: 100)))
 
     first = olga.get("/holds?limit=1")
     expect first.text_at("items.0.plants.0.tag") == tall
@@ -41,7 +41,7 @@ test "a correction says why each plant is held, and another lifts the holds" {
     expect rest.int_at("items.size") == 1 and rest.text_at("items.0.plants.0.tag") == extra
     expect rest.text_at("items.0.reason") == "over_count"
 
-    expect corrected(olga, id, march(saguaros(3))).int_at("holds.items.size") == 0
+    expect amended(olga, id, march(saguaros(3))).int_at("holds.items.size") == 0
     expect sold(olga, tall, "Ana").status() == 201
   })
 }
@@ -70,7 +70,7 @@ test "the plant that was dug last is the one that's held, even if the clock was 
     move_clock(-1h)
     expect dug_up(olga, last).status() == 200
 
-    _ = corrected(olga, id, march(saguaros(1)))
+    _ = amended(olga, id, march(saguaros(1)))
     expect status_of(first) == "clear" and status_of(last) == "held"
   })
 }
@@ -139,7 +139,7 @@ test "an invisible character hides no buyer's plant from a recall" {
     p = dug(olga, 54)
     expect sold(olga, p, buyer).text_at("plant.holder") == buyer
 
-    revised = corrected(olga, a, march(saguaros(1, 10, 100), parcel: "Lot 7{unseen}"))
+    revised = amended(olga, a, march(saguaros(1, 10, 100), parcel: "Lot 7{unseen}"))
     expect status_of(p) == "clear" and revised.text_at("permission.terms.parcel") == "lot 7"
 
     _ = withdrawn(olga, a)

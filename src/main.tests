@@ -4,9 +4,9 @@ import server/access_test { Customer }
 import server/request_search
 import server/scenarios { Reply, TestClient, anonymous, day, start, wait }
 import ./scenes {
-  admitted, backed, corrected, crew_of, cutting_of, dug, ended, grant, march, person, record_of,
-  redescribed, reinstated, released, replaced, rescheduled, returned, saguaros, sightings,
-  signed_in, sold, status_of, tagged, with_key, with_owner, with_server, withdrawn,
+  admitted, amended, backed, corrected, crew_of, cutting_of, dug, ended, grant, march, person,
+  record_of, reinstated, released, replaced, rescheduled, returned, saguaros, sightings, signed_in,
+  sold, status_of, tagged, with_key, with_owner, with_server, withdrawn,
 }
 
 // ## Every route
@@ -26,14 +26,14 @@ fn set_up_people(name: Str) -> Customer {
   tag = dug(crew, 40)
   _ = sold(crew, cutting_of(crew, tag), name)
   _ = sold(crew, tag, name)
-  _ = redescribed(crew, tag, height_cm: 45)
+  _ = corrected(crew, tag, height_cm: 45)
   _ = returned(crew, tag, name)
   _ = ended(crew, cutting_of(crew, tag), "died")
   _ = ended(boss, dug(crew, 40), "given_back")
   _ = replaced(crew, tag)
   _ = released(crew, tagged(crew, 40))
   _ = rescheduled(crew, tagged(crew, 40), "2027-03-02")
-  _ = corrected(boss, id, terms)
+  _ = amended(boss, id, terms)
 
   // This leaves holds to list, a plant to admit, and a permission to reinstate.
   tall_only = grant(boss, march(saguaros(10, min_cm: 500)))

@@ -7,7 +7,7 @@ import json { Json }
 import random
 import server/scenarios { Reply, TestClient, anonymous, kill, move_clock, start }
 import ./scenes {
-  Placing, admitted, corrected, crew_of, ended, grant, redescribed, restart_with, returned, sold,
+  Placing, admitted, amended, corrected, crew_of, ended, grant, restart_with, returned, sold,
   with_owner,
 }
 
@@ -160,12 +160,12 @@ fn Model.add_permission(edit self, olga: TestClient, offer: Offer) {
   @share_out()
 }
 
-// Corrects a permission, or with no offer, withdraws or reinstates it.
+// Amends a permission, or with no offer, withdraws or reinstates it.
 fn Model.revise(edit self, olga: TestClient, at: Size, offer: Offer?) {
   Granted { id, is_withdrawn, .. } = copy @permissions[at]
   verb = if is_withdrawn { "reinstate" } else { "withdraw" }
   reply = match offer {
-    some(new) => corrected(olga, id, terms_of(new))
+    some(new) => amended(olga, id, terms_of(new))
     none => olga.post("/permissions/{id}/{verb}", `{"reason":"x"}`)
   }
 
@@ -388,7 +388,7 @@ fn Model.end(edit self, olga: TestClient, at: Size, member: Size, reason: Text) 
 data Description { species: Text? = none, cm: Int? = none }
 
 // The crew's correction can't be made if it would leave any plant without the place that it has. A
-// manager's always can, and a dug plant's permission then makes way as if it had been corrected.
+// manager's always can, and a dug plant's permission then makes way as if it had been amended.
 fn Model.correct(
   edit self,
   client: TestClient,
@@ -437,7 +437,7 @@ fn Model.correct(
   }
 
   typed = sent.species.map(name => " {name.upper_ascii()}")
-  reply = redescribed(client, was.family[member].tag(), typed, sent.cm, reason)
+  reply = corrected(client, was.family[member].tag(), typed, sent.cm, reason)
   expect outcome_of(reply) == outcome
   if outcome != "ok" { return }
 
@@ -669,7 +669,7 @@ fn Model.any_offer(self, edit rng: random.Rng) -> Offer {
 }
 
 // Usually a change to just one count, which makes plants lose their places and get them back.
-fn Model.any_correction(self, edit rng: random.Rng, at: Size) -> Offer {
+fn Model.any_amendment(self, edit rng: random.Rng, at: Size) -> Offer {
   if rng.below(3) == 0 { return @any_offer(edit rng) }
   var offer = copy @permissions[at].offer
   line = rng.below(offer.lines.size)
@@ -758,7 +758,7 @@ fn Model.act(edit self, olga: TestClient, cal: TestClient, edit rng: random.Rng)
     }
     14..=16 => @reschedule(olga, try @any_plant(edit rng, is_dug: false), @today - 1 + rng.below(4))
     17..=18 => @release(olga, try @any_plant(edit rng, is_dug: false))
-    19..=23 => @revise(olga, permission, @any_correction(edit rng, permission))
+    19..=23 => @revise(olga, permission, @any_amendment(edit rng, permission))
     24..=26 => @revise(olga, @permissions.find_where(it => it.is_withdrawn) else permission, none)
     27..=28 => if @permissions.size < 5 { @add_permission(olga, @any_offer(edit rng)) }
     29..=30 => {

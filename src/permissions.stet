@@ -1,4 +1,4 @@
-// Recording, correcting and withdrawing landowners' permissions.
+// Recording, amending and withdrawing landowners' permissions.
 import error
 import json { Json }
 import server/http { Created, Reply, Request, Response, SignedIn, Staff }
@@ -16,7 +16,7 @@ pub fn add_routes(edit router: http.Router<Text>) {
   router.read("GET /permissions", list)
   router.read("GET /permissions/:id", show)
   router.read("GET /permissions/:id/revisions", list_revisions)
-  router.write("PUT /permissions/:id", correct)
+  router.write("PUT /permissions/:id", amend)
   router.write("POST /permissions/:id/withdraw", withdraw)
   router.write("POST /permissions/:id/reinstate", reinstate)
 }
@@ -136,11 +136,11 @@ fn revise(edit state: State, tx: Tx, id: Str, permission: Permission, reason: St
   })
 }
 
-// `revision` is the one that's being corrected, so that nobody undoes a change that they haven't
-// seen.
-data Correction is Json { revision: Int, terms: Terms, reason: Words }
+// New terms for a permission. `revision` is the one that they replace, so that nobody undoes a
+// change that they haven't seen.
+data Amendment is Json { revision: Int, terms: Terms, reason: Words }
 
-fn correct(caller: Staff<Text>, request: Request, id: Str, sent: Correction) -> Response {
+fn amend(caller: Staff<Text>, request: Request, id: Str, sent: Amendment) -> Response {
   database.write(request, caller, (state, tx) => {
     permission = error.found(state.permissions.get(id))
     if sent.revision != state.revisions.count_under(id) {

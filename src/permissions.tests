@@ -1,8 +1,8 @@
 import tasks
 import server/scenarios { anonymous }
 import ./scenes {
-  allowance, backed, corrected, dated, dug, dug_up, grant, march, permission_of, refusal,
-  reinstated, saguaros, sightings, status_of, tagged, try_find, with_owner, withdrawn,
+  allowance, amended, backed, dated, dug, dug_up, grant, march, permission_of, refusal, reinstated,
+  saguaros, sightings, status_of, tagged, try_find, with_owner, withdrawn,
 }
 
 with scenarios
@@ -71,13 +71,13 @@ test "a lower count drops undug plants first, and then those that were dug last"
       (2, "clear clear do_not_dig"),
       (3, "clear clear to_dig"),
     ] {
-      expect corrected(olga, id, march(saguaros(count))).status() == 200
+      expect amended(olga, id, march(saguaros(count))).status() == 200
       expect "{status_of(dug_first)} {status_of(dug_last)} {status_of(undug)}" == statuses
     }
   })
 }
 
-test "a dug plant is held if the corrected parcel, species, heights or days leave it out" {
+test "a dug plant is held if the amended parcel, species, heights or days leave it out" {
   with_owner(olga => {
     line = saguaros(1, max_cm: 50)
     terms = march(line)
@@ -89,14 +89,14 @@ test "a dug plant is held if the corrected parcel, species, heights or days leav
       march(saguaros(1, max_cm: 39)),
       dated(line, "2027-03-02", "2027-03-31"),
     ] {
-      _ = corrected(olga, id, wrong)
+      _ = amended(olga, id, wrong)
       expect status_of(tag) == "held"
-      _ = corrected(olga, id, terms)
+      _ = amended(olga, id, terms)
       expect status_of(tag) == "clear"
     }
 
     // Its place is found again if the lines are in another order.
-    _ = corrected(olga, id, march(saguaros(1, min_cm: 51) + "," + saguaros(1, max_cm: 50)))
+    _ = amended(olga, id, march(saguaros(1, min_cm: 51) + "," + saguaros(1, max_cm: 50)))
     expect status_of(tag) == "clear" and try_find(olga, 40) is none
   })
 }
@@ -105,7 +105,7 @@ test "a parcel that's pasted with a no-break space is the same parcel" {
   with_owner(olga => {
     id = grant(olga, march(saguaros(2)))
     tag = dug(olga, 40)
-    _ = corrected(olga, id, march(saguaros(2), parcel: "Lot\u{a0}7"))
+    _ = amended(olga, id, march(saguaros(2), parcel: "Lot\u{a0}7"))
     expect status_of(tag) == "clear"
     expect try_find(olga, 40) is not none
   })
@@ -129,7 +129,7 @@ test "a parcel or species that would be shown with over 100 characters is refuse
       expect created.status() == 201
 
       shown = created.json_at("terms")
-      expect corrected(olga, created.text_at("id"), shown).json_at("permission.terms") == shown
+      expect amended(olga, created.text_at("id"), shown).json_at("permission.terms") == shown
     }
 
     for report in [sightings([40], parcel: too_long), sightings([40], species: too_long)] {
@@ -138,7 +138,7 @@ test "a parcel or species that would be shown with over 100 characters is refuse
   })
 }
 
-test "of two corrections to the same revision one is saved, and the earlier terms are kept" {
+test "of two amendments to the same revision one is saved, and the earlier terms are kept" {
   with_owner(olga => {
     id = grant(olga, march(saguaros(1)))
     body = `{"revision":1,"reason":"a recount","terms":` + march(saguaros(4)) + "}"
@@ -163,11 +163,11 @@ test "no change takes a parcel past 250 lines, and withdrawn ones don't count" {
     for _ in 0..2 { _ = grant(olga, lines(100)) }
     last = grant(olga, lines(50))
     elsewhere = grant(olga, lines(1, parcel: "Lot 8"))
-    expect refusal(corrected(olga, last, lines(51))) == (409, "too_many_lines")
-    expect refusal(corrected(olga, elsewhere, lines(1))) == (409, "too_many_lines")
+    expect refusal(amended(olga, last, lines(51))) == (409, "too_many_lines")
+    expect refusal(amended(olga, elsewhere, lines(1))) == (409, "too_many_lines")
 
     expect withdrawn(olga, last).status() == 200
-    expect corrected(olga, last, lines(51)).status() == 200
+    expect amended(olga, last, lines(51)).status() == 200
     expect refusal(reinstated(olga, last)) == (409, "too_many_lines")
   })
 }

@@ -127,7 +127,8 @@ pub fn sightings(
 
 // ## Requests, each of which returns its reply
 
-pub fn corrected(manager: TestClient, id: Str, terms: Str) -> Reply {
+// Gives a permission new terms.
+pub fn amended(manager: TestClient, id: Str, terms: Str) -> Reply {
   revision = manager.get("/permissions/{id}").int_at("revision")
   manager.put(
     "/permissions/{id}",
@@ -165,8 +166,8 @@ pub fn admitted(
   manager.post("/tags/{tag}/admit", body)
 }
 
-// Corrects a plant, where `corrected` corrects a permission.
-pub fn redescribed(
+// Corrects a plant's species or height.
+pub fn corrected(
   crew: TestClient,
   tag: Str,
   take species: Text? = none,

@@ -3,9 +3,8 @@ import tasks
 import server/scenarios { anonymous, wait }
 import server/two_worlds
 import ./scenes {
-  corrected, cutting_of, dug, ended, grant, march, new_tag_for, person, record_of, redescribed,
-  refusal, released, replaced, saguaros, sightings, signed_in, sold, tagged, with_owner,
-  with_server,
+  amended, corrected, cutting_of, dug, ended, grant, march, new_tag_for, person, record_of, refusal,
+  released, replaced, saguaros, sightings, signed_in, sold, tagged, with_owner, with_server,
 }
 
 with scenarios
@@ -88,17 +87,17 @@ test "nothing that a stranger is sent depends on a landowner, parcel, height, bu
       outsiders: [anonymous()],
       () => {
         _ = olga.post("/finds", sightings([40]))
-        _ = redescribed(olga, tag, height_cm: 40)
+        _ = corrected(olga, tag, height_cm: 40)
         _ = replaced(olga, tag)
-        _ = corrected(olga, id, terms)
+        _ = amended(olga, id, terms)
         _ = ended(olga, ending, "died")
         sold(olga, cutting, "Ana")
       },
       () => {
         _ = olga.post("/finds", sightings([41], parcel: "lot 8"))
-        _ = redescribed(olga, tag, height_cm: 45, reason: "the glare")
+        _ = corrected(olga, tag, height_cm: 45, reason: "the glare")
         _ = replaced(olga, tag, "stolen")
-        _ = corrected(olga, id, march(saguaros(5), landowner: "Yazzie"))
+        _ = amended(olga, id, march(saguaros(5), landowner: "Yazzie"))
         _ = ended(olga, ending, "given_back")
         sold(olga, cutting, "Bo")
       },

@@ -2,9 +2,9 @@ import tasks
 import unicode
 import server/scenarios { anonymous }
 import ./scenes {
-  allowance, backed, cut, cutting_of, dug, dug_up, fields_at, grant, march, new_tag_for, record_of,
-  redescribed, refusal, reinstated, released, returned, saguaros, sightings, sold, status_of,
-  tagged, with_owner, withdrawn,
+  allowance, backed, corrected, cut, cutting_of, dug, dug_up, fields_at, grant, march, new_tag_for,
+  record_of, refusal, reinstated, released, returned, saguaros, sightings, sold, status_of, tagged,
+  with_owner, withdrawn,
 }
 
 with scenarios
@@ -180,7 +180,7 @@ test "every name that's compared matches, whatever invisible characters either s
       tag = found.text_at("plants.0.tag")
       record = dug_up(olga, tag)
       expect record.text_at("find.parcel") == parcel and record.text_at("find.species") == "saguaro"
-      expect redescribed(olga, tag, species: "saguaro{one}").json_at("corrections") == "[]"
+      expect corrected(olga, tag, species: "saguaro{one}").json_at("corrections") == "[]"
 
       _ = sold(olga, tag, "Ana{one}")
       expect sold(olga, tag, "B{one}o", seller: "{other}Ana").text_at("plant.holder") == "B{one}o"
