@@ -1,5 +1,5 @@
 import server/scenarios { TestClient, start }
-import ./scenes { march, person, saguaros, signed_in, with_owner }
+import ./scenes { crew_of, march, person, saguaros, signed_in, with_owner }
 
 with scenarios
 
@@ -38,6 +38,17 @@ test "a new password ends the old sessions" {
     reply = olga.post("/password", change)
     expect olga.get("/people").status() == 401
     expect scenarios.as_user("olga").with_login(reply).get("/people").status() == 200
+  })
+}
+
+test "logging out ends that session for good, and no other" {
+  with_owner(olga => {
+    (first, second) = (crew_of(olga), signed_in("cal"))
+    expect first.post("/logout", "").status() == 204
+    expect first.get("/holds").status() == 401 and second.get("/holds").status() == 200
+
+    start([])
+    expect first.get("/holds").status() == 401 and second.get("/holds").status() == 200
   })
 }
 

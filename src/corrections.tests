@@ -1,9 +1,10 @@
 import tasks
 import server/scenarios { Reply, TestClient, anonymous, kill, start }
 import ./scenes {
-  amended, backed, barrels, corrected, crew_of, cut, cutting_of, dug, ended, fields_at, grant,
-  is_record, march, new_tag_for, permission_of, person, record_of, refusal, reinstated, released,
-  saguaros, sightings, signed_in, sold, status_of, tagged, tags_at, with_key, with_owner, withdrawn,
+  admitted, amended, backed, barrels, corrected, crew_of, cut, cutting_of, dug, ended, fields_at,
+  grant, is_record, march, new_tag_for, permission_of, person, record_of, refusal, reinstated,
+  released, saguaros, sightings, signed_in, sold, status_of, tagged, tags_at, with_key, with_owner,
+  withdrawn,
 }
 
 with scenarios
@@ -373,6 +374,23 @@ test "a manager's correction can lift one hold and make another" {
 
     expect put_out(corrected(olga, p, height_cm: 70)) == ([q], [])
     expect [p, h, q].map(tag => status_of(tag)) == ["clear", "clear", "held"]
+  })
+}
+
+test "an admitted plant that's held gets the place that a manager's correction frees" {
+  with_owner(olga => {
+    a = grant(olga, march(saguaros(2, 10, 100)))
+    (p, q) = (dug(olga, 54), tagged(olga, 54))
+    _ = amended(olga, a, march(saguaros(1, 10, 100)))
+    expect status_of(q) == "do_not_dig"
+    expect admitted(olga, q, a).text_at("find.status") == "held"
+
+    expect put_out(corrected(olga, p, species: "barrel")) == ([p], [])
+    expect status_of(q) == "clear" and backed(olga, a) == "[1]"
+    holds = olga.get("/permissions/{a}/holds")
+    expect holds.int_at("items.size") == 1 and holds.int_at("items.0.plants.size") == 1
+    expect holds.text_at("items.0.plants.0.tag") == p
+    expect holds.text_at("items.0.reason") == "not_covered"
   })
 }
 

@@ -81,6 +81,16 @@ test "a parcel's finds are listed in pages, without those that were refused" {
   })
 }
 
+test "a page has 1 to 200 finds" {
+  with_owner(olga => {
+    _ = grant(olga, march(saguaros(1, 10, 100)))
+    _ = dug(olga, 54)
+    for (limit, status) in [(0, 400), (201, 400), (200, 200)] {
+      expect olga.get("/finds?parcel=lot+7&limit={limit}").status() == status
+    }
+  })
+}
+
 test "a dug plant stays with its permission, even if moving it would make room" {
   with_owner(olga => {
     any_height = grant(olga, march(saguaros(1)))

@@ -5,8 +5,8 @@ import server/request_search
 import server/scenarios { Reply, TestClient, anonymous, day, start, wait }
 import ./scenes {
   admitted, amended, backed, corrected, crew_of, cutting_of, dug, ended, grant, march, person,
-  record_of, reinstated, released, replaced, rescheduled, returned, saguaros, sightings, signed_in,
-  sold, status_of, tagged, with_key, with_owner, with_server, withdrawn,
+  record_of, refusal, reinstated, released, replaced, rescheduled, returned, saguaros, sightings,
+  signed_in, sold, status_of, tagged, with_key, with_owner, with_server, withdrawn,
 }
 
 // ## Every route
@@ -114,7 +114,17 @@ test "whatever fails, what was acknowledged is kept, and a retry issues no secon
   })
 }
 
-// ## Late retries
+// ## Retries
+
+test "a key can't be used for another request, and each person has their own" with scenarios {
+  with_owner(olga => {
+    a = grant(olga, march(saguaros(3, 10, 100)))
+    tag = tagged(with_key(olga), 54)
+    expect refusal(with_key(olga).post("/finds", sightings([55]))) == (409, "key_reused")
+    expect tagged(with_key(crew_of(olga)), 54) != tag
+    expect backed(olga, a) == "[2]"
+  })
+}
 
 test "a report that's sent again after six days gets the same tag" with scenarios {
   with_owner(olga => {
@@ -127,6 +137,19 @@ test "a report that's sent again after six days gets the same tag" with scenario
     retry = with_key(signed_in("cal")).post("/finds", report)
     expect retry.status() == 200 and retry.body == first.body
     expect backed(olga, a) == "[1]"
+  })
+}
+
+test "a report that's sent again after seven days runs again" with scenarios {
+  with_owner(olga => {
+    a = grant(olga, march(saguaros(2, 10, 100)))
+    report = sightings([54], dig_on: none)
+    tag = with_key(crew_of(olga)).post("/finds", report).text_at("plants.0.tag")
+
+    wait(day * 7 + 5m)
+    cal = signed_in("cal")
+    expect with_key(cal).post("/finds", report).text_at("plants.0.tag") != tag
+    expect backed(cal, a) == "[2]"
   })
 }
 

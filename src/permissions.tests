@@ -1,8 +1,9 @@
 import tasks
 import server/scenarios { anonymous }
 import ./scenes {
-  allowance, amended, backed, dated, dug, dug_up, grant, march, permission_of, refusal, reinstated,
-  saguaros, sightings, status_of, tagged, try_find, with_owner, withdrawn,
+  allowance, amended, backed, barrels, dated, dug, dug_up, fields_at, grant, march, permission_of,
+  refusal, reinstated, saguaros, sightings, status_of, tagged, tags_at, try_find, with_owner,
+  withdrawn,
 }
 
 with scenarios
@@ -55,6 +56,20 @@ test "a withdrawal holds dug plants, and moves the undug ones that fit elsewhere
     expect status_of(newer) == "to_dig" and status_of(was_dug) == "held"
     expect reinstated(olga, first).status() == 200
     expect status_of(was_dug) == "clear"
+  })
+}
+
+test "a revision lists the tags that it puts out by their lines, and then oldest first" {
+  with_owner(olga => {
+    a = grant(olga, march("{saguaros(2, max_cm: 50)},{saguaros(2, min_cm: 51)}"))
+    tags = [70, 30, 70, 30].map(cm => tagged(olga, cm))
+    reply = match each(0..3) {
+      0 => withdrawn(olga, a)
+      1 => amended(olga, a, march(barrels(1)))
+      else => amended(olga, a, march(saguaros(4), parcel: "Lot 8"))
+    }
+
+    expect tags_at(reply, "do_not_dig") == [tags[1], tags[3], tags[0], tags[2]]
   })
 }
 
@@ -151,6 +166,28 @@ test "of two amendments to the same revision one is saved, and the earlier terms
     history = olga.get("/permissions/{id}/revisions")
     expect history.int_at("items.size") == 2 and history.text_at("items.1.reason") == "a recount"
     expect history.int_at("items.0.terms.allowances.0.count") == 1
+  })
+}
+
+test "a withdrawn permission can be amended and stays withdrawn, and its revisions come in pages" {
+  with_owner(olga => {
+    terms = march(saguaros(1, 10, 100))
+    a = grant(olga, terms)
+    expect refusal(reinstated(olga, a)) == (409, "not_withdrawn")
+    expect withdrawn(olga, a).status() == 200
+    expect refusal(withdrawn(olga, a)) == (409, "withdrawn")
+
+    expect refusal(amended(olga, a, terms, revision: 1)) == (409, "stale_revision")
+    reply = amended(olga, a, terms, revision: 2)
+    expect reply.status() == 200 and reply.int_at("permission.revision") == 3
+    expect reply.json_at("permission.is_withdrawn") == "true"
+
+    first = olga.get("/permissions/{a}/revisions?limit=2")
+    expect first.int_at("items.size") == 2 and first.int_at("items.1.revision") == 2
+    expect first.int_at("items.0.revision") == 1 and not fields_at(first, "items.0").has("reason")
+    rest = olga.get("/permissions/{a}/revisions?limit=2&from={first.text_at("next")}")
+    expect rest.int_at("items.size") == 1 and rest.int_at("items.0.revision") == 3
+    expect not rest.contains("next")
   })
 }
 

@@ -127,13 +127,11 @@ pub fn sightings(
 
 // ## Requests, each of which returns its reply
 
-// Gives a permission new terms.
-pub fn amended(manager: TestClient, id: Str, terms: Str) -> Reply {
-  revision = manager.get("/permissions/{id}").int_at("revision")
-  manager.put(
-    "/permissions/{id}",
-    "\{\"revision\":{revision},\"reason\":\"a typo\",\"terms\":{terms}}",
-  )
+// Gives a permission new terms. Unless it's told a revision, it names the latest.
+pub fn amended(manager: TestClient, id: Str, terms: Str, revision: Int? = none) -> Reply {
+  named = revision else manager.get("/permissions/{id}").int_at("revision")
+  body = json.object().put("revision", named).put("reason", "a typo").raw("terms", terms)
+  manager.put("/permissions/{id}", body.finish())
 }
 
 pub fn withdrawn(manager: TestClient, id: Str) -> Reply {

@@ -3,8 +3,9 @@ import tasks
 import server/scenarios { anonymous, wait }
 import server/two_worlds
 import ./scenes {
-  amended, corrected, cutting_of, dug, ended, grant, march, new_tag_for, person, record_of, refusal,
-  released, replaced, saguaros, sightings, signed_in, sold, tagged, with_owner, with_server,
+  amended, corrected, crew_of, cutting_of, dug, ended, grant, march, new_tag_for, person, record_of,
+  refusal, released, replaced, saguaros, sightings, signed_in, sold, status_of, tagged, with_owner,
+  with_server,
 }
 
 with scenarios
@@ -26,6 +27,21 @@ test "a lost tag is voided and replaced, and can still be traced" {
     record = record_of(olga, first)
     expect record.text_at("plant.tag") == second and record.int_at("tags.size") == 2
     expect record.text_at("tags.0.voided.reason") == "lost"
+  })
+}
+
+test "a sold cutting's tag is replaced however it's typed, and its parent keeps its own" {
+  with_owner(olga => {
+    _ = grant(olga, march(saguaros(1, 10, 100)))
+    p = dug(olga, 54)
+    c = cutting_of(olga, p)
+    _ = sold(olga, c, "Ana")
+
+    record = replaced(crew_of(olga), c.lower_ascii().replace("-", ""), "damaged")
+    expect record.status() == 201 and record.text_at("plant.holder") == "Ana"
+    expect record.int_at("sales.size") == 1 and record.int_at("tags.size") == 2
+    expect record.text_at("tags.0.tag") == c and record.text_at("tags.0.voided.reason") == "damaged"
+    expect anonymous().get("/tags/{p}").json_at("is_live") == "true" and status_of(p) == "clear"
   })
 }
 

@@ -24,6 +24,15 @@ test "a cutting has its parent's record and a tag of its own, and takes no room"
   })
 }
 
+test "a request for no cuttings or for over 1,000 is refused, and takes none" {
+  with_owner(olga => {
+    _ = grant(olga, march(saguaros(1, 10, 100)))
+    p = dug(olga, 54)
+    for count in [0, 1_001] { expect cut(olga, p, count).status() == 400 }
+    expect olga.get("/finds?parcel=lot+7").int_at("items.0.plants.size") == 1
+  })
+}
+
 test "a plant is sold by whoever has it, once it's dug" {
   with_owner(olga => {
     _ = grant(olga, march(saguaros(2)))
