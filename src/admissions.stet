@@ -7,9 +7,10 @@ import server/http { Request, Response, Staff }
 import server/verbs { Verbs }
 import ./backings
 import ./finds
+import ./names { Name }
 import ./parcels
 import ./state { database, Dig, Find, State }
-import ./terms { Name, Specimen }
+import ./terms { Specimen }
 import ./views { PlantRecord }
 
 pub fn add_routes(edit router: http.Router<Text>) { router.write("POST /tags/:code/admit", admit) }

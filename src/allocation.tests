@@ -1,6 +1,7 @@
 import json
 import time
-import ./terms { Height, Name }
+import ./names { Name }
+import ./terms { Height }
 
 fn slot(permission: Str, max_cm: Height) -> Slot {
   terms = json.decode<Terms>("""

@@ -4,8 +4,9 @@
 // store is then lawful.
 part proofs/backings, proofs/exchange
 
+import ./names { Name }
 import ./state { Backing, Dig, Find, Permission, State }
-import ./terms { Name, Specimen }
+import ./terms { Specimen }
 
 pub type Permissions = SpecMap<Text, Permission>
 pub type Finds = SpecMap<Text, Find>

@@ -6,10 +6,11 @@ import server/http { Request, Response, SignedIn }
 import server/saved_state { Tx }
 import server/verbs { Verbs }
 import ./backings
+import ./names { Name, Words }
 import ./parcels
 import ./state { Correction, database, Find, manager_role, stamp, State }
 import ./tags
-import ./terms { Height, Name, Specimen, Words }
+import ./terms { Height, Specimen }
 import ./views { PlantRecord }
 
 pub fn add_routes(edit router: http.Router<Text>) {

@@ -6,10 +6,11 @@ import server/http { Request, Response, SignedIn }
 import server/saved_state { Tx }
 import server/verbs { Verbs }
 import ./backings
+import ./names { Name }
 import ./parcels
 import ./state { database, Dig, Find, Plant, stamp, State, Status }
 import ./tags
-import ./terms { Height, Name, Specimen }
+import ./terms { Height, Specimen }
 import ./views { Family, Listing, PageSize }
 
 pub fn add_routes(edit router: http.Router<Text>) {

@@ -4,8 +4,8 @@ import error
 import json { Json }
 import server/http { Request, SignedIn }
 import server/verbs { Verbs }
+import ./names { key_of, Words }
 import ./state { database, Find, State }
-import ./terms { key_of, Words }
 import ./views { FindView, Listing, Paging, PlantView }
 
 pub fn add_routes(edit router: http.Router<Text>) {

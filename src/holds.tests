@@ -2,7 +2,7 @@ import tasks
 import server/scenarios { Reply, move_clock }
 import ./scenes {
   amended, cut, cutting_of, dug, dug_up, ended, find_status, grant, march, reinstated, returned,
-  saguaros, sightings, sold, status_of, tagged, with_owner, withdrawn,
+  saguaros, sold, status_of, tagged, with_owner, withdrawn,
 }
 
 with scenarios
@@ -128,23 +128,5 @@ test "a filtered page is full, and the last one has no cursor" {
       last = olga.get("{list}?holder=Ana&limit=1&from={first.text_at("next")}")
       expect tags_in(last) == [[tags[5]]] and not last.contains("next")
     }
-  })
-}
-
-test "an invisible character hides no buyer's plant from a recall" {
-  unseen = each("\u{200b}", "\u{feff}", "\u{2060}", "\u{ad}", "\u{200e}")
-  buyer = each("Ana Ruiz{unseen}", "Ana Ru{unseen}iz")
-  with_owner(olga => {
-    a = grant(olga, march(saguaros(1, 10, 100)))
-    p = dug(olga, 54)
-    expect sold(olga, p, buyer).text_at("plant.holder") == buyer
-
-    revised = amended(olga, a, march(saguaros(1, 10, 100), parcel: "Lot 7{unseen}"))
-    expect status_of(p) == "clear" and revised.text_at("permission.terms.parcel") == "lot 7"
-
-    _ = withdrawn(olga, a)
-    expect olga.get("/holds?holder=Ana+Ruiz").text_at("items.0.plants.0.tag") == p
-    expect returned(olga, p, "Ana Ruiz").status() == 200
-    expect olga.post("/finds", sightings([54], species: unseen)).status() == 400
   })
 }

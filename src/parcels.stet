@@ -4,8 +4,9 @@ part proofs/parcels
 import error
 import ./allocation { Candidate, Slot }
 import ./backings { Finds, Permissions }
+import ./names { Name }
 import ./state { Backing, Find, Permission, State }
-import ./terms { Name, Terms }
+import ./terms { Terms }
 
 // Other writes wait while a parcel is settled, so these keep that short.
 const max_finds = 10_000

@@ -6,9 +6,10 @@ import server/saved_state { Tx }
 import server/verbs { Verbs }
 import ./backings
 import ./holds { Hold }
+import ./names { Name, Words }
 import ./parcels
 import ./state { database, Permission, Revision, stamp, State }
-import ./terms { Name, Terms, Words }
+import ./terms { Terms }
 import ./views { Listing, PageSize, Paging, StampView }
 
 pub fn add_routes(edit router: http.Router<Text>) {

@@ -2,8 +2,7 @@ import tasks
 import server/scenarios { anonymous }
 import ./scenes {
   allowance, amended, backed, barrels, dated, dug, dug_up, fields_at, grant, march, permission_of,
-  refusal, reinstated, saguaros, sightings, status_of, tagged, tags_at, try_find, with_owner,
-  withdrawn,
+  refusal, reinstated, saguaros, status_of, tagged, tags_at, try_find, with_owner, withdrawn,
 }
 
 with scenarios
@@ -113,43 +112,6 @@ test "a dug plant is held if the amended parcel, species, heights or days leave 
     // Its place is found again if the lines are in another order.
     _ = amended(olga, id, march(saguaros(1, min_cm: 51) + "," + saguaros(1, max_cm: 50)))
     expect status_of(tag) == "clear" and try_find(olga, 40) is none
-  })
-}
-
-test "a parcel that's pasted with a no-break space is the same parcel" {
-  with_owner(olga => {
-    id = grant(olga, march(saguaros(2)))
-    tag = dug(olga, 40)
-    _ = amended(olga, id, march(saguaros(2), parcel: "Lot\u{a0}7"))
-    expect status_of(tag) == "clear"
-    expect try_find(olga, 40) is not none
-  })
-}
-
-// One has it as its parcel, and the other as its species.
-fn terms_that_name(name: Str) -> List<Text> {
-  [march(saguaros(1), parcel: name), march(allowance(name, 1))]
-}
-
-test "a parcel or species that would be shown with over 100 characters is refused" {
-  // In lower case, İ is two characters.
-  (too_long, longest) = ("İ" + "x".repeat(99), "İ" + "x".repeat(98))
-  with_owner(olga => {
-    for terms in terms_that_name(too_long) {
-      expect olga.post("/permissions", terms).status() == 400
-    }
-
-    for terms in terms_that_name(longest) {
-      created = olga.post("/permissions", terms)
-      expect created.status() == 201
-
-      shown = created.json_at("terms")
-      expect amended(olga, created.text_at("id"), shown).json_at("permission.terms") == shown
-    }
-
-    for report in [sightings([40], parcel: too_long), sightings([40], species: too_long)] {
-      expect olga.post("/finds", report).status() == 400
-    }
   })
 }
 

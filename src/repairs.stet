@@ -1,9 +1,9 @@
 // Putting right the data that an earlier release left. An upgrade can make two spellings one, and
 // so make room for a plant that has no place, or show that another has taken its turn.
 import server/rules
+import ./names { Name }
 import ./parcels
 import ./state { database, State }
-import ./terms { Name }
 
 // Call this before serving. It can't tell if an upgrade is new, so it runs at every start, and
 // saves nothing for a parcel that's in order. Each parcel has its own change, to keep those small.

@@ -4,7 +4,8 @@ part rules
 import server/saved_state { Tx }
 import server/store
 import ./backings
-import ./terms { Height, Name, Specimen, Terms }
+import ./names { Name }
+import ./terms { Height, Specimen, Terms }
 
 pub const manager_role = 1
 

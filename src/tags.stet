@@ -7,8 +7,8 @@ import time
 import server/http { Anyone, Created, Reply, Request, Response, SignedIn }
 import server/saved_state { Tx }
 import server/verbs { Verbs }
+import ./names { Name }
 import ./state { database, Plant, stamp, State, Status, Tag, Voiding, VoidReason }
-import ./terms { Name }
 import ./views { PlantRecord }
 
 pub fn add_routes(edit router: http.Router<Text>) {

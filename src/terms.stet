@@ -1,50 +1,8 @@
 // What a landowner's permission says.
 import json { Json }
 import time
-import unicode
 import server/store
-
-// Names are compared by this, which drops their case, spacing and invisible characters. Those go
-// first, since one can keep a letter apart from its accent.
-pub fn key_of(name: Str) -> Text { single_spaced(unicode.name_key(visible(name))) }
-
-fn visible(text: Str) -> Text {
-  if text.is_ascii() { return text }
-  unicode.split_where(text, unicode.is_default_ignorable).join("")
-}
-
-fn single_spaced(text: Str) -> Text { unicode.words(text).join(" ") }
-
-// The name of a parcel or a species. Only its key is kept, so that "Saguaro" on a permission and
-// "saguaro " from a crew are the same.
-pub type Name { pub readonly key: Text }
-
-pub Name is Shown {
-  fn text(self) -> Text { @key }
-}
-
-pub Name is FromText {
-  misfit = "must have 1 to 100 characters"
-
-  fn read(text: Str) -> Name? {
-    if text.char_count() > 100 { return none }
-
-    // The key is what's shown, and may be sent back. It can be the longer, as ß becomes ss.
-    key = key_of(text)
-    if 1 <= key.char_count() <= 100 { Name { key } } else { none }
-  }
-
-  // A saved key can be over the limit, or empty.
-  fn read_saved(text: Str) -> Name? { Name { key: text } }
-}
-
-pub Name is Json
-pub Name is store.Row
-pub Name is Equal
-
-// A person's name, or a reason.
-pub type Words = Text
-  where not it.is_blank() and it.char_count() <= 500, "must have 1 to 500 characters"
+import ./names { Name, Words }
 
 pub const max_height_cm = 3_000
 pub type Height = Int where 1 <= it <= max_height_cm
@@ -98,8 +56,6 @@ pub fn Terms.covers(self, line: Size, specimen: Specimen) -> Bool {
 //
 // Their names can have invisible characters. One that has nothing else becomes empty.
 
-pub fn Name.rekeyed(self) -> Name { Name { key: key_of(@key) } }
-
 data TermsV2 {
   landowner: Words,
   parcel: Name,
@@ -138,8 +94,6 @@ pub Specimen is store.Row {
 // ## Rows from before version 2
 //
 // Their names can have spaces other than ASCII's, which no name that's read now would match.
-
-fn Name.respaced(self) -> Name { Name { key: single_spaced(@key) } }
 
 data TermsV1 {
   landowner: Words,

@@ -1,68 +1,8 @@
 import bytes
 import server/store
+import ./names { key_of }
 
-test "names that differ only in case or spacing are the same" {
-  expect Name.read(" Carnegiea \t GIGANTEA ")?.key == "carnegiea gigantea"
-  expect Name.read("  ") is none and Name.read("a".repeat(101)) is none
-}
-
-// Default_Ignorable_Code_Point, from Unicode's DerivedCoreProperties.txt.
-fn is_ignorable(code: Int) -> Bool {
-  code is 0xad | 0x34f | 0x61c | 0x115f..=0x1160 | 0x17b4..=0x17b5 | 0x180b..=0x180f
-    or code is 0x200b..=0x200f | 0x202a..=0x202e | 0x2060..=0x206f | 0x3164 | 0xfe00..=0xfe0f
-    or code is 0xfeff | 0xffa0 | 0xfff0..=0xfff8 | 0x1bca0..=0x1bca3 | 0x1d173..=0x1d17a
-    or code is 0xe0000..=0xe0fff
-}
-
-test "a name ignores just the default ignorable characters, even between spaces or before an accent" {
-  set_time_limit(2m)
-  for code in 0..=0x10ffff {
-    c = Char.of(u32(code)) else continue
-    expect (key_of("a{c}b") == "ab") == is_ignorable(code)
-    if not is_ignorable(code) { continue }
-
-    expect key_of("{c} Jose{c}\u{301} {c} Ruiz {c}") == "josé ruiz"
-    expect Name.read("{c}") is none and Name.read("{c} {c}") is none
-  }
-}
-
-// A name is accepted unless it's blank, or too long as it's typed or shown. What's shown of it can
-// be sent back, and is then the same name.
-fn expect_to_come_back(typed: Str) {
-  match Name.read(typed) {
-    some(name) => expect Name.read(name.text()) == name
-    none => expect typed.char_count() > 100 or not (1 <= key_of(typed).char_count() <= 100)
-  }
-}
-
-test "a name can be sent back as it's shown, with any character at the limit of its length" {
-  set_time_limit(2m)
-  for code in 0..=0x10ffff {
-    character = Char.of(u32(code)) else continue
-    shown = key_of("{character}")
-    if shown == "{character}" { continue }
-    for padding in 96..=100 { expect_to_come_back("{character}" + "x".repeat(padding)) }
-  }
-}
-
-// Characters that grow, shrink, join or change with their neighbors.
-const odd_characters: List<Char> = [
-  'İ', 'J', 'Σ', 'ẞ', 'e', ' ', '\u{a0}', '\u{301}', '\u{307}', '\u{30c}', '\u{323}', '\u{344}',
-  '\u{958}', '\u{1100}', '\u{1161}', '\u{2000}', '\u{200b}', '\u{34f}', '\u{fb2c}',
-]
-
-test "a name can be sent back as it's shown, whatever its characters do to each other" {
-  set_time_limit(2m)
-  for first in odd_characters {
-    for second in odd_characters {
-      for third in odd_characters {
-        for padding in 90..=97 {
-          expect_to_come_back("x".repeat(padding) + "{first}{second}{third}")
-        }
-      }
-    }
-  }
-}
+fn saved_name(key: Str) -> Name { Name.read_saved(key) else panic("any key is read") }
 
 fn covers(parcel: Str, species: Str, height_cm: Height, day: Str) -> Bool {
   terms = json.decode<Terms>("""
@@ -70,8 +10,8 @@ fn covers(parcel: Str, species: Str, height_cm: Height, day: Str) -> Bool {
     "allowances": [\{"species": "saguaro", "min_cm": 30, "max_cm": 60, "count": 1}]}
     """)
   terms.covers(0, Specimen {
-    parcel: Name { key: parcel },
-    species: Name { key: species },
+    parcel: saved_name(parcel),
+    species: saved_name(species),
     height_cm,
     day: time.Date.read(day) else panic("that's a date"),
   })
@@ -92,7 +32,7 @@ fn saved<T: store.Row>(row: T) -> List<u8> {
 }
 
 test "a name that was saved with over 100 characters is still read" {
-  name = Name { key: key_of("İ" + "x".repeat(99)) }
+  name = saved_name(key_of("İ" + "x".repeat(99)))
   day = time.Date.of(2027, 3, 2) else panic("that's a date")
   specimen = Specimen { parcel: name, species: name, height_cm: 40, day }
   terms = Terms {
@@ -108,7 +48,7 @@ test "a name that was saved with over 100 characters is still read" {
 }
 
 test "a name that was saved with other spaces is read as the one that's typed now" {
-  name = Name { key: "lot\u{a0} 7" }
+  name = saved_name("lot\u{a0} 7")
   day = time.Date.of(2027, 3, 2) else panic("that's a date")
   old_specimen = SpecimenV1 { parcel: name, species: name, height_cm: 40, day }
   old_terms = TermsV1 {

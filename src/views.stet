@@ -4,8 +4,8 @@ import json { Json }
 import time
 import server/http
 import server/store
+import ./names { Name }
 import ./state { Ending, Find, Plant, Stamp, State, Status, VoidReason }
-import ./terms { Name }
 
 pub type PageSize = Int where 1 <= it <= 200
 pub data Paging is http.Query { from: Text = "", limit: PageSize = 50 }

@@ -4,9 +4,9 @@ import json { Json }
 import server/http { Created, Reply, Request, Response, SignedIn }
 import server/saved_state { Tx }
 import server/verbs { Verbs }
+import ./names { key_of, Words }
 import ./state { database, Plant, Sale, stamp, State }
 import ./tags
-import ./terms { key_of, Words }
 import ./views { PlantView }
 
 pub fn add_routes(edit router: http.Router<Text>) {

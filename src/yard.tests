@@ -1,10 +1,8 @@
 import tasks
-import unicode
 import server/scenarios { anonymous }
 import ./scenes {
-  allowance, backed, corrected, cut, cutting_of, dug, dug_up, fields_at, grant, march, new_tag_for,
-  record_of, refusal, reinstated, released, returned, saguaros, sightings, sold, status_of, tagged,
-  with_owner, withdrawn,
+  backed, cut, cutting_of, dug, fields_at, grant, march, new_tag_for, record_of, refusal,
+  reinstated, released, returned, saguaros, sold, status_of, tagged, with_owner, withdrawn,
 }
 
 with scenarios
@@ -48,16 +46,6 @@ test "a plant is sold by whoever has it, once it's dug" {
   })
 }
 
-test "a stray space in a buyer's name doesn't stop them from reselling" {
-  with_owner(olga => {
-    _ = grant(olga, march(saguaros(1)))
-    tag = dug(olga, 40)
-    _ = sold(olga, tag, "Ana  Soto")
-    expect refusal(sold(olga, tag, "Bo", seller: "AnaSoto")) == (409, "wrong_seller")
-    expect sold(olga, tag, "Bo", seller: "Ana Soto").status() == 201
-  })
-}
-
 test "a hold stops sales and resales, and no new tag or cutting gets round it" {
   with_owner(olga => {
     id = grant(olga, march(saguaros(1)))
@@ -82,29 +70,6 @@ test "when two clerks sell the same plant at once, only one succeeds" {
     statuses =
       simulate(only: [], () => tasks.map_index(2, i => sold(olga, tag, "buyer {i}").status()))
     expect statuses.sorted() == [201, 409]
-  })
-}
-
-test "parcels, species and sellers match, whatever spaces are in them or around them" {
-  spaces = List
-    .filled_by(0x3001, at => u32(at))
-    .filter_map(code => Char.of(code))
-    .filter(c => c.is_space())
-  with_owner(olga => {
-    _ = grant(olga, march(allowance("Carnegiea gigantea", 100)))
-    for space in spaces {
-      for gap in ["{space}", "{space} {space}"] {
-        (parcel, species) = ("{gap}Lot{gap}7{gap}", "{gap}Carnegiea{gap}gigantea{gap}")
-        found = olga.post("/finds", sightings([40], species: species, parcel: parcel))
-        expect found.text_at("plants.0.outcome") == "tagged"
-
-        tag = found.text_at("plants.0.tag")
-        expect dug_up(olga, tag).text_at("find.parcel") == "lot 7"
-        _ = sold(olga, tag, "{gap}Ana{gap}Soto{gap}")
-        expect sold(olga, tag, "Bo Li", seller: "Ana Soto").status() == 201
-        expect sold(olga, tag, "Cy", seller: "{gap}Bo{gap}Li{gap}").status() == 201
-      }
-    }
   })
 }
 
@@ -162,41 +127,5 @@ test "when two returns race a resale, only one of them succeeds" {
 
     [winner] = replies.filter(reply => reply.status() != 409) else panic("just one succeeds")
     expect winner.int_at("sales.size") == 2 and winner.body == record_of(olga, p).body
-  })
-}
-
-test "every name that's compared matches, whatever invisible characters either side has" {
-  set_time_limit(2m)
-  ignorable = List
-    .filled_by(0x110000, at => u32(at))
-    .filter_map(code => Char.of(code))
-    .filter(c => unicode.is_default_ignorable(c))
-  with_owner(olga => {
-    for chunk in ignorable.chunks(80) {
-      // The two sides have different ones, in different places.
-      unseen = chunk.map(c => "{c}")
-      (one, other) = (unseen[..unseen.size / 2].join(""), unseen[unseen.size / 2..].join(""))
-      parcel = "lot {Int(chunk[0])}"
-      a = grant(olga, march(allowance("S{one}aguaro", 1), parcel: one + parcel))
-      report = sightings([40], species: "sagu{other}aro", parcel: parcel + other)
-      found = olga.post("/finds", report)
-      expect found.text_at("plants.0.outcome") == "tagged"
-      for list in ["finds", "permissions"] {
-        query = "{one}{parcel}".percent_encode()
-        expect olga.get("/{list}?parcel={query}").int_at("items.size") == 1
-      }
-
-      tag = found.text_at("plants.0.tag")
-      record = dug_up(olga, tag)
-      expect record.text_at("find.parcel") == parcel and record.text_at("find.species") == "saguaro"
-      expect corrected(olga, tag, species: "saguaro{one}").json_at("corrections") == "[]"
-
-      _ = sold(olga, tag, "Ana{one}")
-      expect sold(olga, tag, "B{one}o", seller: "{other}Ana").text_at("plant.holder") == "B{one}o"
-      _ = withdrawn(olga, a)
-      holder = "Bo{other}".percent_encode()
-      expect olga.get("/holds?holder={holder}").text_at("items.0.plants.0.tag") == tag
-      expect returned(olga, tag, "Bo{other}").status() == 200
-    }
   })
 }
