@@ -5,6 +5,8 @@ import server/store
 
 // Names are compared by this, which drops their case, spacing and invisible characters. Those go
 // first, since one can keep a letter apart from its accent.
+//
+// Keys are saved, so before you change this, see upgrades.stet for all that has to follow.
 pub fn key_of(name: Str) -> Text { single_spaced(unicode.name_key(visible(name))) }
 
 fn visible(text: Str) -> Text {
@@ -12,7 +14,7 @@ fn visible(text: Str) -> Text {
   unicode.split_where(text, unicode.is_default_ignorable).join("")
 }
 
-fn single_spaced(text: Str) -> Text { unicode.words(text).join(" ") }
+pub fn single_spaced(text: Str) -> Text { unicode.words(text).join(" ") }
 
 // The name of a parcel or a species. Only its key is kept, so that "Saguaro" on a permission and
 // "saguaro " from a crew are the same.
@@ -33,9 +35,11 @@ pub Name is FromText {
     if 1 <= key.char_count() <= 100 { Name { key } } else { none }
   }
 
-  // A saved key can be over the limit, or empty.
-  fn read_saved(text: Str) -> Name? { Name { key: text } }
+  fn read_saved(text: Str) -> Name? { Name.saved(text) }
 }
+
+// A saved key is taken as it is, though it may be over the limit, or empty.
+pub fn Name.saved(key: Str) -> Name { Name { key } }
 
 pub Name is Json
 pub Name is store.Row
@@ -44,7 +48,3 @@ pub Name is Equal
 // A person's name, or a reason.
 pub type Words = Text
   where not it.is_blank() and it.char_count() <= 500, "must have 1 to 500 characters"
-
-pub fn Name.rekeyed(self) -> Name { Name { key: key_of(@key) } }
-
-pub fn Name.respaced(self) -> Name { Name { key: single_spaced(@key) } }

@@ -1,5 +1,6 @@
-// Putting right the data that an earlier release left. An upgrade can make two spellings one, and
-// so make room for a plant that has no place, or show that another has taken its turn.
+// Putting right the data that an earlier release left. An upgrade in upgrades.stet can make two
+// spellings one, and so make room for a plant that has no place, or show that another has taken its
+// turn.
 import server/rules
 import ./names { Name }
 import ./parcels

@@ -6,6 +6,7 @@ import server/store
 import ./backings
 import ./names { Name }
 import ./terms { Height, Specimen, Terms }
+import ./upgrades
 
 pub const manager_role = 1
 
@@ -75,20 +76,9 @@ pub fn Find.status(self) -> Status {
 // How a find was described until someone corrected it, and why they did.
 pub data Correction { species: Name, height_cm: Height, reason: Text, stamp: Stamp }
 
-// Its species can have invisible characters.
-data CorrectionV1 { species: Name, height_cm: Height, reason: Text, stamp: Stamp }
-pub CorrectionV1 is store.Row
-
 pub Correction is store.Row {
   version = 2
-  fn upgrade(take old: CorrectionV1) -> Correction {
-    Correction {
-      species: old.species.rekeyed(),
-      height_cm: old.height_cm,
-      reason: old.reason,
-      stamp: old.stamp,
-    }
-  }
+  fn upgrade(take old: upgrades.CorrectionV1) -> Correction { old.upgraded() }
 }
 
 // What a tag is tied to: the plant that was found, or a cutting.

@@ -1,8 +1,9 @@
-// What a landowner's permission says.
+// What a landowner's permission says, and which plants it covers.
 import json { Json }
 import time
 import server/store
 import ./names { Name, Words }
+import ./upgrades
 
 pub const max_height_cm = 3_000
 pub type Height = Int where 1 <= it <= max_height_cm
@@ -27,8 +28,18 @@ pub data Terms is Json {
   allowances: Allowances,
 } where first_day <= last_day, "first_day can't be after last_day"
 
+pub Terms is store.Row {
+  version = 3
+  fn upgrade(take old: upgrades.TermsV2) -> Terms { old.upgraded() }
+}
+
 // What a permission has to cover. `day` is when the plant is to be dug, or when it was.
 pub data Specimen { parcel: Name, species: Name, height_cm: Height, day: time.Date }
+
+pub Specimen is store.Row {
+  version = 3
+  fn upgrade(take old: upgrades.SpecimenV2) -> Specimen { old.upgraded() }
+}
 
 // The spec's words: a permission covers a parcel, dates, and plants by species and height. Proofs
 // use this and not `covers`, which both the search and the stored rule call, so keep the two apart.
@@ -50,88 +61,4 @@ pub fn Terms.covers(self, line: Size, specimen: Specimen) -> Bool {
     and @first_day <= specimen.day <= @last_day
     and allowance.species == specimen.species
     and @parcel == specimen.parcel
-}
-
-// ## Rows from before version 3
-//
-// Their names can have invisible characters. One that has nothing else becomes empty.
-
-data TermsV2 {
-  landowner: Words,
-  parcel: Name,
-  first_day: time.Date,
-  last_day: time.Date,
-  allowances: Allowances,
-} where first_day <= last_day, "first_day can't be after last_day"
-
-pub Terms is store.Row {
-  version = 3
-  fn upgrade(take old: TermsV2) -> Terms {
-    Terms {
-      landowner: old.landowner,
-      parcel: old.parcel.rekeyed(),
-      first_day: old.first_day,
-      last_day: old.last_day,
-      allowances: old.allowances.map(line => Allowance { ..line, species: line.species.rekeyed() }),
-    }
-  }
-}
-
-data SpecimenV2 { parcel: Name, species: Name, height_cm: Height, day: time.Date }
-
-pub Specimen is store.Row {
-  version = 3
-  fn upgrade(take old: SpecimenV2) -> Specimen {
-    Specimen {
-      parcel: old.parcel.rekeyed(),
-      species: old.species.rekeyed(),
-      height_cm: old.height_cm,
-      day: old.day,
-    }
-  }
-}
-
-// ## Rows from before version 2
-//
-// Their names can have spaces other than ASCII's, which no name that's read now would match.
-
-data TermsV1 {
-  landowner: Words,
-  parcel: Name,
-  first_day: time.Date,
-  last_day: time.Date,
-  allowances: Allowances,
-} where first_day <= last_day, "first_day can't be after last_day"
-
-pub TermsV1 is store.Row
-
-pub TermsV2 is store.Row {
-  version = 2
-  fn upgrade(take old: TermsV1) -> TermsV2 {
-    TermsV2 {
-      landowner: old.landowner,
-      parcel: old.parcel.respaced(),
-      first_day: old.first_day,
-      last_day: old.last_day,
-      allowances: old.allowances.map(line => Allowance {
-        ..line,
-        species: line.species.respaced(),
-      }),
-    }
-  }
-}
-
-data SpecimenV1 { parcel: Name, species: Name, height_cm: Height, day: time.Date }
-pub SpecimenV1 is store.Row
-
-pub SpecimenV2 is store.Row {
-  version = 2
-  fn upgrade(take old: SpecimenV1) -> SpecimenV2 {
-    SpecimenV2 {
-      parcel: old.parcel.respaced(),
-      species: old.species.respaced(),
-      height_cm: old.height_cm,
-      day: old.day,
-    }
-  }
 }
