@@ -10,6 +10,7 @@ import ./finds
 import ./names { Name }
 import ./parcels
 import ./state { database, Dig, Find, State }
+import ./tags
 import ./terms { Specimen }
 import ./views { PlantRecord }
 
@@ -22,19 +23,19 @@ data Admitted is Json { record: format.Flat<PlantRecord>, do_not_dig: List<Text>
 
 fn admit(caller: Staff<Text>, request: Request, code: Str, sent: Admission) -> Response {
   database.write(request, caller, (state, tx) => {
-    (id, find) = finds.undug(state, code)
+    (id, plant, find) = tags.undug_bearer(state, code)
     day = finds.day_of_dig(tx, find, sent.dug_on)
     if not state.permissions.has(sent.permission) { fail error.not_found() }
     if not was_ever_for(state, sent.permission, find.specimen.parcel) {
       fail error.conflict("that permission was never for this plant's parcel", code: "wrong_parcel")
     }
 
-    if finds.has_room(state, id, find, day) {
+    if finds.has_room(state, plant.origin, find, day) {
       fail error.conflict("this plant has room, so record an ordinary dig", code: "has_room")
     }
 
     were_backed = state.backed_finds(sent.permission)
-    record_dig(edit state, id, find, day, Dig.admitted(edit tx, sent.permission))
+    record_dig(edit state, plant.origin, find, day, Dig.admitted(edit tx, sent.permission))
     http.json_of(200, Admitted {
       record: format.Flat(views.plant_record(state, id)),
       do_not_dig: views.live_tags(state, were_backed, :do_not_dig),

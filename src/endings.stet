@@ -10,7 +10,6 @@ import ./parcels
 import ./state { database, Ending, Find, manager_role, Plant, State, VoidReason }
 import ./tags
 import ./views { PlantRecord }
-import ./yard
 
 pub fn add_routes(edit router: http.Router<Text>) { router.write("POST /tags/:code/end", end) }
 
@@ -26,7 +25,7 @@ fn end(caller: SignedIn<Text>, request: Request, code: Str, sent: NewEnding) -> 
       fail error.forbidden("only a manager can give a plant back")
     }
 
-    (id, plant) = yard.dug_bearer(state, code)
+    (id, plant, _) = tags.dug_bearer(state, code)
     if is_given_back and plant.holder is not none {
       fail error.conflict("the yard doesn't have this plant", code: "not_in_yard")
     }

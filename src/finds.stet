@@ -246,17 +246,6 @@ fn list(_: SignedIn<Text>, request: Request, wanted: Wanted) -> Listing<Family> 
   })
 }
 
-// Returns the id and the find of the plant that bears this tag, which has to be in the ground.
-pub fn undug(state: State, code: Str) -> (Text, Find) {
-  (_, plant) = tags.bearer(state, code)
-  find = state.origin(plant)
-  if find.dig is not none {
-    fail error.conflict("this plant has been dug", code: "already_dug")
-  }
-
-  (plant.origin, find)
-}
-
 // Gives an undug plant a place for this day, and returns its permission. If there's none, this
 // fails, so the change is dropped and the plant keeps what it had.
 fn book_day(edit state: State, id: Str, find: Find, day: time.Date) -> Text {
@@ -291,8 +280,8 @@ data NewDay is Json { dig_on: time.Date }
 
 fn reschedule(caller: SignedIn<Text>, request: Request, code: Str, sent: NewDay) -> Response {
   database.write(request, caller, (state, tx) => {
-    (id, find) = undug(state, code)
-    _ = book_day(edit state, id, find, planned_day(tx, sent.dig_on))
+    (id, plant, find) = tags.undug_bearer(state, code)
+    _ = book_day(edit state, plant.origin, find, planned_day(tx, sent.dig_on))
     http.json_of(200, views.plant_record(state, id))
   })
 }
@@ -314,11 +303,11 @@ data Digging is Json { dug_on: time.Date? = none }
 
 fn dig(caller: SignedIn<Text>, request: Request, code: Str, sent: Digging) -> Response {
   database.write(request, caller, (state, tx) => {
-    (id, find) = undug(state, code)
-    permission = book_day(edit state, id, find, day_of_dig(tx, find, sent.dug_on))
+    (id, plant, find) = tags.undug_bearer(state, code)
+    permission = book_day(edit state, plant.origin, find, day_of_dig(tx, find, sent.dug_on))
     record = Dig.new(edit tx, permission)
     spec booked = state
-    _ = state.finds.update(id, stored => { stored.dig = record })
+    _ = state.finds.update(plant.origin, stored => { stored.dig = record })
     proof backings.stays_settled(booked, state)
     http.json_of(200, views.plant_record(state, id))
   })
@@ -327,13 +316,12 @@ fn dig(caller: SignedIn<Text>, request: Request, code: Str, sent: Digging) -> Re
 // Leaves a plant in the ground, and frees its place. Only its voided tags are kept.
 fn release(caller: SignedIn<Text>, request: Request, code: Str) -> Response {
   database.write(request, caller, (state, tx) => {
-    (find_id, find) = undug(state, code)
-    (id, plant) = tags.bearer(state, code)
+    (id, plant, find) = tags.undug_bearer(state, code)
     tags.void(edit state, tx, plant.tag, :released)
     state.plants.remove(id)
-    _ = state.corrections.remove_range(:under(find_id))
+    _ = state.corrections.remove_range(:under(plant.origin))
     spec kept = state
-    state.finds.remove(find_id)
+    state.finds.remove(plant.origin)
     proof backings.stays_settled(kept, state)
     proof parcels.starts_from(kept, state, find.specimen.parcel, :added_or_removed)
     parcels.settle(edit state, find.specimen.parcel)

@@ -8,7 +8,7 @@ import server/http { Anyone, Created, Reply, Request, Response, SignedIn }
 import server/saved_state { Tx }
 import server/verbs { Verbs }
 import ./names { Name }
-import ./state { database, Plant, stamp, State, Status, Tag, Voiding, VoidReason }
+import ./state { database, Find, Plant, stamp, State, Status, Tag, Voiding, VoidReason }
 import ./views { PlantRecord }
 
 pub fn add_routes(edit router: http.Router<Text>) {
@@ -71,6 +71,28 @@ pub fn bearer(state: State, typed: Str) -> (Text, Plant) {
   if plant.tag != code { panic("a plant has one live tag") }
   if plant.ended is not none { panic("an ended plant has no live tag") }
   (tag.plant, plant)
+}
+
+// The same with its find, for a plant that has to be in the ground.
+pub fn undug_bearer(state: State, typed: Str) -> (Text, Plant, Find) {
+  (id, plant) = bearer(state, typed)
+  find = state.origin(plant)
+  if find.dig is not none {
+    fail error.conflict("this plant has been dug", code: "already_dug")
+  }
+
+  (id, plant, find)
+}
+
+// The same, for a plant that has to be out of the ground.
+pub fn dug_bearer(state: State, typed: Str) -> (Text, Plant, Find) {
+  (id, plant) = bearer(state, typed)
+  find = state.origin(plant)
+  if find.dig is none {
+    fail error.conflict("this plant hasn't been dug", code: "not_dug")
+  }
+
+  (id, plant, find)
 }
 
 pub fn void(edit state: State, tx: Tx, code: Str, reason: VoidReason) {

@@ -18,23 +18,13 @@ pub fn add_routes(edit router: http.Router<Text>) {
 // A find is listed with all of its plants, so this limits the size of a reply.
 const max_plants_per_find = 10_000
 
-// Returns the id and the row of the plant that bears this tag, which has to be out of the ground.
-pub fn dug_bearer(state: State, code: Str) -> (Text, Plant) {
-  (id, plant) = tags.bearer(state, code)
-  if state.origin(plant).dig is none {
-    fail error.conflict("this plant hasn't been dug", code: "not_dug")
-  }
-
-  (id, plant)
-}
-
 type CuttingCount = Int where 1 <= it <= 1_000
 data Wanted is Json { count: CuttingCount = 1 }
 data Cuttings is Json { plants: List<PlantView> }
 
 fn take_cuttings(caller: SignedIn<Text>, request: Request, code: Str, wanted: Wanted) -> Response {
   database.write(request, caller, (state, tx) => {
-    (parent_id, parent) = dug_bearer(state, code)
+    (parent_id, parent, _) = tags.dug_bearer(state, code)
     if state.plants.count_by(it => it.origin, parent.origin) > max_plants_per_find - wanted.count {
       fail error.conflict("one find can lead to up to 10,000 plants", code: "too_many_cuttings")
     }
@@ -84,8 +74,8 @@ data NewSale is Json { seller: Words? = none, buyer: Words }
 
 fn sell(caller: SignedIn<Text>, request: Request, code: Str, sent: NewSale) -> Response {
   database.write(request, caller, (state, tx) => {
-    (id, plant) = dug_bearer(state, code)
-    if state.origin(plant).status() != :clear {
+    (id, plant, find) = tags.dug_bearer(state, code)
+    if find.status() != :clear {
       fail error.conflict("this plant is held back from sale", code: "held")
     }
 
@@ -103,7 +93,7 @@ data Return is Json { from: Words }
 // A held plant can come back too. Its cuttings stay where they are.
 fn take_back(caller: SignedIn<Text>, request: Request, code: Str, sent: Return) -> Response {
   database.write(request, caller, (state, tx) => {
-    (id, plant) = dug_bearer(state, code)
+    (id, plant, _) = tags.dug_bearer(state, code)
     if plant.holder.map(key_of) != key_of(sent.from) {
       fail error.conflict("that person doesn't have this plant", code: "wrong_holder")
     }
