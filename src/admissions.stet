@@ -6,7 +6,8 @@ import time
 import server/http { Request, Response, Staff }
 import server/verbs { Verbs }
 import ./backings
-import ./finds
+import ./days
+import ./digs
 import ./names { Name }
 import ./parcels
 import ./state { database, Dig, Find, State }
@@ -24,13 +25,13 @@ data Admitted is Json { record: format.Flat<PlantRecord>, do_not_dig: List<Text>
 fn admit(caller: Staff<Text>, request: Request, code: Str, sent: Admission) -> Response {
   database.write(request, caller, (state, tx) => {
     (id, plant, find) = tags.undug_bearer(state, code)
-    day = finds.day_of_dig(tx, find, sent.dug_on)
+    day = days.day_of_dig(tx, find, sent.dug_on)
     if not state.permissions.has(sent.permission) { fail error.not_found() }
     if not was_ever_for(state, sent.permission, find.specimen.parcel) {
       fail error.conflict("that permission was never for this plant's parcel", code: "wrong_parcel")
     }
 
-    if finds.has_room(state, plant.origin, find, day) {
+    if digs.has_room(state, plant.origin, find, day) {
       fail error.conflict("this plant has room, so record an ordinary dig", code: "has_room")
     }
 

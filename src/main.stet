@@ -12,11 +12,14 @@ import server/saved_state
 import ./accounts
 import ./admissions
 import ./corrections
+import ./digs
 import ./endings
 import ./finds
 import ./holds
 import ./permissions
+import ./releases
 import ./repairs
+import ./reports
 import ./state { database, manager_role }
 import ./tags
 import ./yard
@@ -27,7 +30,10 @@ fn add_routes(edit router: http.Router<Text>) {
   // These can reassign a whole parcel, and a withdrawal mustn't be cut off for taking too long.
   router.with(http.Options { cpu: 5s }, group => {
     permissions.add_routes(edit group)
+    reports.add_routes(edit group)
     finds.add_routes(edit group)
+    digs.add_routes(edit group)
+    releases.add_routes(edit group)
     admissions.add_routes(edit group)
     endings.add_routes(edit group)
     corrections.add_routes(edit group)
