@@ -56,7 +56,7 @@ fn was_ever_for(state: State, permission: Str, parcel: Name) -> Bool {
 fn record_dig(edit state: State, id: Text, find: Find, day: time.Date, dig: Dig) {
   proved require state.finds.row(id) == find and find.dig is none
   claim if backings.are_all_settled(old state) {
-    backings.are_all_settled(state) and backings.spares_others(old state, state, id)
+    backings.are_all_settled(state) and backings.admission_spares_others(old state, state, id)
   }
 
   // The plant is dug on that day, and is backed by the permission that was named or else is held.
@@ -72,10 +72,10 @@ fn record_dig(edit state: State, id: Text, find: Find, day: time.Date, dig: Dig)
   proof backings.stays_settled(old state, state)
   spec earlier = backings.finds_on(old state, specimen.parcel)
   prove if backings.are_all_settled(old state) {
-    parcels.adds_last_dig(state, specimen.parcel, earlier, id, :permission(dig.permission))
+    parcels.adds_last_dig(state, specimen.parcel, earlier, id, :backed_by(dig.permission))
   }
 
-  parcels.settle(edit state, specimen.parcel, :permission(dig.permission))
+  parcels.settle(edit state, specimen.parcel, :backed_by(dig.permission))
 }
 
 fn is_latest(state: State, parcel: Name, dig: Dig) -> Bool {

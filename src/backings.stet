@@ -145,7 +145,7 @@ pub spec fn takes_no_place(was: State, now: State) -> Bool {
 
 // Any other plant that has lost its place is undug, and had it from the permission that this one
 // was dug under.
-pub spec fn spares_others(was: State, now: State, admitted: Text) -> Bool {
+pub spec fn admission_spares_others(was: State, now: State, admitted: Text) -> Bool {
   every id: Text {
     if id != admitted
         and was.finds.row(id) is some(find)
@@ -158,7 +158,7 @@ pub spec fn spares_others(was: State, now: State, admitted: Text) -> Bool {
 
 // Any other plant that has lost its place had it from the permission that this one was dug under.
 // So if this one is undug, none has.
-pub spec fn spares_other_permissions(was: State, now: State, corrected: Text) -> Bool {
+pub spec fn correction_spares_others(was: State, now: State, corrected: Text) -> Bool {
   every id: Text {
     if id != corrected
         and was.finds.row(id)?.backing is some(backing)

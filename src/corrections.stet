@@ -55,7 +55,7 @@ fn record_correction(
   proved require state.finds.row(id) == find
   claim if backings.are_all_settled(old state) { backings.are_all_settled(state) }
   claim if succeeds and backings.are_all_settled(old state) {
-    backings.spares_other_permissions(old state, state, id)
+    backings.correction_spares_others(old state, state, id)
   }
 
   claim if succeeds {
@@ -96,10 +96,10 @@ fn record_correction(
 
   // For a manager, a dug plant's permission makes way as it would if it had been amended.
   is_manager = tx.role >= manager_role
-  change: parcels.Change = if is_manager and find.dig is some(dig) {
-    :permission(dig.permission)
+  disturbed: parcels.Disturbed = if is_manager and find.dig is some(dig) {
+    :backed_by(dig.permission)
   } else {
-    :specimen_of(id)
+    :plant(id)
   }
 
   were_placed = placed_on(state, was.parcel)
@@ -107,14 +107,14 @@ fn record_correction(
   proof backings.stays_settled(old state, state)
   spec earlier = backings.finds_on(old state, was.parcel)
   prove if backings.are_all_settled(old state) {
-    if change is :permission(_) {
-      parcels.corrects_a_dig(state, was.parcel, earlier, id, change)
+    if disturbed is :backed_by(_) {
+      parcels.corrects_a_dig(state, was.parcel, earlier, id, disturbed)
     } else {
-      find.dig is not none or parcels.is_based_on(state, was.parcel, earlier, change)
+      find.dig is not none or parcels.is_based_on(state, was.parcel, earlier, disturbed)
     }
   }
 
-  parcels.settle(edit state, was.parcel, change)
+  parcels.settle(edit state, was.parcel, disturbed)
   put_out = were_placed.filter(placed => state.finds.get(placed)?.backing is none)
   if not is_manager and not put_out.is_empty() {
     fail error.conflict("that would leave this plant or another without its place", code: "no_room")

@@ -28,8 +28,8 @@ fn book_day(edit state: State, id: Str, find: Find, day: time.Date) -> Text {
   if day != find.specimen.day {
     state.finds.put(id, Find { ..find, specimen: Specimen { ..find.specimen, day } })
     proof backings.stays_settled(old state, state)
-    proof parcels.starts_from(old state, state, find.specimen.parcel, :specimen_of(id))
-    parcels.settle(edit state, find.specimen.parcel, :specimen_of(id))
+    proof parcels.starts_from(old state, state, find.specimen.parcel, :plant(id))
+    parcels.settle(edit state, find.specimen.parcel, :plant(id))
   }
 
   state.finds.get(id)?.backing?.permission

@@ -30,38 +30,38 @@ pub fn check_line_quota(state: State, parcel: Name) {
   }
 }
 
-// What has changed on a parcel.
-pub type Change = added_or_removed | specimen_of(Text) | permission(Text)
+// The undug plants that give way to the others that have a place: none, one find, or all that one
+// permission backs.
+pub type Disturbed = nobody | plant(Text) | backed_by(Text)
 
 // Where there isn't room for all, dug plants come first, in the order of their digs. An undug plant
-// that has a place keeps it, unless the change was to that plant or its permission. Among equals,
-// the older find wins.
-fn priority(id: Str, find: Find, change: Change) -> (Int, Str, Str) {
+// that has a place keeps it, unless it's disturbed. Among equals, the older find wins.
+fn priority(id: Str, find: Find, disturbed: Disturbed) -> (Int, Str, Str) {
   if find.dig is some(dig) { return (0, dig.order, id) }
 
-  is_disturbed = match change {
-    :added_or_removed => false
-    :specimen_of(changed) => id == changed
-    :permission(changed) => find.backing?.permission == changed
+  is_disturbed = match disturbed {
+    :nobody => false
+    :plant(named) => id == named
+    :backed_by(named) => find.backing?.permission == named
   }
 
   (if find.backing is none { 3 } else if is_disturbed { 2 } else { 1 }, "", id)
 }
 
 // This plant doesn't give way to a new find, a waiting one or one that has been disturbed.
-pub spec fn is_secure(id: Text, find: Find, change: Change) -> Bool {
+pub spec fn is_secure(id: Text, find: Find, disturbed: Disturbed) -> Bool {
   find.dig is not none
     or (find.backing is some(backing)
-      and change != :specimen_of(id)
-      and change != :permission(backing.permission))
+      and disturbed != :plant(id)
+      and disturbed != :backed_by(backing.permission))
 }
 
 // `earlier` was settled, and the parcel still has its dug plants and no other secure ones.
-pub spec fn is_based_on(state: State, parcel: Name, earlier: Finds, change: Change) -> Bool {
+pub spec fn is_based_on(state: State, parcel: Name, earlier: Finds, disturbed: Disturbed) -> Bool {
   finds = backings.finds_on(state, parcel)
   backings.is_settled(backings.permissions_on(state, parcel), earlier) and every id: Text {
     if earlier.get(id)?.dig is not none
-        or (finds.get(id) is some(find) and is_secure(id, find, change)) {
+        or (finds.get(id) is some(find) and is_secure(id, find, disturbed)) {
       finds.get(id) == earlier.get(id)
     }
   }
@@ -74,7 +74,7 @@ pub spec fn adds_last_dig(
   parcel: Name,
   earlier: Finds,
   last: Text,
-  change: Change,
+  disturbed: Disturbed,
 ) -> Bool {
   finds = backings.finds_on(state, parcel)
   backings.is_settled(backings.permissions_on(state, parcel), earlier)
@@ -82,7 +82,7 @@ pub spec fn adds_last_dig(
     and finds.get(last) is some(dug)
     and dug.backing is none
     and dug.dig is some(dig)
-    and change == :permission(dig.permission)
+    and disturbed == :backed_by(dig.permission)
     and every id: Text {
       id == last
         or (finds.get(id) == earlier.get(id)
@@ -97,20 +97,20 @@ pub spec fn corrects_a_dig(
   parcel: Name,
   earlier: Finds,
   corrected: Text,
-  change: Change,
+  disturbed: Disturbed,
 ) -> Bool {
   finds = backings.finds_on(state, parcel)
   backings.is_settled(backings.permissions_on(state, parcel), earlier)
     and earlier.get(corrected)?.dig is some(dig)
     and finds.get(corrected)?.dig == dig
-    and change == :permission(dig.permission)
+    and disturbed == :backed_by(dig.permission)
     and every id: Text { id == corrected or finds.get(id) == earlier.get(id) }
 }
 
 // This plant is secure, and wasn't dug under a permission that's disturbed.
-pub spec fn is_bystander(id: Text, find: Find, change: Change) -> Bool {
-  is_secure(id, find, change)
-    and not (find.dig is some(dig) and change == :permission(dig.permission))
+pub spec fn is_bystander(id: Text, find: Find, disturbed: Disturbed) -> Bool {
+  is_secure(id, find, disturbed)
+    and not (find.dig is some(dig) and disturbed == :backed_by(dig.permission))
 }
 
 // `earlier` was settled, and all that has changed is that some of its finds have gone.
@@ -122,7 +122,7 @@ pub spec fn is_left_from(state: State, parcel: Name, earlier: Finds) -> Bool {
 
 // Works out again which permission backs each find on the parcel. Call it after any change to the
 // room that there is or the plants that need it.
-pub fn settle(edit state: State, parcel: Name, change: Change = :added_or_removed) {
+pub fn settle(edit state: State, parcel: Name, disturbed: Disturbed = :nobody) {
   claim identical(state, State { ..old state, finds: state.finds })
   claim every key: Text {
     is_reassigned((old state).finds.row(key), state.finds.row(key))
@@ -142,9 +142,9 @@ pub fn settle(edit state: State, parcel: Name, change: Change = :added_or_remove
   // If the parcel was settled before, and its permissions haven't changed, only a plant that's been
   // disturbed can lose its place.
   claim every earlier: Finds {
-    if is_based_on(old state, parcel, earlier, change) {
+    if is_based_on(old state, parcel, earlier, disturbed) {
       every id: Text {
-        if (old state).finds.row(id) is some(find) and is_secure(id, find, change) {
+        if (old state).finds.row(id) is some(find) and is_secure(id, find, disturbed) {
           state.finds.row(id)?.status() == find.status()
         }
       }
@@ -154,11 +154,11 @@ pub fn settle(edit state: State, parcel: Name, change: Change = :added_or_remove
   // Nor does a dig that had no place take one from a plant that's secure.
   claim every earlier: Finds {
     every last: Text {
-      if adds_last_dig(old state, parcel, earlier, last, change) {
+      if adds_last_dig(old state, parcel, earlier, last, disturbed) {
         every id: Text {
           if (old state).finds.row(id) is some(find)
               and find.backing is not none
-              and is_secure(id, find, change) {
+              and is_secure(id, find, disturbed) {
             state.finds.row(id)?.backing is not none
           }
         }
@@ -172,7 +172,7 @@ pub fn settle(edit state: State, parcel: Name, change: Change = :added_or_remove
       every id: Text {
         if (old state).finds.row(id) is some(find)
             and find.backing is not none
-            and is_secure(id, find, change) {
+            and is_secure(id, find, disturbed) {
           state.finds.row(id)?.backing is not none
         }
       }
@@ -182,11 +182,11 @@ pub fn settle(edit state: State, parcel: Name, change: Change = :added_or_remove
   // A dug plant's new description takes none from another permission's plants.
   claim every earlier: Finds {
     every corrected: Text {
-      if corrects_a_dig(old state, parcel, earlier, corrected, change) {
+      if corrects_a_dig(old state, parcel, earlier, corrected, disturbed) {
         every id: Text {
           if (old state).finds.row(id) is some(find)
               and find.backing is not none
-              and is_bystander(id, find, change) {
+              and is_bystander(id, find, disturbed) {
             state.finds.row(id)?.backing is not none
           }
         }
@@ -195,34 +195,34 @@ pub fn settle(edit state: State, parcel: Name, change: Change = :added_or_remove
   }
 
   slots = slots_on(state, parcel)
-  finds = finds_on(state, parcel, change)
+  finds = finds_on(state, parcel, disturbed)
   plants = candidates(slots, finds)
   slot_of = allocation.allocate(slots, plants)
   save_backings(edit state, finds, slots, slot_of)
 
   spec permissions = backings.permissions_on(state, parcel)
   spec settled = backings.finds_on(state, parcel)
-  proof allocation_settles(permissions, settled, finds, slots, plants, slot_of, change)
+  proof allocation_settles(permissions, settled, finds, slots, plants, slot_of, disturbed)
   prove every earlier: Finds {
-    if is_based_on(old state, parcel, earlier, change) {
-      keeps_secure_places(finds, slot_of, change, finds.size)
+    if is_based_on(old state, parcel, earlier, disturbed) {
+      keeps_secure_places(finds, slot_of, disturbed, finds.size)
     }
   } by {
-    if is_based_on(old state, parcel, earlier, change) {
+    if is_based_on(old state, parcel, earlier, disturbed) {
       secure_places_are_kept(
-        permissions, earlier, settled, finds, slots, plants, slot_of, change, finds.size,
+        permissions, earlier, settled, finds, slots, plants, slot_of, disturbed, finds.size,
       )
     }
   }
 
   prove every earlier: Finds {
     every last: Text {
-      if adds_last_dig(old state, parcel, earlier, last, change) {
-        takes_no_secure_place(finds, slot_of, change)
+      if adds_last_dig(old state, parcel, earlier, last, disturbed) {
+        takes_no_secure_place(finds, slot_of, disturbed)
       }
     }
   } by {
-    if adds_last_dig(old state, parcel, earlier, last, change) {
+    if adds_last_dig(old state, parcel, earlier, last, disturbed) {
       last_dig_spares_the_secure(
         old state,
         parcel,
@@ -233,30 +233,30 @@ pub fn settle(edit state: State, parcel: Name, change: Change = :added_or_remove
         slots,
         plants,
         slot_of,
-        change,
+        disturbed,
       )
     }
   }
 
   prove every earlier: Finds {
-    if is_left_from(old state, parcel, earlier) { takes_no_secure_place(finds, slot_of, change) }
+    if is_left_from(old state, parcel, earlier) { takes_no_secure_place(finds, slot_of, disturbed) }
   } by {
     if is_left_from(old state, parcel, earlier) {
       fewer_plants_spare_the_secure(
-        permissions, earlier, settled, finds, slots, plants, slot_of, change,
+        permissions, earlier, settled, finds, slots, plants, slot_of, disturbed,
       )
     }
   }
 
   prove every earlier: Finds {
     every corrected: Text {
-      if corrects_a_dig(old state, parcel, earlier, corrected, change) {
-        keeps_bystanders_places(finds, slot_of, change, finds.size)
+      if corrects_a_dig(old state, parcel, earlier, corrected, disturbed) {
+        keeps_bystanders_places(finds, slot_of, disturbed, finds.size)
       }
     }
   } by {
-    if corrects_a_dig(old state, parcel, earlier, corrected, change)
-        and change is :permission(named) {
+    if corrects_a_dig(old state, parcel, earlier, corrected, disturbed)
+        and disturbed is :backed_by(named) {
       bystanders_are_spared(
         permissions, earlier, corrected, settled, finds, slots, plants, slot_of, named, finds.size,
       )
@@ -318,7 +318,7 @@ fn save_backings(edit state: State, finds: [(Text, Find)], slots: [Slot], slot_o
   }
 }
 
-fn finds_on(state: State, parcel: Name, change: Change) -> List<(Text, Find)> {
+fn finds_on(state: State, parcel: Name, disturbed: Disturbed) -> List<(Text, Find)> {
   // It has each find on the parcel once, apart from those that were given back, and nothing else.
   claim result.all_distinct(row => row.0)
   claim every row in result {
@@ -332,7 +332,7 @@ fn finds_on(state: State, parcel: Name, change: Change) -> List<(Text, Find)> {
   }
 
   // Dug plants are in the order of their digs, and a new find is behind every plant that's secure.
-  claim is_in_order(result, change)
+  claim is_in_order(result, disturbed)
 
   var finds = state.finds.all_with_key(it => it.parcel, parcel.key).to_list()
   finds.retain(((_, find)) => not find.is_given_back())
@@ -340,7 +340,7 @@ fn finds_on(state: State, parcel: Name, change: Change) -> List<(Text, Find)> {
     if backings.finds_on(state, parcel).get(id) is some(find) { finds.has((id, find)) }
   }
 
-  finds.sort_by(((id, find)) => priority(id, find, change))
+  finds.sort_by(((id, find)) => priority(id, find, disturbed))
   finds
 }
 

@@ -61,9 +61,9 @@ fn save(edit state: State, tx: Tx, id: Str, permission: Permission, take reason:
   state.revisions.insert((id, number), Revision { permission, reason, stamp: stamp(tx) })
 
   proof backings.stays_settled(old state, state)
-  parcels.settle(edit state, parcel, :permission(id))
+  parcels.settle(edit state, parcel, :backed_by(id))
   if earlier is some(was) and was.terms.parcel != parcel {
-    parcels.settle(edit state, was.terms.parcel, :permission(id))
+    parcels.settle(edit state, was.terms.parcel, :backed_by(id))
   }
 }
 

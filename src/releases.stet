@@ -20,7 +20,7 @@ fn release(caller: SignedIn<Text>, request: Request, code: Str) -> Response {
     spec kept = state
     state.finds.remove(plant.origin)
     proof backings.stays_settled(kept, state)
-    proof parcels.starts_from(kept, state, find.specimen.parcel, :added_or_removed)
+    proof parcels.starts_from(kept, state, find.specimen.parcel, :nobody)
     parcels.settle(edit state, find.specimen.parcel)
     http.empty(204)
   })

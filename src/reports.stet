@@ -70,7 +70,7 @@ fn add_finds(edit state: State, edit tx: Tx, parcel: Name, specimens: [Specimen]
 
   ids = insert_finds(edit state, edit tx, specimens)
   proof backings.stays_settled(old state, state)
-  proof parcels.starts_from(old state, state, parcel, :added_or_removed)
+  proof parcels.starts_from(old state, state, parcel, :nobody)
   parcels.settle(edit state, parcel)
 
   spec settled = state

@@ -85,7 +85,7 @@ pub State is saved_state.Stored {
       proved require if backings.are_all_settled(before) {
         every id: Text {
           if is_admission(before.finds.row(id), after.finds.row(id)) {
-            backings.spares_others(before, after, id)
+            backings.admission_spares_others(before, after, id)
           }
         }
       }
@@ -94,7 +94,7 @@ pub State is saved_state.Stored {
       proved require if backings.are_all_settled(before) {
         every id: Text {
           if is_correction(before.finds.row(id), after.finds.row(id)) {
-            backings.spares_other_permissions(before, after, id)
+            backings.correction_spares_others(before, after, id)
           }
         }
       }

@@ -285,17 +285,17 @@ spec fn is_allocated(
 
 // ## The order of the finds
 
-spec fn may_precede(first: (Text, Find), second: (Text, Find), change: Change) -> Bool {
+spec fn may_precede(first: (Text, Find), second: (Text, Find), disturbed: Disturbed) -> Bool {
   (if second.1.dig is some(dig) {
     backings.is_dug_before(first.0, first.1, second.0, dig)
   } else {
     true
-  }) and (is_secure(first.0, first.1, change) or not is_secure(second.0, second.1, change))
+  }) and (is_secure(first.0, first.1, disturbed) or not is_secure(second.0, second.1, disturbed))
 }
 
-spec fn is_in_order(finds: [(Text, Find)], change: Change) -> Bool {
+spec fn is_in_order(finds: [(Text, Find)], disturbed: Disturbed) -> Bool {
   every second in 0..finds.size {
-    every first in 0..second { may_precede(finds[first], finds[second], change) }
+    every first in 0..second { may_precede(finds[first], finds[second], disturbed) }
   }
 }
 
@@ -306,10 +306,10 @@ proof fn allocation_settles(
   slots: [Slot],
   plants: [Candidate],
   slot_of: [Size?],
-  change: Change,
+  disturbed: Disturbed,
 ) {
   require is_allocated(permissions, settled, finds, slots, plants, slot_of),
-    is_in_order(finds, change)
+    is_in_order(finds, disturbed)
   claim backings.is_settled(permissions, settled)
 
   allocation_is_lawful(permissions, settled, finds, slots, plants, slot_of)
@@ -340,11 +340,11 @@ proof fn allocation_settles(
 spec fn keeps_secure_places(
   finds: [(Text, Find)],
   slot_of: [Size?],
-  change: Change,
+  disturbed: Disturbed,
   end: Int,
 ) -> Bool {
   end <= finds.size == slot_of.size and every p in 0..end {
-    if is_secure(finds[p].0, finds[p].1, change) {
+    if is_secure(finds[p].0, finds[p].1, disturbed) {
       (slot_of[p] is none) == (finds[p].1.backing is none)
     }
   }
@@ -360,29 +360,31 @@ proof fn secure_places_are_kept(
   slots: [Slot],
   plants: [Candidate],
   slot_of: [Size?],
-  change: Change,
+  disturbed: Disturbed,
   end: Int,
 ) {
   require is_allocated(permissions, settled, finds, slots, plants, slot_of),
-    is_in_order(finds, change)
+    is_in_order(finds, disturbed)
   require backings.is_settled(permissions, earlier), backings.is_settled(permissions, settled)
   require 0 <= end <= finds.size
   require every p in 0..end {
-    if is_secure(finds[p].0, finds[p].1, change) { earlier.get(finds[p].0) == finds[p].1 }
+    if is_secure(finds[p].0, finds[p].1, disturbed) { earlier.get(finds[p].0) == finds[p].1 }
   }
 
   require every id: Text {
     if earlier.get(id) is some(find) and find.dig is not none { finds.has((id, find)) }
   }
 
-  claim keeps_secure_places(finds, slot_of, change, end)
+  claim keeps_secure_places(finds, slot_of, disturbed, end)
   decreases end
 
   if end > 0 {
     p = end - 1
-    secure_places_are_kept(permissions, earlier, settled, finds, slots, plants, slot_of, change, p)
+    secure_places_are_kept(
+      permissions, earlier, settled, finds, slots, plants, slot_of, disturbed, p,
+    )
     (id, find) = finds[p]
-    if is_secure(id, find, change) and find.backing is not none and slot_of[p] is none {
+    if is_secure(id, find, disturbed) and find.backing is not none and slot_of[p] is none {
       left_out_has_no_room(permissions, earlier.without(id), finds, slots, plants, slot_of, p)
       backings.own_place_is_room(permissions, earlier, id, find)
     } else if find.dig is not none and find.backing is none and slot_of[p] is not none {
@@ -400,9 +402,13 @@ proof fn secure_places_are_kept(
   }
 }
 
-spec fn takes_no_secure_place(finds: [(Text, Find)], slot_of: [Size?], change: Change) -> Bool {
+spec fn takes_no_secure_place(
+  finds: [(Text, Find)],
+  slot_of: [Size?],
+  disturbed: Disturbed,
+) -> Bool {
   finds.size == slot_of.size and every p, row in finds {
-    if row.1.backing is not none and is_secure(row.0, row.1, change) { slot_of[p] is not none }
+    if row.1.backing is not none and is_secure(row.0, row.1, disturbed) { slot_of[p] is not none }
   }
 }
 
@@ -418,9 +424,9 @@ proof fn last_dig_spares_the_secure(
   slots: [Slot],
   plants: [Candidate],
   slot_of: [Size?],
-  change: Change,
+  disturbed: Disturbed,
 ) {
-  require adds_last_dig(state, parcel, earlier, last, change), is_in_order(finds, change)
+  require adds_last_dig(state, parcel, earlier, last, disturbed), is_in_order(finds, disturbed)
   require is_allocated(
     backings.permissions_on(state, parcel),
     settled,
@@ -435,23 +441,25 @@ proof fn last_dig_spares_the_secure(
     if backings.finds_on(state, parcel).has(id) { lists(finds, id) }
   }
 
-  claim takes_no_secure_place(finds, slot_of, change)
+  claim takes_no_secure_place(finds, slot_of, disturbed)
 
   permissions = backings.permissions_on(state, parcel)
-  if finds.find_where(row => row.0 == last) is some(at) and change is :permission(named) {
+  if finds.find_where(row => row.0 == last) is some(at) and disturbed is :backed_by(named) {
     prove every id: Text {
       if earlier.get(id) is some(find) and find.dig is not none { finds.has((id, find)) }
     }
 
-    secure_places_are_kept(permissions, earlier, settled, finds, slots, plants, slot_of, change, at)
+    secure_places_are_kept(
+      permissions, earlier, settled, finds, slots, plants, slot_of, disturbed, at,
+    )
     prove every q in at + 1..finds.size { finds[q].1.dig is none }
 
     mixed = backings.mix(settled, named, earlier.without(last))
     backings.mix_is_settled(permissions, settled, named, earlier, last)
     prove every p, row in finds {
-      if row.1.backing is not none and is_secure(row.0, row.1, change) { slot_of[p] is not none }
+      if row.1.backing is not none and is_secure(row.0, row.1, disturbed) { slot_of[p] is not none }
     } by {
-      if p > at and is_secure(row.0, row.1, change) and slot_of[p] is none {
+      if p > at and is_secure(row.0, row.1, disturbed) and slot_of[p] is none {
         prove mixed.get(row.0) == row.1
         prove places_earlier(mixed.without(row.0), finds, slot_of, p)
         left_out_has_no_room(permissions, mixed.without(row.0), finds, slots, plants, slot_of, p)
@@ -464,11 +472,11 @@ proof fn last_dig_spares_the_secure(
 spec fn keeps_bystanders_places(
   finds: [(Text, Find)],
   slot_of: [Size?],
-  change: Change,
+  disturbed: Disturbed,
   end: Int,
 ) -> Bool {
   end <= finds.size == slot_of.size and every p in 0..end {
-    if is_bystander(finds[p].0, finds[p].1, change) {
+    if is_bystander(finds[p].0, finds[p].1, disturbed) {
       (slot_of[p] is none) == (finds[p].1.backing is none)
     }
   }
@@ -489,7 +497,7 @@ proof fn bystanders_are_spared(
   end: Int,
 ) {
   require is_allocated(permissions, settled, finds, slots, plants, slot_of),
-    is_in_order(finds, :permission(named))
+    is_in_order(finds, :backed_by(named))
   require backings.is_settled(permissions, earlier), backings.is_settled(permissions, settled)
   require 0 <= end <= finds.size
   require earlier.get(corrected)?.dig?.permission == named
@@ -499,7 +507,7 @@ proof fn bystanders_are_spared(
     if id != corrected and earlier.get(id) is some(find) { finds.has((id, find)) }
   }
 
-  claim keeps_bystanders_places(finds, slot_of, :permission(named), end)
+  claim keeps_bystanders_places(finds, slot_of, :backed_by(named), end)
   decreases end
 
   if end > 0 {
@@ -508,7 +516,7 @@ proof fn bystanders_are_spared(
       permissions, earlier, corrected, settled, finds, slots, plants, slot_of, named, p,
     )
     (id, find) = finds[p]
-    if is_bystander(id, find, :permission(named)) {
+    if is_bystander(id, find, :backed_by(named)) {
       if find.backing is not none and slot_of[p] is none {
         mixed = backings.mix(settled, named, earlier.without(corrected))
         backings.mix_is_settled(permissions, settled, named, earlier, corrected)
@@ -545,20 +553,20 @@ proof fn fewer_plants_spare_the_secure(
   slots: [Slot],
   plants: [Candidate],
   slot_of: [Size?],
-  change: Change,
+  disturbed: Disturbed,
 ) {
   require is_allocated(permissions, settled, finds, slots, plants, slot_of),
-    is_in_order(finds, change)
+    is_in_order(finds, disturbed)
   require backings.is_settled(permissions, earlier), backings.is_settled(permissions, settled)
   require every row in finds { earlier.get(row.0) == row.1 }
-  claim takes_no_secure_place(finds, slot_of, change)
+  claim takes_no_secure_place(finds, slot_of, disturbed)
 
   prove every p, row in finds {
-    if row.1.backing is not none and is_secure(row.0, row.1, change) { slot_of[p] is not none }
+    if row.1.backing is not none and is_secure(row.0, row.1, disturbed) { slot_of[p] is not none }
   } by {
-    if row.1.backing is not none and is_secure(row.0, row.1, change) and slot_of[p] is none {
+    if row.1.backing is not none and is_secure(row.0, row.1, disturbed) and slot_of[p] is none {
       ahead = settled.filter((id, _) => {
-        id != row.0 and earlier.get(id) is some(was) and may_precede((id, was), row, change)
+        id != row.0 and earlier.get(id) is some(was) and may_precede((id, was), row, disturbed)
       })
 
       left_out_has_no_room(permissions, ahead, finds, slots, plants, slot_of, p)
@@ -569,15 +577,15 @@ proof fn fewer_plants_spare_the_secure(
 }
 
 // Adding, moving or removing undug plants leaves what `settle` needs to keep the others' places.
-pub proof fn starts_from(was: State, now: State, parcel: Name, change: Change) {
+pub proof fn starts_from(was: State, now: State, parcel: Name, disturbed: Disturbed) {
   require identical(was.permissions, now.permissions)
   require every id: Text {
     now.finds.row(id) == was.finds.row(id)
       or (was.finds.row(id)?.dig is none
-        and not (now.finds.row(id) is some(find) and is_secure(id, find, change)))
+        and not (now.finds.row(id) is some(find) and is_secure(id, find, disturbed)))
   }
 
   claim if backings.is_settled_on(was, parcel) {
-    is_based_on(now, parcel, backings.finds_on(was, parcel), change)
+    is_based_on(now, parcel, backings.finds_on(was, parcel), disturbed)
   }
 }
