@@ -70,11 +70,13 @@ fn record_dig(edit state: State, id: Text, find: Find, day: time.Date, dig: Dig)
   specimen = Specimen { ..find.specimen, day }
   state.finds.put(id, Find { ..find, specimen, backing: none, dig })
   proof backings.stays_settled(old state, state)
-  spec earlier = backings.finds_on(old state, specimen.parcel)
-  prove if backings.are_all_settled(old state) {
-    parcels.adds_last_dig(state, specimen.parcel, earlier, id, :backed_by(dig.permission))
-  }
-
+  proof parcels.starts_from(
+    old state,
+    state,
+    specimen.parcel,
+    :dug_last(id),
+    :backed_by(dig.permission),
+  )
   parcels.settle(edit state, specimen.parcel, :backed_by(dig.permission))
 }
 

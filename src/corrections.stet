@@ -108,9 +108,9 @@ fn record_correction(
   spec earlier = backings.finds_on(old state, was.parcel)
   prove if backings.are_all_settled(old state) {
     if disturbed is :backed_by(_) {
-      parcels.corrects_a_dig(state, was.parcel, earlier, id, disturbed)
+      parcels.follows(state, was.parcel, earlier, :dig_corrected(id), disturbed)
     } else {
-      find.dig is not none or parcels.is_based_on(state, was.parcel, earlier, disturbed)
+      find.dig is not none or parcels.follows(state, was.parcel, earlier, :undug_edited, disturbed)
     }
   }
 

@@ -77,11 +77,7 @@ fn give_up_place(edit state: State, id: Text, find: Find) -> List<Text> {
   were_held = state.finds.all_with_key(it => it.held, dig.permission).keys()
   state.finds.put(id, Find { ..find, backing: none, ended: :given_back })
   proof backings.stays_settled(old state, state)
-  spec earlier = backings.finds_on(old state, find.specimen.parcel)
-  prove if backings.are_all_settled(old state) {
-    parcels.is_left_from(state, find.specimen.parcel, earlier)
-  }
-
+  proof parcels.starts_from(old state, state, find.specimen.parcel, :removed, :nobody)
   parcels.settle(edit state, find.specimen.parcel)
   views.live_tags(state, were_held, :clear)
 }

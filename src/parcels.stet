@@ -1,5 +1,5 @@
 // Keeps the finds on a parcel assigned to its permissions.
-part proofs/parcels
+part specs/parcels, proofs/parcels, proofs/places
 
 import error
 import ./allocation { Candidate, Slot }
@@ -48,151 +48,18 @@ fn priority(id: Str, find: Find, disturbed: Disturbed) -> (Int, Str, Str) {
   (if find.backing is none { 3 } else if is_disturbed { 2 } else { 1 }, "", id)
 }
 
-// This plant doesn't give way to a new find, a waiting one or one that has been disturbed.
-pub spec fn is_secure(id: Text, find: Find, disturbed: Disturbed) -> Bool {
-  find.dig is not none
-    or (find.backing is some(backing)
-      and disturbed != :plant(id)
-      and disturbed != :backed_by(backing.permission))
-}
-
-// `earlier` was settled, and the parcel still has its dug plants and no other secure ones.
-pub spec fn is_based_on(state: State, parcel: Name, earlier: Finds, disturbed: Disturbed) -> Bool {
-  finds = backings.finds_on(state, parcel)
-  backings.is_settled(backings.permissions_on(state, parcel), earlier) and every id: Text {
-    if earlier.get(id)?.dig is not none
-        or (finds.get(id) is some(find) and is_secure(id, find, disturbed)) {
-      finds.get(id) == earlier.get(id)
-    }
-  }
-}
-
-// `earlier` was settled, and all that has changed is that `last` has been dug, after all the
-// others. The change disturbs the permission that it was dug under.
-pub spec fn adds_last_dig(
-  state: State,
-  parcel: Name,
-  earlier: Finds,
-  last: Text,
-  disturbed: Disturbed,
-) -> Bool {
-  finds = backings.finds_on(state, parcel)
-  backings.is_settled(backings.permissions_on(state, parcel), earlier)
-    and earlier.get(last)?.dig is none
-    and finds.get(last) is some(dug)
-    and dug.backing is none
-    and dug.dig is some(dig)
-    and disturbed == :backed_by(dig.permission)
-    and every id: Text {
-      id == last
-        or (finds.get(id) == earlier.get(id)
-          and if earlier.get(id)?.dig is some(other) { other.order < dig.order } else { true })
-    }
-}
-
-// `earlier` was settled, and all that has changed is the description of a dug plant. The change
-// disturbs the permission that it was dug under.
-pub spec fn corrects_a_dig(
-  state: State,
-  parcel: Name,
-  earlier: Finds,
-  corrected: Text,
-  disturbed: Disturbed,
-) -> Bool {
-  finds = backings.finds_on(state, parcel)
-  backings.is_settled(backings.permissions_on(state, parcel), earlier)
-    and earlier.get(corrected)?.dig is some(dig)
-    and finds.get(corrected)?.dig == dig
-    and disturbed == :backed_by(dig.permission)
-    and every id: Text { id == corrected or finds.get(id) == earlier.get(id) }
-}
-
-// This plant is secure, and wasn't dug under a permission that's disturbed.
-pub spec fn is_bystander(id: Text, find: Find, disturbed: Disturbed) -> Bool {
-  is_secure(id, find, disturbed)
-    and not (find.dig is some(dig) and disturbed == :backed_by(dig.permission))
-}
-
-// `earlier` was settled, and all that has changed is that some of its finds have gone.
-pub spec fn is_left_from(state: State, parcel: Name, earlier: Finds) -> Bool {
-  backings.is_settled(backings.permissions_on(state, parcel), earlier) and every id: Text {
-    if backings.finds_on(state, parcel).get(id) is some(find) { earlier.get(id) == find }
-  }
-}
-
 // Works out again which permission backs each find on the parcel. Call it after any change to the
 // room that there is or the plants that need it.
 pub fn settle(edit state: State, parcel: Name, disturbed: Disturbed = :nobody) {
   claim identical(state, State { ..old state, finds: state.finds })
-  claim every key: Text {
-    is_reassigned((old state).finds.row(key), state.finds.row(key))
-  }
-
-  claim every key: Text {
-    if (old state).finds.row(key)?.specimen.parcel != parcel {
-      state.finds.row(key) == (old state).finds.row(key)
-    }
-  }
-
+  claim identical(state, State { ..old state, finds: state.finds })
+  claim only_reassigns(old state, state, parcel)
   claim backings.is_settled_on(state, parcel)
   claim every other: Name {
     if backings.is_settled_on(old state, other) { backings.is_settled_on(state, other) }
   }
 
-  // If the parcel was settled before, and its permissions haven't changed, only a plant that's been
-  // disturbed can lose its place.
-  claim every earlier: Finds {
-    if is_based_on(old state, parcel, earlier, disturbed) {
-      every id: Text {
-        if (old state).finds.row(id) is some(find) and is_secure(id, find, disturbed) {
-          state.finds.row(id)?.status() == find.status()
-        }
-      }
-    }
-  }
-
-  // Nor does a dig that had no place take one from a plant that's secure.
-  claim every earlier: Finds {
-    every last: Text {
-      if adds_last_dig(old state, parcel, earlier, last, disturbed) {
-        every id: Text {
-          if (old state).finds.row(id) is some(find)
-              and find.backing is not none
-              and is_secure(id, find, disturbed) {
-            state.finds.row(id)?.backing is not none
-          }
-        }
-      }
-    }
-  }
-
-  // Nor does a held plant that gets the place of one that has gone.
-  claim every earlier: Finds {
-    if is_left_from(old state, parcel, earlier) {
-      every id: Text {
-        if (old state).finds.row(id) is some(find)
-            and find.backing is not none
-            and is_secure(id, find, disturbed) {
-          state.finds.row(id)?.backing is not none
-        }
-      }
-    }
-  }
-
-  // A dug plant's new description takes none from another permission's plants.
-  claim every earlier: Finds {
-    every corrected: Text {
-      if corrects_a_dig(old state, parcel, earlier, corrected, disturbed) {
-        every id: Text {
-          if (old state).finds.row(id) is some(find)
-              and find.backing is not none
-              and is_bystander(id, find, disturbed) {
-            state.finds.row(id)?.backing is not none
-          }
-        }
-      }
-    }
-  }
+  claim keeps_the_spared(old state, state, parcel, disturbed)
 
   slots = slots_on(state, parcel)
   finds = finds_on(state, parcel, disturbed)
@@ -202,82 +69,10 @@ pub fn settle(edit state: State, parcel: Name, disturbed: Disturbed = :nobody) {
 
   spec permissions = backings.permissions_on(state, parcel)
   spec settled = backings.finds_on(state, parcel)
-  proof allocation_settles(permissions, settled, finds, slots, plants, slot_of, disturbed)
-  prove every earlier: Finds {
-    if is_based_on(old state, parcel, earlier, disturbed) {
-      keeps_secure_places(finds, slot_of, disturbed, finds.size)
-    }
-  } by {
-    if is_based_on(old state, parcel, earlier, disturbed) {
-      secure_places_are_kept(
-        permissions, earlier, settled, finds, slots, plants, slot_of, disturbed, finds.size,
-      )
-    }
-  }
-
-  prove every earlier: Finds {
-    every last: Text {
-      if adds_last_dig(old state, parcel, earlier, last, disturbed) {
-        takes_no_secure_place(finds, slot_of, disturbed)
-      }
-    }
-  } by {
-    if adds_last_dig(old state, parcel, earlier, last, disturbed) {
-      last_dig_spares_the_secure(
-        old state,
-        parcel,
-        earlier,
-        last,
-        settled,
-        finds,
-        slots,
-        plants,
-        slot_of,
-        disturbed,
-      )
-    }
-  }
-
-  prove every earlier: Finds {
-    if is_left_from(old state, parcel, earlier) { takes_no_secure_place(finds, slot_of, disturbed) }
-  } by {
-    if is_left_from(old state, parcel, earlier) {
-      fewer_plants_spare_the_secure(
-        permissions, earlier, settled, finds, slots, plants, slot_of, disturbed,
-      )
-    }
-  }
-
-  prove every earlier: Finds {
-    every corrected: Text {
-      if corrects_a_dig(old state, parcel, earlier, corrected, disturbed) {
-        keeps_bystanders_places(finds, slot_of, disturbed, finds.size)
-      }
-    }
-  } by {
-    if corrects_a_dig(old state, parcel, earlier, corrected, disturbed)
-        and disturbed is :backed_by(named) {
-      bystanders_are_spared(
-        permissions, earlier, corrected, settled, finds, slots, plants, slot_of, named, finds.size,
-      )
-    }
-  }
-
+  spec run = Run { permissions, settled, finds, slots, plants, slot_of, disturbed }
+  proof allocation_settles(run)
+  proof every_step_spares(run, backings.finds_on(old state, parcel))
   proof backings.stays_settled(old state, state)
-}
-
-// Nothing but the backing has changed, a dug plant hasn't gone to another permission, and a find
-// that was given back is as it was.
-pub spec fn is_reassigned(was: Find?, now: Find?) -> Bool {
-  before = was else return now is none
-  now is some(after)
-    and after == Find { ..before, backing: after.backing }
-    and (after.backing == before.backing
-      or (before.ended != :given_back and may_have(before, after.backing)))
-}
-
-spec fn may_have(find: Find, backing: Backing?) -> Bool {
-  if find.dig is some(dig) and backing is some(by) { by.permission == dig.permission } else { true }
 }
 
 fn backing_in(slot: Slot) -> Backing { Backing { permission: slot.permission, line: slot.line } }

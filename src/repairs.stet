@@ -12,6 +12,7 @@ pub fn settle_parcels() {
   for parcel in parcels_in_doubt(database.state()) {
     database.change(rules.no_caller(), (state, tx) => {
       tx.allow_when_full()
+      proof parcels.starts_from(state, state, parcel, :undug_edited, :nobody)
       parcels.settle(edit state, parcel)
     })
   }

@@ -70,12 +70,17 @@ fn add_finds(edit state: State, edit tx: Tx, parcel: Name, specimens: [Specimen]
 
   ids = insert_finds(edit state, edit tx, specimens)
   proof backings.stays_settled(old state, state)
-  proof parcels.starts_from(old state, state, parcel, :nobody)
+  proof parcels.starts_from(old state, state, parcel, :undug_edited, :nobody)
   parcels.settle(edit state, parcel)
+
+  prove if backings.are_all_settled(old state) {
+    backings.are_all_settled(state) and backings.takes_no_place(old state, state)
+  }
 
   spec settled = state
   outcomes = tag_or_drop(edit state, tx, ids)
   parcels.check_find_quota(state, parcel)
+  prove every other: Name { backings.is_left_alone(settled, state, other) }
   proof backings.stays_settled(settled, state)
   prove every at, outcome in outcomes { is_right(outcome, specimens[at], state) } by {
     if outcome is :refused {

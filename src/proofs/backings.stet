@@ -166,30 +166,29 @@ pub proof fn own_place_is_room(permissions: Permissions, finds: Finds, id: Text,
   }
 }
 
-// The dug plants that this permission backs in `own`, and all that the others back in `rest`.
-pub spec fn mix(own: Finds, permission: Text, rest: Finds) -> Finds {
-  rest
-    .filter((_, find) => find.backing is some(backing) and backing.permission != permission)
-    .union(own.filter((_, find) => find.dig is not none and find.backing?.permission == permission))
+// The dug plants that the named permission backs in `own`, and of the other plants, those that any
+// other permission backs in `rest`.
+pub spec fn mix(own: Finds, named: Text?, rest: Finds) -> Finds {
+  dug = own.filter((_, find) => {
+    find.dig is not none and find.backing is some(backing) and backing.permission == named
+  })
+
+  dug.union(rest.filter((id, find) => {
+    not dug.has(id) and find.backing is some(backing) and backing.permission != named
+  }))
 }
 
 // Each line has its plants from just one of the two, and no plant of a mix is without a place.
-pub proof fn mix_is_settled(
-  permissions: Permissions,
-  own: Finds,
-  permission: Text,
-  rest: Finds,
-  left_out: Text,
-) {
+pub proof fn mix_is_settled(permissions: Permissions, own: Finds, named: Text?, rest: Finds) {
   require is_settled(permissions, own), is_settled(permissions, rest)
-  claim is_settled(permissions, mix(own, permission, rest.without(left_out)))
+  claim is_settled(permissions, mix(own, named, rest))
 
-  mixed = mix(own, permission, rest.without(left_out))
+  mixed = mix(own, named, rest)
   prove is_lawful(permissions, own) and is_lawful(permissions, rest)
   prove every backing: Backing {
     backed_by(mixed, backing).size() <= capacity(permissions, backing)
   } by {
-    source = if backing.permission == permission { own } else { rest }
+    source = if backing.permission == named { own } else { rest }
     a_part_is_no_larger(backed_by(mixed, backing), backed_by(source, backing))
   }
 }
