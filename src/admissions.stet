@@ -35,11 +35,11 @@ fn admit(caller: Staff<Text>, request: Request, code: Str, sent: Admission) -> R
       fail error.conflict("this plant has room, so record an ordinary dig", code: "has_room")
     }
 
-    were_backed = state.backed_finds(sent.permission)
-    record_dig(edit state, plant.origin, find, day, Dig.admitted(edit tx, sent.permission))
+    put_out =
+      record_dig(edit state, plant.origin, find, day, Dig.admitted(edit tx, sent.permission))
     http.json_of(200, Admitted {
       record: format.Flat(views.plant_record(state, id)),
-      do_not_dig: views.live_tags(state, were_backed, :do_not_dig),
+      do_not_dig: views.live_tags(state, put_out, :do_not_dig),
     })
   })
 }
@@ -52,8 +52,9 @@ fn was_ever_for(state: State, permission: Str, parcel: Name) -> Bool {
   false
 }
 
-// The permission's undug plants make way as they would if it had been amended.
-fn record_dig(edit state: State, id: Text, find: Find, day: time.Date, dig: Dig) {
+// The permission's undug plants make way as they would if it had been amended. Returns the ids of
+// the finds that have lost their places.
+fn record_dig(edit state: State, id: Text, find: Find, day: time.Date, dig: Dig) -> List<Text> {
   proved require state.finds.row(id) == find and find.dig is none
   claim if backings.are_all_settled(old state) {
     backings.are_all_settled(state) and backings.admission_spares_others(old state, state, id)
@@ -68,16 +69,11 @@ fn record_dig(edit state: State, id: Text, find: Find, day: time.Date, dig: Dig)
   if not is_latest(state, find.specimen.parcel, dig) { panic("later ids sort after earlier ones") }
 
   specimen = Specimen { ..find.specimen, day }
+  disturbed = parcels.Disturbed.backed_by(dig.permission)
   state.finds.put(id, Find { ..find, specimen, backing: none, dig })
   proof backings.stays_settled(old state, state)
-  proof parcels.starts_from(
-    old state,
-    state,
-    specimen.parcel,
-    :dug_last(id),
-    :backed_by(dig.permission),
-  )
-  parcels.settle(edit state, specimen.parcel, :backed_by(dig.permission))
+  proof parcels.starts_from(old state, state, specimen.parcel, :dug_last(id), disturbed)
+  parcels.settle(edit state, specimen.parcel, disturbed)
 }
 
 fn is_latest(state: State, parcel: Name, dig: Dig) -> Bool {

@@ -143,6 +143,13 @@ pub spec fn takes_no_place(was: State, now: State) -> Bool {
   }
 }
 
+// These are just the finds that had a place and now have none.
+pub spec fn are_put_out(was: State, now: State, ids: [Text]) -> Bool {
+  every id: Text {
+    ids.has(id) == (was.finds.row(id)?.backing is not none and now.finds.row(id)?.backing is none)
+  }
+}
+
 // Any other plant that has lost its place is undug, and had it from the permission that this one
 // was dug under.
 pub spec fn admission_spares_others(was: State, now: State, admitted: Text) -> Bool {

@@ -58,13 +58,7 @@ fn record_correction(
     backings.correction_spares_others(old state, state, id)
   }
 
-  claim if succeeds {
-    every key: Text {
-      result.has(key)
-        == ((old state).finds.row(key)?.backing is not none
-          and state.finds.row(key)?.backing is none)
-    }
-  }
+  claim if succeeds { backings.are_put_out(old state, state, result) }
 
   // It's refused just if it's the crew's, and has left some find without its place.
   claim fails == (tx.role < manager_role and not backings.takes_no_place(old state, state))
@@ -102,7 +96,6 @@ fn record_correction(
     :plant(id)
   }
 
-  were_placed = placed_on(state, was.parcel)
   state.finds.put(id, Find { ..find, specimen })
   proof backings.stays_settled(old state, state)
   spec earlier = backings.finds_on(old state, was.parcel)
@@ -114,8 +107,7 @@ fn record_correction(
     }
   }
 
-  parcels.settle(edit state, was.parcel, disturbed)
-  put_out = were_placed.filter(placed => state.finds.get(placed)?.backing is none)
+  put_out = parcels.settle(edit state, was.parcel, disturbed)
   if not is_manager and not put_out.is_empty() {
     fail error.conflict("that would leave this plant or another without its place", code: "no_room")
   }
@@ -128,17 +120,4 @@ fn record_correction(
   })
 
   put_out
-}
-
-// The ids of the parcel's finds that have a place.
-fn placed_on(state: State, parcel: Name) -> List<Text> {
-  claim every id: Text {
-    result.has(id)
-      == (state.finds.row(id) is some(find)
-        and find.specimen.parcel == parcel
-        and find.backing is not none)
-  }
-
-  ids = state.finds.all_with_key(it => it.parcel, parcel.key).keys()
-  ids.filter(id => state.finds.get(id)?.backing is not none)
 }

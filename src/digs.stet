@@ -29,7 +29,7 @@ fn book_day(edit state: State, id: Str, find: Find, day: time.Date) -> Text {
     state.finds.put(id, Find { ..find, specimen: Specimen { ..find.specimen, day } })
     proof backings.stays_settled(old state, state)
     proof parcels.starts_from(old state, state, find.specimen.parcel, :undug_edited, :plant(id))
-    parcels.settle(edit state, find.specimen.parcel, :plant(id))
+    _ = parcels.settle(edit state, find.specimen.parcel, :plant(id))
   }
 
   state.finds.get(id)?.backing?.permission

@@ -78,6 +78,6 @@ fn give_up_place(edit state: State, id: Text, find: Find) -> List<Text> {
   state.finds.put(id, Find { ..find, backing: none, ended: :given_back })
   proof backings.stays_settled(old state, state)
   proof parcels.starts_from(old state, state, find.specimen.parcel, :removed, :nobody)
-  parcels.settle(edit state, find.specimen.parcel)
+  _ = parcels.settle(edit state, find.specimen.parcel)
   views.live_tags(state, were_held, :clear)
 }

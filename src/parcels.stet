@@ -49,8 +49,9 @@ fn priority(id: Str, find: Find, disturbed: Disturbed) -> (Int, Str, Str) {
 }
 
 // Works out again which permission backs each find on the parcel. Call it after any change to the
-// room that there is or the plants that need it.
-pub fn settle(edit state: State, parcel: Name, disturbed: Disturbed = :nobody) {
+// room that there is or the plants that need it. Returns the ids of the finds that it puts out of
+// their places.
+pub fn settle(edit state: State, parcel: Name, disturbed: Disturbed = :nobody) -> List<Text> {
   claim identical(state, State { ..old state, finds: state.finds })
   claim identical(state, State { ..old state, finds: state.finds })
   claim only_reassigns(old state, state, parcel)
@@ -60,6 +61,7 @@ pub fn settle(edit state: State, parcel: Name, disturbed: Disturbed = :nobody) {
   }
 
   claim keeps_the_spared(old state, state, parcel, disturbed)
+  claim backings.are_put_out(old state, state, result)
 
   slots = slots_on(state, parcel)
   finds = finds_on(state, parcel, disturbed)
@@ -73,6 +75,27 @@ pub fn settle(edit state: State, parcel: Name, disturbed: Disturbed = :nobody) {
   proof allocation_settles(run)
   proof every_step_spares(run, backings.finds_on(old state, parcel))
   proof backings.stays_settled(old state, state)
+
+  put_out(finds, slot_of)
+}
+
+// The finds that had a place and have no slot. They're in the order of the lines that they were on,
+// and then oldest first.
+fn put_out(finds: [(Text, Find)], slot_of: [Size?]) -> List<Text> {
+  proved require slot_of.size == finds.size
+  claim every id: Text { result.has(id) == is_put_out(finds, slot_of, id, finds.size) }
+
+  var lost = List<(Size, Text)>()
+  for at, (id, find) in finds {
+    invariant every key: Text {
+      lost.any(it => it.1 == key) == is_put_out(finds, slot_of, key, at)
+    }
+
+    if slot_of[at] is none and find.backing is some(backing) { lost.push((backing.line, id)) }
+  }
+
+  lost.sort()
+  lost.map(((_, id)) => id)
 }
 
 fn backing_in(slot: Slot) -> Backing { Backing { permission: slot.permission, line: slot.line } }

@@ -48,8 +48,14 @@ fn view(state: State, id: Str) -> PermissionView {
 }
 
 // Every version of a permission is saved here, and the plants that it could affect are assigned
-// again.
-fn save(edit state: State, tx: Tx, id: Str, permission: Permission, take reason: Text?) {
+// again. Returns the ids of the finds that have lost their places.
+fn save(
+  edit state: State,
+  tx: Tx,
+  id: Str,
+  permission: Permission,
+  take reason: Text?,
+) -> List<Text> {
   claim if succeeds and backings.are_all_settled(old state) { backings.are_all_settled(state) }
 
   parcel = permission.terms.parcel
@@ -61,16 +67,18 @@ fn save(edit state: State, tx: Tx, id: Str, permission: Permission, take reason:
   state.revisions.insert((id, number), Revision { permission, reason, stamp: stamp(tx) })
 
   proof backings.stays_settled(old state, state)
-  parcels.settle(edit state, parcel, :backed_by(id))
+  var put_out = parcels.settle(edit state, parcel, :backed_by(id))
   if earlier is some(was) and was.terms.parcel != parcel {
-    parcels.settle(edit state, was.terms.parcel, :backed_by(id))
+    put_out.append(parcels.settle(edit state, was.terms.parcel, :backed_by(id)))
   }
+
+  put_out
 }
 
 fn create(caller: Staff<Text>, request: Request, terms: Terms) -> Response {
   database.write(request, caller, (state, tx) => {
     id = tx.new_id()
-    save(edit state, tx, id, Permission { terms }, reason: none)
+    _ = save(edit state, tx, id, Permission { terms }, reason: none)
     Created(view(state, id)).respond()
   })
 }
@@ -128,12 +136,11 @@ fn list_revisions(
 data Revised is Json { permission: PermissionView, holds: Listing<Hold>, do_not_dig: List<Text> }
 
 fn revise(edit state: State, tx: Tx, id: Str, permission: Permission, reason: Str) -> Response {
-  were_backed = state.backed_finds(id)
-  save(edit state, tx, id, permission, reason)
+  put_out = save(edit state, tx, id, permission, reason)
   http.json_of(200, Revised {
     permission: view(state, id),
     holds: holds.under(state, id),
-    do_not_dig: views.live_tags(state, were_backed, :do_not_dig),
+    do_not_dig: views.live_tags(state, put_out, :do_not_dig),
   })
 }
 

@@ -21,7 +21,7 @@ fn release(caller: SignedIn<Text>, request: Request, code: Str) -> Response {
     state.finds.remove(plant.origin)
     proof backings.stays_settled(kept, state)
     proof parcels.starts_from(kept, state, find.specimen.parcel, :undug_edited, :nobody)
-    parcels.settle(edit state, find.specimen.parcel)
+    _ = parcels.settle(edit state, find.specimen.parcel)
     http.empty(204)
   })
 }

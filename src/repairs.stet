@@ -13,7 +13,7 @@ pub fn settle_parcels() {
     database.change(rules.no_caller(), (state, tx) => {
       tx.allow_when_full()
       proof parcels.starts_from(state, state, parcel, :undug_edited, :nobody)
-      parcels.settle(edit state, parcel)
+      _ = parcels.settle(edit state, parcel)
     })
   }
 }

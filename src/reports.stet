@@ -71,7 +71,7 @@ fn add_finds(edit state: State, edit tx: Tx, parcel: Name, specimens: [Specimen]
   ids = insert_finds(edit state, edit tx, specimens)
   proof backings.stays_settled(old state, state)
   proof parcels.starts_from(old state, state, parcel, :undug_edited, :nobody)
-  parcels.settle(edit state, parcel)
+  _ = parcels.settle(edit state, parcel)
 
   prove if backings.are_all_settled(old state) {
     backings.are_all_settled(state) and backings.takes_no_place(old state, state)

@@ -177,8 +177,3 @@ pub fn State.family_ending(self, origin: Str) -> Ending? {
 pub fn State.backed_count(self, permission: Str, line: Size) -> Int {
   @finds.count_by(it => it.backing, (permission, line))
 }
-
-// The ids of the finds that any line of a permission backs.
-pub fn State.backed_finds(self, permission: Str) -> List<Text> {
-  @finds.all_by(it => it.backing).under(permission).keys()
-}

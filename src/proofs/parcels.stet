@@ -85,6 +85,13 @@ spec fn in_slot(find: Find, slots: [Slot], slot: Size?) -> Find {
   }
 }
 
+// One of the first `end` finds has this id, and had a place but has no slot.
+spec fn is_put_out(finds: [(Text, Find)], slot_of: [Size?], id: Text, end: Int) -> Bool {
+  end <= finds.size == slot_of.size and any at in 0..end {
+    finds[at].0 == id and finds[at].1.backing is not none and slot_of[at] is none
+  }
+}
+
 // `settled` has just these finds, each in its slot.
 spec fn is_saved_in(
   settled: Finds,
