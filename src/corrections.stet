@@ -43,8 +43,13 @@ fn correct(caller: SignedIn<Text>, request: Request, code: Str, sent: NewDescrip
   })
 }
 
-// Returns the ids of the finds that have lost their places. The crew can't take one away, even this
-// plant's own, so for them this fails instead, and the change is dropped.
+spec fn with_description(find: Find, sent: NewDescription) -> Find? {
+  species = sent.species else find.specimen.species
+  height_cm = sent.height_cm else find.specimen.height_cm
+  Find { ..find, specimen: Specimen { ..find.specimen, species, height_cm } }
+}
+
+// Returns the ids of the finds that have lost their places.
 fn record_correction(
   edit state: State,
   tx: Tx,
@@ -63,10 +68,11 @@ fn record_correction(
   // It's refused just if it's the crew's, and has left some find without its place.
   claim fails == (tx.role < manager_role and not backings.takes_no_place(old state, state))
 
-  // The find has what was sent, and keeps what wasn't.
-  claim state.finds.row(id) is some(now)
-    and now.specimen.species == (sent.species else find.specimen.species)
-    and now.specimen.height_cm == (sent.height_cm else find.specimen.height_cm)
+  // The find has what was sent, and keeps what wasn't. Otherwise only the finds' backings change.
+  claim every key: Text {
+    before = if key == id { with_description(find, sent) } else { (old state).finds.row(key) }
+    parcels.is_reassigned(before, state.finds.row(key))
+  }
 
   // Sending what's already saved changes nothing, and otherwise the entry has the reason.
   claim if state.finds.row(id)?.specimen == find.specimen {
@@ -88,28 +94,10 @@ fn record_correction(
 
   if specimen == was { return [] }
 
-  // For a manager, a dug plant's permission makes way as it would if it had been amended.
-  is_manager = tx.role >= manager_role
-  disturbed: parcels.Disturbed = if is_manager and find.dig is some(dig) {
-    :backed_by(dig.permission)
+  put_out = if tx.role >= manager_role {
+    refit_for_manager(edit state, id, find, specimen)
   } else {
-    :plant(id)
-  }
-
-  state.finds.put(id, Find { ..find, specimen })
-  proof backings.stays_settled(old state, state)
-  spec earlier = backings.finds_on(old state, was.parcel)
-  prove if backings.are_all_settled(old state) {
-    if disturbed is :backed_by(_) {
-      parcels.follows(state, was.parcel, earlier, :dig_corrected(id), disturbed)
-    } else {
-      find.dig is not none or parcels.follows(state, was.parcel, earlier, :undug_edited, disturbed)
-    }
-  }
-
-  put_out = parcels.settle(edit state, was.parcel, disturbed)
-  if not is_manager and not put_out.is_empty() {
-    fail error.conflict("that would leave this plant or another without its place", code: "no_room")
+    refit_for_crew(edit state, id, find, specimen)
   }
 
   state.corrections.insert((id, state.corrections.count_under(id) + 1), Correction {
@@ -118,6 +106,43 @@ fn record_correction(
     reason: sent.reason,
     stamp: stamp(tx),
   })
+
+  put_out
+}
+
+// A dug plant's permission makes way as it would if it had been amended.
+fn refit_for_manager(edit state: State, id: Text, find: Find, specimen: Specimen) -> List<Text> {
+  proved require state.finds.row(id) == find and find.ended is none
+  proved require specimen.parcel == find.specimen.parcel
+  claim if backings.are_all_settled(old state) {
+    backings.correction_spares_others(old state, state, id)
+  }
+
+  disturbed: parcels.Disturbed = match find.dig {
+    some(dig) => :backed_by(dig.permission)
+    none => :plant(id)
+  }
+
+  state.finds.put(id, Find { ..find, specimen })
+  proof backings.stays_settled(old state, state)
+  spec step: parcels.Step = if find.dig is none { :undug_edited } else { :dig_corrected(id) }
+  proof parcels.starts_from(old state, state, specimen.parcel, step, disturbed)
+  parcels.settle(edit state, specimen.parcel, disturbed)
+}
+
+// The crew can't take a place away, even this plant's own. So this puts nobody out, or else it
+// fails, and the change is dropped.
+fn refit_for_crew(edit state: State, id: Text, find: Find, specimen: Specimen) -> List<Text> {
+  proved require state.finds.row(id) == find and find.ended is none
+  claim fails == (not backings.takes_no_place(old state, state))
+
+  state.finds.put(id, Find { ..find, specimen })
+  proof backings.stays_settled(old state, state)
+  put_out = parcels.settle(edit state, specimen.parcel, :plant(id))
+  if not put_out.is_empty() {
+    prove put_out.has(put_out[0])
+    fail error.conflict("that would leave this plant or another without its place", code: "no_room")
+  }
 
   put_out
 }

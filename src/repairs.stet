@@ -2,6 +2,7 @@
 // spellings one, and so make room for a plant that has no place, or show that another has taken its
 // turn.
 import server/rules
+import ./backings
 import ./names { Name }
 import ./parcels
 import ./state { database, State }
@@ -12,10 +13,19 @@ pub fn settle_parcels() {
   for parcel in parcels_in_doubt(database.state()) {
     database.change(rules.no_caller(), (state, tx) => {
       tx.allow_when_full()
-      proof parcels.starts_from(state, state, parcel, :undug_edited, :nobody)
-      _ = parcels.settle(edit state, parcel)
+      refit(edit state, parcel)
     })
   }
+}
+
+fn refit(edit state: State, parcel: Name) {
+  // A start takes no place from data that's in order.
+  claim if backings.are_all_settled(old state) {
+    backings.are_all_settled(state) and backings.takes_no_place(old state, state)
+  }
+
+  proof parcels.starts_from(state, state, parcel, :undug_edited, :nobody)
+  _ = parcels.settle(edit state, parcel)
 }
 
 // Names that matched still do, so a parcel is in order if each of its plants has a place.
