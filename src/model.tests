@@ -7,8 +7,9 @@ import json { Json }
 import random
 import server/scenarios { Reply, TestClient, anonymous, kill, move_clock, start }
 import ./scenes {
-  Placing, admitted, amended, corrected, crew_of, ended, grant, restart_with, returned, sold,
-  with_owner,
+  Placing, admitted, amended, corrected, crew_of, cut, dated, dug_up, ended, grant, new_tag_for,
+  record_of, reinstated, released, rescheduled, restart_with, returned, sold, tags_at, with_owner,
+  withdrawn,
 }
 
 // ## The model
@@ -113,12 +114,34 @@ fn Model.share_out(edit self) {
   }
 }
 
+// Shares out again with this permission's plants disturbed, if one is named. Returns the plants
+// that lose their places, as they were.
+fn Model.make_way(edit self, permission: Text?) -> List<Cactus> {
+  if permission is some(id) {
+    for edit plant in @plants { plant.is_disturbed = plant.place?.0 == id }
+  }
+
+  before = copy @plants
+  @share_out()
+
+  var put_out = List<Cactus>()
+  for at, was in before {
+    if not was.has_place or @plants[at].has_place { continue }
+    expect was.is_disturbed  // No other plant loses its place.
+    put_out.push(was)
+  }
+
+  put_out
+}
+
 fn Model.load(self, place: (Text, Int)) -> Int { @plants.count(it => it.place == place) }
 
 // That of the plant that was found, or if that has ended, of a cutting that hasn't.
 fn Cactus.tag(self) -> Text { @living()[0].tag() }
 
 fn Cactus.living(self) -> List<Piece> { @family.filter(piece => piece.ended is none) }
+
+fn Cactus.live_tags(self) -> List<Text> { @living().map(piece => piece.tag()) }
 
 fn Cactus.is_given_back(self) -> Bool {
   @family.first()?.ended == "given_back" and @living().is_empty()
@@ -141,18 +164,21 @@ fn date_of(day: Int) -> Text {
 }
 
 fn terms_of(offer: Offer) -> Text {
-  json.object()
-    .put("landowner", "Ruiz")
-    .put("parcel", offer.parcel)
-    .put("first_day", date_of(offer.first_day))
-    .put("last_day", date_of(offer.last_day))
-    .put("allowances", offer.lines)
-    .finish()
+  lines = offer.lines.map(line => json.encode(line)).join(",")
+  dated(lines, date_of(offer.first_day), date_of(offer.last_day), offer.parcel)
 }
 
 // The code of a refusal, or "ok".
 fn outcome_of(reply: Reply) -> Text {
   if reply.status() < 300 { "ok" } else { reply.text_at("error") }
+}
+
+// The live tags of those of these plants that are dug, and of those that aren't.
+fn held_and_do_not_dig(put_out: [Cactus]) -> (List<Text>, List<Text>) {
+  (
+    put_out.filter(plant => plant.dug_under is not none).flat_map(plant => plant.live_tags()),
+    put_out.filter(plant => plant.dug_under is none).flat_map(plant => plant.live_tags()),
+  )
 }
 
 fn Model.add_permission(edit self, olga: TestClient, offer: Offer) {
@@ -163,10 +189,9 @@ fn Model.add_permission(edit self, olga: TestClient, offer: Offer) {
 // Amends a permission, or with no offer, withdraws or reinstates it.
 fn Model.revise(edit self, olga: TestClient, at: Size, offer: Offer?) {
   Granted { id, is_withdrawn, .. } = copy @permissions[at]
-  verb = if is_withdrawn { "reinstate" } else { "withdraw" }
   reply = match offer {
     some(new) => amended(olga, id, terms_of(new))
-    none => olga.post("/permissions/{id}/{verb}", `{"reason":"x"}`)
+    none => if is_withdrawn { reinstated(olga, id) } else { withdrawn(olga, id) }
   }
 
   match offer {
@@ -177,19 +202,9 @@ fn Model.revise(edit self, olga: TestClient, at: Size, offer: Offer?) {
     none => @permissions[at].is_withdrawn = not is_withdrawn
   }
 
-  for edit plant in @plants { plant.is_disturbed = plant.place?.0 == id }
-  before = copy @plants
-  @share_out()
-
-  var put_out = List<Text>()
-  for position, was in before {
-    if not was.has_place or @plants[position].has_place { continue }
-    expect was.is_disturbed  // No other permission's plant loses its place.
-    if was.dug_under is none { put_out.push(was.tag()) }
-  }
-
   // The reply has these by line, and no order is promised.
-  expect json.decode<List<Text>>(reply.json_at("do_not_dig")).sorted() == put_out.sorted()
+  (_, do_not_dig) = held_and_do_not_dig(@make_way(id))
+  expect tags_at(reply, "do_not_dig").sorted() == do_not_dig.sorted()
   @judge_holds(json.decode<Listing>(reply.json_at("holds")).items, [id])
 }
 
@@ -238,15 +253,13 @@ fn Model.book(edit self, at: Size, day: Int, is_allowed_day: Bool) -> Text {
 }
 
 fn Model.reschedule(edit self, olga: TestClient, at: Size, day: Int) {
-  body = json.object().put("dig_on", date_of(day)).finish()
-  reply = olga.post("/tags/{@plants[at].tag()}/reschedule", body)
+  reply = rescheduled(olga, @plants[at].tag(), date_of(day))
   expect outcome_of(reply) == @book(at, day, day >= @today)
 }
 
 fn Model.dig(edit self, olga: TestClient, at: Size, day: Int) {
   was = copy @plants[at]
-  body = if day == @today { "\{}" } else { json.object().put("dug_on", date_of(day)).finish() }
-  reply = olga.post("/tags/{was.tag()}/dig", body)
+  reply = dug_up(olga, was.tag(), if day == @today { none } else { date_of(day) })
   outcome = @book(at, day, was.found_on <= day <= @today)
   expect outcome_of(reply) == outcome
   if outcome != "ok" { return }
@@ -276,24 +289,15 @@ fn Model.admit(edit self, olga: TestClient, at: Size, permission: Size, day: Int
 
   @digs += 1
   @plants[at] = Cactus { ..was, day, dug_under: id, dig_number: @digs, has_place: false }
-  for edit plant in @plants { plant.is_disturbed = plant.place?.0 == id }
-  before = copy @plants
-  @share_out()
-
-  var put_out = List<Text>()
-  for position, other in before {
-    if not other.has_place or @plants[position].has_place { continue }
-    expect other.dug_under is none and other.is_disturbed  // No hold, and no other permission's.
-    put_out.push(other.tag())
-  }
-
-  expect put_out.size <= 1 and reply.json_at("do_not_dig") == json.encode(put_out)
+  put_out = @make_way(id)
+  expect put_out.size <= 1 and put_out.all(plant => plant.dug_under is none)  // Nobody is held.
+  expect tags_at(reply, "do_not_dig") == put_out.map(plant => plant.tag())
   expect reply.text_at("find.status") == @plants[at].status()
 }
 
 fn Model.release(edit self, olga: TestClient, at: Size) {
   is_dug = @plants[at].dug_under is not none
-  reply = olga.post("/tags/{@plants[at].tag()}/release", "")
+  reply = released(olga, @plants[at].tag())
   expect outcome_of(reply) == if is_dug { "already_dug" } else { "ok" }
   if is_dug { return }
 
@@ -306,13 +310,13 @@ fn Model.release(edit self, olga: TestClient, at: Size) {
 fn Model.replace_tag(edit self, olga: TestClient, at: Size, member: Size) {
   edit piece = @plants[at].family[member]
   lost = piece.tag()
-  piece.tags.push(olga.post("/tags/{lost}/replace", `{"reason":"lost"}`).text_at("plant.tag"))
+  piece.tags.push(new_tag_for(olga, lost))
   @void_tags.push(lost)
 }
 
 fn Cactus.cut(edit self, olga: TestClient, member: Size, count: Int) {
   parent = copy @family[member]
-  reply = olga.post("/tags/{parent.tag()}/cuttings", json.object().put("count", count).finish())
+  reply = cut(olga, parent.tag(), count)
   expect outcome_of(reply) == if @dug_under is none { "not_dug" } else { "ok" }
   if @dug_under is none { return }
 
@@ -379,7 +383,7 @@ fn Model.end(edit self, olga: TestClient, at: Size, member: Size, reason: Text) 
   for position, was in before {
     now = @plants[position]
     expect now.has_place or not was.has_place or now.is_given_back()  // No other loses its place.
-    if was.status() == "held" and now.has_place { cleared.append(now.living().map(it => it.tag())) }
+    if was.status() == "held" and now.has_place { cleared.append(now.live_tags()) }
   }
 
   expect reply.json_at("cleared") == json.encode(cleared)
@@ -401,7 +405,7 @@ fn Model.correct(
   reason = "typo {was.corrections.size}"
   now = Cactus { ..was, species: sent.species else was.species, height: sent.cm else was.height }
 
-  var trial = copy self
+  var trial = copy self, put_out = List<Cactus>()
   if now != was {
     trial.plants[at] = Cactus { ..now, is_disturbed: true }
     trial.plants[at].corrections.push(Earlier {
@@ -410,27 +414,12 @@ fn Model.correct(
       reason,
     })
 
-    if was.dug_under is some(id) {
-      for edit plant in trial.plants { plant.is_disturbed = plant.place?.0 == id }
-    }
-
-    trial.share_out()
-  }
-
-  var held = List<Text>(), do_not_dig = List<Text>(), takes_a_place = false
-  for position, other in @plants {
-    if not other.has_place or trial.plants[position].has_place { continue }
-
-    // It's the plant itself, or one of the permission that it was dug under.
-    expect position == at or other.place?.0 == was.dug_under
-    takes_a_place = true
-    edit tags = if other.dug_under is none { do_not_dig } else { held }
-    tags.append(other.living().map(piece => piece.tag()))
+    put_out = trial.make_way(was.dug_under)
   }
 
   outcome = if member > 0 and was.family[0].ended is none {
     "is_cutting"
-  } else if takes_a_place and not is_manager {
+  } else if not put_out.is_empty() and not is_manager {
     "no_room"
   } else {
     "ok"
@@ -442,8 +431,7 @@ fn Model.correct(
   if outcome != "ok" { return }
 
   expect reply.text_at("plant.tag") == was.family[member].tag()
-  expect reply.json_at("held") == json.encode(held)
-  expect reply.json_at("do_not_dig") == json.encode(do_not_dig)
+  expect (tags_at(reply, "held"), tags_at(reply, "do_not_dig")) == held_and_do_not_dig(put_out)
   self = trial
 }
 
@@ -584,7 +572,7 @@ fn Piece.review_record(self, olga: TestClient, take status: Text?, corrections: 
   voidings.push(if status is none { "released" } else { @ended })
 
   for tag in @tags {
-    reply = olga.get("/tags/{tag}/plant")
+    reply = record_of(olga, tag)
     expect reply.status() == 200
 
     record = json.decode<Record>(reply.body)
@@ -737,11 +725,44 @@ fn restart(olga: TestClient) {
   expect parcels.map(parcel => listed(olga, "/finds?parcel={parcel}")) == before
 }
 
+// Each is chosen in proportion to its weight.
+table Action            | weight: Size {
+  report                | 9
+  dig                   | 5
+  reschedule            | 3
+  release               | 2
+  amend                 | 5
+  withdraw_or_reinstate | 3
+  add_permission        | 2
+  next_day              | 2
+  restart               | 1
+  try_void_tag          | 1
+  admit                 | 6
+  review_filtered       | 2
+  correct               | 12
+  start_on_older_data   | 2
+  act_in_yard           | 23
+}
+
+table YardAction | weight: Size {
+  replace_tag    | 1
+  cut            | 2
+  take_back      | 2
+  die            | 1
+  give_back      | 3
+  sell           | 3
+}
+
+fn by_weight<T: Copy + Owned>(edit rng: random.Rng, choices: [T], weight: fn(T) -> Size) -> T {
+  lots = choices.flat_map(choice => List.filled(weight(choice), choice))
+  lots[rng.below(lots.size)]
+}
+
 // Returns none if there was nothing to do it to.
 fn Model.act(edit self, olga: TestClient, cal: TestClient, edit rng: random.Rng) -> ()? {
   permission = rng.below(@permissions.size)
-  match rng.below(78) {
-    0..=8 => {
+  match by_weight(edit rng, Action.all, action => action.weight) {
+    :report => {
       var seen = List<Sighting>()
       for _ in 0..1 + rng.below(3) {
         seen.push(Sighting { species: any_species(edit rng), height_cm: 1 + rng.below(3) })
@@ -749,33 +770,35 @@ fn Model.act(edit self, olga: TestClient, cal: TestClient, edit rng: random.Rng)
 
       @report(olga, any_parcel(edit rng), @today + mostly(edit rng, 0, [-1, 1, 1, 2]), seen)
     }
-    9..=13 => {
+    :dig => {
       at = try @any_plant(edit rng, is_dug: false)
       @dig(olga, at, mostly(edit rng, min(@plants[at].day + rng.below(2), @today), [
         @today - 1,
         @today + 1,
       ]))
     }
-    14..=16 => @reschedule(olga, try @any_plant(edit rng, is_dug: false), @today - 1 + rng.below(4))
-    17..=18 => @release(olga, try @any_plant(edit rng, is_dug: false))
-    19..=23 => @revise(olga, permission, @any_amendment(edit rng, permission))
-    24..=26 => @revise(olga, @permissions.find_where(it => it.is_withdrawn) else permission, none)
-    27..=28 => if @permissions.size < 5 { @add_permission(olga, @any_offer(edit rng)) }
-    29..=30 => {
+    :reschedule =>
+      @reschedule(olga, try @any_plant(edit rng, is_dug: false), @today - 1 + rng.below(4))
+    :release => @release(olga, try @any_plant(edit rng, is_dug: false))
+    :amend => @revise(olga, permission, @any_amendment(edit rng, permission))
+    :withdraw_or_reinstate =>
+      @revise(olga, @permissions.find_where(it => it.is_withdrawn) else permission, none)
+    :add_permission => if @permissions.size < 5 { @add_permission(olga, @any_offer(edit rng)) }
+    :next_day => {
       move_clock(24h)
       @today += 1
     }
-    31 => restart(olga)
-    32 => try_void_tag(olga, try rng.choice(@void_tags), @today)
-    33..=38 => {
+    :restart => restart(olga)
+    :try_void_tag => try_void_tag(olga, try rng.choice(@void_tags), @today)
+    :admit => {
       at = try @any_to_admit(edit rng)
       @admit(olga, at, permission, @today + mostly(edit rng, 0, [-1, -1, 1]))
     }
-    39..=40 => @review_filtered(olga, any_filter(edit rng))
-    41..=52 =>
+    :review_filtered => @review_filtered(olga, any_filter(edit rng))
+    :correct =>
       @correct_any(olga, cal, edit rng, try @any_plant(edit rng, is_dug: rng.below(2) == 0))
-    53..=54 => @start_on_older_data(edit rng)
-    else => @act_in_yard(olga, edit rng, try @any_plant(edit rng, is_dug: true))
+    :start_on_older_data => @start_on_older_data(edit rng)
+    :act_in_yard => @act_in_yard(olga, edit rng, try @any_plant(edit rng, is_dug: true))
   }
 
   ()
@@ -803,16 +826,16 @@ fn Model.correct_any(edit self, olga: TestClient, cal: TestClient, edit rng: ran
 
 fn Model.act_in_yard(edit self, olga: TestClient, edit rng: random.Rng, at: Size) {
   member = @plants[at].any_member(edit rng)
-  match rng.below(12) {
-    0 => @replace_tag(olga, at, member)
-    1..=2 => @plants[at].cut(olga, member, 1 + rng.below(2))
-    3..=4 => {
+  match by_weight(edit rng, YardAction.all, action => action.weight) {
+    :replace_tag => @replace_tag(olga, at, member)
+    :cut => @plants[at].cut(olga, member, 1 + rng.below(2))
+    :take_back => {
       from = mostly<Text>(edit rng, @plants[at].family[member].holder else "buyer 0", ["buyer 1"])
       @plants[at].take_back(olga, member, from)
     }
-    5 => @end(olga, at, member, "died")
-    6..=8 => @end(olga, at, member, "given_back")
-    else => {
+    :die => @end(olga, at, member, "died")
+    :give_back => @end(olga, at, member, "given_back")
+    :sell => {
       seller = mostly<Text?>(edit rng, @plants[at].family[member].holder, [none, "buyer 0"])
       @plants[at].sell(olga, member, seller, "buyer {rng.below(3)}")
     }
