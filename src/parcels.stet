@@ -60,6 +60,7 @@ pub fn settle(edit state: State, parcel: Name, disturbed: Disturbed = :nobody) -
     if backings.is_settled_on(old state, other) { backings.is_settled_on(state, other) }
   }
 
+  // Who keeps a place depends on the step that the caller has taken, and cites by `starts_from`.
   claim keeps_the_spared(old state, state, parcel, disturbed)
   claim backings.are_put_out(old state, state, result)
 

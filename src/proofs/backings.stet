@@ -184,7 +184,6 @@ pub proof fn mix_is_settled(permissions: Permissions, own: Finds, named: Text?, 
   claim is_settled(permissions, mix(own, named, rest))
 
   mixed = mix(own, named, rest)
-  prove is_lawful(permissions, own) and is_lawful(permissions, rest)
   prove every backing: Backing {
     backed_by(mixed, backing).size() <= capacity(permissions, backing)
   } by {

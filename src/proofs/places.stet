@@ -108,7 +108,7 @@ proof fn bystanders_stay(run: Run, before: Finds, earlier: Finds, named: Text?, 
     if is_bystander(id, find, disturbed, named) {
       if find.backing is not none and slot_of[p] is none {
         mixed = backings.mix(settled, named, earlier)
-        backings.mix_is_settled(permissions, settled, named, earlier)
+        backings.mix_is_settled(permissions, settled, named, earlier)  // So it has room there.
         prove mixed.get(id) == find
         prove places_earlier(mixed.without(id), finds, slot_of, p)
         left_out_has_no_room(run, mixed.without(id), p)
