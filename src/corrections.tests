@@ -302,7 +302,7 @@ test "the crew's correction is refused if the hold that it lifts would put a lat
   })
 }
 
-test "a plant that's corrected while its permission is withdrawn stays held if it's then not covered" {
+test "a plant that's corrected during a withdrawal stays held if it's no longer covered" {
   with_owner(olga => {
     a = grant(olga, march(saguaros(2)))
     (p, q) = (dug(olga, 54), dug(olga, 54))

@@ -53,7 +53,6 @@ fn priority(id: Str, find: Find, disturbed: Disturbed) -> (Int, Str, Str) {
 // their places.
 pub fn settle(edit state: State, parcel: Name, disturbed: Disturbed = :nobody) -> List<Text> {
   claim identical(state, State { ..old state, finds: state.finds })
-  claim identical(state, State { ..old state, finds: state.finds })
   claim only_reassigns(old state, state, parcel)
   claim backings.is_settled_on(state, parcel)
   claim every other: Name {
