@@ -15,6 +15,8 @@ README.md says what a *find* and a *place* are.
    - A manager's correction of a plant, which leaves no other permission's plant without a place. An
      undug plant's can cost only its own.
    - A start that puts older data right.
+
+   A find that's released or becomes `given_back` gives up its own place.
 6. A plant is dug only while it has a place, unless a manager admits it. An admitted plant is either
    backed by the permission that was named, or is on its list of holds.
 7. Each plant has exactly one live tag until it ends, and then never has one again. A voided tag never
@@ -36,8 +38,9 @@ README.md says what a *find* and a *place* are.
 ### Who has a place
 - Where there isn't room for all, plants take turns: the dug ones in the order that their digs were
   recorded, sold or not, then the undug ones that have a place, and then those that are waiting. Among
-  undug ones, the older goes first. A corrected plant keeps its turn, and so does a find whose dug
-  plant died, whatever becomes of its cuttings.
+  undug ones, the older goes first. A dug plant keeps its turn if it's corrected, and also if it
+  dies, whatever becomes of its cuttings. So a dead one can take a freed place, though no tag is
+  `cleared`.
 - When a permission is corrected or withdrawn, only its own plants lose their places: first the undug
   ones that fit nowhere else, newest first, and then the dug ones, from the last. Its plants make way
   in the same order when one is admitted under it, or a manager corrects one that was dug under it.
@@ -83,16 +86,17 @@ README.md says what a *find* and a *place* are.
 - The crew's correction gets 409 `no_room`, and saves nothing, if it would leave any find without the
   place that it has. That may be the plant itself, one that it comes before, or one that's crowded out
   by a held find whose hold would lift.
-- A manager's correction can hold the plant itself, though another permission may have room.
+- A manager's correction is never refused for room. It can hold the plant itself, though another
+  permission may have room.
 - A `held` or `do_not_dig` plant can be corrected though there's still no room for it. If there is
   room, it gets the place, so the crew's correction can lift a hold.
 
 ### Cuttings, sales, returns and endings
 - A held plant can be cut and retagged.
 - A cutting starts with whoever has its parent. A resale has to name whoever has the plant.
-- A return brings back one plant, without its cuttings. It refuses a bad tag or an undug plant as a
-  sale does, and then gives 409 `wrong_holder` unless `from` has the plant. It's listed among the
-  plant's `sales`, with a `seller` and no `buyer`.
+- A return brings back one plant, with its tag and status but without its cuttings. It refuses a bad
+  tag or an undug plant as a sale does, and then gives 409 `wrong_holder` unless `from` has the plant.
+  It's listed among the plant's `sales`, with a `seller` and no `buyer`.
 - An ending gives 400 for another reason, and then 403 for `given_back` from anyone but a manager,
   whatever the tag. Next it refuses a bad tag or an undug plant as a sale does, and last it gives 409
   `not_in_yard` for giving back a plant that the yard doesn't have.
