@@ -47,6 +47,10 @@ fn record_ending(edit state: State, tx: Tx, id: Text, plant: Plant, reason: Endi
     backings.are_all_settled(state) and backings.takes_no_place(old state, state)
   }
 
+  claim if (old state).has_whole_families() and (old state).finds_end_with_plants() {
+    state.finds_end_with_plants()
+  }
+
   tags.void(edit state, tx, plant.tag, void_reason(reason))
   state.plants.put(id, Plant { ..plant, ended: reason })
 
